@@ -1,0 +1,120 @@
+// Decides whether a file at the source may be linked to a copy from an earlier night.
+import system { FileTime }
+
+// What can have several names and be copied.
+pub type Kind = file | symlink | pipe
+
+// What the system says about a file at one moment. Programs can set `modified`, but not `born` or
+// `changed`, which moves at every write, chmod, link and unlink.
+pub data Stamp {
+  kind: Kind,
+  inode: Int,
+  born: Int?,  // none if the file system doesn't say
+  size: Int,
+  modified: FileTime,
+  changed: FileTime,
+}
+
+// A file and its copy, at a moment when they were known to be alike.
+pub data Crossing {
+  source: Stamp,
+  destination: Stamp,
+  // False if the source had only just changed, so that it could change again with the same times.
+  is_settled: Bool,
+}
+
+// How a file compares with a copy, once both have been read.
+pub type Likeness = alike | other_permissions | other_contents
+
+pub data Evidence {
+  crossing: Crossing,   // what was recorded under this inode number
+  source: Stamp,        // the file that has the number now
+  destination: Stamp?,  // the copy now, or none if it has none of its names any more
+  has_old_name: Bool,   // one of the names that crossed leads to this file at the source
+  likeness: Likeness?,  // none unless they've been read
+}
+
+pub type Verdict =
+  | link
+  | reused  // The number now belongs to another file.
+  | copy_again  // The copy is gone or differs, and none of its names has to share with this file.
+  | compare  // The stamps can't decide, so read both and ask again.
+  | conflict(Likeness)  // The names should share the copy, but it differs.
+
+// Some file systems round their times to whole seconds, or to two.
+const coarsest_tick = 2s
+
+// Whether any change after `now` is sure to give the file another stamp.
+pub fn Stamp.is_settled(self, now: Moment) -> Bool { @changed < FileTime.of(now - coarsest_tick) }
+
+// Whether the file that has the number now can be the one that crossed. Without birth times this
+// is only a guess, which the contents have to bear out.
+fn may_be_same_file(evidence: Evidence) -> Bool {
+  then = evidence.crossing.source
+  now = evidence.source
+  if then.inode != now.inode or then.kind != now.kind { return false }
+  if then.born is some(first) and now.born is some(second) { return first == second }
+  evidence.has_old_name or (then.size == now.size and then.modified == now.modified)
+}
+
+spec fn is_untouched(evidence: Evidence) -> Bool {
+  evidence.crossing.is_settled
+    and evidence.source == evidence.crossing.source
+    and evidence.destination == evidence.crossing.destination
+}
+
+spec fn was_born_again(evidence: Evidence) -> Bool {
+  evidence.crossing.source.born is some(first)
+    and evidence.source.born is some(second)
+    and first != second
+}
+
+pub fn judge(evidence: Evidence) -> Verdict {
+  spec then = evidence.crossing.source
+  spec now = evidence.source
+
+  // A matching inode number never causes a link by itself, even if the contents match too.
+  claim if result is :link {
+    then.inode == now.inode
+      and ((then.born is not none and then.born == now.born)
+        or then.modified == now.modified
+        or evidence.has_old_name)
+  }
+
+  claim if was_born_again(evidence) { result is :reused }
+
+  // No name gets other contents or permissions than its file has at the source.
+  claim if result is :link { is_untouched(evidence) or evidence.likeness == :alike }
+  claim if result is :link { evidence.destination is not none }
+
+  // Names that share a file at the source are never quietly given separate copies.
+  claim if evidence.has_old_name
+      and evidence.destination is not none
+      and then.inode == now.inode
+      and then.kind == now.kind
+      and not was_born_again(evidence) {
+    result is :link | :compare | :conflict(_)
+  }
+
+  // A file that's untouched is linked without being read, and one that's alike isn't held back.
+  claim if is_untouched(evidence) and evidence.likeness is none { result is :link }
+  claim if evidence.likeness == :alike { result is not :conflict(_) }
+  claim if result is :compare {
+    evidence.likeness is none and evidence.destination is not none
+  }
+
+  if not may_be_same_file(evidence) { return :reused }
+  destination = evidence.destination else return :copy_again
+
+  likeness = evidence.likeness else {
+    crossing = evidence.crossing
+    is_same = evidence.source == crossing.source and destination == crossing.destination
+    return if crossing.is_settled and is_same { :link } else { :compare }
+  }
+
+  match likeness {
+    :alike => :link
+    :other_contents if not evidence.has_old_name => :copy_again
+    :other_contents | :other_permissions => :conflict(likeness)
+  }
+}

@@ -1,0 +1,62 @@
+import system { FileTime }
+
+fn stamp(inode: Int, born: Int?) -> Stamp {
+  time = FileTime.from_seconds(1000)
+  Stamp { kind: :file, inode, born, size: 5, modified: time, changed: time }
+}
+
+fn untouched(born: Int?) -> Evidence {
+  (source, destination) = (stamp(7, born), stamp(70, born))
+  crossing = Crossing { source, destination, is_settled: true }
+  Evidence { crossing, source, destination, has_old_name: true, likeness: none }
+}
+
+const later = FileTime.from_seconds(2000)
+
+test "an untouched file is linked" { expect judge(untouched(each(some(1), none))) == :link }
+
+test "a new birth time means a new file, even with the old name, size and times" {
+  var evidence = untouched(1)
+  evidence.source.born = 2
+  expect judge(evidence) == :reused
+}
+
+test "a file that gained or lost a name is read before it's linked" {
+  var evidence = untouched(each(some(1), none))
+  evidence.source.changed = later
+  evidence.has_old_name = each(true, false)
+  expect judge(evidence) == :compare
+  expect judge(Evidence { ..evidence, likeness: :alike }) == :link
+}
+
+test "without birth times, a stranger with the number is new, or is found out by its contents" {
+  var evidence = untouched(none)
+  evidence.has_old_name = false
+  evidence.source.changed = later
+  expect judge(Evidence { ..evidence, likeness: :other_contents }) == :copy_again
+  evidence.source.modified = later
+  expect judge(evidence) == :reused
+}
+
+test "an edited copy is a conflict while its name shares the file at the source" {
+  var evidence = untouched(1)
+  evidence.destination = Stamp { ..evidence.crossing.destination, changed: later }
+  expect judge(evidence) == :compare
+  evidence.likeness = :other_contents
+  expect judge(evidence) == :conflict(:other_contents)
+  expect judge(Evidence { ..evidence, has_old_name: false }) == :copy_again
+}
+
+test "a copy that's gone is made again" {
+  expect judge(Evidence { ..untouched(1), destination: none }) == :copy_again
+}
+
+test "a stamp from within a tick of the last change isn't trusted" {
+  expect not stamp(7, 1).is_settled(Moment.from_seconds(1002))
+  expect not stamp(7, 1).is_settled(Moment.from_seconds(5))
+  expect stamp(7, 1).is_settled(Moment.from_seconds(1003))
+
+  var evidence = untouched(1)
+  evidence.crossing.is_settled = false
+  expect judge(evidence) == :compare
+}
