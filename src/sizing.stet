@@ -1,0 +1,72 @@
+// Adds up what an installment would add to the destination, with each shared file counted once.
+
+// Bytes that haven't crossed yet, and the projects that have a name for them. A project is an index
+// into the list of remaining projects.
+pub data Share { size: Size, holders: Set<Int> }
+
+// The size of an installment, by definition: every file that any of its projects has, once.
+pub spec fn size_of(shares: [Share], installment: Set<Int>) -> Int {
+  shares.sum(share => if share.holders.has_any(installment) { share.size } else { 0 })
+}
+
+// The same, for the installment with one more project in it.
+pub spec fn size_with(shares: [Share], installment: Set<Int>, project: Int) -> Int {
+  shares.sum(share => {
+    if share.holders.has_any(installment) or share.holders.has(project) { share.size } else { 0 }
+  })
+}
+
+// The size of an installment, and what each project would add to it, for the shares counted so far.
+pub type Tally {
+  pub readonly installment: Set<Int>,
+  pub readonly total: Int = 0,
+  pub readonly extra: List<Int>,
+  counted: ProofOnly<List<Share>> = proof_only([]),
+}
+  claim @total == size_of(@counted, @installment)
+  claim every project in 0..@extra.size {
+    @total + @extra[project] == size_with(@counted, @installment, project)
+  }
+
+pub fn Tally.new(take installment: Set<Int>, project_count: Size) -> Tally {
+  claim result.counted == [] and result.extra.size == project_count
+  claim result.installment == old installment
+
+  Tally { installment, extra: List.filled(project_count, 0) }
+}
+
+pub fn Tally.count(edit self, share: Share) {
+  claim identical(@counted, old @counted + [share])
+  claim @installment == old @installment and @extra.size == old @extra.size
+
+  if share.holders.has_any(@installment) {
+    @total += share.size
+  } else {
+    add_to_each(edit @extra, share.holders, share.size)
+  }
+
+  @counted = proof_only(@counted + [share])
+}
+
+fn add_to_each(edit sizes: [Int], projects: Set<Int>, size: Size) {
+  claim every project in 0..sizes.size {
+    sizes[project] == (old sizes)[project] + if projects.has(project) { size } else { 0 }
+  }
+
+  for project in projects {
+    invariant every other in 0..sizes.size {
+      sizes[other]
+        == (old sizes)[other] + if projects.has(other) and not _rest.has(other) { size } else { 0 }
+    }
+
+    sizes[project] += size
+  }
+}
+
+// Whether the installment is still within the budget with `project` in it.
+pub fn Tally.has_room_for(self, project: Int, budget: Size) -> Bool {
+  require 0 <= project < @extra.size
+  claim result == (size_with(@counted, @installment, project) <= budget)
+
+  @extra[project] <= budget - @total
+}
