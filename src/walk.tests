@@ -1,0 +1,37 @@
+import file_details
+import io
+import system { FakeDisk }
+
+with Fs, Disk, FileInfo, FileControl = FakeDisk.new()
+
+fn steps(project: Str) -> List<Text> {
+  var seen = List<Text>()
+  walk(io.Folder.open_to_read("store"), project, (found, path, _) => seen.push("{found} {path}"))
+  seen
+}
+
+test "a folder comes before and after what's in it" {
+  Fs.files["store/p/sub/a"] = []
+  Fs.files["store/other/b"] = []
+  expect steps("p")
+    == ["folder p", "folder p/sub", "leaf(file) p/sub/a", "folder_end p/sub", "folder_end p"]
+}
+
+test "a link isn't followed, and a project may be one file" {
+  Fs.files["store/p/a"] = []
+  Fs.files["store/readme"] = []
+  file_details.make_symlink("p", "store/alias")
+  expect steps("alias") == ["leaf(symlink) alias"]
+  expect steps("readme") == ["leaf(file) readme"]
+}
+
+test "no name in a large folder is missed" {
+  for index in 0..3000 { Fs.files["store/p/{index}"] = [] }
+  expect Set.of(steps("p")).size == 3002
+}
+
+test "a mount is refused" {
+  Fs.files["store/p/mounted/a"] = []
+  Fs.mount("store/p/mounted")
+  expect steps("p") fails OtherFileSystem { path: "store/p/mounted" }
+}
