@@ -1,0 +1,32 @@
+// The words and tables that the operator reads.
+import printf
+import ./survey { Project }
+
+// A project's name, made safe for a terminal.
+pub fn shown(name: Str) -> Text { printf.replace_control_chars(name) }
+
+pub fn size(bytes: Int) -> Text {
+  exact = bytes.with_noun("byte", "bytes")
+  if bytes < 1024 { exact } else { "{exact} ({printf.format_size(bytes, :binary)})" }
+}
+
+fn row(added: Str, full_size: Str, project: Str) -> Text {
+  "{added.pad_start(16)} {full_size.pad_start(16)}  {shown(project)}\n"
+}
+
+// `added` has what each project would add if it were the next to be copied.
+pub fn remaining(projects: [Project], added: [Int], together: Int) -> Text {
+  var text = row("ADDS", "FULL SIZE", "PROJECT")
+  for index, project in projects {
+    text.add(
+      if project.is_held {
+        row("held", "-", project.name)
+      } else {
+        row("{added[index]}", "{project.full_size}", project.name)
+      }
+    )
+  }
+
+  ready = projects.count(project => not project.is_held)
+  text + "Ready: {ready.with_noun("project", "projects")}, adding {size(together)}\n"
+}
