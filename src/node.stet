@@ -1,0 +1,120 @@
+// A file, a symbolic link or a named pipe, at either end of the migration.
+import file_details
+import io
+import system
+import unix { Metadata }
+import ./identity { Kind, Likeness, Stamp }
+import ./walk
+
+pub const chunk_size = 256 << 10
+
+pub const access_list_attribute = "system.posix_acl_access"
+
+pub type Contents = file(io.File) | symlink(target: List<u8>) | pipe
+
+// A regular file is held open, so the system can't reuse its inode number while the Node lives.
+pub type Node {
+  pub readonly path: Text,
+  pub readonly metadata: Metadata,
+  pub readonly stamp: Stamp,
+  pub readonly contents: Contents,
+}
+
+// Returns none if nothing is at `path`, or if it could only be reached through a link.
+pub fn look_up(root: io.Folder, path: Str) -> Metadata? {
+  file_details.metadata_in(root, path) catch io.Error { reason: :link, .. } { none }
+}
+
+// Returns none if nothing that can be a Node is at `path`.
+pub fn open(root: io.Folder, path: Str) -> Node? {
+  metadata = try look_up(root, path)
+  :leaf(kind) = walk.classify(metadata) else return none
+  match kind {
+    :file => {
+      file = root.open(path)
+      opened = file_details.metadata_of(file)
+      stamp =
+        stamp_of(kind, opened, birth_time(file.handle) catch reason { fail file.error(reason) })
+      Node { path, metadata: opened, stamp, contents: :file(file) }
+    }
+    :symlink => {
+      target = file_details.link_target_in(root, path)
+      Node { path, metadata, stamp: stamp_of(kind, metadata, none), contents: :symlink(target) }
+    }
+    :pipe => Node { path, metadata, stamp: stamp_of(kind, metadata, none), contents: :pipe }
+  }
+}
+
+fn stamp_of(kind: Kind, metadata: Metadata, born: Int?) -> Stamp {
+  Metadata { inode, size, modified, changed, .. } = metadata
+  Stamp { kind, inode, born, size, modified, changed }
+}
+
+pub fn birth_time(handle: system.OpenFile) -> Int? {
+  match FileInfo.id_of(handle) {
+    // Some file systems give every file the time 0 in place of none.
+    :ok(identity) => if identity.created == 0 { none } else { identity.created }
+    :unsupported => none
+    :failed(reason) => fail reason
+  }
+}
+
+// Whether `path` is one of this file's names.
+pub fn Node.is_at(self, root: io.Folder, path: Str) -> Bool {
+  look_up(root, path) is some(metadata) and metadata.is_same_file(@metadata)
+}
+
+// Fails if anything about the file has changed since it was opened.
+pub fn Node.check_unchanged(self, root: io.Folder) {
+  now = look_up(root, @path) else fail root.error(@path, :changed)
+  if stamp_of(@stamp.kind, now, @stamp.born) != @stamp { fail root.error(@path, :changed) }
+}
+
+// Returns an extended attribute, or none if the file doesn't have it.
+pub fn attribute(file: io.File, name: Str) -> List<u8>? {
+  match FileInfo.get_attribute(file.handle, name) {
+    :ok(value) => value
+    :failed(:missing | :unsupported) => none
+    :failed(reason) => fail file.error(reason)
+  }
+}
+
+// Reads both, and says how they differ. Their times don't count.
+pub fn compare(first: Node, second: Node) -> Likeness {
+  if not have_same_contents(first, second) { return :other_contents }
+  if have_same_permissions(first, second) { :alike } else { :other_permissions }
+}
+
+fn have_same_contents(first: Node, second: Node) -> Bool {
+  match first.contents {
+    :file(file) => {
+      :file(other) = second.contents else return false
+      first.stamp.size == second.stamp.size and have_same_bytes(file, other, first.stamp.size)
+    }
+    :symlink(target) => second.contents is :symlink(other) and target == other
+    :pipe => second.contents is :pipe
+  }
+}
+
+fn have_same_bytes(first: io.File, second: io.File, size: Int) -> Bool {
+  for at in 0..size by chunk_size {
+    if read_chunk(first, at, size) != read_chunk(second, at, size) { return false }
+  }
+
+  true
+}
+
+// Reads the chunk at `at` of a file that should have `size` bytes.
+pub fn read_chunk(file: io.File, at: Int, size: Int) -> List<u8> {
+  file.read_exact(at, min(chunk_size, size - at)) else fail file.error(:changed)
+}
+
+fn have_same_permissions(first: Node, second: Node) -> Bool {
+  (a, b) = (first.metadata, second.metadata)
+  if (a.mode, a.user, a.group) != (b.mode, b.user, b.group) { return false }
+  if first.contents is :file(file) and second.contents is :file(other) {
+    return attribute(file, access_list_attribute) == attribute(other, access_list_attribute)
+  }
+
+  true
+}

@@ -1,0 +1,54 @@
+import file_details
+import io
+import system { FakeDisk }
+import ./identity { Likeness }
+
+with Fs, Disk, FileInfo, FileControl = FakeDisk.new()
+
+fn here() -> io.Folder { io.Folder.open_to_edit(".") }
+fn opened(path: Str) -> Node { open(here(), path) else panic("the test made it") }
+fn likeness(first: Str, second: Str) -> Likeness { compare(opened(first), opened(second)) }
+
+test "one byte makes files differ, wherever it is" {
+  var contents = List.filled(2 * chunk_size + 1, u8(7))
+  io.save("a", contents)
+  io.save("b", contents)
+  expect likeness("a", "b") == :alike
+
+  contents[each(0, chunk_size - 1, chunk_size, 2 * chunk_size)] = 8
+  io.save("b", contents)
+  expect likeness("a", "b") == :other_contents
+}
+
+test "a file differs from one that it's the start of, and from a link" {
+  io.save("a", "b")
+  io.save("b", "bb")
+  file_details.make_symlink("b", "to b")
+  file_details.make_symlink("b", "to b too")
+  file_details.make_symlink("a", "to a")
+  expect likeness("a", "b") == :other_contents
+  expect likeness("a", "to b") == :other_contents
+  expect likeness("to a", "to b") == :other_contents
+  expect likeness("to b", "to b too") == :alike
+}
+
+test "a mode or an owner makes permissions differ" {
+  io.save("a", "x")
+  io.save("b", "x")
+  if each(true, false) { file_details.chmod("b", 0o600) } else { file_details.chown("b", 5, none) }
+  expect likeness("a", "b") == :other_permissions
+}
+
+test "nothing is opened through a link, and a folder isn't a node" {
+  Fs.files["real/a"] = []
+  file_details.make_symlink("real", "alias")
+  expect open(here(), each("alias/a", "real", "real/b", "real/a/b", "none/a")) is none
+}
+
+test "a file that's written or replaced after it was opened is noticed" {
+  io.save("a", "x")
+  node = opened("a")
+  node.check_unchanged(here())
+  if each(true, false) { io.open_to_write("a").add("y") } else { io.save("a", "x") }
+  expect node.check_unchanged(here()) fails io.Error { reason: :changed, .. }
+}
