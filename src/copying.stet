@@ -1,0 +1,142 @@
+// Makes one new name at the destination: a copy, a link or a folder. None of these replaces
+// anything, and none is synced.
+import file_details
+import io
+import system
+import unix { Metadata }
+import ./node { Node }
+
+// With :loose, a copy goes without an owner or an attribute that the destination refuses.
+pub type Fidelity = exact | loose
+
+pub data CannotKeep { path: Text, what: Text, reason: system.FsError }
+
+pub CannotKeep is Shown {
+  fn text(self) -> LogLine { "can't keep the {@what} of {@path}: {@reason} (see --loose)" }
+}
+
+const hole_size = 4096
+const set_id_bits = 0o6000
+
+// Copies `original` to `path` below `root`. Returns false if some of its metadata was left out.
+pub fn copy_node(original: Node, root: io.Folder, path: Str, fidelity: Fidelity) -> Bool {
+  match original.contents {
+    :file(from) => {
+      to = root.create_new(path, none, mode: 0o600)
+      copy_bytes(from, to, original.metadata)
+      is_exact = copy_metadata(from, original.metadata, to, fidelity)
+      to.close()
+      return is_exact
+    }
+    :symlink(target) => root.with_parent(path, (parent, name) => {
+      if FileControl.any_link_in(target, parent.handle, system.raw_name_bytes(name))
+          is :failed(reason) {
+        fail reason
+      }
+    })
+    :pipe => root.with_parent(path, (parent, name) => {
+      if FileControl.make_pipe_in(parent.handle, system.raw_name_bytes(name), 0o600)
+          is :failed(reason) {
+        fail reason
+      }
+    })
+  }
+
+  Metadata { user, group, modified, accessed, .. } = original.metadata
+  has_owner = attempt(fidelity, root.name_of(path), "owner", () => {
+    file_details.set_metadata(root, path, user: user, group: group)
+  })
+
+  mode = if original.contents is :pipe { mode_for(original.metadata, has_owner) } else { none }
+  file_details.set_metadata(root, path, mode: mode, modified: modified, accessed: accessed)
+  has_owner
+}
+
+fn copy_bytes(from: io.File, to: io.File, metadata: Metadata) {
+  is_sparse = metadata.blocks < metadata.size / 512
+  if is_sparse { to.resize(metadata.size) }
+
+  for at in 0..metadata.size by node.chunk_size {
+    chunk = node.read_chunk(from, at, metadata.size)
+    if is_sparse { write_with_holes(to, at, chunk) } else { to.write_at(at, chunk) }
+  }
+}
+
+// Writes the blocks of `chunk` that aren't all zeros.
+fn write_with_holes(to: io.File, at: Int, chunk: [u8]) {
+  zeros: [u8; hole_size] = [0; hole_size]
+  var unwritten = 0
+  for start in 0..chunk.size by hole_size {
+    end = min(start + hole_size, chunk.size)
+    if chunk[start..end] == zeros[..end - start] {
+      if unwritten < start { to.write_at(at + unwritten, chunk[unwritten..start]) }
+      unwritten = end
+    }
+  }
+
+  if unwritten < chunk.size { to.write_at(at + unwritten, chunk[unwritten..]) }
+}
+
+// Gives an open file or folder the owner, attributes, mode and times of `from`, in that order,
+// since a new owner clears capabilities and set-id bits. Returns false if something was left out.
+pub fn copy_metadata(from: io.File, metadata: Metadata, to: io.File, fidelity: Fidelity) -> Bool {
+  Metadata { user, group, modified, accessed, .. } = metadata
+  has_owner = attempt(fidelity, from.name, "owner", () => {
+    file_details.set_metadata(to, user: user, group: group)
+  })
+
+  var is_exact = has_owner
+  for name in attribute_names(from) {
+    value = node.attribute(from, name) else fail from.error(:changed)
+    is_kept = attempt(fidelity, from.name, name, () => set_attribute(to, name, value))
+    if not is_kept { is_exact = false }
+  }
+
+  file_details.set_metadata(
+    to,
+    mode: mode_for(metadata, has_owner),
+    modified: modified,
+    accessed: accessed,
+  )
+  is_exact
+}
+
+// The access list comes last, since it may take away the right to set the others.
+pub fn attribute_names(file: io.File) -> List<Text> {
+  names = file_details.attributes(file) catch io.Error { reason: :unsupported, .. } { [] }
+  names
+    .map(name => system.decode_file_name(name))
+    .sorted_by(name => name == node.access_list_attribute)
+}
+
+pub fn set_attribute(file: io.File, name: Str, value: [u8]) {
+  if FileControl.set_attribute(file.handle, name, value) is :failed(reason) {
+    fail file.error(reason)
+  }
+}
+
+// A program mustn't run with the rights of an owner that it didn't have at the source.
+fn mode_for(metadata: Metadata, has_owner: Bool) -> Int {
+  if has_owner { metadata.mode } else { metadata.mode & ~set_id_bits }
+}
+
+// Returns false if the destination refuses the change, and the copy may go without it.
+fn attempt(fidelity: Fidelity, path: Str, what: Str, change: fn() fails io.Error) -> Bool {
+  change() catch e {
+    if e.reason is not :denied | :unsupported | :invalid { fail e }
+    if fidelity is :exact { fail CannotKeep { path, what, reason: e.reason } }
+    return false
+  }
+
+  true
+}
+
+// Until it gets its own metadata, a folder keeps other users out of what's being built in it.
+pub fn make_private_folder(root: io.Folder, path: Str) {
+  root.make_folders(path, mode: 0o700, durable: false)
+}
+
+// Opens a folder as a file, to read or set its metadata.
+pub fn open_folder(root: io.Folder, path: Str) -> io.File {
+  io.File.of(root.subfolder(path).into_handle(), root.name_of(path))
+}

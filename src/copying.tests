@@ -1,0 +1,64 @@
+import file_details
+import io
+import system { FakeDisk, FileTime }
+import ./node { Node }
+
+with Fs, Disk, FileInfo, FileControl = FakeDisk.new()
+
+fn here() -> io.Folder { io.Folder.open_to_edit(".") }
+fn opened(path: Str) -> Node { node.open(here(), path) else panic("the test made it") }
+
+test "a copy has the same bytes, owner, mode, attributes and time" {
+  contents = List.filled_by(each(0, 1, node.chunk_size + 1), index => u8.wrap(index % 251))
+  io.save("a", contents)
+  set_attribute(here().open("a"), "user.genome", "GRCh38")
+  modified = FileTime.from_seconds(1_000_000, 123)
+  file_details.set_metadata(here(), "a", mode: 0o4450, modified: modified, user: 5, group: 6)
+
+  expect copy_node(opened("a"), here(), "b", :exact)
+  made = opened("b").metadata
+  expect (made.mode, made.user, made.group, made.modified) == (0o4450, 5, 6, modified)
+  expect io.read("b") == contents
+  expect node.attribute(io.open("b"), "user.genome") == copy "GRCh38".bytes
+}
+
+test "a symbolic link keeps its target as it's written, and a pipe stays a pipe" {
+  expect FileControl.any_link_in("/else/./where", here().handle, "link") is :done
+  file_details.make_pipe("pipe", 0o640)
+  expect copy_node(opened("link"), here(), "link 2", :exact)
+  expect copy_node(opened("pipe"), here(), "pipe 2", :exact)
+  expect file_details.link_target("link 2") == "/else/./where".bytes
+  expect node.compare(opened("pipe"), opened("pipe 2")) == :alike
+}
+
+test "a copy replaces nothing" {
+  io.save("a", "new")
+  io.save("b", "old")
+  expect copy_node(opened("a"), here(), "b", :exact) fails io.Error { reason: :exists, .. }
+  expect io.read_text("b") == "old"
+}
+
+test "leaving holes loses no byte" (blocks: [Bool; 6], last_size: u8) {
+  var chunk = List<u8>()
+  for index, is_hole in blocks {
+    chunk.grow_by(if index == 5 { Int(last_size) } else { hole_size - 1 }, 0)
+    chunk.push(if is_hole { 0 } else { 9 })
+  }
+
+  file = io.create_new("sparse", none)
+  file.resize(10 + chunk.size)
+  write_with_holes(file, 10, chunk)
+  expect io.read("sparse")[10..] == chunk
+}
+
+test "an owner that can't be kept is a failure, or else the copy loses its set-id bits" {
+  io.save("a", "x")
+  file_details.set_metadata(here(), "a", mode: 0o6755)
+
+  FileControl.chown_in.answer_next(:failed(:denied))
+  expect copy_node(opened("a"), here(), "b", :exact) fails CannotKeep { what: "owner", .. }
+
+  FileControl.chown_in.answer_next(:failed(:denied))
+  expect not copy_node(opened("a"), here(), "c", :loose)
+  expect opened("c").metadata.mode == 0o755
+}
