@@ -104,6 +104,12 @@ pub fn Reader.advance(edit self) {
   @seek(@position + head_size + @value_size)
 }
 
+// Moves to the first record of the run after this one.
+pub fn Reader.next_run(edit self) {
+  while @key is not none { @advance() }
+  @seek(@position + head_size)
+}
+
 // Moves to the record at `position`. If that fails, the reader has to be moved before it's used.
 pub fn Reader.seek(edit self, position: Size) {
   head = @load(position, head_size)

@@ -1,0 +1,110 @@
+// The ledger remembers what has crossed. Its first run is a Header. Its second is sorted by the
+// source's inode numbers, and has an entry for each file: a Crossing, and then the file's names.
+//
+// Every file has an entry, even one with a single name, since it may be given another next week.
+// A ledger is never changed in place. A Revision reads it once, in order, and writes the next one.
+import bytes { Bytes }
+import io
+import system
+import ./identity { Crossing }
+import ./records
+
+// Tells one store from another. A device number can't, since a reboot or a remount may change it.
+pub data StoreId { inode: Int, born: Int? }
+
+// `projects` are those that have crossed, with the latest last.
+pub data Header { store: StoreId, projects: List<Text> }
+
+Header is Bytes { is_saved = true }
+
+data SavedCrossing { crossing: Crossing }
+
+SavedCrossing is Bytes { is_saved = true }
+
+pub fn read_header(ledger: io.File) -> Header {
+  reader = records.Reader(ledger)
+  bytes.try_decode<Header>(reader.value()) else fail reader.damaged()
+}
+
+fn start(take file: io.File, header: Header) -> records.Writer {
+  var out = records.Writer(file)
+  out.add(0, bytes.encode(header))
+  out.end_run()
+  out
+}
+
+// Writes a ledger with no entries to `file`, and gives the file back.
+pub fn write_empty(take file: io.File, header: Header) -> io.File { start(file, header).finish() }
+
+// Copies a ledger's entries to a new file, and stops at those that the caller asks for.
+pub type Revision {
+  old_entries: records.Reader,
+  out: records.Writer,
+  unwritten: Size,     // where the first old entry that's neither copied nor replaced begins
+  inode: Int? = none,  // the number that was last asked for
+}
+
+pub fn Revision.new(ledger: io.File, take draft: io.File, header: Header) -> Revision {
+  var old_entries = records.Reader(ledger)
+  old_entries.next_run()
+  unwritten = old_entries.position
+  Revision { old_entries, out: start(draft, header), unwritten }
+}
+
+// Moves to this number's entry, and returns what it says, if there is one.
+pub fn Revision.find(edit self, inode: Int) -> Crossing? {
+  require @inode is none or (@inode is some(last) and last < inode)
+
+  @copy_entries_before(inode)
+  @inode = inode
+  if @old_entries.key != inode { return none }
+  saved = bytes.try_decode<SavedCrossing>(@old_entries.value()) else fail @old_entries.damaged()
+  saved.crossing
+}
+
+fn Revision.copy_entries_before(edit self, end: Int?) {
+  @old_entries.seek(@unwritten)
+  while @old_entries.key is some(key) and (end is none or (end is some(inode) and key < inode)) {
+    @out.add(key, @old_entries.value())
+    @old_entries.advance()
+  }
+
+  @unwritten = @old_entries.position
+}
+
+// Moves to the first name in the entry that was asked for, and returns its inode number.
+fn Revision.rewind_to_names(edit self) -> Int {
+  inode = @inode else panic("an entry has to be found first")
+  @old_entries.seek(@unwritten)
+  if @old_entries.key == inode { @old_entries.advance() }
+  inode
+}
+
+// Calls `visit` with each name in the entry that was found, until that's replaced.
+pub fn Revision.each_old_name<E>(edit self, visit: fn(Str) fails E) {
+  inode = @rewind_to_names()
+  @old_entries.each_with_key(inode, name => visit(system.decode_file_name(name)))
+}
+
+// Starts a new entry for the number that was asked for, with those of its old names that `keeps`
+// accepts.
+pub fn Revision.replace(edit self, crossing: Crossing, keeps: fn(Str) -> Bool) {
+  inode = @rewind_to_names()
+  @out.add(inode, bytes.encode(SavedCrossing { crossing }))
+  @old_entries.each_with_key(inode, name => {
+    if keeps(system.decode_file_name(name)) { @out.add(inode, name) }
+  })
+
+  @unwritten = @old_entries.position
+}
+
+// Adds a name to the entry that `replace` started.
+pub fn Revision.add_name(edit self, path: Str) {
+  @out.add(@inode else panic("an entry has to be started first"), system.raw_name_bytes(path))
+}
+
+// Copies the remaining entries, and returns the new ledger, which isn't synced.
+pub fn Revision.finish(take self) -> io.File {
+  @copy_entries_before(none)
+  (take @out).finish()
+}

@@ -1,0 +1,48 @@
+import io
+import system { FakeDisk, FileTime }
+import ./identity { Crossing, Stamp }
+
+with Fs, Disk, FileInfo, FileControl = FakeDisk.new()
+
+fn header(night: Int) -> Header {
+  Header { store: StoreId { inode: 2, born: none }, projects: ["project {night}"] }
+}
+
+fn crossing(inode: Int, night: Int) -> Crossing {
+  time = FileTime.from_seconds(night)
+  stamp = Stamp { kind: :file, inode, born: night, size: 1, modified: time, changed: time }
+  Crossing { source: stamp, destination: stamp, is_settled: true }
+}
+
+// What one night does with one inode number.
+type Step = pass_over | look | add_name | start_again
+
+test "a ledger matches a map, night after night" (nights: List<[Step; 4]>) {
+  var file = write_empty(io.create_new("first", none), header(-1))
+  var model = Map<Int, (Crossing, List<Text>)>()
+
+  // The last night looks at every entry.
+  all_nights = nights + [[Step.look; 4]]
+  for night, steps in all_nights {
+    expect read_header(file) == header(night - 1)
+    var revision = Revision(file, io.create_new("night {night}", none), header(night))
+    for index, step in steps {
+      inode = index - 1
+      if step is :pass_over { continue }
+      expect revision.find(inode) == model.get(inode)?.0
+
+      var names = List<Text>()
+      revision.each_old_name(name => names.push(name))
+      expect names == (model.get(inode)?.1 else [])
+      if step is :look { continue }
+
+      revision.replace(crossing(inode, night), _ => step is :add_name)
+      if step is :start_again { names.clear() }
+      name = system.decode_file_name(concat(["{night}/", [0xff]]))
+      revision.add_name(name)
+      model[inode] = (crossing(inode, night), names + [name])
+    }
+
+    file = revision.finish()
+  }
+}
