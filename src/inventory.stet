@@ -3,6 +3,7 @@
 import bytes { Bytes }
 import io
 import unix { Metadata }
+import ./node { Node }
 import ./records
 import ./sorter { Sorter }
 
@@ -41,6 +42,14 @@ pub fn Groups.next(edit self) -> Int? {
 pub fn Groups.first_name(edit self) -> Name {
   @reader.seek(@start)
   bytes.try_decode<Name>(@reader.value()) else fail @reader.damaged()
+}
+
+// Opens the group's file by its first name. Fails if that no longer has the group's inode number.
+pub fn Groups.open_first(edit self, source: io.Folder) -> Node {
+  path = @first_name().path
+  file = node.open(source, path) else fail source.error(path, :changed)
+  if file.stamp.inode != @inode { fail source.error(path, :changed) }
+  file
 }
 
 // Calls `visit` with each name in the group, in the order that they were added.

@@ -45,6 +45,8 @@ pub type Revision {
 }
 
 pub fn Revision.new(ledger: io.File, take draft: io.File, header: Header) -> Revision {
+  from ledger
+
   var old_entries = records.Reader(ledger)
   old_entries.next_run()
   unwritten = old_entries.position

@@ -2,14 +2,15 @@ import cli
 import io
 import settings
 import ./migration { Migration }
-import ./report
-import ./survey { Survey }
+import ./night
 
 // Migrates a hard-linked store one project at a time, and keeps its link groups whole.
 type Command =
   | plan(source: cli.File, destination: cli.File, Options)  // print what each project would add
+  | run(source: cli.File, destination: cli.File, Options)   // print that, and copy the projects
 
 data Options {
+  loose: Bool,  // go on where an owner, a mode or an attribute can't be kept
   memory: ByteCount = ByteCount { bytes: 16 << 20 },  // memory to sort in, at least 64K
 } where memory.bytes >= 64 << 10, "--memory has to be at least 64K"
 
@@ -28,27 +29,22 @@ ByteCount is Shown, FromText {
   }
 }
 
-// Returns false if a project is held.
-fn plan(migration: Migration) -> Bool {
-  survey = Survey.of(migration, migration.projects())
-  var ready = Set<Int>()
-  for index, project in survey.projects {
-    if not project.is_held { ready.add(index) }
+fn carry_out(command: Command) -> night.Outcome {
+  (source, destination, options) = match command {
+    :plan(source, destination, options) => (source, destination, options)
+    :run(source, destination, options) => (source, destination, options)
   }
 
-  added = survey.tally(Set()).extra
-  io.write_stdout(report.remaining(survey.projects, added, survey.tally(ready).total))
-  ready.size == survey.projects.size
+  var migration = Migration.open(source.path(), destination.path(), options.memory.bytes)
+  request = night.Request { fidelity: if options.loose { :loose } else { :exact } }
+  night.work(edit migration, request, is_dry_run: command is :plan(_, _, _))
 }
 
 fn main() -> u8 {
   command = cli.read<Command>("ferry") catch e { return cli.report(e) }
-  :plan(source, destination, options) = command
-  is_complete = plan(
-    Migration.open(source.path(), destination.path(), options.memory.bytes)
-  ) catch e {
-    return io.report(2, "ferry: {e}")
+  outcome = carry_out(command) catch e { return io.report(2, "ferry: {e}") }
+  match outcome {
+    :as_asked => 0
+    :needs_attention => 1
   }
-
-  if is_complete { 0 } else { 1 }
 }

@@ -1,11 +1,30 @@
-// The two ends of a migration, and the folder at the destination where its state is kept.
+// The two ends of a migration, and the state that's kept at the destination.
+//
+// A project is built under `staging_name`, and arrives in three durable steps:
+// 1. The draft of the ledger that lists it becomes the next ledger.
+// 2. The staged project gets its real name. This is the step that decides.
+// 3. The next ledger becomes the ledger.
+// A run that finds a next ledger takes the third step if the second was taken, and else undoes the
+// first.
 import error
+import file_details
 import io
+import ./ledger { Header, Revision, StoreId }
+import ./node
+import ./records
+import ./walk
 
 const state_name = ".ferry"
 
+// This is beside the projects, because only root can move a read-only folder to another parent.
+pub const staging_name = ".ferry-partial"
+
 // Names at the top of a store that aren't projects.
-const reserved_names: List<Text> = [state_name, "lost+found"]
+const reserved_names: List<Text> = [state_name, staging_name, "lost+found"]
+
+const ledger_name = "ledger"
+const next_ledger_name = "ledger.next"
+const draft_name = "ledger.draft"
 
 // Only one run at a time has a Migration for a destination.
 pub type Migration {
@@ -13,6 +32,9 @@ pub type Migration {
   pub readonly destination: io.Folder,
   pub readonly state: io.Folder,
   pub readonly memory: Size,
+  store: StoreId,
+  crossed: List<Text>,
+  ledger: io.File,
   lock: io.File,
 }
 
@@ -32,11 +54,128 @@ pub fn Migration.open(source_path: Path, destination_path: Path, memory: Size) -
     fail error.other("another run is using this destination")
   }
 
-  state.remove("scratch", durable: false)
-  Migration { source, destination, state, memory, lock }
+  recover(destination, state)
+
+  store = identify(source)
+  if not state.exists(ledger_name) {
+    install(
+      state,
+      ledger.write_empty(new_draft(state), Header { store, projects: [] }),
+      ledger_name,
+    )
+  }
+
+  file = state.open(ledger_name)
+  header = ledger.read_header(file)
+  migration = Migration {
+    source,
+    destination,
+    state,
+    memory,
+    store,
+    crossed: header.projects,
+    ledger: file,
+    lock,
+  }
+
+  migration.check_ledger_applies(header.store)
+  migration
+}
+
+fn identify(source: io.Folder) -> StoreId {
+  born = node.birth_time(source.handle) catch reason { fail source.error("", reason) }
+  StoreId { inode: file_details.metadata_of(source).inode, born }
+}
+
+// With the wrong ledger or a lost one, every shared file would quietly cross a second time.
+fn Migration.check_ledger_applies(self, recorded: StoreId) {
+  if @crossed.is_empty() {
+    for project in @projects() {
+      if @destination.exists(project) {
+        fail error.other(
+          "the destination already has {project}, and no ledger that says how it got there"
+        )
+      }
+    }
+
+    return
+  }
+
+  is_younger = recorded.born is some(first) and @store.born is some(second) and first != second
+  if recorded.inode != @store.inode or is_younger {
+    fail error.other("the destination's ledger is for another source")
+  }
 }
 
 // Returns the names at the top of the source, sorted.
 pub fn Migration.projects(self) -> List<Text> {
   @source.list_names().filter(name => not reserved_names.has(name))
+}
+
+pub fn Migration.has_crossed(self, project: Str) -> Bool { @crossed.has(project) }
+
+fn new_draft(state: io.Folder) -> io.File { state.create_new(draft_name, none, mode: 0o600) }
+
+fn install(state: io.Folder, draft: io.File, name: Str) {
+  draft.sync()
+  state.rename(draft_name, name)
+}
+
+fn Migration.crossed_with(self, project: Str) -> List<Text> {
+  @crossed.filter(name => name != project) + [Text(project)]
+}
+
+// Starts the ledger that will apply once `project` has arrived.
+pub fn Migration.revise_for(self, project: Str) -> Revision {
+  Revision(@ledger, new_draft(@state), Header { store: @store, projects: @crossed_with(project) })
+}
+
+// Puts the staged project in place, with the ledger from `revise_for`. If this fails, only the next
+// run can tell whether the project arrived.
+pub fn Migration.publish(edit self, project: Str, take draft: io.File) {
+  if @destination.stat(staging_name)?.kind == :folder { @destination.sync_tree(staging_name) }
+  install(@state, draft, next_ledger_name)
+  @destination.rename_new(staging_name, project)
+  @state.rename(next_ledger_name, ledger_name)
+
+  @crossed = @crossed_with(project)
+  @ledger = @state.open(ledger_name)
+}
+
+// Removes what was built for a project that won't be published.
+pub fn Migration.discard_work(self) { remove_unfinished(@destination, @state) }
+
+fn recover(destination: io.Folder, state: io.Folder) {
+  // An earlier run may have ended between a rename and its sync.
+  destination.sync()
+  state.sync()
+
+  if state.exists(next_ledger_name) {
+    next = ledger.read_header(state.open(next_ledger_name))
+    if next.projects.last() is some(project) and has_arrived(destination, project) {
+      state.rename(next_ledger_name, ledger_name)
+    } else {
+      state.remove(next_ledger_name)
+    }
+  }
+
+  remove_unfinished(destination, state)
+}
+
+// On NFS a file is renamed by a link and an unlink, so for a moment it has both names.
+fn has_arrived(destination: io.Folder, project: Str) -> Bool {
+  arrived = destination.stat(project) else return false
+  staged = destination.stat(staging_name) else return true
+  staged.is_same_file(arrived)
+}
+
+fn remove_unfinished(destination: io.Folder, state: io.Folder) {
+  state.remove(draft_name, durable: false)
+  state.remove(records.scratch_name, durable: false)
+  if not destination.exists(staging_name) { return }
+
+  walk.walk(destination, staging_name, (found, path, _) => match found {
+    :folder => file_details.set_metadata(destination, path, mode: 0o700)  // It may be read-only.
+    :folder_end | :leaf(_) | :special => destination.remove(path, durable: false)
+  })
 }

@@ -20,10 +20,13 @@ pub Damaged is Shown {
   fn text(self) -> LogLine { "{@file} is damaged" }
 }
 
+// A scratch file has this name for a moment, so a kill can leave it behind.
+pub const scratch_name = "scratch"
+
 // Returns an empty file with no name, so that nothing is left of it when the program ends.
 pub fn scratch_file(folder: io.Folder) -> io.File {
-  file = folder.create_new("scratch", none, mode: 0o600)
-  folder.remove("scratch", durable: false)
+  file = folder.create_new(scratch_name, none, mode: 0o600)
+  folder.remove(scratch_name, durable: false)
   file
 }
 

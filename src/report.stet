@@ -1,6 +1,7 @@
 // The words and tables that the operator reads.
 import printf
 import ./survey { Project }
+import ./transfer { Counts }
 
 // A project's name, made safe for a terminal.
 pub fn shown(name: Str) -> Text { printf.replace_control_chars(name) }
@@ -29,4 +30,11 @@ pub fn remaining(projects: [Project], added: [Int], together: Int) -> Text {
 
   ready = projects.count(project => not project.is_held)
   text + "Ready: {ready.with_noun("project", "projects")}, adding {size(together)}\n"
+}
+
+pub fn copied(project: Str, counts: Counts) -> Text {
+  var text = "Copied {shown(project)}: added {size(counts.added_bytes)}"
+  text.add(" in {counts.copied.with_noun("file", "files")}")
+  if counts.inexact > 0 { text.add("; {counts.inexact} without all their metadata") }
+  text + "\n"
 }

@@ -25,6 +25,12 @@ fn hold(edit project: Project, reason: LogLine) {
 
 pub fn Survey.of(migration: Migration, remaining: [Text]) -> Survey {
   var projects = remaining.map(name => Project { name })
+  for edit project in projects {
+    if migration.destination.exists(project.name) {
+      hold(edit project, "something else has its name at the destination")
+    }
+  }
+
   names = list_names(migration, edit projects)
 
   var groups = Groups(names), shares = ShareWriter(migration), store_size = 0

@@ -1,0 +1,124 @@
+// Builds the copy of one project under the staging name, and the ledger that goes with it.
+import bytes { Bytes }
+import file_details
+import io
+import system { FileTime }
+import ./copying { Fidelity }
+import ./identity { Crossing }
+import ./inventory { Groups }
+import ./ledger { Revision }
+import ./migration { Migration, staging_name }
+import ./node { Node }
+import ./records
+import ./sorter { Sorter }
+import ./walk
+
+// Each of these counts a file once, however many names it has.
+pub data Counts {
+  copied: Int = 0,
+  added_bytes: Int = 0,
+  inexact: Int = 0,  // files and folders that lack some of their metadata
+}
+
+pub type Staged { pub counts: Counts, pub ledger: io.File }
+
+// A folder as it was before its names were read.
+data WalkedFolder { path: Text, inode: Int, changed: FileTime }
+
+WalkedFolder is Bytes
+
+type Transfer {
+  migration: read Migration,
+  project: Str,
+  fidelity: Fidelity,
+  counts: Counts = Counts {},
+}
+
+pub fn stage(migration: Migration, project: Str, fidelity: Fidelity) -> Staged {
+  var transfer = Transfer { migration, project, fidelity }
+  (names, folders) = transfer.make_folders()
+
+  var groups = Groups(names), revision = migration.revise_for(project)
+  while groups.next() is some(inode) { transfer.bring_file(inode, edit groups, edit revision) }
+
+  transfer.finish_folders(folders)
+  Staged { counts: transfer.counts, ledger: revision.finish() }
+}
+
+fn Transfer.staged_path(self, path: Str) -> Text {
+  "{staging_name}{path.strip_prefix(@project) else panic("the walk stays in the project")}"
+}
+
+// Walks the project and makes its folders. Returns its other names, sorted by inode number, and its
+// folders, each after those that are in it.
+fn Transfer.make_folders(self) -> (io.File, io.File) {
+  var names = Sorter(@migration.state, @migration.memory)
+  var folders = records.Writer(records.scratch_file(@migration.state))
+  walk.walk(@migration.source, @project, (found, path, metadata) => match found {
+    :folder => copying.make_private_folder(@migration.destination, @staged_path(path))
+    :folder_end => {
+      folder = WalkedFolder { path, inode: metadata.inode, changed: metadata.changed }
+      folders.add(0, bytes.encode(folder))
+    }
+    :leaf(_) => inventory.add(edit names, 0, path, metadata)
+    :special => Log.line("ferry: left out {path}, which is a socket or a device")
+  })
+
+  (names.finish(), folders.finish())
+}
+
+// Makes all the names that the project has for one file.
+fn Transfer.bring_file(edit self, inode: Int, edit groups: Groups, edit revision: Revision) {
+  source = @migration.source
+  destination = @migration.destination
+  original = groups.open_first(source)
+  is_settled = original.stamp.is_settled(Clock.now())
+  first_path = @staged_path(original.path)
+
+  _ = revision.find(inode)
+  @copy_across(original, first_path)
+
+  groups.each_name(name => if name.path != original.path {
+    // Since the walk, the name may have gone to another file.
+    if not original.is_at(source, name.path) { fail source.error(name.path, :changed) }
+    file_details.make_hard_link_in(destination, first_path, @staged_path(name.path))
+  })
+
+  original.check_unchanged(source)
+
+  // Each link changes the copy's stamp, so it's taken last.
+  made = node.open(destination, first_path) else fail destination.error(first_path, :changed)
+  revision.replace(
+    Crossing { source: original.stamp, destination: made.stamp, is_settled },
+    _ => false,
+  )
+  groups.each_name(name => revision.add_name(name.path))
+}
+
+fn Transfer.copy_across(edit self, original: Node, path: Str) {
+  if not copying.copy_node(original, @migration.destination, path, @fidelity) {
+    @counts.inexact += 1
+  }
+
+  @counts.copied += 1
+  @counts.added_bytes += inventory.counted_size(original.metadata)
+}
+
+// Gives the folders their metadata, which has to wait until nothing more will be put in them.
+fn Transfer.finish_folders(edit self, folders: io.File) {
+  var reader = records.Reader(folders)
+  while reader.key is not none {
+    walked = bytes.try_decode<WalkedFolder>(reader.value()) else fail reader.damaged()
+    from = copying.open_folder(@migration.source, walked.path)
+    metadata = file_details.metadata_of(from)
+
+    // If names came or went since the walk, the copy may lack some.
+    if metadata.inode != walked.inode or metadata.changed != walked.changed {
+      fail from.error(:changed)
+    }
+
+    to = copying.open_folder(@migration.destination, @staged_path(walked.path))
+    if not copying.copy_metadata(from, metadata, to, @fidelity) { @counts.inexact += 1 }
+    reader.advance()
+  }
+}
