@@ -1,6 +1,7 @@
 import cli
 import io
 import settings
+import ./matching { Policy }
 import ./migration { Migration }
 import ./night
 
@@ -10,6 +11,7 @@ type Command =
   | run(source: cli.File, destination: cli.File, Options)   // print that, and copy the projects
 
 data Options {
+  split: Bool,  // copy a file again if its earlier copy now differs
   loose: Bool,  // go on where an owner, a mode or an attribute can't be kept
   memory: ByteCount = ByteCount { bytes: 16 << 20 },  // memory to sort in, at least 64K
 } where memory.bytes >= 64 << 10, "--memory has to be at least 64K"
@@ -36,7 +38,12 @@ fn carry_out(command: Command) -> night.Outcome {
   }
 
   var migration = Migration.open(source.path(), destination.path(), options.memory.bytes)
-  request = night.Request { fidelity: if options.loose { :loose } else { :exact } }
+  policy = Policy {
+    fidelity: if options.loose { :loose } else { :exact },
+    may_split: options.split,
+  }
+
+  request = night.Request { policy }
   night.work(edit migration, request, is_dry_run: command is :plan(_, _, _))
 }
 

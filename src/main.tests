@@ -2,7 +2,7 @@
 import file_details
 import io
 import unix
-import server/scenarios { CommandResult, read_file, run_command, write_file }
+import server/scenarios { CommandResult, run_command, wait, write_file }
 
 fn link(from: Path, to: Path) { file_details.make_hard_link(from, to) }
 
@@ -78,11 +78,11 @@ test "a run copies each project once, with its links and its read-only folders" 
     write_file("old/readme", "hello")
     file_details.chmod("old/beta/data", 0o555)
     file_details.chmod("old/beta", 0o550)
-    expect succeed("run old new").contains("Copied alpha: added 1,003 bytes in 2 files\n")
+    expect succeed("run old new").contains("Copied alpha: added 1,003 bytes in 2 files,")
 
     expect io.list_names("new") == [".ferry", "alpha", "beta", "gamma", "readme"]
     expect io.list_names("new/.ferry") == ["ledger", "lock"]
-    expect read_file("new/readme") == "hello"
+    expect io.read_text("new/readme") == "hello"
     expect is_shared("new/beta/data/ref", "new/beta/ref again")
     expect (stat("new/beta").mode, stat("new/beta/data").mode) == (0o550, 0o555)
     expect stat("new/beta").modified == stat("old/beta").modified
@@ -108,7 +108,7 @@ test "a name that's taken at the destination is left alone" with scenarios {
     result = run_command("run old new")
     expect result.exit_code == 1
     expect result.stderr == "ferry: delta is held: something else has its name at the destination\n"
-    expect read_file("new/delta/a") == "ours"
+    expect io.read_text("new/delta/a") == "ours"
   })
 }
 
@@ -121,5 +121,110 @@ test "a ledger that's lost, damaged or for another source stops the migration" w
     expect_refusal("run old new", "is damaged")
     io.remove_tree("new/.ferry")
     expect_refusal("run old new", "already has alpha, and no ledger")
+  })
+}
+
+// The whole store has crossed, and a week later a new project shares alpha's reference.
+fn with_newcomer(scene: fn()) {
+  with_store(() => {
+    wait(1m)
+    _ = succeed("run old new")
+    wait(7 * 24h)
+    io.make_folders("old/delta")
+    link("old/alpha/ref", "old/delta/ref")
+    wait(1m)
+    scene()
+  })
+}
+
+fn overwrite(path: Path, text: Str) { io.open_to_write(path).write_at(0, text) }
+
+test "a file is shared with copies from earlier nights, even if it had one name then"
+    with scenarios {
+  with_newcomer(() => {
+    link("old/alpha/notes", "old/delta/notes")
+    expect succeed("plan old new").contains("   0             1003  delta\n")
+    expect succeed("run old new")
+      .ends_with("added 0 bytes in 0 files, and linked 2 to earlier copies\n")
+    expect is_shared("new/alpha/ref", "new/delta/ref") and stat("new/delta/ref").links == 4
+    expect is_shared("new/alpha/notes", "new/delta/notes")
+  })
+}
+
+test "a file is still shared once the projects that crossed are gone from the source"
+    with scenarios {
+  with_newcomer(() => {
+    for project in ["alpha", "beta", "gamma"] { io.remove_tree("old/{project}") }
+    _ = succeed("run old new")
+    expect is_shared("new/alpha/ref", "new/delta/ref")
+  })
+}
+
+test "any name that's left at the destination will do" with scenarios {
+  with_newcomer(() => {
+    io.save("new/alpha/ref", "something else")
+    io.remove_tree("new/beta/data")
+    _ = succeed("run old new")
+    expect is_shared("new/beta/ref again", "new/delta/ref")
+  })
+}
+
+test "a file whose copy is gone crosses again" with scenarios {
+  with_newcomer(() => {
+    for project in ["alpha", "beta"] { io.remove_tree("new/{project}") }
+    expect succeed("run old new").ends_with("; 1 crossed a second time\n")
+    expect io.read_text("new/delta/ref") == "r".repeat(1000)
+  })
+}
+
+test "an edit at either end holds the project, even if it keeps the size and time" with scenarios {
+  with_newcomer(() => {
+    edited: Path = if each(true, false) { "old/alpha/ref" } else { "new/alpha/ref" }
+    before = stat(edited)
+    overwrite(edited, "X")
+    file_details.set_times(edited, before.modified, before.accessed)
+    earlier = io.read_text("new/alpha/ref")
+
+    result = run_command("run old new")
+    expect result.exit_code == 1 and not io.exists("new/delta")
+    expect result.stderr.starts_with("ferry: delta is held: ")
+    expect result.stderr.ends_with("now have different contents\n")
+
+    expect succeed("run old new --split").contains("added 1,000 bytes")
+    expect io.read_text("new/delta/ref") == io.read_text("old/delta/ref")
+    expect io.read_text("new/alpha/ref") == earlier
+  })
+}
+
+test "a group stays whole once its copy has been given the same edit" with scenarios {
+  with_newcomer(() => {
+    overwrite("old/alpha/ref", "X")
+    overwrite("new/alpha/ref", "X")
+    _ = succeed("run old new")
+    expect is_shared("new/alpha/ref", "new/delta/ref")
+  })
+}
+
+test "other permissions hold the project, unless --loose accepts them" with scenarios {
+  with_newcomer(() => {
+    file_details.chmod("old/alpha/ref", 0o600)
+    _ = succeed("plan old new --loose")
+    expect run_command("run old new").stderr.ends_with("different owners or permissions\n")
+    expect succeed("run old new --loose").ends_with("; 1 without all their metadata\n")
+    expect is_shared("new/alpha/ref", "new/delta/ref")
+  })
+}
+
+test "a plan remembers what it has read, and still notices a later edit" with scenarios {
+  with_newcomer(() => {
+    first = io.read("new/.ferry/ledger")
+    _ = succeed("plan old new")
+    second = io.read("new/.ferry/ledger")
+    _ = succeed("plan old new")
+    expect first != second and io.read("new/.ferry/ledger") == second
+
+    wait(1m)
+    overwrite("new/alpha/ref", "X")
+    expect run_command("run old new").exit_code == 1
   })
 }

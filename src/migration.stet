@@ -125,6 +125,17 @@ fn Migration.crossed_with(self, project: Str) -> List<Text> {
   @crossed.filter(name => name != project) + [Text(project)]
 }
 
+// Starts a ledger that lists the same projects.
+pub fn Migration.revise(self) -> Revision {
+  Revision(@ledger, new_draft(@state), Header { store: @store, projects: @crossed })
+}
+
+// Puts the ledger from `revise` in place.
+pub fn Migration.replace_ledger(edit self, take draft: io.File) {
+  install(@state, draft, ledger_name)
+  @ledger = @state.open(ledger_name)
+}
+
 // Starts the ledger that will apply once `project` has arrived.
 pub fn Migration.revise_for(self, project: Str) -> Revision {
   Revision(@ledger, new_draft(@state), Header { store: @store, projects: @crossed_with(project) })
@@ -142,7 +153,7 @@ pub fn Migration.publish(edit self, project: Str, take draft: io.File) {
   @ledger = @state.open(ledger_name)
 }
 
-// Removes what was built for a project that won't be published.
+// Removes the draft of a ledger, and what was built for a project that won't be published.
 pub fn Migration.discard_work(self) { remove_unfinished(@destination, @state) }
 
 fn recover(destination: io.Folder, state: io.Folder) {

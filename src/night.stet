@@ -1,18 +1,18 @@
 // One night's work: size the remaining projects, and copy an installment of them.
 import io
-import ./copying { Fidelity }
+import ./matching { Policy }
 import ./migration { Migration }
 import ./report
 import ./survey { Survey }
 import ./transfer
 
-pub data Request { fidelity: Fidelity }
+pub data Request { policy: Policy }
 
 pub type Outcome = as_asked | needs_attention
 
 pub fn work(edit migration: Migration, request: Request, is_dry_run: Bool) -> Outcome {
   remaining = migration.projects().filter(name => not migration.has_crossed(name))
-  survey = Survey.of(migration, remaining)
+  survey = Survey.of(edit migration, remaining, request.policy)
   var ready = Set<Int>()
   for index, project in survey.projects {
     if not project.is_held { ready.add(index) }
@@ -35,7 +35,7 @@ pub fn work(edit migration: Migration, request: Request, is_dry_run: Bool) -> Ou
 
 // Returns the bytes that the project added, or none if it wasn't copied.
 fn copy_project(edit migration: Migration, project: Str, request: Request) -> Int? {
-  staged = transfer.stage(migration, project, request.fidelity) catch e {
+  staged = transfer.stage(migration, project, request.policy) catch e {
     Log.line("ferry: {project} wasn't copied: {e}")
     migration.discard_work()
     return none

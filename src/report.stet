@@ -35,6 +35,9 @@ pub fn remaining(projects: [Project], added: [Int], together: Int) -> Text {
 pub fn copied(project: Str, counts: Counts) -> Text {
   var text = "Copied {shown(project)}: added {size(counts.added_bytes)}"
   text.add(" in {counts.copied.with_noun("file", "files")}")
+  text.add(", and linked {counts.linked} to earlier copies")
+  if counts.reused > 0 { text.add("; {counts.reused} had a reused inode number") }
+  if counts.copied_again > 0 { text.add("; {counts.copied_again} crossed a second time") }
   if counts.inexact > 0 { text.add("; {counts.inexact} without all their metadata") }
   text + "\n"
 }

@@ -3,7 +3,10 @@
 import bytes { Bytes }
 import error
 import io
+import ./identity { Crossing }
 import ./inventory { Groups }
+import ./ledger { Revision }
+import ./matching { Policy }
 import ./migration { Migration }
 import ./records
 import ./sizing { Share, Tally }
@@ -23,7 +26,7 @@ fn hold(edit project: Project, reason: LogLine) {
   project.is_held = true
 }
 
-pub fn Survey.of(migration: Migration, remaining: [Text]) -> Survey {
+pub fn Survey.of(edit migration: Migration, remaining: [Text], policy: Policy) -> Survey {
   var projects = remaining.map(name => Project { name })
   for edit project in projects {
     if migration.destination.exists(project.name) {
@@ -32,9 +35,9 @@ pub fn Survey.of(migration: Migration, remaining: [Text]) -> Survey {
   }
 
   names = list_names(migration, edit projects)
-
-  var groups = Groups(names), shares = ShareWriter(migration), store_size = 0
-  while groups.next() is not none {
+  var groups = Groups(names), revision = migration.revise(), shares = ShareWriter(migration)
+  var store_size = 0, has_learned = false
+  while groups.next() is some(inode) {
     size = groups.first_name().size
     var holders = List<Int>()
     groups.each_name(name => if holders.last() != name.project { holders.push(name.project) })
@@ -43,10 +46,51 @@ pub fn Survey.of(migration: Migration, remaining: [Text]) -> Survey {
     store_size =
       store_size.checked_add(size) else fail error.other("the store's size is over 8 EiB")
     for project in holders { projects[project].full_size += size }
-    shares.add(holders, size)
+
+    crossing = revision.find(inode) else {
+      shares.add(holders, size)
+      continue
+    }
+
+    standing = examine(migration, edit groups, edit revision, crossing, policy) catch e {
+      if e is records.Damaged(damage) { fail damage }
+      for project in holders { hold(edit projects[project], "{e}") }
+      continue
+    }
+
+    match standing {
+      :not_crossed => shares.add(holders, size)
+      :crossed => {}
+      :confirmed(fresh) => {
+        revision.replace(fresh, _ => true)
+        has_learned = true
+      }
+    }
   }
 
+  // This reads the ledger to its end, so any damage is found before a project is copied.
+  draft = revision.finish()
+  if has_learned { migration.replace_ledger(draft) } else { migration.discard_work() }
   Survey { projects, shares: shares.finish() }
+}
+
+// A file is `confirmed` if it had to be read to show that it has crossed. Its new stamps go in the
+// ledger, so that a huge file isn't read again every night.
+type Standing = not_crossed | crossed | confirmed(Crossing)
+
+fn examine(
+  migration: Migration,
+  edit groups: Groups,
+  edit revision: Revision,
+  crossing: Crossing,
+  policy: Policy,
+) -> Standing {
+  original = groups.open_first(migration.source)
+  is_settled = original.stamp.is_settled(Clock.now())
+  :link(earlier) = matching.find_copy(migration, edit revision, crossing, original, policy)
+    else return :not_crossed
+  if earlier.likeness != :alike or not is_settled { return :crossed }
+  :confirmed(Crossing { source: original.stamp, destination: earlier.node.stamp, is_settled })
 }
 
 // Returns the names in all the projects, sorted by inode number and then by project.

@@ -3,10 +3,11 @@ import bytes { Bytes }
 import file_details
 import io
 import system { FileTime }
-import ./copying { Fidelity }
-import ./identity { Crossing }
+import ./copying
+import ./identity { Crossing, Stamp }
 import ./inventory { Groups }
 import ./ledger { Revision }
+import ./matching { Policy }
 import ./migration { Migration, staging_name }
 import ./node { Node }
 import ./records
@@ -17,7 +18,10 @@ import ./walk
 pub data Counts {
   copied: Int = 0,
   added_bytes: Int = 0,
-  inexact: Int = 0,  // files and folders that lack some of their metadata
+  linked: Int = 0,        // to a copy that an earlier project brought
+  reused: Int = 0,        // of those copied, the new files with a recorded inode number
+  copied_again: Int = 0,  // of those copied, the files that had crossed before
+  inexact: Int = 0,       // files and folders that lack some of their metadata
 }
 
 pub type Staged { pub counts: Counts, pub ledger: io.File }
@@ -30,12 +34,12 @@ WalkedFolder is Bytes
 type Transfer {
   migration: read Migration,
   project: Str,
-  fidelity: Fidelity,
+  policy: Policy,
   counts: Counts = Counts {},
 }
 
-pub fn stage(migration: Migration, project: Str, fidelity: Fidelity) -> Staged {
-  var transfer = Transfer { migration, project, fidelity }
+pub fn stage(migration: Migration, project: Str, policy: Policy) -> Staged {
+  var transfer = Transfer { migration, project, policy }
   (names, folders) = transfer.make_folders()
 
   var groups = Groups(names), revision = migration.revise_for(project)
@@ -67,7 +71,7 @@ fn Transfer.make_folders(self) -> (io.File, io.File) {
   (names.finish(), folders.finish())
 }
 
-// Makes all the names that the project has for one file.
+// Makes all the names that the project has for one file, and records them.
 fn Transfer.bring_file(edit self, inode: Int, edit groups: Groups, edit revision: Revision) {
   source = @migration.source
   destination = @migration.destination
@@ -75,8 +79,12 @@ fn Transfer.bring_file(edit self, inode: Int, edit groups: Groups, edit revision
   is_settled = original.stamp.is_settled(Clock.now())
   first_path = @staged_path(original.path)
 
-  _ = revision.find(inode)
-  @copy_across(original, first_path)
+  earlier = @find_earlier_copy(inode, original, edit revision)
+  if earlier is some(target) {
+    file_details.make_hard_link_in(destination, target.path, first_path)
+  } else {
+    @copy_across(original, first_path)
+  }
 
   groups.each_name(name => if name.path != original.path {
     // Since the walk, the name may have gone to another file.
@@ -86,17 +94,41 @@ fn Transfer.bring_file(edit self, inode: Int, edit groups: Groups, edit revision
 
   original.check_unchanged(source)
 
-  // Each link changes the copy's stamp, so it's taken last.
+  // Each link changes the copy's stamp, so it's taken last. An earlier copy is among other people's
+  // files, so it may have been edited or replaced since it was judged.
   made = node.open(destination, first_path) else fail destination.error(first_path, :changed)
-  revision.replace(
-    Crossing { source: original.stamp, destination: made.stamp, is_settled },
-    _ => false,
-  )
+  if earlier is some(target)
+      and Stamp { ..made.stamp, changed: target.stamp.changed } != target.stamp {
+    fail destination.error(target.path, :changed)
+  }
+
+  crossing = Crossing { source: original.stamp, destination: made.stamp, is_settled }
+  revision.replace(crossing, path => earlier is not none and path.cut('/').0 != @project)
   groups.each_name(name => revision.add_name(name.path))
 }
 
+fn Transfer.find_earlier_copy(
+  edit self,
+  inode: Int,
+  original: Node,
+  edit revision: Revision,
+) -> Node? {
+  crossing = try revision.find(inode)
+  match take matching.find_copy(@migration, edit revision, crossing, original, @policy) {
+    :link(earlier) => {
+      @counts.linked += 1
+      if earlier.likeness == :other_permissions { @counts.inexact += 1 }
+      return take earlier.node
+    }
+    :reused => @counts.reused += 1
+    :copy_again => @counts.copied_again += 1
+  }
+
+  none
+}
+
 fn Transfer.copy_across(edit self, original: Node, path: Str) {
-  if not copying.copy_node(original, @migration.destination, path, @fidelity) {
+  if not copying.copy_node(original, @migration.destination, path, @policy.fidelity) {
     @counts.inexact += 1
   }
 
@@ -118,7 +150,7 @@ fn Transfer.finish_folders(edit self, folders: io.File) {
     }
 
     to = copying.open_folder(@migration.destination, @staged_path(walked.path))
-    if not copying.copy_metadata(from, metadata, to, @fidelity) { @counts.inexact += 1 }
+    if not copying.copy_metadata(from, metadata, to, @policy.fidelity) { @counts.inexact += 1 }
     reader.advance()
   }
 }

@@ -1,0 +1,98 @@
+// Looks for an earlier copy of a file. It gathers the evidence, and the identity module judges it.
+import ./copying { Fidelity }
+import ./identity { Crossing, Evidence, Likeness }
+import ./ledger { Revision }
+import ./migration { Migration }
+import ./node { Node }
+
+// What the operator allows.
+pub data Policy {
+  fidelity: Fidelity,
+  may_split: Bool,  // a file whose earlier copy differs gets a second one
+}
+
+pub type EarlierCopy {
+  pub node: Node,
+  pub likeness: Likeness?,  // none if there was no need to read it
+}
+
+pub type Match =
+  | link(EarlierCopy)
+  | reused      // The inode number was recorded for another file.
+  | copy_again  // Its earlier copy is gone, or differs and may be parted from.
+
+// A file should share its earlier copy, but they differ.
+pub data Conflict { source: Text, destination: Text, likeness: Likeness }
+
+pub Conflict is Shown {
+  fn text(self) -> LogLine {
+    if @likeness is :other_permissions {
+      "{@source} and its earlier copy {@destination} now have different owners or permissions"
+    } else {
+      "{@source} and its earlier copy {@destination} now have different contents"
+    }
+  }
+}
+
+// `crossing` is what `revision` has just found under the inode number of `original`.
+pub fn find_copy(
+  migration: Migration,
+  edit revision: Revision,
+  crossing: Crossing,
+  original: Node,
+  policy: Policy,
+) -> Match {
+  (found, has_old_name) = follow_old_names(migration, edit revision, crossing, original)
+  var evidence = Evidence {
+    crossing,
+    source: original.stamp,
+    destination: found?.stamp,
+    has_old_name,
+    likeness: none,
+  }
+
+  if identity.judge(evidence) is :compare {
+    evidence.likeness = node.compare(original, found else panic("only a copy is compared"))
+  }
+
+  match identity.judge(evidence) {
+    :link => {}
+    :conflict(:other_permissions) if policy.fidelity is :loose => {}
+    :conflict(_) if policy.may_split => return :copy_again
+    :conflict(likeness) => fail Conflict {
+      source: migration.source.name_of(original.path),
+      destination: migration.destination.name_of(found?.path else panic("only a copy conflicts")),
+      likeness,
+    }
+    :copy_again => return :copy_again
+    :reused => return :reused
+    :compare => panic("they have been compared")
+  }
+
+  :link(EarlierCopy {
+    node: take found else panic("only a copy is linked"),
+    likeness: evidence.likeness,
+  })
+}
+
+// Opens what the file's recorded names lead to at the destination, which is the copy that was made
+// if any name still has that. Also returns whether a name that's there leads to `original` at the
+// source.
+fn follow_old_names(
+  migration: Migration,
+  edit revision: Revision,
+  crossing: Crossing,
+  original: Node,
+) -> (Node?, Bool) {
+  var found: Node? = none, has_old_name = false
+  revision.each_old_name(path => {
+    is_found = found?.stamp.inode == crossing.destination.inode
+    if is_found and has_old_name { return }
+
+    candidate = node.open(migration.destination, path) else return
+    if original.is_at(migration.source, path) { has_old_name = true }
+    if found is none or candidate.stamp.inode == crossing.destination.inode { found = candidate }
+  })
+
+  (found, has_old_name)
+}
