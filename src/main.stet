@@ -7,17 +7,20 @@ import ./night
 
 // Migrates a hard-linked store one project at a time, and keeps its link groups whole.
 type Command =
-  | plan(source: cli.File, destination: cli.File, Options)  // print what each project would add
-  | run(source: cli.File, destination: cli.File, Options)   // print that, and copy the projects
+  // print what each remaining project would add, and what a run would copy
+  | plan(source: cli.File, destination: cli.File, projects: List<Text>, Options)
+  // print the plan, and copy that installment
+  | run(source: cli.File, destination: cli.File, projects: List<Text>, Options)
 
 data Options {
+  budget: ByteCount?,  // the most to add tonight, such as 500G
+  memory: ByteCount = ByteCount { bytes: 16 << 20 },  // the memory to sort in, at least 64K
   split: Bool,  // copy a file again if its earlier copy now differs
   loose: Bool,  // go on where an owner, a mode or an attribute can't be kept
-  memory: ByteCount = ByteCount { bytes: 16 << 20 },  // memory to sort in, at least 64K
 } where memory.bytes >= 64 << 10, "--memory has to be at least 64K"
 
 Command is cli.Cli
-Options is cli.Cli { memory as "--memory SIZE" }
+Options is cli.Cli { budget as "--budget SIZE", memory as "--memory SIZE" }
 
 data ByteCount { bytes: Size }
 
@@ -32,19 +35,22 @@ ByteCount is Shown, FromText {
 }
 
 fn carry_out(command: Command) -> night.Outcome {
-  (source, destination, options) = match command {
-    :plan(source, destination, options) => (source, destination, options)
-    :run(source, destination, options) => (source, destination, options)
+  (source, destination, projects, options) = match command {
+    :plan(source, destination, projects, options) => (source, destination, projects, options)
+    :run(source, destination, projects, options) => (source, destination, projects, options)
+  }
+
+  request = night.Request {
+    projects: projects.map(name => Text(name.trim_suffix("/"))),
+    budget: options.budget?.bytes,
+    policy: Policy {
+      fidelity: if options.loose { :loose } else { :exact },
+      may_split: options.split,
+    },
   }
 
   var migration = Migration.open(source.path(), destination.path(), options.memory.bytes)
-  policy = Policy {
-    fidelity: if options.loose { :loose } else { :exact },
-    may_split: options.split,
-  }
-
-  request = night.Request { policy }
-  night.work(edit migration, request, is_dry_run: command is :plan(_, _, _))
+  night.work(edit migration, request, is_dry_run: command is :plan(_, _, _, _))
 }
 
 fn main() -> u8 {

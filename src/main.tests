@@ -29,6 +29,10 @@ test "a plan counts each shared file once" with scenarios {
                   1200             1200  beta
                    205              205  gamma
       Ready: 3 projects, adding 1,208 bytes (1.2 KiB)
+      Tonight: 3 projects, adding 1,208 bytes (1.2 KiB)
+                  1003                   alpha
+                   200                   beta
+                     5                   gamma
 
       """
     expect run_command("plan old new") == CommandResult { stdout }
@@ -53,6 +57,8 @@ fn expect_refusal(arguments: Str, message: Str) {
 test "a wrong command line is refused" with scenarios {
   with_store(() => {
     expect_refusal("plan old nowhere", "no such file or folder")
+    expect_refusal("run old new alpha omega", "no project called omega")
+    expect_refusal("run old new --budget=-1", "must be a size")
     expect_refusal("plan old old/alpha", "overlap")
     expect_refusal("plan old/alpha old", "overlap")
     expect_refusal("plan old new --memory 1K", "at least 64K")
@@ -86,7 +92,7 @@ test "a run copies each project once, with its links and its read-only folders" 
     expect is_shared("new/beta/data/ref", "new/beta/ref again")
     expect (stat("new/beta").mode, stat("new/beta/data").mode) == (0o550, 0o555)
     expect stat("new/beta").modified == stat("old/beta").modified
-    expect succeed("run old new").ends_with("Ready: 0 projects, adding 0 bytes\n")
+    expect succeed("run old new").ends_with("Tonight: 0 projects, adding 0 bytes\n")
   })
 }
 
@@ -226,5 +232,52 @@ test "a plan remembers what it has read, and still notices a later edit" with sc
     wait(1m)
     overwrite("new/alpha/ref", "X")
     expect run_command("run old new").exit_code == 1
+  })
+}
+
+fn arrived() -> List<Text> { io.list_names("new").filter(name => name != ".ferry") }
+
+test "each night takes the projects that fit its budget" with scenarios {
+  with_store(() => {
+    expect succeed("run old new --budget 1202").contains("Tonight: 1 project, adding 1,003 bytes")
+    expect arrived() == ["alpha"]
+
+    result = run_command("run old new --budget 199")
+    expect (result.exit_code, result.stderr) == (1, "ferry: no project fits the budget\n")
+
+    expect succeed("run old new --budget 205").contains("Tonight: 2 projects, adding 205 bytes")
+    expect is_shared("new/alpha/ref", "new/beta/data/ref")
+    expect is_shared("new/beta/data/index", "new/gamma/index")
+  })
+}
+
+test "a project that's too large doesn't hold up a smaller one" with scenarios {
+  with_store(() => {
+    _ = succeed("run old new --budget 1000")
+    expect arrived() == ["gamma"]
+  })
+}
+
+test "named projects go in the order given, and a plan copies none" with scenarios {
+  with_store(() => {
+    expect succeed("plan old new gamma/ beta gamma")
+      .ends_with("205                   gamma\n            1000                   beta\n")
+    expect arrived().is_empty()
+
+    _ = succeed("run old new gamma beta")
+    expect arrived() == ["beta", "gamma"]
+    expect succeed("run old new gamma").ends_with("Tonight: 0 projects, adding 0 bytes\n")
+  })
+}
+
+test "a project that was removed from the destination is copied again only by name" with scenarios {
+  with_store(() => {
+    _ = succeed("run old new")
+    io.remove_tree("new/alpha")
+    _ = succeed("run old new")
+    expect arrived() == ["beta", "gamma"]
+
+    expect succeed("run old new alpha").contains("Copied alpha: added 3 bytes")
+    expect is_shared("new/alpha/ref", "new/beta/data/ref")
   })
 }

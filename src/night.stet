@@ -1,4 +1,5 @@
 // One night's work: size the remaining projects, and copy an installment of them.
+import error
 import io
 import ./matching { Policy }
 import ./migration { Migration }
@@ -6,12 +7,16 @@ import ./report
 import ./survey { Survey }
 import ./transfer
 
-pub data Request { policy: Policy }
+pub data Request {
+  projects: List<Text>,  // those to choose from, in order. If it's empty, all that remain
+  budget: Size?,
+  policy: Policy,
+}
 
 pub type Outcome = as_asked | needs_attention
 
 pub fn work(edit migration: Migration, request: Request, is_dry_run: Bool) -> Outcome {
-  remaining = migration.projects().filter(name => not migration.has_crossed(name))
+  remaining = remaining_projects(migration, request.projects)
   survey = Survey.of(edit migration, remaining, request.policy)
   var ready = Set<Int>()
   for index, project in survey.projects {
@@ -21,21 +26,53 @@ pub fn work(edit migration: Migration, request: Request, is_dry_run: Bool) -> Ou
   added = survey.tally(Set()).extra
   io.write_stdout(report.remaining(survey.projects, added, survey.tally(ready).total))
 
-  var outcome: Outcome = if ready.size == remaining.size { :as_asked } else { :needs_attention }
+  wanted = if request.projects.is_empty() { remaining } else { request.projects }
+  asked_for = Set.of(wanted).filter_map(name => remaining.find(name))
+  candidates = asked_for.filter(index => ready.has(index))
+  installment = survey.choose(candidates, request.budget)
+  io.write_stdout(report.installment(survey.projects, installment))
+
+  var outcome: Outcome = if candidates.size == asked_for.size {
+    :as_asked
+  } else {
+    :needs_attention
+  }
+
+  if installment.picks.is_empty() and not candidates.is_empty() {
+    Log.line("ferry: no project fits the budget")
+    outcome = :needs_attention
+  }
+
   if is_dry_run { return outcome }
 
-  for index in ready {
-    if copy_project(edit migration, remaining[index], request) is none {
+  var allowance = request.budget
+  for pick in installment.picks {
+    spent = copy_project(edit migration, remaining[pick.project], request.policy, allowance) else {
       outcome = :needs_attention
+      continue
     }
+
+    if allowance is some(left) { allowance = left - spent }
   }
 
   outcome
 }
 
+// A project that has crossed and was then removed from the destination only counts if it's named.
+fn remaining_projects(migration: Migration, named: [Text]) -> List<Text> {
+  projects = migration.projects()
+  for name in named {
+    if not projects.has(name) { fail error.other("the source has no project called {name}") }
+  }
+
+  projects.filter(name => {
+    not migration.has_crossed(name) or (named.has(name) and not migration.destination.exists(name))
+  })
+}
+
 // Returns the bytes that the project added, or none if it wasn't copied.
-fn copy_project(edit migration: Migration, project: Str, request: Request) -> Int? {
-  staged = transfer.stage(migration, project, request.policy) catch e {
+fn copy_project(edit migration: Migration, project: Str, policy: Policy, allowance: Size?) -> Int? {
+  staged = transfer.stage(migration, project, policy, allowance) catch e {
     Log.line("ferry: {project} wasn't copied: {e}")
     migration.discard_work()
     return none

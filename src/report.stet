@@ -1,6 +1,6 @@
 // The words and tables that the operator reads.
 import printf
-import ./survey { Project }
+import ./survey { Installment, Project }
 import ./transfer { Counts }
 
 // A project's name, made safe for a terminal.
@@ -30,6 +30,16 @@ pub fn remaining(projects: [Project], added: [Int], together: Int) -> Text {
 
   ready = projects.count(project => not project.is_held)
   text + "Ready: {ready.with_noun("project", "projects")}, adding {size(together)}\n"
+}
+
+pub fn installment(projects: [Project], chosen: Installment) -> Text {
+  var text =
+    "Tonight: {chosen.picks.size.with_noun("project", "projects")}, adding {size(chosen.size)}\n"
+  for pick in chosen.picks {
+    text.add(row("{pick.adds}", "", projects[pick.project].name))
+  }
+
+  text
 }
 
 pub fn copied(project: Str, counts: Counts) -> Text {

@@ -126,6 +126,23 @@ pub fn Survey.tally(self, installment: Set<Int>) -> Tally {
   tally
 }
 
+// `adds` is what the project adds after those that come before it in the installment.
+pub data Pick { project: Int, adds: Int }
+pub data Installment { picks: List<Pick>, size: Int }
+
+// Takes each candidate in turn that still fits the budget. One that's passed over can't fit later,
+// since an installment never gets smaller by gaining a project.
+pub fn Survey.choose(self, candidates: [Int], budget: Size?) -> Installment {
+  var picks = List<Pick>(), tally = @tally(Set())
+  for project in candidates {
+    if budget is some(limit) and not tally.has_room_for(project, limit) { continue }
+    picks.push(Pick { project, adds: tally.extra[project] })
+    tally = @tally(Set.of(picks.map(pick => pick.project)))
+  }
+
+  Installment { picks, size: tally.total }
+}
+
 // Writes the shares to disk. They're read once for each project that joins an installment, so the
 // files that have the same holders are added together first, as far as memory allows.
 type ShareWriter {

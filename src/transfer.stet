@@ -1,5 +1,6 @@
 // Builds the copy of one project under the staging name, and the ledger that goes with it.
 import bytes { Bytes }
+import error
 import file_details
 import io
 import system { FileTime }
@@ -35,11 +36,12 @@ type Transfer {
   migration: read Migration,
   project: Str,
   policy: Policy,
+  allowance: Size?,  // the most that it may add
   counts: Counts = Counts {},
 }
 
-pub fn stage(migration: Migration, project: Str, policy: Policy) -> Staged {
-  var transfer = Transfer { migration, project, policy }
+pub fn stage(migration: Migration, project: Str, policy: Policy, allowance: Size?) -> Staged {
+  var transfer = Transfer { migration, project, policy, allowance }
   (names, folders) = transfer.make_folders()
 
   var groups = Groups(names), revision = migration.revise_for(project)
@@ -128,12 +130,17 @@ fn Transfer.find_earlier_copy(
 }
 
 fn Transfer.copy_across(edit self, original: Node, path: Str) {
+  size = inventory.counted_size(original.metadata)
+  if @allowance is some(limit) and size > limit - @counts.added_bytes {
+    fail error.other("it has grown since it was sized, and no longer fits the budget")
+  }
+
   if not copying.copy_node(original, @migration.destination, path, @policy.fidelity) {
     @counts.inexact += 1
   }
 
   @counts.copied += 1
-  @counts.added_bytes += inventory.counted_size(original.metadata)
+  @counts.added_bytes += size
 }
 
 // Gives the folders their metadata, which has to wait until nothing more will be put in them.
