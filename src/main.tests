@@ -281,3 +281,123 @@ test "a project that was removed from the destination is copied again only by na
     expect is_shared("new/alpha/ref", "new/beta/data/ref")
   })
 }
+
+// A model of the spec, in which a file is the number of the step that made it.
+type Project = a | b | c
+type Slot = x | y
+data Place { project: Project, slot: Slot }
+
+type Step =
+  | create(Place, size: u8)
+  | link(from: Place, to: Place)
+  | remove(Place)
+  | copy_project(Project)
+  | night(budget: u8)
+
+type Steps = List<Step> where it.size <= 20
+
+type Model {
+  source: Map<Place, Int> = Map(),
+  destination: Map<Place, Int> = Map(),
+  contents: Map<Int, Text> = Map(),
+  crossed: List<Project> = [],
+}
+
+fn Place.below(self, top: Path) -> Path { "{top}/{@project.name}/{@slot.name}" }
+
+fn Model.added_by(self, projects: [Project]) -> Int {
+  var total = 0
+  for file, text in @contents {
+    is_needed = @source.any((place, there) => there == file and projects.has(place.project))
+    if is_needed and not @destination.values().has(file) { total += text.size }
+  }
+
+  total
+}
+
+fn Model.remove(edit self, place: Place) {
+  io.remove(place.below("old"))
+  _ = @source.swap_remove(place)
+}
+
+// Runs a night, and checks the sizes that it prints.
+fn Model.run_night(edit self, arguments: Str, candidates: [Project], budget: Int) {
+  var tonight = List<Project>()
+  for project in candidates {
+    if not @crossed.has(project) and @added_by(tonight + [project]) <= budget {
+      tonight.push(project)
+    }
+  }
+
+  result = run_command("run old new {arguments}")
+  is_stuck = tonight.is_empty() and not candidates.all(project => @crossed.has(project))
+  expect result.exit_code == if is_stuck { 1 } else { 0 }
+
+  lines = result.stdout.lines().map(line => line.words().list())
+  for index, project in Project.all.filter(project => not @crossed.has(project)) {
+    expect (lines[1 + index][0], lines[1 + index][2]) == ("{@added_by([project])}", project.name)
+  }
+
+  expect lines.any(words => words[0] == "Tonight:" and words[4] == "{@added_by(tonight)}")
+  copied = lines.filter(words => words[0] == "Copied").map(words => words[3].to_int() else -1)
+  expect copied.size == tonight.size and copied.sum() == @added_by(tonight)
+
+  @crossed.extend(tonight)
+  for place, file in @source {
+    if tonight.has(place.project) { @destination[place] = file }
+  }
+}
+
+fn Model.take_step(edit self, step: Step) {
+  match step {
+    :create(place, size) => {
+      @remove(place)
+      file = @contents.size
+      text = "{file}".pad_end(Int(size) % 100)
+      io.save(place.below("old"), text)
+      @contents[file] = text
+      @source[place] = file
+    }
+    :link(from, to) => if from != to and @source.get(from) is some(file) {
+      @remove(to)
+      link(from.below("old"), to.below("old"))
+      @source[to] = file
+    }
+    :remove(place) => @remove(place)
+    :copy_project(project) => @run_night(project.name, [project], 1000)
+    :night(budget) => @run_night("--budget {budget}", Project.all, Int(budget))
+  }
+}
+
+test "sizes and links match a model, as the store changes between nights" (
+  steps: Steps,
+  is_slow: Bool,
+) with scenarios {
+  set_time_limit(120s)
+  scenarios.run(main, autostart: false, () => {
+    io.make_folders("new")
+    for project in Project.all { io.make_folders("old/{project.name}") }
+
+    // Every project starts with a name for one file, so that most runs have something to share.
+    shared = Place { project: :a, slot: :x }
+    var all_steps: List<Step> = [:create(shared, 50)]
+    for project in Project.all { all_steps.push(:link(shared, Place { project, slot: :x })) }
+    all_steps.extend(steps)
+    for project in Project.all { all_steps.push(:copy_project(project)) }
+
+    var model = Model {}
+    for step in all_steps {
+      model.take_step(step)
+      if is_slow { wait(1m) }
+    }
+
+    expect Project.all.sum(project => io.list_names("new/{project.name}").size)
+      == model.destination.size
+    for place, file in model.destination {
+      expect io.read_text(place.below("new")) == model.contents[file]
+      for other, other_file in model.destination {
+        expect is_shared(place.below("new"), other.below("new")) == (file == other_file)
+      }
+    }
+  })
+}
