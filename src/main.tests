@@ -1,8 +1,9 @@
 // These tests run the real main on a simulated machine, whose disk has no birth times.
 import file_details
 import io
+import sim
 import unix
-import server/scenarios { CommandResult, run_command, wait, write_file }
+import server/scenarios { CommandResult, kill, power_loss, run_command, wait, write_file }
 
 fn link(from: Path, to: Path) { file_details.make_hard_link(from, to) }
 
@@ -175,6 +176,36 @@ test "any name that's left at the destination will do" with scenarios {
   })
 }
 
+// Removes alpha's notes, and gives their inode number to a file of the same size.
+fn reuse_number_for(path: Path) {
+  before = stat("old/alpha/notes")
+  io.remove("old/alpha/notes")
+  overwrite(path, "new")
+  expect stat(path).inode == before.inode
+  if each(true, false) {
+    file_details.set_times(path, before.modified, before.accessed)
+  }
+}
+
+test "a reused inode number causes no link" with scenarios {
+  with_newcomer(() => {
+    reuse_number_for("old/delta/notes")
+    expect succeed("run old new").contains("Tonight: 1 project, adding 3 bytes")
+    expect (io.read_text("new/alpha/notes"), io.read_text("new/delta/notes")) == ("aaa", "new")
+  })
+}
+
+test "without birth times, a new file with an old name and number passes for an edit"
+    with scenarios {
+  with_newcomer(() => {
+    reuse_number_for("old/alpha/notes")
+    link("old/alpha/notes", "old/delta/notes")
+    expect run_command("run old new").stderr.ends_with("now have different contents\n")
+    _ = succeed("run old new --split")
+    expect (io.read_text("new/alpha/notes"), io.read_text("new/delta/notes")) == ("aaa", "new")
+  })
+}
+
 test "a file whose copy is gone crosses again" with scenarios {
   with_newcomer(() => {
     for project in ["alpha", "beta"] { io.remove_tree("new/{project}") }
@@ -300,6 +331,7 @@ type Model {
   source: Map<Place, Int> = Map(),
   destination: Map<Place, Int> = Map(),
   contents: Map<Int, Text> = Map(),
+  inodes: Map<Int, Int> = Map(),
   crossed: List<Project> = [],
 }
 
@@ -320,6 +352,14 @@ fn Model.remove(edit self, place: Place) {
   _ = @source.swap_remove(place)
 }
 
+// Without birth times, a new file with both the name and the number of one that crossed can't be
+// told from an edit, so the operator has to say that it may be copied.
+fn Model.needs_split(self) -> Bool {
+  @destination.any((place, file) => {
+    @source.get(place) is some(now) and now != file and @inodes[now] == @inodes[file]
+  })
+}
+
 // Runs a night, and checks the sizes that it prints.
 fn Model.run_night(edit self, arguments: Str, candidates: [Project], budget: Int) {
   var tonight = List<Project>()
@@ -329,7 +369,7 @@ fn Model.run_night(edit self, arguments: Str, candidates: [Project], budget: Int
     }
   }
 
-  result = run_command("run old new {arguments}")
+  result = run_command("run old new {arguments} {if @needs_split() { "--split" } else { "" }}")
   is_stuck = tonight.is_empty() and not candidates.all(project => @crossed.has(project))
   expect result.exit_code == if is_stuck { 1 } else { 0 }
 
@@ -356,6 +396,7 @@ fn Model.take_step(edit self, step: Step) {
       text = "{file}".pad_end(Int(size) % 100)
       io.save(place.below("old"), text)
       @contents[file] = text
+      @inodes[file] = stat(place.below("old")).inode
       @source[place] = file
     }
     :link(from, to) => if from != to and @source.get(from) is some(file) {
@@ -399,5 +440,113 @@ test "sizes and links match a model, as the store changes between nights" (
         expect is_shared(place.below("new"), other.below("new")) == (file == other_file)
       }
     }
+  })
+}
+
+fn expect_whole(project: Str) {
+  originals = io.walk("old/{project}", _ => true)
+  copies = io.walk("new/{project}", _ => true)
+  expect copies.map(entry => entry.name) == originals.map(entry => entry.name)
+  expect stat("new/{project}").mode == stat("old/{project}").mode
+  for index, original in originals {
+    expect stat(copies[index].path).mode == stat(original.path).mode
+    if original.stat.kind is :file { expect io.read(copies[index].path) == io.read(original.path) }
+  }
+}
+
+fn expect_migrated() {
+  expect succeed("plan old new").contains("Ready: 0 projects")
+  expect arrived() == ["alpha", "beta", "gamma"]
+  expect io.list_names("new/.ferry") == ["ledger", "lock"]
+  for project in arrived() { expect_whole(project) }
+  expect is_shared("new/alpha/ref", "new/beta/data/ref") and stat("new/alpha/ref").links == 3
+  expect is_shared("new/beta/data/index", "new/gamma/index") and stat("new/gamma/index").links == 2
+}
+
+test "whatever fails, a project is whole or absent, and later runs keep its links" with scenarios {
+  set_time_limit(300s)
+  with_store(() => {
+    file_details.chmod("old/beta/data", 0o555)
+    io.sync_tree(".")
+    if each(true, false) { _ = succeed("run old new alpha") }
+
+    result = simulate(() => run_command("run old new beta"))
+    if result.exit_code == 0 {
+      power_loss()
+      expect io.exists("new/beta")
+    }
+
+    if io.exists("new/beta") { expect_whole("beta") }
+    _ = succeed("run old new")
+    power_loss()
+    expect_migrated()
+  })
+}
+
+// Runs beta's night with a pause before one of its file operations, and calls `meanwhile` then.
+fn interrupt_beta(operation: Int, meanwhile: concurrent fn()) -> CommandResult {
+  (result, interruption) = sim.pause_at_file_operation(
+    operation,
+    1m,
+    () => run_command("run old new beta --budget 200"),
+    _ => meanwhile(),
+  )
+
+  if operation == last_operation { expect interruption is none }  // So none was left out.
+  result
+}
+
+const last_operation = 400
+
+test "a run that's killed at any point is finished by the next" with scenarios {
+  set_time_limit(300s)
+  with_store(() => {
+    _ = succeed("run old new alpha")
+    _ = interrupt_beta(each(1..=last_operation), () => kill())
+    _ = succeed("run old new gamma")
+    _ = succeed("run old new")
+    expect_migrated()
+  })
+}
+
+test "of two runs at once, one gives way" with scenarios {
+  set_time_limit(300s)
+  with_store(() => {
+    _ = succeed("run old new alpha")
+    first = interrupt_beta(each(1..=last_operation), () => {
+      second = run_command("run old new gamma")
+      expect second.exit_code == 0 or second.stderr.contains("another run is using")
+    })
+
+    expect first.exit_code == 0
+    _ = succeed("run old new")
+    expect_migrated()
+  })
+}
+
+test "a name that goes to another file during a run never gets a mix of the two" with scenarios {
+  set_time_limit(300s)
+  with_store(() => {
+    _ = succeed("run old new alpha")
+    replaced: Path = if each(true, false) { "old/beta/data/ref" } else { "old/beta/ref again" }
+    _ = interrupt_beta(each(1..=last_operation), () => io.save(replaced, "other"))
+    _ = succeed("run old new")
+
+    texts = [io.read_text("new/beta/data/ref"), io.read_text("new/beta/ref again")]
+    expect io.read_text("new/alpha/ref") == "r".repeat(1000)
+    expect texts.count(text => text == "r".repeat(1000)) == stat("new/alpha/ref").links - 1
+    expect texts.count(text => text == "other") == 3 - stat("new/alpha/ref").links <= 1
+  })
+}
+
+test "a file that grows during a run doesn't take the night over its budget" with scenarios {
+  set_time_limit(300s)
+  with_store(() => {
+    _ = succeed("run old new alpha")
+    _ = interrupt_beta(
+      each(1..=last_operation),
+      () => io.open_to_write("old/beta/data/index").add("+"),
+    )
+    expect not io.exists("new/beta") or stat("new/beta/data/index").size == 200
   })
 }
