@@ -23,6 +23,7 @@ pub fn copy_node(original: Node, root: io.Folder, path: Str, fidelity: Fidelity)
   match original.contents {
     :file(from) => {
       to = root.create_new(path, none, mode: 0o600)
+      remove_inherited_access(to)
       copy_bytes(from, to, original.metadata)
       is_exact = copy_metadata(from, original.metadata, to, fidelity)
       to.close()
@@ -101,15 +102,22 @@ pub fn copy_metadata(from: io.File, metadata: Metadata, to: io.File, fidelity: F
   is_exact
 }
 
+// A default access list on the destination would let in people who had no access at the source.
+fn remove_inherited_access(file: io.File) {
+  for name in attribute_names(file) {
+    if name.starts_with("system.posix_acl_") { set_attribute(file, name, []) }
+  }
+}
+
 // The access list comes last, since it may take away the right to set the others.
-pub fn attribute_names(file: io.File) -> List<Text> {
+fn attribute_names(file: io.File) -> List<Text> {
   names = file_details.attributes(file) catch io.Error { reason: :unsupported, .. } { [] }
   names
     .map(name => system.decode_file_name(name))
     .sorted_by(name => name == node.access_list_attribute)
 }
 
-pub fn set_attribute(file: io.File, name: Str, value: [u8]) {
+fn set_attribute(file: io.File, name: Str, value: [u8]) {
   if FileControl.set_attribute(file.handle, name, value) is :failed(reason) {
     fail file.error(reason)
   }
@@ -134,6 +142,7 @@ fn attempt(fidelity: Fidelity, path: Str, what: Str, change: fn() fails io.Error
 // Until it gets its own metadata, a folder keeps other users out of what's being built in it.
 pub fn make_private_folder(root: io.Folder, path: Str) {
   root.make_folders(path, mode: 0o700, durable: false)
+  remove_inherited_access(open_folder(root, path))
 }
 
 // Opens a folder as a file, to read or set its metadata.

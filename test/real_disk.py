@@ -1,0 +1,175 @@
+#!/usr/bin/env python3
+"""Migrates a store on the real disk, for what the simulated one can't show: birth times, the
+kernel's own reuse of inode numbers, holes, access lists, odd names and very deep folders."""
+import os
+import socket
+import stat
+import struct
+import subprocess
+import time
+
+
+def ferry(*arguments, code=0):
+    done = subprocess.run([os.environ["PROGRAM"], *arguments], capture_output=True, text=True)
+    assert done.returncode == code, (arguments, done.returncode, done.stdout, done.stderr)
+    return done.stdout + done.stderr
+
+
+def write(path, contents):
+    os.makedirs(os.path.dirname(path), exist_ok=True)
+    with open(path, "wb") as file:
+        file.write(contents)
+
+
+def read(path):
+    with open(path, "rb") as file:
+        return file.read()
+
+
+def describe(top):
+    """Returns all that a copy should keep of each name, and the groups of names that share a file."""
+    details, groups = {}, {}
+    for folder, folders, files in os.walk(top):
+        if folder == top and ".ferry" in folders:
+            folders.remove(".ferry")
+        for name in folders + files:
+            path = os.path.join(folder, name)
+            info = os.lstat(path)
+            if stat.S_ISSOCK(info.st_mode):
+                continue
+            contents = None
+            if stat.S_ISREG(info.st_mode):
+                contents = read(path)
+            elif stat.S_ISLNK(info.st_mode):
+                contents = os.readlink(path)
+            attributes = {
+                key: os.getxattr(path, key, follow_symlinks=False)
+                for key in os.listxattr(path, follow_symlinks=False)
+            }
+            below = os.path.relpath(path, top)
+            details[below] = (info.st_mode, info.st_uid, info.st_gid, info.st_mtime_ns, contents, attributes)
+            groups.setdefault(info.st_ino, set()).add(below)
+    return details, {frozenset(group) for group in groups.values()}
+
+
+def access_list(user):
+    """Lets one more user read, in the kernel's format."""
+    entries = [(1, 7, -1), (2, 4, user), (4, 5, -1), (0x10, 5, -1), (0x20, 0, -1)]
+    return struct.pack("<I", 2) + b"".join(struct.pack("<HHi", *entry) for entry in entries)
+
+
+def set_attribute_if_supported(path, name, value):
+    try:
+        os.setxattr(path, name, value)
+    except OSError as error:
+        print(f"this disk has no {name}: {error}")
+
+
+def every_kind_of_name_crosses():
+    write("old/alpha/ref.fa", os.urandom(700_000))
+    write("old/alpha/empty", b"")
+    write(os.fsdecode(b"old/alpha/line\nbreak \xff/\xfe"), b"odd")
+    write("old/beta/archive/tool", b"#!/bin/sh\n")
+    write("old/README", b"a file at the top")
+    with open("old/alpha/sparse", "wb") as file:
+        file.seek(20 << 20)
+        file.write(b"middle")
+        file.truncate(40 << 20)
+    os.symlink("/nowhere/./at/all", "old/alpha/symlink")
+    os.symlink("alpha", "old/latest")
+    os.mkfifo("old/alpha/pipe")
+    socket.socket(socket.AF_UNIX).bind("old/alpha/socket")
+    for name in os.listdir("old/alpha"):
+        if name != "socket" and not os.path.isdir(f"old/alpha/{name}"):
+            os.link(f"old/alpha/{name}", f"old/beta/archive/{name}", follow_symlinks=False)
+    os.link(os.fsdecode(b"old/alpha/line\nbreak \xff/\xfe"), "old/beta/odd")
+    os.link("old/README", "old/beta/README")
+    if os.geteuid() == 0:
+        for path in ["old/beta", "old/beta/archive/tool", "old/alpha/symlink"]:
+            os.lchown(path, 1234, 5678)
+    os.chmod("old/beta/archive/tool", 0o6755)
+    set_attribute_if_supported("old/alpha/ref.fa", "user.assembly", b"GRCh38")
+    set_attribute_if_supported("old/alpha/ref.fa", "system.posix_acl_access", access_list(1000))
+    set_attribute_if_supported("old/beta", "system.posix_acl_default", access_list(1001))
+    os.chmod("old/beta/archive", 0o555)
+
+    # The copies mustn't inherit this.
+    os.mkdir("new")
+    set_attribute_if_supported("new", "system.posix_acl_default", access_list(1002))
+
+    before = describe("old")
+    time.sleep(2.1)  # The stamps settle, so that later nights trust them.
+    assert "left out alpha/socket" in ferry("run", "old", "new", "alpha")
+    assert "linked 6 to earlier copies" in ferry("run", "old", "new", "beta")
+    ferry("run", "old", "new")
+
+    assert describe("old") == before
+    after = describe("new")
+    assert after[1] == before[1]
+    assert after[0] == before[0], [name for name in before[0] if after[0].get(name) != before[0][name]]
+    assert os.stat("new/alpha/sparse").st_blocks <= os.stat("old/alpha/sparse").st_blocks + 64
+    for top in ["old", "new"]:
+        os.chmod(f"{top}/beta/archive", 0o755)
+
+
+def a_reused_number_is_a_new_file():
+    """The new files have the old ones' sizes and times, and half have their contents too."""
+    names = range(200)
+    for name in names:
+        write(f"old/alpha/{name}", b"before")
+        os.utime(f"old/alpha/{name}", (1, 1))
+    os.mkdir("new")
+    ferry("run", "old", "new")
+
+    numbers = {os.stat(f"old/alpha/{name}").st_ino for name in names}
+    os.mkdir("old/beta")
+    time.sleep(0.05)
+    for name in names:
+        os.remove(f"old/alpha/{name}")
+        write(f"old/alpha/{name}", b"before" if name % 2 else b"after!")
+        os.utime(f"old/alpha/{name}", (1, 1))
+        os.link(f"old/alpha/{name}", f"old/beta/{name}")
+    reused = sum(os.stat(f"old/beta/{name}").st_ino in numbers for name in names)
+
+    birth = subprocess.run(["stat", "-c", "%W", "old"], capture_output=True, text=True).stdout
+    if not reused or birth.strip() == "0":
+        print("this disk reused no inode number, or has no birth times")
+        return
+
+    output = ferry("run", "old", "new")
+    assert "added 1,200 bytes" in output and f"; {reused} had a reused inode number" in output, output
+    for name in names:
+        assert os.stat(f"new/beta/{name}").st_nlink == 1
+        assert read(f"new/beta/{name}") == read(f"old/beta/{name}")
+        assert read(f"new/alpha/{name}") == b"before"
+
+
+def paths_may_be_longer_than_the_system_allows():
+    def descend(project, make):
+        folder = os.open(project, os.O_RDONLY)
+        for _ in range(30):
+            if make:
+                os.mkdir("d" * 200, dir_fd=folder)
+            folder = os.open("d" * 200, os.O_RDONLY, dir_fd=folder)
+        return folder
+
+    write("old/alpha/ref", b"deep")
+    os.mkdir("old/beta")
+    for project in ["alpha", "beta"]:
+        os.link("old/alpha/ref", "ref", dst_dir_fd=descend(f"old/{project}", True))
+    os.remove("old/alpha/ref")
+    os.mkdir("new")
+    ferry("run", "old", "new")
+    assert os.stat("ref", dir_fd=descend("new/beta", False)).st_nlink == 2
+    subprocess.run(["rm", "-rf", "old", "new"], check=True)
+
+
+for check in [
+    every_kind_of_name_crosses,
+    a_reused_number_is_a_new_file,
+    paths_may_be_longer_than_the_system_allows,
+]:
+    os.mkdir(check.__name__)
+    os.chdir(check.__name__)
+    check()
+    os.chdir("..")
