@@ -3,7 +3,9 @@ import file_details
 import io
 import sim
 import unix
-import server/scenarios { CommandResult, kill, power_loss, run_command, wait, write_file }
+import server/scenarios {
+  CommandResult, kill, main_host, power_loss, run_command, wait, write_file,
+}
 
 fn link(from: Path, to: Path) { file_details.make_hard_link(from, to) }
 
@@ -477,6 +479,16 @@ test "whatever fails, a project is whole or absent, and later runs keep its link
     }
 
     if io.exists("new/beta") { expect_whole("beta") }
+    _ = succeed("run old new")
+    power_loss()
+    expect_migrated()
+  })
+}
+
+test "a project is durable on a disk that has to be synced a file at a time" with scenarios {
+  with_store(() => {
+    io.sync_tree(".")
+    main_host().edit_disk(disk => { disk.syncs_like_mac = true })
     _ = succeed("run old new")
     power_loss()
     expect_migrated()

@@ -144,13 +144,25 @@ pub fn Migration.revise_for(self, project: Str) -> Revision {
 // Puts the staged project in place, with the ledger from `revise_for`. If this fails, only the next
 // run can tell whether the project arrived.
 pub fn Migration.publish(edit self, project: Str, take draft: io.File) {
-  if @destination.stat(staging_name)?.kind == :folder { @destination.sync_tree(staging_name) }
+  sync_staged(@destination)
   install(@state, draft, next_ledger_name)
   @destination.rename_new(staging_name, project)
   @state.rename(next_ledger_name, ledger_name)
 
   @crossed = @crossed_with(project)
   @ledger = @state.open(ledger_name)
+}
+
+// The library's `sync_tree` does this too, but holds all of a folder's names in memory.
+fn sync_staged(destination: io.Folder) {
+  match FileControl.sync_filesystem(destination.handle) {
+    :done => {}
+    :failed(:invalid) => walk.walk(destination, staging_name, (found, path, _) => {
+      if found is :folder_end | :leaf(:file) { destination.sync(path) }
+    })
+    :failed(reason) => fail destination.error("", reason)
+    :timed_out | :canceled | :malformed => fail NoAnswer {}
+  }
 }
 
 // Removes the draft of a ledger, and what was built for a project that won't be published.

@@ -1,0 +1,47 @@
+#!/usr/bin/env python3
+"""Checks that memory stays small with huge folders, a huge link group and a huge file. Holding
+these names in memory would take several times the limit."""
+import os
+import subprocess
+import sys
+
+FILES = 100_000
+NAMES_IN_GROUP = 30_000
+LIMIT_KIB = 8 * 1024
+
+# This process's own memory would count toward that of a child that it measured itself.
+if not os.path.exists("/usr/bin/time"):
+    with open(os.environ["SKIP_FILE"], "w") as reason:
+        reason.write("it needs GNU time")
+    sys.exit(0)
+
+
+def run(project):
+    command = [os.environ["PROGRAM"], "run", "old", "new", project, "--memory", "1M"]
+    output = subprocess.check_output(["/usr/bin/time", "-f", "%M", "-o", "peak", *command], text=True)
+    with open("peak") as peak:
+        assert (used := int(peak.read())) < LIMIT_KIB, f"{project} took {used} KiB"
+    return output
+
+
+for folder in ["old/alpha", "old/beta", "new"]:
+    os.makedirs(folder)
+for index in range(FILES):
+    name = f"sample-{index:060}"
+    open(f"old/alpha/{name}", "w").close()
+    os.link(f"old/alpha/{name}", f"old/beta/{name}")
+with open("old/alpha/ref", "wb") as file:
+    file.write(bytes(100_000_000))
+for index in range(NAMES_IN_GROUP):
+    for project in ["alpha", "beta"]:
+        os.link("old/alpha/ref", f"old/{project}/ref-{index:0200}")
+
+assert "Copied alpha: added 100,000,000 bytes" in run("alpha")
+assert "Copied beta: added 0 bytes" in run("beta")
+
+assert len(os.listdir("new/beta")) == FILES + NAMES_IN_GROUP
+assert os.stat("new/alpha/ref").st_nlink == 2 * NAMES_IN_GROUP + 1
+for index in range(FILES):
+    name = f"sample-{index:060}"
+    copy = os.stat(f"new/beta/{name}")
+    assert copy.st_nlink == 2 and copy.st_ino == os.stat(f"new/alpha/{name}").st_ino
