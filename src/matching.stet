@@ -42,6 +42,17 @@ pub fn find_copy(
   original: Node,
   policy: Policy,
 ) -> Match {
+  // Only the judge, or the operator's --loose, lets a file be linked.
+  claim if succeeds and result is :link(_) {
+    last identity.judge returned :link
+      or (policy.fidelity is :loose and last identity.judge returned :conflict(:other_permissions))
+  }
+
+  // Only the operator's --split gets past any other conflict.
+  claim if succeeds and result is not :link(_) and not policy.may_split {
+    last identity.judge returned :reused or last identity.judge returned :copy_again
+  }
+
   (found, has_old_name) = follow_old_names(migration, edit revision, crossing, original)
   var evidence = Evidence {
     crossing,

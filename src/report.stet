@@ -45,9 +45,18 @@ pub fn installment(projects: [Project], chosen: Installment) -> Text {
 pub fn copied(project: Str, counts: Counts) -> Text {
   var text = "Copied {shown(project)}: added {size(counts.added_bytes)}"
   text.add(" in {counts.copied.with_noun("file", "files")}")
-  text.add(", and linked {counts.linked} to earlier copies")
-  if counts.reused > 0 { text.add("; {counts.reused} had a reused inode number") }
-  if counts.copied_again > 0 { text.add("; {counts.copied_again} crossed a second time") }
-  if counts.inexact > 0 { text.add("; {counts.inexact} without all their metadata") }
+  text.add(", and linked {counts.linked.with_commas()} to earlier copies")
+  if counts.reused > 0 {
+    text.add("; {counts.reused.with_commas()} had a reused inode number")
+  }
+
+  if counts.copied_again > 0 {
+    text.add("; {counts.copied_again.with_commas()} crossed a second time")
+  }
+
+  if counts.inexact > 0 {
+    text.add("; {counts.inexact.with_commas()} without all their metadata")
+  }
+
   text + "\n"
 }
