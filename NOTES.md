@@ -7,13 +7,36 @@
 - **Do later changes to a project that has crossed follow it?** No. A project crosses once, as it is
   that night. So if one of its names is later made, or pointed at another file, at the source, that
   name isn't part of any link group at the destination.
+- **What identifies a file on a disk with no birth times, such as most NFS mounts?** Its inode
+  number, contents and permissions, along with its modification time or one of its old names. So a
+  new file that has all of those is linked as the old one, and one that has an old name and number
+  but other contents is held as an edit. Symbolic links and pipes are always identified this way.
 - **Is a size in bytes or in blocks?** In bytes of regular files, as `ls -l` gives them, since blocks
   depend on the destination's file system. Holes count, and folders and symbolic links don't.
 
 ## Rules that must always hold
-1. Names that share a file at the source share one at the destination, even when copied weeks apart.
+1. Names that share a file at the source share one at the destination, even when copied weeks apart,
+   unless the operator passes `--split`.
 2. A matching inode number alone never causes a link, and no name gets another file's contents.
 3. Each shared file is counted once in an installment's size, and a night stays within its budget.
 4. A project arrives whole or not at all, whenever the run is killed, the power fails or the disk fills.
 5. The source is never changed, and nothing that's at the destination is overwritten.
 6. Memory doesn't grow with the number of files.
+
+## Other rules
+- `lost+found`, `.ferry` and `.ferry-partial` at the top of the source aren't projects.
+- The destination has to exist, and keeps its own owner and mode. Neither end may be inside the other.
+- One run or plan at a time may use a destination. A second exits with 2 at once.
+- A plan copies nothing, but it makes `.ferry`, clears up after a killed run, and records the
+  comparisons that it made.
+- Once a project has crossed, the ledger is refused for any other source. Until then, a destination
+  that already has a project's name is refused, since its ledger may have been lost.
+- Sizes are in powers of 1,024. Naming a project that's already across does nothing.
+- A copy keeps its owner, mode, times and holes. Files and folders keep their extended attributes
+  and access lists too, and inherit none from the destination.
+- A link to an earlier copy has that copy's times and extended attributes.
+- Sockets and devices are left out, each with a warning, and don't change the exit code.
+- With `--loose`, a copy whose owner can't be kept loses its set-user-ID and set-group-ID bits.
+- A file crosses a second time if its earlier copy has none of its recorded names any more, as after
+  a rename at the destination, or if their contents differ and none of those names has the file at
+  the source. The project's line says how many did.
