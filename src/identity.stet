@@ -73,8 +73,9 @@ pub fn judge(evidence: Evidence) -> Verdict {
   spec then = evidence.crossing.source
   spec now = evidence.source
 
-  // A matching inode number never causes a link by itself, even if the contents match too.
-  claim if result is :link {
+  // A matching inode number never causes a link by itself, even if the contents match too. This
+  // covers conflicts as well, since the operator may link in spite of one.
+  claim if result is :link | :conflict(_) {
     then.inode == now.inode
       and ((then.born is not none and then.born == now.born)
         or then.modified == now.modified
@@ -86,6 +87,7 @@ pub fn judge(evidence: Evidence) -> Verdict {
   // No name gets other contents or permissions than its file has at the source.
   claim if result is :link { is_untouched(evidence) or evidence.likeness == :alike }
   claim if result is :link { evidence.destination is not none }
+  claim if result is :conflict(difference) { evidence.likeness == difference }
 
   // Names that share a file at the source are never quietly given separate copies.
   claim if evidence.has_old_name
