@@ -62,3 +62,44 @@ test "an owner that can't be kept is a failure, or else the copy loses its set-i
   expect not copy_node(opened("a"), here(), "c", :loose)
   expect opened("c").metadata.mode == 0o755
 }
+
+test "an attribute that can't be kept is a failure, or else the copy counts as inexact" {
+  io.save("a", "x")
+  set_attribute(here().open("a"), "user.genome", "GRCh38")
+
+  FileControl.set_attribute.answer_next(:failed(:unsupported))
+  expect copy_node(opened("a"), here(), "b", :exact) fails CannotKeep { what: "user.genome", .. }
+
+  FileControl.set_attribute.answer_next(:failed(:unsupported))
+  expect not copy_node(opened("a"), here(), "c", :loose)
+}
+
+test "a symbolic link without its owner counts as inexact" {
+  file_details.make_symlink("a", "link")
+  FileControl.chown_in.answer_next(:failed(:denied))
+  expect not copy_node(opened("link"), here(), "link 2", :loose)
+}
+
+test "--loose doesn't excuse a full disk" {
+  io.save("a", "x")
+  set_attribute(here().open("a"), "user.genome", "GRCh38")
+  FileControl.set_attribute.answer_next(:failed(:full))
+  expect copy_node(opened("a"), here(), "b", :loose) fails io.Error { reason: :full, .. }
+}
+
+test "the access list is set after the other attributes" {
+  io.save("a", "x")
+  names = ["user.first", "system.posix_acl_access", "user.last"]
+  FileInfo.read_attributes.answer_next(:ok(names.map(name => copy name.bytes)))
+  expect attribute_names(io.open("a")) == ["user.first", "user.last", "system.posix_acl_access"]
+}
+
+test "a file or a folder is private until it has its own permissions" {
+  make_private_folder(here(), "folder")
+  expect file_details.metadata("folder", false)?.mode == 0o700
+
+  io.save("a", "secret")
+  Fs.free_bytes = 0
+  expect copy_node(opened("a"), here(), "b", :exact) fails io.Error { reason: :full, .. }
+  expect opened("b").metadata.mode == 0o600
+}

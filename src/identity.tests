@@ -60,3 +60,16 @@ test "a stamp from within a tick of the last change isn't trusted" {
   evidence.crossing.is_settled = false
   expect judge(evidence) == :compare
 }
+
+test "another kind of file is a new one, whatever its name and time" {
+  var evidence = untouched(none)
+  evidence.source.kind = :pipe
+  expect judge(evidence) == :reused
+}
+
+test "without birth times or an old name, a file of another size is a new one" {
+  var evidence = untouched(none)
+  evidence.has_old_name = false
+  evidence.source.size += 1
+  expect judge(evidence) == :reused
+}

@@ -1,6 +1,7 @@
 import file_details
 import io
 import system { FakeDisk }
+import unix
 import ./identity { Likeness }
 
 with Fs, Disk, FileInfo, FileControl = FakeDisk.new()
@@ -32,11 +33,46 @@ test "a file differs from one that it's the start of, and from a link" {
   expect likeness("to b", "to b too") == :alike
 }
 
-test "a mode or an owner makes permissions differ" {
+test "a pipe is only like another pipe" {
+  file_details.make_pipe("pipe", 0o644)
+  io.save("empty", "")
+  file_details.make_symlink("pipe", "to pipe")
+  other = each("empty", "to pipe")
+  expect likeness("pipe", other) == :other_contents and likeness(other, "pipe") == :other_contents
+}
+
+test "a mode, an owner or a group makes permissions differ" {
   io.save("a", "x")
   io.save("b", "x")
-  if each(true, false) { file_details.chmod("b", 0o600) } else { file_details.chown("b", 5, none) }
+  match each(0..3) {
+    0 => file_details.chmod("b", 0o600)
+    1 => file_details.chown("b", 5, none)
+    else => file_details.chown("b", none, 5)
+  }
+
   expect likeness("a", "b") == :other_permissions
+}
+
+// The simulated disk has no access lists, so this says what each file's is. An empty one is none.
+test "an access list makes permissions differ" {
+  io.save("a", "x")
+  io.save("b", "x")
+  lists = [each("", "ann may read"), each("", "ann may read", "bob may read")]
+  for list in lists {
+    FileInfo.get_attribute.answer_next(
+      if list == "" { :failed(:missing) } else { :ok(copy list.bytes) }
+    )
+  }
+
+  expect likeness("a", "b") == if lists[0] == lists[1] { :alike } else { :other_permissions }
+  expect FileInfo.get_attribute.calls.all(call => call.args.name == "system.posix_acl_access")
+}
+
+test "a stamp has the file's birth time, unless the disk gives none or 0" {
+  io.save("a", "x")
+  (created, born) = each((some(1234), some(1234)), (some(0), none), (none, none))
+  FileInfo.id_of.answer_next(:ok(unix.FileIdentity { mount: 1, created }))
+  expect opened("a").stamp.born == born
 }
 
 test "nothing is opened through a link, and a folder isn't a node" {

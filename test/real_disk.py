@@ -144,6 +144,30 @@ def a_reused_number_is_a_new_file():
         assert read(f"new/alpha/{name}") == b"before"
 
 
+def another_access_list_holds_the_project():
+    """The lists name different users, and give the file the same mode."""
+    write("old/alpha/ref", b"private")
+    try:
+        os.setxattr("old/alpha/ref", "system.posix_acl_access", access_list(1000))
+    except OSError as error:
+        print(f"this disk has no access lists: {error}")
+        return
+
+    os.mkdir("old/beta")
+    os.link("old/alpha/ref", "old/beta/ref")
+    os.mkdir("new")
+    ferry("run", "old", "new", "alpha")
+
+    os.setxattr("old/alpha/ref", "system.posix_acl_access", access_list(1001))
+    assert os.stat("old/alpha/ref").st_mode == os.stat("new/alpha/ref").st_mode
+    assert "different owners or permissions" in ferry("run", "old", "new", code=1)
+    assert not os.path.exists("new/beta")
+
+    os.setxattr("new/alpha/ref", "system.posix_acl_access", access_list(1001))
+    ferry("run", "old", "new")
+    assert os.path.samefile("new/alpha/ref", "new/beta/ref")
+
+
 def paths_may_be_longer_than_the_system_allows():
     def descend(project, make):
         folder = os.open(project, os.O_RDONLY)
@@ -167,6 +191,7 @@ def paths_may_be_longer_than_the_system_allows():
 for check in [
     every_kind_of_name_crosses,
     a_reused_number_is_a_new_file,
+    another_access_list_holds_the_project,
     paths_may_be_longer_than_the_system_allows,
 ]:
     os.mkdir(check.__name__)
