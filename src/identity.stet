@@ -19,7 +19,7 @@ pub data Stamp {
 pub data Crossing {
   source: Stamp,
   destination: Stamp,
-  // False if the source had only just changed, so that it could change again with the same times.
+  // False if either had only just been written, so that it could be again with the same times.
   is_settled: Bool,
 }
 
@@ -45,7 +45,25 @@ pub type Verdict =
 const coarsest_tick = 2s
 
 // Whether any change after `now` is sure to give the file another stamp.
-pub fn Stamp.is_settled(self, now: Moment) -> Bool { @changed < FileTime.of(now - coarsest_tick) }
+fn Stamp.is_settled(self, now: Moment) -> Bool { @changed < FileTime.of(now - coarsest_tick) }
+
+// Whether writing to the file or its copy after `now` is sure to move one of its recorded times.
+pub spec fn shows_later_writes(crossing: Crossing, now: Moment) -> Bool {
+  long_ago = FileTime.of(now - 2s)
+  crossing.source.changed < long_ago
+    and (crossing.destination.changed < long_ago or crossing.destination.modified < long_ago)
+}
+
+// `now` is from before either file was opened.
+pub fn Crossing.new(source: Stamp, destination: Stamp, now: Moment) -> Crossing {
+  claim result.source == source and result.destination == destination
+  claim result.is_settled == shows_later_writes(result, now)
+
+  // Making or linking a copy changes it, so most copies can only rely on their modification time.
+  has_old_time = destination.modified < FileTime.of(now - coarsest_tick)
+  is_settled = source.is_settled(now) and (destination.is_settled(now) or has_old_time)
+  Crossing { source, destination, is_settled }
+}
 
 // Whether the file that has the number now can be the one that crossed. Without birth times this
 // is only a guess, which the contents have to bear out.

@@ -73,3 +73,15 @@ test "without birth times or an old name, a file of another size is a new one" {
   evidence.source.size += 1
   expect judge(evidence) == :reused
 }
+
+test "a copy that has just been made is trusted only if its modification time is old" {
+  now = later.moment()
+  just_made = Stamp { ..stamp(70, 1), changed: later }
+  expect Crossing(stamp(7, 1), just_made, now).is_settled
+  expect not Crossing(stamp(7, 1), Stamp { ..just_made, modified: later }, now).is_settled
+}
+
+test "a copy that's dated in the future is trusted once it has been left alone" {
+  postdated = Stamp { ..stamp(70, 1), modified: FileTime.from_seconds(9000) }
+  expect Crossing(stamp(7, 1), postdated, later.moment()).is_settled
+}

@@ -1,9 +1,18 @@
 import cli
 import io
 import settings
+import ./identity
+import ./ledger
 import ./matching { Policy }
 import ./migration { Migration }
 import ./night
+
+// The ledger never trusts the stamps of a file that could be written again without moving them.
+claim before ledger.Revision.replace(_, crossing, _) {
+  if crossing.is_settled {
+    any Clock.now() returned now { identity.shows_later_writes(crossing, now) }
+  }
+}
 
 // Migrates a hard-linked store one project at a time, and keeps its link groups whole.
 type Command =

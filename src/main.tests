@@ -6,6 +6,7 @@ import unix
 import server/scenarios {
   CommandResult, kill, main_host, power_loss, run_command, wait, write_file,
 }
+import ./disks { FileSystem }
 
 fn link(from: Path, to: Path) { file_details.make_hard_link(from, to) }
 
@@ -265,6 +266,78 @@ test "a plan remembers what it has read, and still notices a later edit" with sc
     wait(1m)
     overwrite("new/alpha/ref", "X")
     expect run_command("run old new").exit_code == 1
+  })
+}
+
+test "a file that had settled when it crossed is linked without a comparison" with scenarios {
+  with_store(() => {
+    wait(1m)
+    _ = succeed("run old new alpha")
+    wait(1m)
+
+    // A plan would record a comparison.
+    ledger = io.read("new/.ferry/ledger")
+    _ = succeed("plan old new")
+    expect io.read("new/.ferry/ledger") == ledger
+  })
+}
+
+fn on_file_system(file_system: FileSystem, scene: fn()) {
+  scenarios.run(() => with FileInfo = file_system { main() }, autostart: false, scene)
+}
+
+// Three projects share a file, on a disk whose clock ticks every two seconds.
+fn with_coarse_store(scene: fn()) {
+  on_file_system(FileSystem { is_coarse: true }, () => {
+    io.make_folders("new")
+    write_file("old/alpha/ref", "1")
+    for project in ["beta", "gamma"] {
+      io.make_folders("old/{project}")
+      link("old/alpha/ref", "old/{project}/ref")
+    }
+
+    wait(1m)
+    scene()
+  })
+}
+
+// Edits a file, runs a command, and edits the file again so soon that its times don't move.
+fn edit_around(arguments: Str, path: Path, first_text: Str) {
+  overwrite(path, first_text)
+  first = stat(path)
+  _ = succeed(arguments)
+  overwrite(path, "X")
+  expect disks.rounded(stat(path).changed) == disks.rounded(first.changed)
+  wait(1m)
+}
+
+fn expect_held(project: Str, reason: Str) {
+  result = run_command("run old new {project}")
+  expect result.exit_code == 1 and not io.exists("new/{project}")
+  expect result.stderr.contains("ferry: {project} is held: ") and result.stderr.contains(reason)
+}
+
+test "a file that's edited just before and just after it crosses isn't linked" with scenarios {
+  with_coarse_store(() => {
+    edit_around("run old new alpha", "old/alpha/ref", "2")
+    expect_held("gamma", "different contents")
+  })
+}
+
+test "a file or a copy that's edited just before and just after they're compared isn't linked"
+    with scenarios {
+  with_coarse_store(() => {
+    _ = succeed("run old new alpha")
+    (early, late): (Path, Path) = if each(true, false) {
+      ("new/alpha/ref", "old/alpha/ref")
+    } else {
+      ("old/alpha/ref", "new/alpha/ref")
+    }
+
+    overwrite(early, "2")
+    wait(1m)
+    edit_around(each("plan old new", "run old new beta"), late, "2")
+    expect_held("gamma", "different contents")
   })
 }
 

@@ -85,12 +85,12 @@ fn examine(
   crossing: Crossing,
   policy: Policy,
 ) -> Standing {
+  now = Clock.now()
   original = groups.open_first(migration.source)
-  is_settled = original.stamp.is_settled(Clock.now())
   :link(earlier) = matching.find_copy(migration, edit revision, crossing, original, policy)
     else return :not_crossed
-  if earlier.likeness != :alike or not is_settled { return :crossed }
-  :confirmed(Crossing { source: original.stamp, destination: earlier.node.stamp, is_settled })
+  fresh = Crossing(original.stamp, earlier.node.stamp, now)
+  if earlier.likeness == :alike and fresh.is_settled { :confirmed(fresh) } else { :crossed }
 }
 
 // Returns the names in all the projects, sorted by inode number and then by project.

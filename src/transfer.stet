@@ -77,8 +77,8 @@ fn Transfer.make_folders(self) -> (io.File, io.File) {
 fn Transfer.bring_file(edit self, inode: Int, edit groups: Groups, edit revision: Revision) {
   source = @migration.source
   destination = @migration.destination
+  now = Clock.now()
   original = groups.open_first(source)
-  is_settled = original.stamp.is_settled(Clock.now())
   first_path = @staged_path(original.path)
 
   earlier = @find_earlier_copy(inode, original, edit revision)
@@ -104,7 +104,7 @@ fn Transfer.bring_file(edit self, inode: Int, edit groups: Groups, edit revision
     fail destination.error(target.path, :changed)
   }
 
-  crossing = Crossing { source: original.stamp, destination: made.stamp, is_settled }
+  crossing = Crossing(original.stamp, made.stamp, now)
   revision.replace(crossing, path => earlier is not none and path.cut('/').0 != @project)
   groups.each_name(name => revision.add_name(name.path))
 }
