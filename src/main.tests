@@ -568,17 +568,18 @@ test "a project is durable on a disk that has to be synced a file at a time" wit
   })
 }
 
-// Runs beta's night with a pause before one of its file operations, and calls `meanwhile` then.
-fn interrupt_beta(operation: Int, meanwhile: concurrent fn()) -> CommandResult {
-  (result, interruption) = sim.pause_at_file_operation(
-    operation,
-    1m,
-    () => run_command("run old new beta --budget 200"),
-    _ => meanwhile(),
-  )
+// Runs a command with a pause before one of its file operations, and calls `meanwhile` then.
+// Also returns whether the command got that far.
+fn interrupt(arguments: Str, operation: Int, meanwhile: concurrent fn()) -> (CommandResult, Bool) {
+  (result, interruption) =
+    sim.pause_at_file_operation(operation, 1m, () => run_command(arguments), _ => meanwhile())
 
   if operation == last_operation { expect interruption is none }  // So none was left out.
-  result
+  (result, interruption is not none)
+}
+
+fn interrupt_beta(operation: Int, meanwhile: concurrent fn()) -> CommandResult {
+  interrupt("run old new beta --budget 200", operation, meanwhile).0
 }
 
 const last_operation = 400
@@ -633,5 +634,34 @@ test "a file that grows during a run doesn't take the night over its budget" wit
       () => io.open_to_write("old/beta/data/index").add("+"),
     )
     expect not io.exists("new/beta") or stat("new/beta/data/index").size == 200
+  })
+}
+
+test "an earlier copy that changes during a run is never passed off as the source's file"
+    with scenarios {
+  set_time_limit(300s)
+  with_newcomer(() => {
+    io.make_folders("old/epsilon")
+    link("old/alpha/ref", "old/epsilon/ref")
+    wait(1m)
+
+    copies: List<Path> = ["new/alpha/ref", "new/beta/data/ref", "new/beta/ref again"]
+    change = each(0..3)
+    (_, was_changed) = interrupt("run old new delta", each(1..=last_operation), () => {
+      wait(1s)
+      match change {
+        0 => overwrite("new/alpha/ref", "X")
+        1 => file_details.chmod("new/alpha/ref", 0o666)
+        else => for path in copies { io.save(path, "X") }
+      }
+    })
+
+    if not was_changed { return }
+    if change < 2 {
+      // If delta was linked before the change, it shares that. But no later project may.
+      expect_held("epsilon", "now have different")
+    } else if io.exists("new/delta") {
+      expect io.read("new/delta/ref") == io.read("old/delta/ref")
+    }
   })
 }

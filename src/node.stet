@@ -70,6 +70,12 @@ pub fn Node.check_unchanged(self, root: io.Folder) {
   if stamp_of(@stamp.kind, now, @stamp.born) != @stamp { fail root.error(@path, :changed) }
 }
 
+// Whether this is the file that was opened as `before`, and looks the same but for the change time.
+pub fn Node.has_only_gained_names(self, before: Node) -> Bool {
+  Stamp { ..@stamp, changed: before.stamp.changed } == before.stamp
+    and have_same_owner_and_mode(@metadata, before.metadata)
+}
+
 // Returns an extended attribute, or none if the file doesn't have it.
 pub fn attribute(file: io.File, name: Str) -> List<u8>? {
   match FileInfo.get_attribute(file.handle, name) {
@@ -109,9 +115,12 @@ pub fn read_chunk(file: io.File, at: Int, size: Int) -> List<u8> {
   file.read_exact(at, min(chunk_size, size - at)) else fail file.error(:changed)
 }
 
+fn have_same_owner_and_mode(a: Metadata, b: Metadata) -> Bool {
+  (a.mode, a.user, a.group) == (b.mode, b.user, b.group)
+}
+
 fn have_same_permissions(first: Node, second: Node) -> Bool {
-  (a, b) = (first.metadata, second.metadata)
-  if (a.mode, a.user, a.group) != (b.mode, b.user, b.group) { return false }
+  if not have_same_owner_and_mode(first.metadata, second.metadata) { return false }
   if first.contents is :file(file) and second.contents is :file(other) {
     return attribute(file, access_list_attribute) == attribute(other, access_list_attribute)
   }

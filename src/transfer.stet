@@ -5,7 +5,7 @@ import file_details
 import io
 import system { FileTime }
 import ./copying
-import ./identity { Crossing, Stamp }
+import ./identity { Crossing }
 import ./inventory { Groups }
 import ./ledger { Revision }
 import ./matching { Policy }
@@ -83,7 +83,7 @@ fn Transfer.bring_file(edit self, inode: Int, edit groups: Groups, edit revision
 
   earlier = @find_earlier_copy(inode, original, edit revision)
   if earlier is some(target) {
-    file_details.make_hard_link_in(destination, target.path, first_path)
+    link_earlier_copy(destination, target, first_path)
   } else {
     @copy_across(original, first_path)
   }
@@ -96,17 +96,22 @@ fn Transfer.bring_file(edit self, inode: Int, edit groups: Groups, edit revision
 
   original.check_unchanged(source)
 
-  // Each link changes the copy's stamp, so it's taken last. An earlier copy is among other people's
-  // files, so it may have been edited or replaced since it was judged.
+  // Each link changes the copy's stamp, so it's taken last.
   made = node.open(destination, first_path) else fail destination.error(first_path, :changed)
-  if earlier is some(target)
-      and Stamp { ..made.stamp, changed: target.stamp.changed } != target.stamp {
+  if earlier is some(target) and not made.has_only_gained_names(target) {
     fail destination.error(target.path, :changed)
   }
 
   crossing = Crossing(original.stamp, made.stamp, now)
   revision.replace(crossing, path => earlier is not none and path.cut('/').0 != @project)
   groups.each_name(name => revision.add_name(name.path))
+}
+
+// An earlier copy is among other people's files, so it may have changed since it was opened, which
+// can be hours ago if it had to be read. Its change time only shows that until the link moves it.
+fn link_earlier_copy(destination: io.Folder, earlier: Node, path: Str) {
+  earlier.check_unchanged(destination)
+  file_details.make_hard_link_in(destination, earlier.path, path)
 }
 
 fn Transfer.find_earlier_copy(
