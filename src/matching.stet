@@ -53,6 +53,24 @@ pub fn find_copy(
     last identity.judge returned :reused or last identity.judge returned :copy_again
   }
 
+  // The judge is told of this file, its record and a real comparison, and the copy that's returned
+  // is the one that was judged.
+  claim before identity.judge(told) {
+    told.crossing == crossing
+      and told.source == original.stamp
+      and (told.likeness is none
+        or (last node.compare(first, second) returned likeness
+          and told.likeness == likeness
+          and first.stamp == original.stamp
+          and told.destination == second.stamp))
+  }
+
+  claim if succeeds and result is :link(earlier) {
+    last identity.judge(told) returned _
+      and told.destination == earlier.node.stamp
+      and told.likeness == earlier.likeness
+  }
+
   (found, has_old_name) = follow_old_names(migration, edit revision, crossing, original)
   var evidence = Evidence {
     crossing,

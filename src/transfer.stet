@@ -75,6 +75,42 @@ fn Transfer.make_folders(self) -> (io.File, io.File) {
 
 // Makes all the names that the project has for one file, and records them.
 fn Transfer.bring_file(edit self, inode: Int, edit groups: Groups, edit revision: Revision) {
+  // A file is copied once at most, and only if the ledger has no copy that it may share.
+  claim copying.copy_node.calls.size <= 1
+  claim before copying.copy_node(_, _, _, _) {
+    last Revision.find(_, sought) returned recorded
+      and sought == inode
+      and (recorded is none or matching.find_copy returned _)
+      and every matching.find_copy returned found { found is not :link(_) }
+  }
+
+  // A name is linked to this project's first name for the file, or else to the copy that was
+  // matched with it, after a check that the copy is as it was.
+  claim before file_details.make_hard_link_in(_, target, _) {
+    any Groups.open_first returned original { target == (old self).staged_path(original.path) }
+      or any matching.find_copy returned :link(earlier) {
+        target == earlier.node.path
+          and any Node.check_unchanged(checked, _) returned _ {
+            checked.stamp == earlier.node.stamp
+          }
+      }
+  }
+
+  // The ledger only learns of a file after both ends have been checked for changes.
+  claim before Revision.replace(_, crossing, _) {
+    any Node.check_unchanged(checked, _) returned _ { checked.stamp == crossing.source }
+  }
+
+  claim before Revision.replace(_, crossing, _) {
+    every matching.find_copy returned found {
+      if found is :link(earlier) {
+        any Node.has_only_gained_names(made, judged) returned true {
+          made.stamp == crossing.destination and judged.stamp == earlier.node.stamp
+        }
+      }
+    }
+  }
+
   source = @migration.source
   destination = @migration.destination
   now = Clock.now()
