@@ -625,6 +625,46 @@ test "a name that goes to another file during a run never gets a mix of the two"
   })
 }
 
+test "a file that's moved during a run arrives under one of its names" with scenarios {
+  set_time_limit(300s)
+  with_store(() => {
+    _ = succeed("run old new alpha")
+    write_file("old/beta/more/notes", "")
+
+    // One of these goes from a folder that hasn't been walked to one that has.
+    (from, to): (Path, Path) = if each(true, false) {
+      ("old/beta/data/index", "old/beta/more/index")
+    } else {
+      ("old/beta/more/notes", "old/beta/data/notes")
+    }
+
+    _ = interrupt_beta(each(1..=last_operation), () => {
+      wait(1s)
+      io.rename(from, to)
+    })
+
+    _ = succeed("run old new")
+    expect (io.list_names("new/beta/data") + io.list_names("new/beta/more")).sorted()
+      == ["index", "notes", "ref"]
+  })
+}
+
+test "a file that's edited during a run arrives as it was before or after" with scenarios {
+  set_time_limit(300s)
+  with_store(() => {
+    _ = succeed("run old new alpha")
+    _ = interrupt_beta(each(1..=last_operation), () => {
+      wait(1s)
+      file_details.chmod("old/beta/data/index", 0o600)
+      overwrite("old/beta/data/index", "secret")
+    })
+
+    if not io.exists("new/beta") { _ = succeed("run old new beta") }
+    is_private = stat("new/beta/data/index").mode == 0o600
+    expect io.read_text("new/beta/data/index").starts_with("secret") == is_private
+  })
+}
+
 test "a file that grows during a run doesn't take the night over its budget" with scenarios {
   set_time_limit(300s)
   with_store(() => {

@@ -35,3 +35,19 @@ test "a mount is refused" {
   Fs.mount("store/p/mounted")
   expect steps("p") fails OtherFileSystem { path: "store/p/mounted" }
 }
+
+test "a project that's a mount itself is refused" {
+  Fs.files["store/p/a"] = []
+  Fs.mount("store/p")
+  expect steps("p") fails OtherFileSystem { path: "store/p" }
+}
+
+test "a folder that's replaced as it's entered is noticed" {
+  Fs.files["store/p/a"] = []
+  Fs.files["store/q/b"] = []
+  store = io.Folder.open_to_read("store")
+  expect walk(store, "p", (found, _, _) => if found is :folder {
+    io.rename("store/p", "store/was p")
+    io.rename("store/q", "store/p")
+  }) fails io.Error { reason: :changed, .. }
+}
