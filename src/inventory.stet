@@ -13,7 +13,7 @@ pub data Name { project: Int, path: Text, size: Size }
 Name is Bytes
 
 // What a file counts for in a size.
-pub fn counted_size(metadata: Metadata) -> Int {
+pub fn counted_size(metadata: Metadata) -> Size {
   if metadata.kind is :file { metadata.size } else { 0 }
 }
 

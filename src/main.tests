@@ -705,3 +705,22 @@ test "an earlier copy that changes during a run is never passed off as the sourc
     }
   })
 }
+
+test "a later project that grows only gets what the earlier ones left of the budget"
+    with scenarios {
+  set_time_limit(300s)
+  with_store(() => {
+    _ = succeed("run old new alpha")
+    (result, _) = interrupt(
+      "run old new --budget 205",
+      each(1..=last_operation),
+      () => io.open_to_write("old/gamma/notes").add("+"),
+    )
+
+    expect io.exists("new/beta")
+    expect not io.exists("new/gamma") or stat("new/gamma/notes").size == 5
+    if result.stdout.contains("Tonight: 2 projects") and not io.exists("new/gamma") {
+      expect result.exit_code == 1 and result.stderr.starts_with("ferry: gamma wasn't copied: ")
+    }
+  })
+}

@@ -15,7 +15,19 @@ pub data Request {
 
 pub type Outcome = as_asked | needs_attention
 
+spec fn added_tonight() -> Int {
+  copy_project.calls.sum(call => if call.result is some(some(added)) { added } else { 0 })
+}
+
 pub fn work(edit migration: Migration, request: Request, is_dry_run: Bool) -> Outcome {
+  claim if is_dry_run {
+    transfer.stage never called and Migration.publish never called
+  }
+
+  // The night stays within its budget, however much its projects have grown since they were sized.
+  claim if request.budget is some(budget) { added_tonight() <= budget }
+  claim never uses Migration.publish except [copy_project]
+
   remaining = remaining_projects(migration, request.projects)
   survey = Survey.of(edit migration, remaining, request.policy)
   var ready = Set<Int>()
@@ -47,6 +59,10 @@ pub fn work(edit migration: Migration, request: Request, is_dry_run: Bool) -> Ou
 
   var allowance = request.budget
   for pick in installment.picks {
+    invariant if request.budget is some(budget) {
+      allowance is some(left) and added_tonight() + left == budget
+    }
+
     spent = copy_project(edit migration, remaining[pick.project], request.policy, allowance) else {
       outcome = :needs_attention
       continue
@@ -72,6 +88,17 @@ fn remaining_projects(migration: Migration, named: [Text]) -> List<Text> {
 
 // Returns the bytes that the project added, or none if it wasn't copied.
 fn copy_project(edit migration: Migration, project: Str, policy: Policy, allowance: Size?) -> Int? {
+  claim before Migration.publish(_, _, _) {
+    any transfer.stage returned staged {
+      if allowance is some(limit) { staged.counts.added_bytes <= limit }
+    }
+  }
+
+  claim if succeeds and result is none { Migration.publish never called }
+  claim if succeeds and result is some(added) {
+    any transfer.stage returned staged { added == staged.counts.added_bytes }
+  }
+
   staged = transfer.stage(migration, project, policy, allowance) catch e {
     Log.line("ferry: {project} wasn't copied: {e}")
     migration.discard_work()

@@ -39,8 +39,13 @@ type Transfer {
   allowance: Size?,  // the most that it may add
   counts: Counts = Counts {},
 }
+  claim if @allowance is some(limit) { @counts.added_bytes <= limit }
+  claim every method { @counts.added_bytes >= old @counts.added_bytes }
 
 pub fn stage(migration: Migration, project: Str, policy: Policy, allowance: Size?) -> Staged {
+  claim if succeeds and allowance is some(limit) { result.counts.added_bytes <= limit }
+  claim never uses copying.copy_node except [Transfer.copy_across]
+
   var transfer = Transfer { migration, project, policy, allowance }
   (names, folders) = transfer.make_folders()
 
@@ -171,6 +176,10 @@ fn Transfer.find_earlier_copy(
 }
 
 fn Transfer.copy_across(edit self, original: Node, path: Str) {
+  claim if succeeds and original.metadata.kind is :file {
+    @counts.added_bytes == old @counts.added_bytes + original.metadata.size
+  }
+
   size = inventory.counted_size(original.metadata)
   if @allowance is some(limit) and size > limit - @counts.added_bytes {
     fail error.other("it has grown since it was sized, and no longer fits the budget")
