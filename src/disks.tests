@@ -2,8 +2,10 @@
 import system { At, FileTime, OpenFile }
 import unix { Metadata }
 
-// With `is_coarse`, times are rounded down to two seconds.
-pub data FileSystem { is_coarse: Bool }
+pub data FileSystem {
+  is_coarse: Bool = false,  // times are rounded down to a tick
+  size_scale: Int = 1,      // a file with several names seems this many times as large
+}
 
 pub const tick = 2s
 
@@ -12,8 +14,14 @@ pub fn rounded(time: FileTime) -> FileTime {
 }
 
 fn FileSystem.shown(self, metadata: Metadata) -> Metadata {
-  if not @is_coarse { return metadata }
-  Metadata { ..metadata, modified: rounded(metadata.modified), changed: rounded(metadata.changed) }
+  var shown = metadata
+  if metadata.kind is :file and metadata.links > 1 { shown.size *= @size_scale }
+  if @is_coarse {
+    shown.modified = rounded(metadata.modified)
+    shown.changed = rounded(metadata.changed)
+  }
+
+  shown
 }
 
 pub FileSystem is FileInfo {

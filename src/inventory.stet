@@ -5,15 +5,16 @@ import io
 import unix { Metadata }
 import ./node { Node }
 import ./records
+import ./sizing { Amount }
 import ./sorter { Sorter }
 
 // `project` is an index into the list of projects that were walked.
-pub data Name { project: Int, path: Text, size: Size }
+pub data Name { project: Int, path: Text, size: Amount }
 
 Name is Bytes
 
 // What a file counts for in a size.
-pub fn counted_size(metadata: Metadata) -> Size {
+pub fn counted_size(metadata: Metadata) -> Amount {
   if metadata.kind is :file { metadata.size } else { 0 }
 }
 

@@ -286,6 +286,22 @@ fn on_file_system(file_system: FileSystem, scene: fn()) {
   scenarios.run(() => with FileInfo = file_system { main() }, autostart: false, scene)
 }
 
+test "a sparse file of an exbibyte is sized, and doesn't hold up the other projects"
+    with scenarios {
+  on_file_system(FileSystem { size_scale: 1 << 60 }, () => {
+    io.make_folders("new")
+    write_file("old/alpha/huge", "1")
+    link("old/alpha/huge", "old/alpha/huge again")
+    write_file("old/beta/notes", "bbb")
+    expect succeed("run old new --budget 1G").contains("{1 << 60} {1 << 60}  alpha\n")
+    expect arrived() == ["beta"]
+
+    write_file("old/alpha/more", "1234567")
+    link("old/alpha/more", "old/alpha/more again")
+    expect_refusal("plan old new", "over 8 EiB")
+  })
+}
+
 // Three projects share a file, on a disk whose clock ticks every two seconds.
 fn with_coarse_store(scene: fn()) {
   on_file_system(FileSystem { is_coarse: true }, () => {

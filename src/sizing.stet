@@ -1,8 +1,11 @@
 // Adds up what an installment would add to the destination, with each shared file counted once.
 
+// A sparse file can be far larger than a Size allows.
+pub type Amount = Int where it >= 0
+
 // Bytes that haven't crossed yet, and the projects that have a name for them. A project is an index
 // into the list of remaining projects.
-pub data Share { size: Size, holders: Set<Int> }
+pub data Share { size: Amount, holders: Set<Int> }
 
 // The size of an installment, by definition: every file that any of its projects has, once.
 pub spec fn size_of(shares: [Share], installment: Set<Int>) -> Int {
@@ -48,7 +51,7 @@ pub fn Tally.count(edit self, share: Share) {
   @counted = proof_only(@counted + [share])
 }
 
-fn add_to_each(edit sizes: [Int], projects: Set<Int>, size: Size) {
+fn add_to_each(edit sizes: [Int], projects: Set<Int>, size: Amount) {
   claim every project in 0..sizes.size {
     sizes[project] == (old sizes)[project] + if projects.has(project) { size } else { 0 }
   }

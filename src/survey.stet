@@ -9,7 +9,7 @@ import ./ledger { Revision }
 import ./matching { Policy }
 import ./migration { Migration }
 import ./records
-import ./sizing { Share, Tally }
+import ./sizing { Amount, Share, Tally }
 import ./sorter { Sorter }
 import ./walk
 
@@ -157,7 +157,7 @@ fn ShareWriter.new(migration: Migration) -> ShareWriter {
   ShareWriter { out, memory: migration.memory / 2 }
 }
 
-fn ShareWriter.add(edit self, holders: List<Int>, size: Size) {
+fn ShareWriter.add(edit self, holders: List<Int>, size: Amount) {
   if not @pending.has(holders) { @pending_cost += 160 + 8 * holders.size }
   @pending.get_or_insert(holders, 0) += size
   if @pending_cost >= @memory { @flush() }
