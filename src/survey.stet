@@ -1,6 +1,5 @@
 // Finds the bytes that the remaining projects have yet to bring across, and which of them share
 // each.
-import bytes { Bytes }
 import error
 import io
 import ./identity { Crossing }
@@ -9,7 +8,8 @@ import ./ledger { Revision }
 import ./matching { Policy }
 import ./migration { Migration }
 import ./records
-import ./sizing { Amount, Share, Tally }
+import ./shares { ShareWriter, Shares }
+import ./sizing { Tally }
 import ./sorter { Sorter }
 import ./walk
 
@@ -19,7 +19,7 @@ pub data Project {
   is_held: Bool = false,  // it can't be copied as things are
 }
 
-pub type Survey { pub readonly projects: List<Project>, shares: io.File }
+pub type Survey { pub readonly projects: List<Project>, shares: Shares }
 
 fn hold(edit project: Project, reason: LogLine) {
   Log.line("ferry: {project.name} is held: {reason}")
@@ -35,7 +35,8 @@ pub fn Survey.of(edit migration: Migration, remaining: [Text], policy: Policy) -
   }
 
   names = list_names(migration, edit projects)
-  var groups = Groups(names), revision = migration.revise(), shares = ShareWriter(migration)
+  var groups = Groups(names), revision = migration.revise()
+  var shares = ShareWriter(migration.state, migration.memory / 2)
   var store_size = 0, has_learned = false
   while groups.next() is some(inode) {
     size = groups.first_name().size
@@ -116,14 +117,7 @@ fn list_names(migration: Migration, edit projects: [Project]) -> io.File {
 
 // Counts every share toward an installment of these projects.
 pub fn Survey.tally(self, installment: Set<Int>) -> Tally {
-  var tally = Tally(installment, @projects.size), reader = records.Reader(@shares)
-  while reader.key is not none {
-    (holders, size) = bytes.try_decode<(List<Int>, Int)>(reader.value()) else fail reader.damaged()
-    tally.count(Share { size, holders: Set.of(holders) })
-    reader.advance()
-  }
-
-  tally
+  @shares.tally(installment, @projects.size)
 }
 
 // `adds` is what the project adds after those that come before it in the installment.
@@ -141,35 +135,4 @@ pub fn Survey.choose(self, candidates: [Int], budget: Size?) -> Installment {
   }
 
   Installment { picks, size: tally.total }
-}
-
-// Writes the shares to disk. They're read once for each project that joins an installment, so the
-// files that have the same holders are added together first, as far as memory allows.
-type ShareWriter {
-  out: records.Writer,
-  memory: Size,
-  pending: Map<List<Int>, Int> = Map(),
-  pending_cost: Int = 0,
-}
-
-fn ShareWriter.new(migration: Migration) -> ShareWriter {
-  out = records.Writer(records.scratch_file(migration.state))
-  ShareWriter { out, memory: migration.memory / 2 }
-}
-
-fn ShareWriter.add(edit self, holders: List<Int>, size: Amount) {
-  if not @pending.has(holders) { @pending_cost += 160 + 8 * holders.size }
-  @pending.get_or_insert(holders, 0) += size
-  if @pending_cost >= @memory { @flush() }
-}
-
-fn ShareWriter.flush(edit self) {
-  for holders, size in @pending { @out.add(0, bytes.encode((holders, size))) }
-  @pending.clear()
-  @pending_cost = 0
-}
-
-fn ShareWriter.finish(take self) -> io.File {
-  @flush()
-  (take @out).finish()
 }
