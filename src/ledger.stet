@@ -40,8 +40,8 @@ pub fn write_empty(take file: io.File, header: Header) -> io.File { start(file, 
 pub type Revision {
   old_entries: records.Reader,
   out: records.Writer,
-  unwritten: Size,     // where the first old entry that's neither copied nor replaced begins
-  inode: Int? = none,  // the number that was last asked for
+  unwritten: Size,  // where the first old entry that's neither copied nor replaced begins
+  pub readonly inode: Int? = none,  // the number that was last asked for
 }
 
 pub fn Revision.new(ledger: io.File, take draft: io.File, header: Header) -> Revision {

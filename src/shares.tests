@@ -19,8 +19,8 @@ fn size_by_definition(files: [File], installment: Int) -> Int {
 
 test "each file is counted once, however little memory there is" (files: List<File>, memory: u8) {
   var out = writer(Int(memory) * 4)
-  for file in files {
-    out.add(projects_in(Int(file.holders) & 0b111), Int(file.size))
+  for inode, file in files {
+    out.add(proof_only(inode), projects_in(Int(file.holders) & 0b111), Int(file.size))
   }
 
   shares = out.finish()
@@ -37,7 +37,7 @@ test "each file is counted once, however little memory there is" (files: List<Fi
 test "few shares wait in memory, however many ways the files are shared" {
   var out = writer(4096), most_waiting = 0
   for holders in 1..1024 {
-    out.add(projects_in(holders), 1)
+    out.add(proof_only(holders), projects_in(holders), 1)
     most_waiting = max(most_waiting, out.pending.size)
   }
 
@@ -47,8 +47,8 @@ test "few shares wait in memory, however many ways the files are shared" {
 
 test "files with the same holders take one record, even after memory has filled" {
   var out = writer(4096)
-  for holders in 1..100 { out.add(projects_in(holders), 1) }
+  for holders in 1..100 { out.add(proof_only(holders), projects_in(holders), 1) }
   before = out.out.position()
-  for _ in 0..10_000 { out.add([0, 1], 1) }
+  for inode in 100..10_000 { out.add(proof_only(inode), [0, 1], 1) }
   expect out.out.position() - before < 4096
 }

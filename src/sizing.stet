@@ -5,17 +5,21 @@ pub type Amount = Int where it >= 0
 
 // Bytes that haven't crossed yet, and the projects that have a name for them. A project is an index
 // into the list of remaining projects.
-pub data Share { size: Amount, holders: Set<Int> }
+pub data Share { size: Amount, holders: List<Int> }
+
+spec fn is_needed_by(share: Share, installment: Set<Int>) -> Bool {
+  any project in share.holders { installment.has(project) }
+}
 
 // The size of an installment, by definition: every file that any of its projects has, once.
 pub spec fn size_of(shares: [Share], installment: Set<Int>) -> Int {
-  shares.sum(share => if share.holders.has_any(installment) { share.size } else { 0 })
+  shares.sum(share => if is_needed_by(share, installment) { share.size } else { 0 })
 }
 
 // The same, for the installment with one more project in it.
 pub spec fn size_with(shares: [Share], installment: Set<Int>, project: Int) -> Int {
   shares.sum(share => {
-    if share.holders.has_any(installment) or share.holders.has(project) { share.size } else { 0 }
+    if is_needed_by(share, installment) or share.holders.has(project) { share.size } else { 0 }
   })
 }
 
@@ -42,10 +46,10 @@ pub fn Tally.count(edit self, share: Share) {
   claim identical(@counted, old @counted + [share])
   claim @installment == old @installment and @extra.size == old @extra.size
 
-  if share.holders.has_any(@installment) {
+  if share.holders.any(project => @installment.has(project)) {
     @total += share.size
   } else {
-    add_to_each(edit @extra, share.holders, share.size)
+    add_to_each(edit @extra, Set.of(share.holders), share.size)
   }
 
   @counted = proof_only(@counted + [share])

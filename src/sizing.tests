@@ -1,8 +1,8 @@
 fn tally_of(installment: [Int]) -> Tally {
   var tally = Tally(Set.of(installment), 3)
-  tally.count(Share { size: 1000, holders: Set.of([0, 1]) })
-  tally.count(Share { size: 200, holders: Set.of([1, 2]) })
-  tally.count(Share { size: 30, holders: Set.of([2]) })
+  tally.count(Share { size: 1000, holders: [0, 1] })
+  tally.count(Share { size: 200, holders: [1, 2] })
+  tally.count(Share { size: 30, holders: [2] })
   tally
 }
 

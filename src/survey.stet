@@ -39,6 +39,8 @@ pub fn Survey.of(edit migration: Migration, remaining: [Text], policy: Policy) -
   var shares = ShareWriter(migration.state, migration.memory / 2)
   var store_size = 0, has_learned = false
   while groups.next() is some(inode) {
+    invariant every added in shares.inodes { revision.inode is some(last) and added <= last }
+
     size = groups.first_name().size
     var holders = List<Int>()
     groups.each_name(name => if holders.last() != name.project { holders.push(name.project) })
@@ -49,7 +51,7 @@ pub fn Survey.of(edit migration: Migration, remaining: [Text], policy: Policy) -
     for project in holders { projects[project].full_size += size }
 
     crossing = revision.find(inode) else {
-      shares.add(holders, size)
+      shares.add(proof_only(inode), holders, size)
       continue
     }
 
@@ -60,7 +62,7 @@ pub fn Survey.of(edit migration: Migration, remaining: [Text], policy: Policy) -
     }
 
     match standing {
-      :not_crossed => shares.add(holders, size)
+      :not_crossed => shares.add(proof_only(inode), holders, size)
       :crossed => {}
       :confirmed(fresh) => {
         revision.replace(fresh, _ => true)
