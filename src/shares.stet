@@ -19,7 +19,7 @@ pub type Shares {
 // Counts every share toward an installment of these projects.
 pub fn Shares.tally(self, installment: Set<Int>, project_count: Size) -> Tally {
   claim if succeeds {
-    result.installment == installment and result.extra.size == project_count
+    identical(result.installment, installment) and result.extra.size == project_count
   }
 
   var tally = Tally(installment, project_count), reader = records.Reader(@file)

@@ -23,12 +23,22 @@ pub spec fn size_with(shares: [Share], installment: Set<Int>, project: Int) -> I
   })
 }
 
+// When a project joins, the installment takes the size that was foretold, and no other project
+// comes any closer to fitting.
+pub proof fn joining(shares: [Share], before: Set<Int>, project: Int, after: Set<Int>) {
+  require every other: Int { after.has(other) == (before.has(other) or other == project) }
+  claim size_of(shares, after) == size_with(shares, before, project)
+  claim every other: Int {
+    size_with(shares, after, other) >= size_with(shares, before, other)
+  }
+}
+
 // The size of an installment, and what each project would add to it, for the shares counted so far.
 pub type Tally {
   pub readonly installment: Set<Int>,
   pub readonly total: Int = 0,
   pub readonly extra: List<Int>,
-  counted: ProofOnly<List<Share>> = proof_only([]),
+  pub readonly counted: ProofOnly<List<Share>> = proof_only([]),
 }
   claim @total == size_of(@counted, @installment)
   claim every project in 0..@extra.size {
@@ -37,14 +47,14 @@ pub type Tally {
 
 pub fn Tally.new(take installment: Set<Int>, project_count: Size) -> Tally {
   claim result.counted == [] and result.extra.size == project_count
-  claim result.installment == old installment
+  claim identical(result.installment, old installment)
 
   Tally { installment, extra: List.filled(project_count, 0) }
 }
 
 pub fn Tally.count(edit self, share: Share) {
   claim identical(@counted, old @counted + [share])
-  claim @installment == old @installment and @extra.size == old @extra.size
+  claim identical(@installment, old @installment) and @extra.size == old @extra.size
 
   if share.holders.any(project => @installment.has(project)) {
     @total += share.size

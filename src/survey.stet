@@ -9,7 +9,7 @@ import ./matching { Policy }
 import ./migration { Migration }
 import ./records
 import ./shares { ShareWriter, Shares }
-import ./sizing { Tally }
+import ./sizing { Tally, size_of, size_with }
 import ./sorter { Sorter }
 import ./walk
 
@@ -124,17 +124,67 @@ pub fn Survey.tally(self, installment: Set<Int>) -> Tally {
 
 // `adds` is what the project adds after those that come before it in the installment.
 pub data Pick { project: Int, adds: Int }
-pub data Installment { picks: List<Pick>, size: Int }
+pub data Installment { projects: Set<Int>, picks: List<Pick>, size: Int }
+
+// That the scratch file gives back what was written to it is only tested.
+spec fn were_read_back(shares: Shares) -> Bool {
+  every Shares.tally returned tally { identical(tally.counted, shares.written) }
+}
 
 // Takes each candidate in turn that still fits the budget. One that's passed over can't fit later,
 // since an installment never gets smaller by gaining a project.
 pub fn Survey.choose(self, candidates: [Int], budget: Size?) -> Installment {
-  var picks = List<Pick>(), tally = @tally(Set())
-  for project in candidates {
-    if budget is some(limit) and not tally.has_room_for(project, limit) { continue }
-    picks.push(Pick { project, adds: tally.extra[project] })
-    tally = @tally(Set.of(picks.map(pick => pick.project)))
+  spec files = @shares.files
+  spec written = @shares.written
+
+  claim if succeeds {
+    every project: Int {
+      result.projects.has(project) == any pick in result.picks { pick.project == project }
+    }
   }
 
-  Installment { picks, size: tally.total }
+  claim if succeeds {
+    every pick in result.picks { candidates.has(pick.project) }
+  }
+
+  // The size counts each file once, and is the sum of what the projects are said to add.
+  claim if succeeds and were_read_back(@shares) {
+    result.size == size_of(files, result.projects)
+      and result.size == result.picks.sum(pick => pick.adds)
+  }
+
+  // It fits the budget, and no candidate that was left out would fit too.
+  claim if succeeds and were_read_back(@shares) and budget is some(limit) { result.size <= limit }
+  claim if succeeds and were_read_back(@shares) {
+    every project in candidates {
+      result.projects.has(project)
+        or (budget is some(limit) and size_with(written, result.projects, project) > limit)
+    }
+  }
+
+  var projects = Set<Int>(), picks = List<Pick>(), tally = @tally(projects)
+  for at, project in candidates {
+    invariant identical(tally.installment, projects) and tally.extra.size == @projects.size
+    invariant if were_read_back(@shares) {
+      identical(tally.counted, written)
+        and tally.total == picks.sum(pick => pick.adds)
+        and (if budget is some(limit) { tally.total <= limit })
+    }
+
+    invariant if were_read_back(@shares) {
+      every passed in candidates[..at] {
+        projects.has(passed)
+          or (budget is some(limit) and size_with(written, projects, passed) > limit)
+      }
+    }
+
+    if budget is some(limit) and not tally.has_room_for(project, limit) { continue }
+    picks.push(Pick { project, adds: tally.extra[project] })
+    spec before = projects
+    projects.add(project)
+    proof sizing.joining(written, before, project, projects)
+    tally = @tally(projects)
+  }
+
+  Installment { projects, picks, size: tally.total }
 }
