@@ -1,6 +1,7 @@
 // Makes the simulated disk look like other file systems.
+import io
 import system { At, FileTime, OpenFile }
-import unix { Metadata }
+import unix { FileIdentity, Metadata }
 
 pub data FileSystem {
   is_coarse: Bool = false,  // times are rounded down to a tick
@@ -24,6 +25,14 @@ fn FileSystem.shown(self, metadata: Metadata) -> Metadata {
   shown
 }
 
+const birth_attribute = "user.born"
+
+// A file only has a birth time if it's given one.
+pub fn set_birth_time(path: Path, born: Int) {
+  file = io.open_to_write(path)
+  expect FileControl.set_attribute(file.handle, birth_attribute, "{born}") is :done
+}
+
 pub FileSystem is FileInfo {
   fn stat(self, at: At, follow: Bool) -> FileInfo.stat {
     answer = FileInfo.stat(at, follow)
@@ -35,7 +44,12 @@ pub FileSystem is FileInfo {
     if answer is :ok(metadata) { :ok(@shown(metadata)) } else { answer }
   }
 
-  forward id_of, open_parent, read_folder, read_names, read_link_in, disk_space, get_attribute
+  fn id_of(self, file: OpenFile) -> FileInfo.id_of {
+    :ok(born) = FileInfo.get_attribute(file, birth_attribute) else return :unsupported
+    :ok(FileIdentity { mount: 1, created: born.to_int() })
+  }
+
+  forward open_parent, read_folder, read_names, read_link_in, disk_space, get_attribute
   forward read_attributes, check_access, has_writer_in, real_path_of, take_cause, forget_causes
   forward are_new_files_private
 }

@@ -1,4 +1,5 @@
-// These tests run the real main on a simulated machine, whose disk has no birth times.
+// These tests run the real main on a simulated machine, whose disk has no birth times unless a test
+// gives them.
 import file_details
 import io
 import sim
@@ -7,6 +8,7 @@ import server/scenarios {
   CommandResult, kill, main_host, power_loss, run_command, wait, write_file,
 }
 import ./disks { FileSystem }
+import ./model { Kind, Model, Place, Project, Step }
 
 fn link(from: Path, to: Path) { file_details.make_hard_link(from, to) }
 
@@ -404,134 +406,81 @@ test "a project that was removed from the destination is copied again only by na
   })
 }
 
-// A model of the spec, in which a file is the number of the step that made it.
-type Project = a | b | c
-type Slot = x | y
-data Place { project: Project, slot: Slot }
+// `is_slow` leaves time for the stamps to settle after each step.
+data Conditions { has_birth_times: Bool, is_coarse: Bool, is_loose: Bool, is_slow: Bool }
 
-type Step =
-  | create(Place, size: u8)
-  | link(from: Place, to: Place)
-  | remove(Place)
-  | copy_project(Project)
-  | night(budget: u8)
+const first_place = Place { project: :a, slot: :x }
+
+// Every project starts with a name for one file, so that most runs have something to share.
+fn check_against_model(conditions: Conditions, shared: Kind, steps: [Step]) {
+  var all_steps: List<Step> = [:create(first_place, shared, 50)]
+  for project in Project.all {
+    all_steps.push(:link(first_place, Place { project, slot: :x }))
+  }
+
+  all_steps.extend(steps)
+  for project in Project.all {
+    for may_split in [false, true] { all_steps.push(:copy_project(project, may_split)) }
+  }
+
+  on_file_system(FileSystem { is_coarse: conditions.is_coarse }, () => {
+    var model = Model(conditions.has_birth_times, conditions.is_loose)
+    for step in all_steps {
+      model.take_step(step)
+      if conditions.is_slow { wait(1m) }
+    }
+
+    expect model.is_finished()
+  })
+}
 
 type Steps = List<Step> where it.size <= 20
 
-type Model {
-  source: Map<Place, Int> = Map(),
-  destination: Map<Place, Int> = Map(),
-  contents: Map<Int, Text> = Map(),
-  inodes: Map<Int, Int> = Map(),
-  crossed: List<Project> = [],
-}
-
-fn Place.below(self, top: Path) -> Path { "{top}/{@project.name}/{@slot.name}" }
-
-fn Model.added_by(self, projects: [Project]) -> Int {
-  var total = 0
-  for file, text in @contents {
-    is_needed = @source.any((place, there) => there == file and projects.has(place.project))
-    if is_needed and not @destination.values().has(file) { total += text.size }
-  }
-
-  total
-}
-
-fn Model.remove(edit self, place: Place) {
-  io.remove(place.below("old"))
-  _ = @source.swap_remove(place)
-}
-
-// Without birth times, a new file with both the name and the number of one that crossed can't be
-// told from an edit, so the operator has to say that it may be copied.
-fn Model.needs_split(self) -> Bool {
-  @destination.any((place, file) => {
-    @source.get(place) is some(now) and now != file and @inodes[now] == @inodes[file]
-  })
-}
-
-// Runs a night, and checks the sizes that it prints.
-fn Model.run_night(edit self, arguments: Str, candidates: [Project], budget: Int) {
-  var tonight = List<Project>()
-  for project in candidates {
-    if not @crossed.has(project) and @added_by(tonight + [project]) <= budget {
-      tonight.push(project)
-    }
-  }
-
-  result = run_command("run old new {arguments} {if @needs_split() { "--split" } else { "" }}")
-  is_stuck = tonight.is_empty() and not candidates.all(project => @crossed.has(project))
-  expect result.exit_code == if is_stuck { 1 } else { 0 }
-
-  lines = result.stdout.lines().map(line => line.words().list())
-  for index, project in Project.all.filter(project => not @crossed.has(project)) {
-    expect (lines[1 + index][0], lines[1 + index][2]) == ("{@added_by([project])}", project.name)
-  }
-
-  expect lines.any(words => words[0] == "Tonight:" and words[4] == "{@added_by(tonight)}")
-  copied = lines.filter(words => words[0] == "Copied").map(words => words[3].to_int() else -1)
-  expect copied.size == tonight.size and copied.sum() == @added_by(tonight)
-
-  @crossed.extend(tonight)
-  for place, file in @source {
-    if tonight.has(place.project) { @destination[place] = file }
-  }
-}
-
-fn Model.take_step(edit self, step: Step) {
-  match step {
-    :create(place, size) => {
-      @remove(place)
-      file = @contents.size
-      text = "{file}".pad_end(Int(size) % 100)
-      io.save(place.below("old"), text)
-      @contents[file] = text
-      @inodes[file] = stat(place.below("old")).inode
-      @source[place] = file
-    }
-    :link(from, to) => if from != to and @source.get(from) is some(file) {
-      @remove(to)
-      link(from.below("old"), to.below("old"))
-      @source[to] = file
-    }
-    :remove(place) => @remove(place)
-    :copy_project(project) => @run_night(project.name, [project], 1000)
-    :night(budget) => @run_night("--budget {budget}", Project.all, Int(budget))
-  }
-}
-
-test "sizes and links match a model, as the store changes between nights" (
+test "sizes and links match a model, as both ends change between nights" (
+  conditions: Conditions,
+  shared: Kind,
   steps: Steps,
-  is_slow: Bool,
 ) with scenarios {
   set_time_limit(120s)
-  scenarios.run(main, autostart: false, () => {
-    io.make_folders("new")
-    for project in Project.all { io.make_folders("old/{project.name}") }
+  check_against_model(conditions, shared, steps)
+}
 
-    // Every project starts with a name for one file, so that most runs have something to share.
-    shared = Place { project: :a, slot: :x }
-    var all_steps: List<Step> = [:create(shared, 50)]
-    for project in Project.all { all_steps.push(:link(shared, Place { project, slot: :x })) }
-    all_steps.extend(steps)
-    for project in Project.all { all_steps.push(:copy_project(project)) }
+const second_place = Place { project: :a, slot: :y }
 
-    var model = Model {}
-    for step in all_steps {
-      model.take_step(step)
-      if is_slow { wait(1m) }
-    }
+// What can befall a file that crossed with two names, and that other projects still need.
+const upsets: List<Step> = [
+  :overwrite(:source, first_place, false),
+  :overwrite(:destination, first_place, false),
+  :overwrite(:destination, first_place, true),
+  :chmod(:source, first_place),
+  :chmod(:destination, first_place),
+  :remove(:source, first_place),
+  :remove(:source, second_place),
+  :remove(:destination, first_place),
+  :replace_copy(first_place),
+  :replace_copy(second_place),
+  :mend_copy(first_place),
+  :plan,
+]
 
-    expect Project.all.sum(project => io.list_names("new/{project.name}").size)
-      == model.destination.size
-    for place, file in model.destination {
-      expect io.read_text(place.below("new")) == model.contents[file]
-      for other, other_file in model.destination {
-        expect is_shared(place.below("new"), other.below("new")) == (file == other_file)
-      }
-    }
-  })
+// Generated steps seldom pile up on one file like this.
+test "any two upsets to a shared file match the model, with or without a night between them"
+    with scenarios {
+  set_time_limit(300s)
+  var steps: List<Step> = [:link(first_place, second_place), :copy_project(:a, false)]
+  steps.push(upsets[each(0..upsets.size)])
+  if each(true, false) { steps.push(:copy_project(:b, true)) }
+  steps.push(upsets[each(0..upsets.size)])
+
+  is_modern = each(true, false)
+  conditions = Conditions {
+    has_birth_times: is_modern,
+    is_coarse: not is_modern,
+    is_loose: false,
+    is_slow: each(true, false),
+  }
+
+  check_against_model(conditions, :file, steps)
 }
 
 fn expect_whole(project: Str) {
