@@ -560,6 +560,62 @@ test "a run that's killed at any point is finished by the next" with scenarios {
   })
 }
 
+test "what a plan recovers after a kill survives a power cut" with scenarios {
+  set_time_limit(300s)
+  with_store(() => {
+    io.sync_tree(".")
+    _ = succeed("run old new alpha")
+    _ = interrupt_beta(each(1..=last_operation), () => kill())
+    _ = succeed("plan old new")
+    had_arrived = io.exists("new/beta")
+    power_loss()
+    expect io.exists("new/beta") == had_arrived
+    _ = succeed("run old new")
+    expect_migrated()
+  })
+}
+
+test "a kill while a project is copied a second time loses no links" with scenarios {
+  set_time_limit(300s)
+  with_store(() => {
+    _ = succeed("run old new beta alpha")
+    io.remove_tree("new/beta")
+    _ = interrupt_beta(each(1..=last_operation), () => kill())
+    _ = succeed("run old new beta gamma")
+    expect_migrated()
+  })
+}
+
+test "a project that's one file survives a kill where renaming takes a link, as on NFS"
+    with scenarios {
+  set_time_limit(300s)
+  with_store(() => {
+    link("old/alpha/ref", "old/ref")
+    main_host().edit_disk(disk => { disk.supports_new_renames = false })
+    _ = interrupt("run old new ref", each(1..=last_operation), () => kill())
+    _ = succeed("run old new ref alpha")
+    expect arrived() == ["alpha", "ref"]
+    expect is_shared("new/ref", "new/alpha/ref") and stat("new/ref").links == 2
+  })
+}
+
+test "a name that's taken during a run is neither overwritten nor counted as a project's"
+    with scenarios {
+  set_time_limit(300s)
+  with_store(() => {
+    _ = succeed("run old new alpha")
+    write_file("old/readme", "theirs")
+    _ = interrupt("run old new readme", each(1..=last_operation), () => {
+      io.save_new("new/readme", "ours") catch io.Error { reason: :exists, .. } { return }
+      write_file("was taken", "")
+    })
+
+    was_taken = io.exists("was taken")
+    expect io.read_text("new/readme") == if was_taken { "ours" } else { "theirs" }
+    expect run_command("plan old new").stderr.contains("readme is held") == was_taken
+  })
+}
+
 test "of two runs at once, one gives way" with scenarios {
   set_time_limit(300s)
   with_store(() => {

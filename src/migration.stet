@@ -144,6 +144,21 @@ pub fn Migration.revise_for(self, project: Str) -> Revision {
 // Puts the staged project in place, with the ledger from `revise_for`. If this fails, only the next
 // run can tell whether the project arrived.
 pub fn Migration.publish(edit self, project: Str, take draft: io.File) {
+  // A project only gets its name once it has been synced, and so has the ledger that lists it.
+  claim before io.Folder.rename_new(_, _, _, _) {
+    (FileControl.sync_filesystem returned :done or walk.walk returned _)
+      and io.File.sync returned _
+      and any io.Folder.rename(_, _, to, durable) returned _ { to == next_ledger_name and durable }
+  }
+
+  // The only renames that may replace a name are the ledger's, and it takes effect last.
+  claim before io.Folder.rename(_, _, to, _) {
+    to == next_ledger_name
+      or (to == ledger_name and any io.Folder.rename_new(_, _, name, durable) returned _ {
+        name == project and durable
+      })
+  }
+
   sync_staged(@destination)
   install(@state, draft, next_ledger_name)
   @destination.rename_new(staging_name, project)
