@@ -29,8 +29,14 @@ const birth_attribute = "user.born"
 
 // A file only has a birth time if it's given one.
 pub fn set_birth_time(path: Path, born: Int) {
-  file = io.open_to_write(path)
-  expect FileControl.set_attribute(file.handle, birth_attribute, "{born}") is :done
+  is_folder = io.stat(path)?.kind == :folder
+  handle = if is_folder {
+    io.Folder.open_to_edit(path).into_handle()
+  } else {
+    io.open_to_write(path).into_handle()
+  }
+
+  expect FileControl.set_attribute(handle, birth_attribute, "{born}") is :done
 }
 
 pub FileSystem is FileInfo {

@@ -102,6 +102,28 @@ test "a run copies each project once, with its links and its read-only folders" 
   })
 }
 
+test "the reserved names aren't projects, and the ledger is private" with scenarios {
+  with_store(() => {
+    for name in ["lost+found", ".ferry", ".ferry-partial"] { write_file("old/{name}/a", "a") }
+    _ = succeed("run old new")
+    expect io.list_names("new") == [".ferry", "alpha", "beta", "gamma"]
+    expect io.list_names("new/.ferry") == ["ledger", "lock"] and stat("new/.ferry").mode == 0o700
+  })
+}
+
+test "an owner that can't be kept stops a project, unless --loose goes without it" with scenarios {
+  with_store(() => {
+    theirs: Path = if each(true, false) { "old/gamma" } else { "old/gamma/notes" }
+    for entry in io.walk("old", _ => true) { file_details.chown(entry.path, 7, none) }
+    file_details.chown(theirs, 5, none)
+    main_host().edit_disk(disk => { disk.user = 7 })
+    result = run_command("run old new gamma")
+    expect result.exit_code == 1 and result.stderr.contains("can't keep the owner")
+    expect not io.exists("new/gamma")
+    expect succeed("run old new gamma --loose").ends_with("; 1 without all their metadata\n")
+  })
+}
+
 test "a project that fails leaves nothing behind, and the others are copied" with scenarios {
   with_store(() => {
     file_details.chmod("old/gamma/notes", 0)
@@ -211,6 +233,15 @@ test "without birth times, a new file with an old name and number passes for an 
   })
 }
 
+test "a copy that was restored from a backup is still shared" with scenarios {
+  with_newcomer(() => {
+    io.save("new/alpha/ref", "r".repeat(1000))
+    io.remove_tree("new/beta")
+    _ = succeed("run old new")
+    expect is_shared("new/alpha/ref", "new/delta/ref")
+  })
+}
+
 test "a file whose copy is gone crosses again" with scenarios {
   with_newcomer(() => {
     for project in ["alpha", "beta"] { io.remove_tree("new/{project}") }
@@ -250,6 +281,7 @@ test "a group stays whole once its copy has been given the same edit" with scena
 test "other permissions hold the project, unless --loose accepts them" with scenarios {
   with_newcomer(() => {
     file_details.chmod("old/alpha/ref", 0o600)
+    wait(1m)
     _ = succeed("plan old new --loose")
     expect run_command("run old new").stderr.ends_with("different owners or permissions\n")
     expect succeed("run old new --loose").ends_with("; 1 without all their metadata\n")
@@ -284,6 +316,17 @@ test "a file that had settled when it crossed is linked without a comparison" wi
   })
 }
 
+test "damage anywhere in the ledger stops the night before anything is copied" with scenarios {
+  with_newcomer(() => {
+    var ledger = io.read("new/.ferry/ledger")
+    ledger[each(0..ledger.size)] ^= 1
+    io.save("new/.ferry/ledger", ledger)
+    result = run_command("run old new")
+    expect result.exit_code == 2 and result.stderr.contains("is damaged")
+    expect result.stderr.lines().size == 1 and not io.exists("new/delta")
+  })
+}
+
 fn on_file_system(file_system: FileSystem, scene: fn()) {
   scenarios.run(() => with FileInfo = file_system { main() }, autostart: false, scene)
 }
@@ -304,6 +347,17 @@ test "a sparse file of an exbibyte is sized, and doesn't hold up the other proje
   })
 }
 
+test "a new source with the old one's inode number is refused by its birth time" with scenarios {
+  on_file_system(FileSystem {}, () => {
+    io.make_folders("new")
+    write_file("old/alpha/notes", "aaa")
+    disks.set_birth_time("old", 1)
+    _ = succeed("run old new")
+    disks.set_birth_time("old", 2)
+    expect_refusal("run old new", "for another source")
+  })
+}
+
 // Three projects share a file, on a disk whose clock ticks every two seconds.
 fn with_coarse_store(scene: fn()) {
   on_file_system(FileSystem { is_coarse: true }, () => {
@@ -316,6 +370,19 @@ fn with_coarse_store(scene: fn()) {
 
     wait(1m)
     scene()
+  })
+}
+
+test "a difference that --loose accepted stays accepted, until either end changes" with scenarios {
+  with_coarse_store(() => {
+    _ = succeed("run old new alpha")
+    file_details.chmod("old/alpha/ref", 0o600)
+    wait(1m)
+    _ = succeed("run old new beta --loose")
+    _ = succeed("plan old new")
+
+    file_details.chmod("old/alpha/ref", 0o400)
+    expect_held("gamma", "different owners or permissions")
   })
 }
 
