@@ -524,6 +524,7 @@ const upsets: List<Step> = [
   :remove(:source, first_place),
   :remove(:source, second_place),
   :remove(:destination, first_place),
+  :remove(:destination, Place { project: :b, slot: :x }),
   :replace_copy(first_place),
   :replace_copy(second_place),
   :mend_copy(first_place),
@@ -535,6 +536,7 @@ test "any two upsets to a shared file match the model, with or without a night b
     with scenarios {
   set_time_limit(300s)
   var steps: List<Step> = [:link(first_place, second_place), :copy_project(:a, false)]
+  steps.push(:create(Place { project: :c, slot: :y }, :file, 7))
   steps.push(upsets[each(0..upsets.size)])
   if each(true, false) { steps.push(:copy_project(:b, true)) }
   steps.push(upsets[each(0..upsets.size)])
@@ -660,6 +662,12 @@ test "a project that's one file survives a kill where renaming takes a link, as 
     link("old/alpha/ref", "old/ref")
     main_host().edit_disk(disk => { disk.supports_new_renames = false })
     _ = interrupt("run old new ref", each(1..=last_operation), () => kill())
+
+    // The simulated disk never stops between the link and the unlink, so this does.
+    if io.exists("new/.ferry/ledger.next") and io.exists("new/.ferry-partial") {
+      link("new/.ferry-partial", "new/ref")
+    }
+
     _ = succeed("run old new ref alpha")
     expect arrived() == ["alpha", "ref"]
     expect is_shared("new/ref", "new/alpha/ref") and stat("new/ref").links == 2
