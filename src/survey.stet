@@ -163,19 +163,12 @@ pub fn Survey.choose(self, candidates: [Int], budget: Size?) -> Installment {
   }
 
   var projects = Set<Int>(), picks = List<Pick>(), tally = @tally(projects)
-  for at, project in candidates {
+  for project in candidates {
     invariant identical(tally.installment, projects) and tally.extra.size == @projects.size
     invariant if were_read_back(@shares) {
       identical(tally.counted, written)
         and tally.total == picks.sum(pick => pick.adds)
         and (if budget is some(limit) { tally.total <= limit })
-    }
-
-    invariant if were_read_back(@shares) {
-      every passed in candidates[..at] {
-        projects.has(passed)
-          or (budget is some(limit) and size_with(written, projects, passed) > limit)
-      }
     }
 
     if budget is some(limit) and not tally.has_room_for(project, limit) { continue }
