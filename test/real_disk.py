@@ -71,6 +71,7 @@ def every_kind_of_name_crosses():
     write(os.fsdecode(b"old/alpha/line\nbreak \xff/\xfe"), b"odd")
     write("old/beta/archive/tool", b"#!/bin/sh\n")
     write("old/README", b"a file at the top")
+    write("old/LICENSE", b"one that's copied straight into the destination's own folder")
     with open("old/alpha/sparse", "wb") as file:
         file.seek(20 << 20)
         file.write(b"middle")
