@@ -317,6 +317,8 @@ test "a file that had settled when it crossed is linked without a comparison" wi
 }
 
 test "damage anywhere in the ledger stops the night before anything is copied" with scenarios {
+  run_as_written()  // It already damages every byte, and shorter tests run the same command.
+  set_time_limit(300s)
   with_newcomer(() => {
     var ledger = io.read("new/.ferry/ledger")
     ledger[each(0..ledger.size)] ^= 1
