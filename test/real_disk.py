@@ -169,6 +169,15 @@ def another_access_list_holds_the_project():
     assert os.path.samefile("new/alpha/ref", "new/beta/ref")
 
 
+def a_socket_at_the_top_is_left_out():
+    write("old/yeast/reads", b"ACGT")
+    socket.socket(socket.AF_UNIX).bind("old/agent")
+    os.mkdir("new")
+    assert "left out agent" in ferry("run", "old", "new")
+    assert sorted(os.listdir("new")) == [".ferry", "yeast"]
+    assert "Ready: 0 projects" in ferry("plan", "old", "new")
+
+
 def paths_may_be_longer_than_the_system_allows():
     def descend(project, make):
         folder = os.open(project, os.O_RDONLY)
@@ -193,6 +202,7 @@ for check in [
     every_kind_of_name_crosses,
     a_reused_number_is_a_new_file,
     another_access_list_holds_the_project,
+    a_socket_at_the_top_is_left_out,
     paths_may_be_longer_than_the_system_allows,
 ]:
     os.mkdir(check.__name__)
