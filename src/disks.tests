@@ -1,11 +1,12 @@
 // Makes the simulated disk look like other file systems.
 import io
-import system { At, FileTime, OpenFile }
+import system { At, FileKind, FileTime, OpenFile }
 import unix { FileIdentity, Metadata }
 
 pub data FileSystem {
-  is_coarse: Bool = false,  // times are rounded down to a tick
-  size_scale: Int = 1,      // a file with several names seems this many times as large
+  is_coarse: Bool = false,       // times are rounded down to a tick
+  size_scale: Int = 1,           // a file with several names seems this many times as large
+  pipes_seem: FileKind = :pipe,  // since the simulated disk can't make a socket or a device
 }
 
 pub const tick = 2s
@@ -17,6 +18,7 @@ pub fn rounded(time: FileTime) -> FileTime {
 fn FileSystem.shown(self, metadata: Metadata) -> Metadata {
   var shown = metadata
   if metadata.kind is :file and metadata.links > 1 { shown.size *= @size_scale }
+  if metadata.kind is :pipe { shown.kind = @pipes_seem }
   if @is_coarse {
     shown.modified = rounded(metadata.modified)
     shown.changed = rounded(metadata.changed)

@@ -3,6 +3,7 @@
 import file_details
 import io
 import sim
+import system { FileKind }
 import unix
 import server/scenarios {
   CommandResult, kill, main_host, power_loss, run_command, wait, write_file,
@@ -346,6 +347,37 @@ test "a sparse file of an exbibyte is sized, and doesn't hold up the other proje
     write_file("old/alpha/more", "1234567")
     link("old/alpha/more", "old/alpha/more again")
     expect_refusal("plan old new", "over 8 EiB")
+  })
+}
+
+test "every kind of name is copied or left out with a warning, wherever it is" with scenarios {
+  kind = each(FileKind.all)
+  on_file_system(FileSystem { pipes_seem: kind }, () => {
+    io.make_folders("new")
+    for project in ["alpha", "omega"] { write_file("old/{project}/notes", "aaa") }
+    (original, made): (Path, Path) = if each(true, false) {
+      ("old/odd", "new/odd")
+    } else {
+      ("old/alpha/odd", "new/alpha/odd")
+    }
+
+    match kind {
+      :file => io.save(original, "")
+      :folder => io.make_folders(original)
+      :link => file_details.make_symlink("nowhere", original)
+      else => file_details.make_pipe(original, 0o644)
+    }
+
+    result = run_command(each("run old new", "run old new {io.list_names("old").join(" ")}"))
+    expect result.exit_code == 0 and io.exists("new/alpha/notes") and io.exists("new/omega/notes")
+    if kind is :file | :folder | :link | :pipe {
+      expect result.stderr == "" and stat(made).kind == kind
+    } else {
+      expect result.stderr.starts_with("ferry: left out ") and result.stderr.lines().size == 1
+      expect not io.exists(made)
+    }
+
+    expect run_command("plan old new").stdout.contains("Ready: 0 projects")
   })
 }
 
