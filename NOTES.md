@@ -40,7 +40,8 @@
 - A copy keeps its owner, mode, times and holes. Files and folders keep their extended attributes
   and access lists too, and inherit none from the destination.
 - A link to an earlier copy has that copy's times and extended attributes.
-- Sockets and devices are left out, each with a warning, and don't change the exit code.
+- Sockets and devices are left out, each with a warning, and don't change the exit code. One at the
+  top of the source isn't a project.
 - With `--loose`, a copy whose owner can't be kept loses its set-user-ID and set-group-ID bits.
 - A difference in permissions that `--loose` accepted may not be reported again. Later projects link
   to that copy without `--loose`, until the two next have to be compared.

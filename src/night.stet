@@ -1,11 +1,13 @@
 // One night's work: size the remaining projects, and copy an installment of them.
 import error
+import file_details
 import io
 import ./matching { Policy }
 import ./migration { Migration }
 import ./report
 import ./survey { Survey }
 import ./transfer
+import ./walk
 
 pub data Request {
   projects: List<Text>,  // those to choose from, in order. If it's empty, all that remain
@@ -81,9 +83,25 @@ fn remaining_projects(migration: Migration, named: [Text]) -> List<Text> {
     if not projects.has(name) { fail error.other("the source has no project called {name}") }
   }
 
-  projects.filter(name => {
-    not migration.has_crossed(name) or (named.has(name) and not migration.destination.exists(name))
-  })
+  var remaining = List<Text>()
+  for name in projects {
+    is_wanted = not migration.has_crossed(name)
+      or (named.has(name) and not migration.destination.exists(name))
+    if not is_wanted { continue }
+    if is_special(migration.source, name) {
+      transfer.warn_left_out(name)
+    } else {
+      remaining.push(name)
+    }
+  }
+
+  remaining
+}
+
+// If the name can't be looked at, the survey holds it and says why.
+fn is_special(source: io.Folder, name: Str) -> Bool {
+  found = file_details.metadata_in(source, name) catch _ { none }
+  found is some(metadata) and walk.classify(metadata) is :special
 }
 
 // Returns the bytes that the project added, or none if it wasn't copied.

@@ -72,10 +72,14 @@ fn Transfer.make_folders(self) -> (io.File, io.File) {
       folders.add(0, bytes.encode(folder))
     }
     :leaf(_) => inventory.add(edit names, 0, path, metadata)
-    :special => Log.line("ferry: left out {path}, which is a socket or a device")
+    :special => warn_left_out(path)
   })
 
   (names.finish(), folders.finish())
+}
+
+pub fn warn_left_out(path: Str) {
+  Log.line("ferry: left out {path}, which is a socket or a device")
 }
 
 // Makes all the names that the project has for one file, and records them.
