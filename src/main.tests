@@ -507,6 +507,33 @@ test "a project that was removed from the destination is copied again only by na
   })
 }
 
+// Alpha's reference becomes a file of its own, with the same contents.
+fn unshare_reference(end: Path) { io.save("{end}/alpha/ref", "r".repeat(1000)) }
+
+test "a project that's copied again doesn't lend its new files to an old link group"
+    with scenarios {
+  with_store(() => {
+    _ = succeed("run old new alpha")
+    unshare_reference("old")
+    io.remove_tree("new/alpha")
+    _ = succeed("run old new alpha")
+    if each(true, false) { io.remove_tree("old/alpha") }
+
+    expect succeed("run old new beta").contains("Copied beta: added 1,200 bytes")
+    expect not is_shared("new/alpha/ref", "new/beta/data/ref")
+  })
+}
+
+test "a name that has left its link group at both ends isn't brought back into it" with scenarios {
+  with_store(() => {
+    _ = succeed("run old new alpha")
+    unshare_reference("old")
+    unshare_reference("new")
+    _ = succeed("run old new beta")
+    expect not is_shared("new/alpha/ref", "new/beta/data/ref")
+  })
+}
+
 // `is_slow` leaves time for the stamps to settle after each step.
 data Conditions { has_birth_times: Bool, is_coarse: Bool, is_loose: Bool, is_slow: Bool }
 
