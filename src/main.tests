@@ -589,6 +589,9 @@ const upsets: List<Step> = [
   :replace_copy(first_place),
   :replace_copy(second_place),
   :mend_copy(first_place),
+  :unshare(first_place),
+  :remove_project(:a),
+  :remove_project(:b),
   :plan,
 ]
 
@@ -611,6 +614,20 @@ test "any two upsets to a shared file match the model, with or without a night b
   }
 
   check_against_model(conditions, :file, steps)
+}
+
+test "any upset to a shared file matches the model, if its project is then copied again"
+    with scenarios {
+  set_time_limit(120s)
+  conditions = Conditions {
+    has_birth_times: each(true, false),
+    is_coarse: false,
+    is_loose: each(true, false),
+    is_slow: each(true, false),
+  }
+
+  upset = upsets[each(0..upsets.size)]
+  check_against_model(conditions, :file, [:copy_project(:a, false), upset, :remove_project(:a)])
 }
 
 fn expect_whole(project: Str) {

@@ -19,8 +19,10 @@ pub type Step =
   | remove(End, Place)
   | overwrite(End, Place, keeps_time: Bool)
   | chmod(End, Place)
-  | replace_copy(Place)  // with a new file
-  | mend_copy(Place)     // in place, with the source's contents
+  | replace_copy(Place)      // with a new file
+  | mend_copy(Place)         // in place, with the source's contents
+  | unshare(Place)           // The name gets a file of its own, with the same contents and time.
+  | remove_project(Project)  // from the destination
   | plan
   | copy_project(Project, may_split: Bool)
   | night(budget: u8)
@@ -39,7 +41,8 @@ pub type Model {
   names: Map<(End, Place), Int> = Map(),
   ledger: Map<Int, Crossed> = Map(),
   crossed: List<Project> = [],
-  intact: Set<Place> = Set(),  // names that crossed, and still have the same files at both ends
+  removed: List<Project> = [],  // these only cross again by name
+  intact: Set<Place> = Set(),   // names that crossed, and still have the same files at both ends
 }
 
 pub fn Model.new(has_birth_times: Bool, is_loose: Bool) -> Model {
@@ -83,12 +86,12 @@ fn Model.remove(edit self, end: End, place: Place) {
   _ = @intact.swap_remove(place)
 }
 
-fn Model.create(edit self, end: End, place: Place, kind: Kind, size: Int) {
+fn Model.create(edit self, end: End, place: Place, kind: Kind, contents: Str) {
   @remove(end, place)
   (path, file) = (path_of(end, place), @files.size)
   match kind {
     :file => {
-      io.save(path, @new_contents(size))
+      io.save(path, contents)
       if @has_birth_times { disks.set_birth_time(path, 1 + file) }
     }
     :symlink => file_details.with_parent(path, (parent, name) => {
@@ -130,7 +133,7 @@ fn Model.overwrite(edit self, end: End, place: Place, contents: Str, keeps_time:
 pub fn Model.take_step(edit self, step: Step) {
   @steps_taken += 1
   match step {
-    :create(place, kind, size) => @create(:source, place, kind, 1 + Int(size) % 99)
+    :create(place, kind, size) => @create(:source, place, kind, @new_contents(1 + Int(size) % 99))
     :link(from, to) => if from != to and @names.get((:source, from)) is some(file) {
       @remove(:source, to)
       file_details.make_hard_link(path_of(:source, from), path_of(:source, to))
@@ -149,10 +152,21 @@ pub fn Model.take_step(edit self, step: Step) {
       file_details.chmod(path_of(end, place), @files[file].mode)
     }
     :replace_copy(place) => if @names.has((:destination, place)) {
-      @create(:destination, place, :file, 1)
+      @create(:destination, place, :file, @new_contents(1))
     }
     :mend_copy(place) => if @intact.has(place) and @file_at(:source, place, :file) is some(file) {
       @overwrite(:destination, place, @files[file].contents, false)
+    }
+    :unshare(place) => if @file_at(:source, place, :file) is some(file) {
+      before = stat(:source, place)
+      @create(:source, place, :file, @files[file].contents)
+      file_details.set_times(path_of(:source, place), before.modified, before.accessed)
+    }
+    :remove_project(project) => if @crossed.has(project) {
+      for place in places_in(project) { @remove(:destination, place) }
+      io.remove("new/{project.name}")
+      @crossed.retain(other => other != project)
+      @removed.push(project)
     }
     :plan => @run_night("plan", none, none, false)
     :copy_project(project, may_split) => @run_night("run", project, none, may_split)
@@ -197,6 +211,8 @@ fn Model.added_by(self, projects: [Project], may_split: Bool) -> Int {
 
 // Returns the start of the line that reports it.
 fn Model.copy_project(edit self, project: Project, may_split: Bool) -> Text {
+  for _, edit crossed in @ledger { crossed.names.retain(place => place.project != project) }
+
   var added = 0, copied = 0, linked = 0
   for file in @files_in([project]) {
     var crossed = Crossed { original: file, made: @files.size, names: [] }
@@ -231,7 +247,10 @@ fn Model.total_line(self, title: Str, projects: [Project], may_split: Bool) -> T
 
 // Runs a command, and checks what it prints, its exit code and both ends of the disk.
 fn Model.run_night(edit self, command: Str, named: Project?, budget: Int?, may_split: Bool) {
-  remaining = Project.all.filter(project => not @crossed.has(project))
+  remaining = Project.all.filter(project => {
+    not @crossed.has(project) and (not @removed.has(project) or named == project)
+  })
+
   ready = remaining.filter(project => {
     not @files_in([project]).any(file => @standing(file, may_split) is :conflict)
   })
@@ -282,7 +301,7 @@ fn Model.expect_no_harm(edit self, project: Project) {
     if original is none { continue }
 
     for other in @intact {
-      if is_shared(:source, place, other) { expect is_shared(:destination, place, other) }
+      expect is_shared(:destination, place, other) == is_shared(:source, place, other)
     }
 
     @intact.add(place)
