@@ -49,3 +49,5 @@
 - A file crosses a second time if its earlier copy has none of its recorded names any more, as after
   a rename at the destination, or if their contents differ and none of those names has the file at
   the source. The project's line says how many did.
+- Another file that has taken a copy's name, as after a restore, counts as the copy, unless that name
+  has gone to another file at the source too, or its project has been copied again.

@@ -15,6 +15,11 @@ pub data Stamp {
   changed: FileTime,
 }
 
+// Whether the two may be of one file: they have the same number, and no birth time says otherwise.
+pub fn Stamp.may_be(self, other: Stamp) -> Bool {
+  @inode == other.inode and (@born is none or other.born is none or @born == other.born)
+}
+
 // A file and its copy, at a moment when they were known to be alike.
 pub data Crossing {
   source: Stamp,

@@ -40,17 +40,23 @@ pub fn write_empty(take file: io.File, header: Header) -> io.File { start(file, 
 pub type Revision {
   old_entries: records.Reader,
   out: records.Writer,
+  forgotten: Text?,  // a project whose old names are left out
   unwritten: Size,  // where the first old entry that's neither copied nor replaced begins
   pub readonly inode: Int? = none,  // the number that was last asked for
 }
 
-pub fn Revision.new(ledger: io.File, take draft: io.File, header: Header) -> Revision {
+pub fn Revision.new(
+  ledger: io.File,
+  take draft: io.File,
+  header: Header,
+  take forgotten: Text? = none,
+) -> Revision {
   from ledger
 
   var old_entries = records.Reader(ledger)
   old_entries.next_run()
   unwritten = old_entries.position
-  Revision { old_entries, out: start(draft, header), unwritten }
+  Revision { old_entries, out: start(draft, header), forgotten, unwritten }
 }
 
 // Moves to this number's entry, and returns what it says, if there is one.
@@ -69,9 +75,22 @@ fn Revision.copy_entries_before(edit self, end: Int?) {
   while @old_entries.key is some(key) and (end is none or (end is some(inode) and key < inode)) {
     @out.add(key, @old_entries.value())
     @old_entries.advance()
+    each_name(edit @old_entries, key, @forgotten, name => @out.add(key, name))
   }
 
   @unwritten = @old_entries.position
+}
+
+// Calls `visit` with the rest of an entry's names, apart from those in the forgotten project.
+fn each_name<E>(
+  edit entries: records.Reader,
+  inode: Int,
+  forgotten: Text?,
+  visit: fn([u8]) fails E,
+) {
+  entries.each_with_key(inode, name => {
+    if system.decode_file_name(name.cut('/').0) != forgotten { visit(name) }
+  })
 }
 
 // Moves to the first name in the entry that was asked for, and returns its inode number.
@@ -85,7 +104,7 @@ fn Revision.rewind_to_names(edit self) -> Int {
 // Calls `visit` with each name in the entry that was found, until that's replaced.
 pub fn Revision.each_old_name<E>(edit self, visit: fn(Str) fails E) {
   inode = @rewind_to_names()
-  @old_entries.each_with_key(inode, name => visit(system.decode_file_name(name)))
+  each_name(edit @old_entries, inode, @forgotten, name => visit(system.decode_file_name(name)))
 }
 
 // Starts a new entry for the number that was asked for, with those of its old names that `keeps`
@@ -93,7 +112,7 @@ pub fn Revision.each_old_name<E>(edit self, visit: fn(Str) fails E) {
 pub fn Revision.replace(edit self, crossing: Crossing, keeps: fn(Str) -> Bool) {
   inode = @rewind_to_names()
   @out.add(inode, bytes.encode(SavedCrossing { crossing }))
-  @old_entries.each_with_key(inode, name => {
+  each_name(edit @old_entries, inode, @forgotten, name => {
     if keeps(system.decode_file_name(name)) { @out.add(inode, name) }
   })
 

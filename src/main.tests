@@ -534,6 +534,24 @@ test "a name that has left its link group at both ends isn't brought back into i
   })
 }
 
+test "a new file with the copy's inode number is told from it by its birth time" with scenarios {
+  with_coarse_store(() => {
+    disks.set_birth_time("old/alpha/ref", 1)
+    _ = succeed("run old new alpha")
+    number = stat("new/alpha/ref").inode
+    paths: List<Path> = ["old/alpha/ref", "new/alpha/ref"]
+    for path in paths {
+      io.remove(path)
+      overwrite(path, "1")
+      disks.set_birth_time(path, 2)
+    }
+
+    expect stat("new/alpha/ref").inode == number
+    _ = succeed("run old new beta")
+    expect not is_shared("new/alpha/ref", "new/beta/ref")
+  })
+}
+
 // `is_slow` leaves time for the stamps to settle after each step.
 data Conditions { has_birth_times: Bool, is_coarse: Bool, is_loose: Bool, is_slow: Bool }
 

@@ -115,12 +115,20 @@ fn follow_old_names(
 ) -> (Node?, Bool) {
   var found: Node? = none, has_old_name = false
   revision.each_old_name(path => {
-    is_found = found?.stamp.inode == crossing.destination.inode
+    is_found = found is some(so_far) and so_far.stamp.may_be(crossing.destination)
     if is_found and has_old_name { return }
 
     candidate = node.open(migration.destination, path) else return
-    if original.is_at(migration.source, path) { has_old_name = true }
-    if found is none or candidate.stamp.inode == crossing.destination.inode { found = candidate }
+    is_recorded = candidate.stamp.may_be(crossing.destination)
+    if node.look_up(migration.source, path) is some(at_source) {
+      if at_source.is_same_file(original.metadata) {
+        has_old_name = true
+      } else if not is_recorded {
+        return  // The name has gone to another file at both ends, however alike that is.
+      }
+    }
+
+    if found is none or is_recorded { found = candidate }
   })
 
   (found, has_old_name)

@@ -136,9 +136,11 @@ pub fn Migration.replace_ledger(edit self, take draft: io.File) {
   @ledger = @state.open(ledger_name)
 }
 
-// Starts the ledger that will apply once `project` has arrived.
+// Starts the ledger that will apply once `project` has arrived. If it has crossed before, its old
+// names are forgotten, since they may now be given to other files.
 pub fn Migration.revise_for(self, project: Str) -> Revision {
-  Revision(@ledger, new_draft(@state), Header { store: @store, projects: @crossed_with(project) })
+  header = Header { store: @store, projects: @crossed_with(project) }
+  Revision(@ledger, new_draft(@state), header, forgotten: project)
 }
 
 // Puts the staged project in place, with the ledger from `revise_for`. If this fails, only the next

@@ -148,7 +148,7 @@ fn Transfer.bring_file(edit self, inode: Int, edit groups: Groups, edit revision
   }
 
   crossing = Crossing(original.stamp, made.stamp, now)
-  revision.replace(crossing, path => earlier is not none and path.cut('/').0 != @project)
+  revision.replace(crossing, _ => earlier is not none)
   groups.each_name(name => revision.add_name(name.path))
 }
 
