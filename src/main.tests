@@ -407,16 +407,22 @@ fn with_coarse_store(scene: fn()) {
   })
 }
 
-test "a difference that --loose accepted stays accepted, until either end changes" with scenarios {
+test "--loose only accepts a difference for the night that it's passed" with scenarios {
   with_coarse_store(() => {
     _ = succeed("run old new alpha")
     file_details.chmod("old/alpha/ref", 0o600)
     wait(1m)
     _ = succeed("run old new beta --loose")
-    _ = succeed("plan old new")
-
-    file_details.chmod("old/alpha/ref", 0o400)
     expect_held("gamma", "different owners or permissions")
+    expect succeed("run old new --loose").ends_with("; 1 without all their metadata\n")
+  })
+}
+
+test "a copy whose permissions change within a tick of its arrival isn't linked" with scenarios {
+  with_coarse_store(() => {
+    _ = succeed("run old new alpha")
+    file_details.chmod("new/alpha/ref", 0o666)
+    expect_held("beta", "different owners or permissions")
   })
 }
 
