@@ -48,6 +48,13 @@ pub fn find_copy(
       or (policy.fidelity is :loose and last identity.judge returned :conflict(:other_permissions))
   }
 
+  // Without --loose, the copy has the file's permissions now, whatever the ledger says of it.
+  claim if succeeds and result is :link(earlier) and policy.fidelity is :exact {
+    any node.have_same_permissions(first, second) returned true {
+      first.stamp == original.stamp and second.stamp == earlier.node.stamp
+    }
+  }
+
   // Only the operator's --split gets past any other conflict.
   claim if succeeds and result is not :link(_) and not policy.may_split {
     last identity.judge returned :reused or last identity.judge returned :copy_again

@@ -23,6 +23,7 @@ pub type Step =
   | mend_copy(Place)         // in place, with the source's contents
   | unshare(Place)           // The name gets a file of its own, with the same contents and time.
   | remove_project(Project)  // from the destination
+  | toggle_loose
   | plan
   | copy_project(Project, may_split: Bool)
   | night(budget: u8)
@@ -114,13 +115,9 @@ fn Model.file_at(self, end: End, place: Place, kind: Kind) -> Int? {
   if @files[file].kind == kind { file } else { none }
 }
 
-// NOTES.md allows a copy's change to be missed within a tick, if it keeps its size and time.
-fn before_quiet_change(end: End) {
-  if end is :destination { wait(disks.tick) }
-}
-
 fn Model.overwrite(edit self, end: End, place: Place, contents: Str, keeps_time: Bool) {
-  if keeps_time { before_quiet_change(end) }
+  // NOTES.md allows a copy's edit to be missed within a tick, if it keeps its size and time.
+  if keeps_time and end is :destination { wait(disks.tick) }
   before = stat(end, place)
   io.open_to_write(path_of(end, place)).write_at(0, contents)
   if keeps_time {
@@ -147,7 +144,6 @@ pub fn Model.take_step(edit self, step: Step) {
     }
     :chmod(end, place) => if @names.get((end, place)) is some(file)
         and @files[file].kind is not :symlink {
-      before_quiet_change(end)
       @files[file].mode ^= 0o040
       file_details.chmod(path_of(end, place), @files[file].mode)
     }
@@ -168,6 +164,7 @@ pub fn Model.take_step(edit self, step: Step) {
       @crossed.retain(other => other != project)
       @removed.push(project)
     }
+    :toggle_loose => @is_loose = not @is_loose
     :plan => @run_night("plan", none, none, false)
     :copy_project(project, may_split) => @run_night("run", project, none, may_split)
     :night(budget) => @run_night("run", none, Int(budget), false)

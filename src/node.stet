@@ -119,7 +119,7 @@ fn have_same_owner_and_mode(a: Metadata, b: Metadata) -> Bool {
   (a.mode, a.user, a.group) == (b.mode, b.user, b.group)
 }
 
-fn have_same_permissions(first: Node, second: Node) -> Bool {
+pub fn have_same_permissions(first: Node, second: Node) -> Bool {
   if not have_same_owner_and_mode(first.metadata, second.metadata) { return false }
   if first.contents is :file(file) and second.contents is :file(other) {
     return attribute(file, access_list_attribute) == attribute(other, access_list_attribute)
