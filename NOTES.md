@@ -12,8 +12,8 @@
   new file that has all of those is linked as the old one, and one that has an old name and number
   but other contents is held as an edit. Symbolic links and pipes are always identified this way.
 - **Must every change to a copy be noticed?** Only reading each shared file every night would do
-  that. A link moves the copy's change time, so a change that keeps its size and modification time,
-  such as a chmod, can be missed if it comes while ferry is linking to that copy, or within one tick
+  that. A link moves the copy's change time, so an edit that keeps its size and modification time
+  can be missed if it comes while ferry is linking to that copy, or within one tick
   of the disk's clock afterward. Likewise, a change to the source during a run can be missed if it
   comes in the same tick as the one before it, so stop writing to a project before it's copied.
 - **Is a size in bytes or in blocks?** In bytes of regular files, as `ls -l` gives them, since blocks
@@ -43,8 +43,7 @@
 - Sockets and devices are left out, each with a warning, and don't change the exit code. One at the
   top of the source isn't a project.
 - With `--loose`, a copy whose owner can't be kept loses its set-user-ID and set-group-ID bits.
-- A difference in permissions that `--loose` accepted may not be reported again. Later projects link
-  to that copy without `--loose`, until the two next have to be compared.
+- `--loose` holds for one run. A later project needs it again to share a copy whose permissions differ.
 - A store whose remaining files add up to 8 EiB or more, holes included, is refused.
 - A file crosses a second time if its earlier copy has none of its recorded names any more, as after
   a rename at the destination, or if their contents differ and none of those names has the file at

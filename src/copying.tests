@@ -28,7 +28,8 @@ test "a symbolic link keeps its target as it's written, and a pipe stays a pipe"
   expect copy_node(opened("link"), here(), "link 2", :exact)
   expect copy_node(opened("pipe"), here(), "pipe 2", :exact)
   expect file_details.link_target("link 2") == "/else/./where".bytes
-  expect node.compare(opened("pipe"), opened("pipe 2")) == :alike
+  expect node.have_same_contents(opened("pipe"), opened("pipe 2"))
+  expect node.have_same_permissions(opened("pipe"), opened("pipe 2"))
 }
 
 test "a copy replaces nothing" {

@@ -20,7 +20,7 @@ pub fn Stamp.may_be(self, other: Stamp) -> Bool {
   @inode == other.inode and (@born is none or other.born is none or @born == other.born)
 }
 
-// A file and its copy, at a moment when they were known to be alike.
+// A file and its copy, at a moment when they were known to have the same contents.
 pub data Crossing {
   source: Stamp,
   destination: Stamp,
@@ -28,15 +28,16 @@ pub data Crossing {
   is_settled: Bool,
 }
 
-// How a file compares with a copy, once both have been read.
-pub type Likeness = alike | other_permissions | other_contents
+// How a file differs from its copy. It's `permissions` only if the contents are the same.
+pub type Difference = contents | permissions
 
 pub data Evidence {
-  crossing: Crossing,   // what was recorded under this inode number
-  source: Stamp,        // the file that has the number now
-  destination: Stamp?,  // the copy now, or none if it has none of its names any more
-  has_old_name: Bool,   // one of the names that crossed leads to this file at the source
-  likeness: Likeness?,  // none unless they've been read
+  crossing: Crossing,          // what was recorded under this inode number
+  source: Stamp,               // the file that has the number now
+  destination: Stamp?,         // the copy now, or none if it has none of its names any more
+  has_old_name: Bool,          // one of the names that crossed leads to this file at the source
+  has_same_permissions: Bool,  // the file and the copy do, now
+  has_same_contents: Bool?,    // none unless they've been read
 }
 
 pub type Verdict =
@@ -44,7 +45,7 @@ pub type Verdict =
   | reused  // The number now belongs to another file.
   | copy_again  // The copy is gone or differs, and none of its names has to share with this file.
   | compare  // The stamps can't decide, so read both and ask again.
-  | conflict(Likeness)  // The names should share the copy, but it differs.
+  | conflict(Difference)  // The names should share the copy, but it differs.
 
 // Some file systems round their times to whole seconds, or to two.
 const coarsest_tick = 2s
@@ -108,9 +109,15 @@ pub fn judge(evidence: Evidence) -> Verdict {
   claim if was_born_again(evidence) { result is :reused }
 
   // No name gets other contents or permissions than its file has at the source.
-  claim if result is :link { is_untouched(evidence) or evidence.likeness == :alike }
-  claim if result is :link { evidence.destination is not none }
-  claim if result is :conflict(difference) { evidence.likeness == difference }
+  claim if result is :link | :conflict(:permissions) {
+    evidence.has_same_contents else is_untouched(evidence)
+  }
+
+  claim if result is :link {
+    evidence.destination is not none and evidence.has_same_permissions
+  }
+
+  claim if result is :conflict(:contents) { evidence.has_same_contents == false }
 
   // Names that share a file at the source are never quietly given separate copies.
   claim if evidence.has_old_name
@@ -121,25 +128,29 @@ pub fn judge(evidence: Evidence) -> Verdict {
     result is :link | :compare | :conflict(_)
   }
 
-  // A file that's untouched is linked without being read, and one that's alike isn't held back.
-  claim if is_untouched(evidence) and evidence.likeness is none { result is :link }
-  claim if evidence.likeness == :alike { result is not :conflict(_) }
+  // A file that's untouched isn't read, and one that's alike isn't held back.
+  claim if is_untouched(evidence) and evidence.has_same_contents is none {
+    result is :link | :conflict(:permissions)
+  }
+
+  claim if result is :conflict(:permissions) { not evidence.has_same_permissions }
   claim if result is :compare {
-    evidence.likeness is none and evidence.destination is not none
+    evidence.has_same_contents is none and evidence.destination is not none
   }
 
   if not may_be_same_file(evidence) { return :reused }
   destination = evidence.destination else return :copy_again
 
-  likeness = evidence.likeness else {
+  has_same_contents = evidence.has_same_contents else {
     crossing = evidence.crossing
     is_same = evidence.source == crossing.source and destination == crossing.destination
-    return if crossing.is_settled and is_same { :link } else { :compare }
+    if not (crossing.is_settled and is_same) { return :compare }
+    true
   }
 
-  match likeness {
-    :alike => :link
-    :other_contents if not evidence.has_old_name => :copy_again
-    :other_contents | :other_permissions => :conflict(likeness)
+  if not has_same_contents {
+    return if evidence.has_old_name { :conflict(:contents) } else { :copy_again }
   }
+
+  if evidence.has_same_permissions { :link } else { :conflict(:permissions) }
 }

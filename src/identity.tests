@@ -8,7 +8,14 @@ fn stamp(inode: Int, born: Int?) -> Stamp {
 fn untouched(born: Int?) -> Evidence {
   (source, destination) = (stamp(7, born), stamp(70, born))
   crossing = Crossing { source, destination, is_settled: true }
-  Evidence { crossing, source, destination, has_old_name: true, likeness: none }
+  Evidence {
+    crossing,
+    source,
+    destination,
+    has_old_name: true,
+    has_same_permissions: true,
+    has_same_contents: none,
+  }
 }
 
 const later = FileTime.from_seconds(2000)
@@ -26,14 +33,14 @@ test "a file that gained or lost a name is read before it's linked" {
   evidence.source.changed = later
   evidence.has_old_name = each(true, false)
   expect judge(evidence) == :compare
-  expect judge(Evidence { ..evidence, likeness: :alike }) == :link
+  expect judge(Evidence { ..evidence, has_same_contents: true }) == :link
 }
 
 test "without birth times, a stranger with the number is new, or is found out by its contents" {
   var evidence = untouched(none)
   evidence.has_old_name = false
   evidence.source.changed = later
-  expect judge(Evidence { ..evidence, likeness: :other_contents }) == :copy_again
+  expect judge(Evidence { ..evidence, has_same_contents: false }) == :copy_again
   evidence.source.modified = later
   expect judge(evidence) == :reused
 }
@@ -42,9 +49,13 @@ test "an edited copy is a conflict while its name shares the file at the source"
   var evidence = untouched(1)
   evidence.destination = Stamp { ..evidence.crossing.destination, changed: later }
   expect judge(evidence) == :compare
-  evidence.likeness = :other_contents
-  expect judge(evidence) == :conflict(:other_contents)
+  evidence.has_same_contents = false
+  expect judge(evidence) == :conflict(:contents)
   expect judge(Evidence { ..evidence, has_old_name: false }) == :copy_again
+}
+
+test "other permissions are a conflict whatever the stamps say, and take no reading" {
+  expect judge(Evidence { ..untouched(1), has_same_permissions: false }) == :conflict(:permissions)
 }
 
 test "a copy that's gone is made again" {

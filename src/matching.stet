@@ -1,6 +1,6 @@
 // Looks for an earlier copy of a file. It gathers the evidence, and the identity module judges it.
 import ./copying { Fidelity }
-import ./identity { Crossing, Evidence, Likeness }
+import ./identity { Crossing, Difference, Evidence }
 import ./ledger { Revision }
 import ./migration { Migration }
 import ./node { Node }
@@ -13,7 +13,8 @@ pub data Policy {
 
 pub type EarlierCopy {
   pub node: Node,
-  pub likeness: Likeness?,  // none if there was no need to read it
+  pub was_read: Bool,  // its stamps weren't enough to show that it has the same contents
+  pub has_same_permissions: Bool,
 }
 
 pub type Match =
@@ -22,11 +23,11 @@ pub type Match =
   | copy_again  // Its earlier copy is gone, or differs and may be parted from.
 
 // A file should share its earlier copy, but they differ.
-pub data Conflict { source: Text, destination: Text, likeness: Likeness }
+pub data Conflict { source: Text, destination: Text, difference: Difference }
 
 pub Conflict is Shown {
   fn text(self) -> LogLine {
-    if @likeness is :other_permissions {
+    if @difference is :permissions {
       "{@source} and its earlier copy {@destination} now have different owners or permissions"
     } else {
       "{@source} and its earlier copy {@destination} now have different contents"
@@ -45,7 +46,7 @@ pub fn find_copy(
   // Only the judge, or the operator's --loose, lets a file be linked.
   claim if succeeds and result is :link(_) {
     last identity.judge returned :link
-      or (policy.fidelity is :loose and last identity.judge returned :conflict(:other_permissions))
+      or (policy.fidelity is :loose and last identity.judge returned :conflict(:permissions))
   }
 
   // Without --loose, the copy has the file's permissions now, whatever the ledger says of it.
@@ -65,9 +66,9 @@ pub fn find_copy(
   claim before identity.judge(told) {
     told.crossing == crossing
       and told.source == original.stamp
-      and (told.likeness is none
-        or (last node.compare(first, second) returned likeness
-          and told.likeness == likeness
+      and (told.has_same_contents is none
+        or (last node.have_same_contents(first, second) returned answer
+          and told.has_same_contents == answer
           and first.stamp == original.stamp
           and told.destination == second.stamp))
   }
@@ -75,7 +76,8 @@ pub fn find_copy(
   claim if succeeds and result is :link(earlier) {
     last identity.judge(told) returned _
       and told.destination == earlier.node.stamp
-      and told.likeness == earlier.likeness
+      and earlier.was_read == (told.has_same_contents is not none)
+      and earlier.has_same_permissions == told.has_same_permissions
   }
 
   (found, has_old_name) = follow_old_names(migration, edit revision, crossing, original)
@@ -84,21 +86,23 @@ pub fn find_copy(
     source: original.stamp,
     destination: found?.stamp,
     has_old_name,
-    likeness: none,
+    has_same_permissions: found is some(made) and node.have_same_permissions(original, made),
+    has_same_contents: none,
   }
 
   if identity.judge(evidence) is :compare {
-    evidence.likeness = node.compare(original, found else panic("only a copy is compared"))
+    evidence.has_same_contents =
+      node.have_same_contents(original, found else panic("only a copy is compared"))
   }
 
   match identity.judge(evidence) {
     :link => {}
-    :conflict(:other_permissions) if policy.fidelity is :loose => {}
+    :conflict(:permissions) if policy.fidelity is :loose => {}
     :conflict(_) if policy.may_split => return :copy_again
-    :conflict(likeness) => fail Conflict {
+    :conflict(difference) => fail Conflict {
       source: migration.source.name_of(original.path),
       destination: migration.destination.name_of(found?.path else panic("only a copy conflicts")),
-      likeness,
+      difference,
     }
     :copy_again => return :copy_again
     :reused => return :reused
@@ -107,7 +111,8 @@ pub fn find_copy(
 
   :link(EarlierCopy {
     node: take found else panic("only a copy is linked"),
-    likeness: evidence.likeness,
+    was_read: evidence.has_same_contents is not none,
+    has_same_permissions: evidence.has_same_permissions,
   })
 }
 

@@ -3,7 +3,7 @@ import file_details
 import io
 import system
 import unix { Metadata }
-import ./identity { Kind, Likeness, Stamp }
+import ./identity { Kind, Stamp }
 import ./walk
 
 pub const chunk_size = 256 << 10
@@ -85,13 +85,8 @@ pub fn attribute(file: io.File, name: Str) -> List<u8>? {
   }
 }
 
-// Reads both, and says how they differ. Their times don't count.
-pub fn compare(first: Node, second: Node) -> Likeness {
-  if not have_same_contents(first, second) { return :other_contents }
-  if have_same_permissions(first, second) { :alike } else { :other_permissions }
-}
-
-fn have_same_contents(first: Node, second: Node) -> Bool {
+// This may read both to their ends.
+pub fn have_same_contents(first: Node, second: Node) -> Bool {
   match first.contents {
     :file(file) => {
       :file(other) = second.contents else return false

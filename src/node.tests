@@ -2,13 +2,18 @@ import file_details
 import io
 import system { FakeDisk }
 import unix
-import ./identity { Likeness }
 
 with Fs, Disk, FileInfo, FileControl = FakeDisk.new()
 
 fn here() -> io.Folder { io.Folder.open_to_edit(".") }
 fn opened(path: Str) -> Node { open(here(), path) else panic("the test made it") }
-fn likeness(first: Str, second: Str) -> Likeness { compare(opened(first), opened(second)) }
+
+type Likeness = alike | other_permissions | other_contents
+
+fn likeness(first: Str, second: Str) -> Likeness {
+  if not have_same_contents(opened(first), opened(second)) { return :other_contents }
+  if have_same_permissions(opened(first), opened(second)) { :alike } else { :other_permissions }
+}
 
 test "one byte makes files differ, wherever it is" {
   var contents = List.filled(2 * chunk_size + 1, u8(7))

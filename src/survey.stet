@@ -93,7 +93,7 @@ fn examine(
   :link(earlier) = matching.find_copy(migration, edit revision, crossing, original, policy)
     else return :not_crossed
   fresh = Crossing(original.stamp, earlier.node.stamp, now)
-  if earlier.likeness == :alike and fresh.is_settled { :confirmed(fresh) } else { :crossed }
+  if earlier.was_read and fresh.is_settled { :confirmed(fresh) } else { :crossed }
 }
 
 // Returns the names in all the projects, sorted by inode number and then by project.

@@ -169,7 +169,7 @@ fn Transfer.find_earlier_copy(
   match take matching.find_copy(@migration, edit revision, crossing, original, @policy) {
     :link(earlier) => {
       @counts.linked += 1
-      if earlier.likeness == :other_permissions { @counts.inexact += 1 }
+      if not earlier.has_same_permissions { @counts.inexact += 1 }
       return take earlier.node
     }
     :reused => @counts.reused += 1
