@@ -466,6 +466,33 @@ test "a file or a copy that's edited just before and just after they're compared
   })
 }
 
+// Beta has been given a second copy of the file that it shares with alpha and gamma.
+fn after_split(scene: fn()) {
+  with_coarse_store(() => {
+    _ = succeed("run old new alpha")
+    overwrite("old/alpha/ref", "2")
+    _ = succeed("run old new beta --split")
+    scene()
+  })
+}
+
+test "a split is undone by mending the first copy and copying the project again" with scenarios {
+  after_split(() => {
+    overwrite("new/alpha/ref", "2")
+    io.remove_tree("new/beta")
+    _ = succeed("run old new beta")
+    expect is_shared("new/alpha/ref", "new/beta/ref")
+  })
+}
+
+test "one split doesn't allow another" with scenarios {
+  after_split(() => {
+    io.remove_tree("old/beta")
+    overwrite("old/alpha/ref", "3")
+    expect_held("gamma", "different contents")
+  })
+}
+
 fn arrived() -> List<Text> { io.list_names("new").filter(name => name != ".ferry") }
 
 test "each night takes the projects that fit its budget" with scenarios {
