@@ -43,6 +43,7 @@ pub type Model {
   ledger: Map<Int, Crossed> = Map(),
   crossed: List<Project> = [],
   removed: List<Project> = [],  // these only cross again by name
+  parted: Set<Int> = Set(),     // files that --split gave another copy
   intact: Set<Place> = Set(),   // names that crossed, and still have the same files at both ends
 }
 
@@ -173,17 +174,24 @@ pub fn Model.take_step(edit self, step: Step) {
 
 type Standing = to_copy | to_link(made: Int) | conflict
 
-fn Model.standing(self, file: Int, may_split: Bool) -> Standing {
-  crossed = @ledger.get(@inodes[file]) else return :to_copy
+// What's remembered of the file, or of one that can't be told from it.
+fn Model.remembered(self, file: Int) -> Crossed? {
+  crossed = try @ledger.get(@inodes[file])
   now = @files[file]
   is_told_apart = now.kind != @files[crossed.original].kind
     or (@has_birth_times and now.kind is :file and crossed.original != file)
-  if is_told_apart { return :to_copy }
+  if is_told_apart { none } else { crossed }
+}
 
+fn Model.standing(self, file: Int, may_split: Bool) -> Standing {
+  crossed = @remembered(file) else return :to_copy
+  now = @files[file]
   names = crossed.names.filter(place => @names.has((:destination, place)))
-  has_copy = names.any(place => @names[(:destination, place)] == crossed.made)
-  if has_copy and @files[crossed.made].contents == now.contents {
-    if @files[crossed.made].mode == now.mode or @is_loose { return :to_link(crossed.made) }
+  name = names.first_where(place => @names[(:destination, place)] == crossed.made)
+    else names.first_where(place => (@names.get((:source, place)) else file) == file)
+  if name.map(place => @names[(:destination, place)]) is some(made)
+      and @files[made].contents == now.contents {
+    if @files[made].mode == now.mode or @is_loose { return :to_link(made) }
   } else if not names.any(place => @names.get((:source, place)) == file) {
     return :to_copy
   }
@@ -217,6 +225,10 @@ fn Model.copy_project(edit self, project: Project, may_split: Bool) -> Text {
       (crossed.made, crossed.names) = (made, @ledger[@inodes[file]].names)
       linked += 1
     } else {
+      if @remembered(file) is some(earlier) {
+        crossed.names = earlier.names.filter(place => @names.get((:source, place)) == file)
+      }
+
       @files.push(@files[file])
       added += @size_of(file)
       copied += 1
@@ -252,6 +264,14 @@ fn Model.run_night(edit self, command: Str, named: Project?, budget: Int?, may_s
     not @files_in([project]).any(file => @standing(file, may_split) is :conflict)
   })
 
+  // A file that stands in for a lost copy is recorded as the copy, once its stamps have settled.
+  for file in @files_in(remaining) {
+    if @standing(file, may_split) is :to_link(made) and made != @ledger[@inodes[file]].made {
+      wait(1m)
+      @ledger[@inodes[file]].made = made
+    }
+  }
+
   var lines: List<Text> = ["ADDS FULL SIZE PROJECT"]
   for project in remaining {
     sizes = "{@added_by([project], may_split)} {@files_in([project]).sum(file => @size_of(file))}"
@@ -285,21 +305,29 @@ fn Model.run_night(edit self, command: Str, named: Project?, budget: Int?, may_s
   is_stuck = tonight.is_empty() and not candidates.is_empty()
   expect result.exit_code == if is_stuck or candidates != asked_for { 1 } else { 0 }
 
-  if may_split { @intact.clear() }
-  for project in arriving { @expect_no_harm(project) }
+  for project in arriving { @expect_no_harm(project, may_split) }
   @expect_same_disk()
 }
 
 // These rules hold whatever the rest of the model says about a project that has just arrived.
-fn Model.expect_no_harm(edit self, project: Project) {
+fn Model.expect_no_harm(edit self, project: Project, may_split: Bool) {
   for place in places_in(project) {
     (original, made) = (on_disk(:source, place), on_disk(:destination, place))
     expect made?.contents == original?.contents and (made == original or @is_loose)
     if original is none { continue }
 
-    for other in @intact {
-      expect is_shared(:destination, place, other) == is_shared(:source, place, other)
+    at_source = @intact.filter(other => is_shared(:source, place, other))
+    at_destination = @intact.filter(other => is_shared(:destination, place, other))
+    expect at_destination.all(other => at_source.has(other))
+
+    // Only --split starts another copy, and a group that it never parted is whole.
+    file = @names[(:source, place)]
+    if at_destination.is_empty() and not at_source.is_empty() {
+      expect may_split
+      @parted.add(file)
     }
+
+    expect at_destination == at_source or @parted.has(file)
 
     @intact.add(place)
   }
