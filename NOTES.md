@@ -50,3 +50,5 @@
   the source. The project's line says how many did.
 - Another file that has taken a copy's name, as after a restore, counts as the copy, unless that name
   has gone to another file at the source too, or its project has been copied again.
+- After `--split`, later projects share the newest copy. If that's gone, they go back to the oldest
+  one whose name had the file at the source on the night of the split.

@@ -109,7 +109,7 @@ pub fn Revision.each_old_name<E>(edit self, visit: fn(Str) fails E) {
 
 // Starts a new entry for the number that was asked for, with those of its old names that `keeps`
 // accepts.
-pub fn Revision.replace(edit self, crossing: Crossing, keeps: fn(Str) -> Bool) {
+pub fn Revision.replace<E>(edit self, crossing: Crossing, keeps: fn(Str) -> Bool fails E) {
   inode = @rewind_to_names()
   @out.add(inode, bytes.encode(SavedCrossing { crossing }))
   each_name(edit @old_entries, inode, @forgotten, name => {

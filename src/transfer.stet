@@ -8,7 +8,7 @@ import ./copying
 import ./identity { Crossing }
 import ./inventory { Groups }
 import ./ledger { Revision }
-import ./matching { Policy }
+import ./matching { Match, Policy }
 import ./migration { Migration, staging_name }
 import ./node { Node }
 import ./records
@@ -126,9 +126,9 @@ fn Transfer.bring_file(edit self, inode: Int, edit groups: Groups, edit revision
   original = groups.open_first(source)
   first_path = @staged_path(original.path)
 
-  earlier = @find_earlier_copy(inode, original, edit revision)
-  if earlier is some(target) {
-    link_earlier_copy(destination, target, first_path)
+  matched = @find_earlier_copy(inode, original, edit revision)
+  if matched is some(:link(earlier)) {
+    link_earlier_copy(destination, earlier.node, first_path)
   } else {
     @copy_across(original, first_path)
   }
@@ -143,12 +143,18 @@ fn Transfer.bring_file(edit self, inode: Int, edit groups: Groups, edit revision
 
   // Each link changes the copy's stamp, so it's taken last.
   made = node.open(destination, first_path) else fail destination.error(first_path, :changed)
-  if earlier is some(target) and not made.has_only_gained_names(target) {
-    fail destination.error(target.path, :changed)
+  if matched is some(:link(earlier)) and not made.has_only_gained_names(earlier.node) {
+    fail destination.error(earlier.node.path, :changed)
   }
 
   crossing = Crossing(original.stamp, made.stamp, now)
-  revision.replace(crossing, _ => earlier is not none)
+  revision.replace(crossing, path => match matched {
+    some(:link(_)) => true
+    // These names still belong to the group, though they have an older copy.
+    some(:copy_again) => original.is_at(source, path)
+    some(:reused) | none => false
+  })
+
   groups.each_name(name => revision.add_name(name.path))
 }
 
@@ -159,24 +165,25 @@ fn link_earlier_copy(destination: io.Folder, earlier: Node, path: Str) {
   file_details.make_hard_link_in(destination, earlier.path, path)
 }
 
+// Returns none if the ledger has nothing under this number.
 fn Transfer.find_earlier_copy(
   edit self,
   inode: Int,
   original: Node,
   edit revision: Revision,
-) -> Node? {
+) -> Match? {
   crossing = try revision.find(inode)
-  match take matching.find_copy(@migration, edit revision, crossing, original, @policy) {
+  matched = matching.find_copy(@migration, edit revision, crossing, original, @policy)
+  match matched {
     :link(earlier) => {
       @counts.linked += 1
       if not earlier.has_same_permissions { @counts.inexact += 1 }
-      return take earlier.node
     }
     :reused => @counts.reused += 1
     :copy_again => @counts.copied_again += 1
   }
 
-  none
+  matched
 }
 
 fn Transfer.copy_across(edit self, original: Node, path: Str) {
