@@ -890,6 +890,28 @@ test "a file that's edited during a run arrives as it was before or after" with 
   })
 }
 
+test "a project is copied while a busy one links to its reference" with scenarios {
+  set_time_limit(300s)
+  with_store(() => {
+    (result, _) = interrupt("run old new alpha", each(1..=last_operation), () => {
+      wait(1s)
+      link("old/alpha/ref", "old/gamma/ref")
+    })
+
+    expect (result.exit_code, result.stderr) == (0, "")
+  })
+}
+
+test "a project isn't held because a busy one drops its name for a shared file" with scenarios {
+  set_time_limit(300s)
+  with_coarse_store(() => {
+    _ = succeed("run old new alpha")
+    (result, _) =
+      interrupt("plan old new gamma", each(1..=last_operation), () => io.remove("old/beta/ref"))
+    expect (result.exit_code, result.stderr) == (0, "")
+  })
+}
+
 test "a file that grows during a run doesn't take the night over its budget" with scenarios {
   set_time_limit(300s)
   with_store(() => {
