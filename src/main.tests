@@ -10,6 +10,7 @@ import server/scenarios {
 }
 import ./disks { FileSystem }
 import ./model { Kind, Model, Place, Project, Step }
+import ./node
 
 fn link(from: Path, to: Path) { file_details.make_hard_link(from, to) }
 
@@ -909,6 +910,49 @@ test "a project isn't held because a busy one drops its name for a shared file" 
     (result, _) =
       interrupt("plan old new gamma", each(1..=last_operation), () => io.remove("old/beta/ref"))
     expect (result.exit_code, result.stderr) == (0, "")
+  })
+}
+
+type NameChange = added | renamed | replaced | removed | all_removed
+
+test "nothing that a busy project does with its own names holds up a quiet one" with scenarios {
+  set_time_limit(300s)
+  with_store(() => {
+    _ = succeed("run old new alpha")
+    io.make_folders("old/active")
+    shared: Path = if each(true, false) { "old/beta/data/ref" } else { "old/beta/data/index" }
+    link(shared, "old/active/shared")
+
+    change = each(NameChange.all)
+    result = interrupt_beta(each(1..=last_operation), () => {
+      wait(1s)
+      match change {
+        :added => link("old/active/shared", "old/active/other")
+        :renamed => io.rename("old/active/shared", "old/active/other")
+        :replaced => io.save("old/active/shared", "other")
+        :removed => io.remove("old/active/shared")
+        :all_removed => io.remove_tree("old/active")
+      }
+    })
+
+    expect result.exit_code == 0 and is_shared("new/alpha/ref", "new/beta/data/ref")
+    expect_whole("beta")
+  })
+}
+
+test "an edit that keeps the size and time never leaves half of each version" with scenarios {
+  set_time_limit(300s)
+  with_store(() => {
+    versions = ["1", "2"].map(digit => digit.repeat(node.chunk_size + 1))
+    write_file("old/large", versions[0])
+    before = stat("old/large")
+    _ = interrupt("run old new large", each(1..=last_operation), () => {
+      wait(1s)
+      overwrite("old/large", versions[1])
+      file_details.set_times("old/large", before.modified, before.accessed)
+    })
+
+    expect not io.exists("new/large") or versions.has(io.read_text("new/large"))
   })
 }
 
