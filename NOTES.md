@@ -52,3 +52,5 @@
   has gone to another file at the source too, or its project has been copied again.
 - After `--split`, later projects share the newest copy. If that's gone, they go back to the oldest
   one whose name had the file at the source on the night of the split.
+- Other projects may stay in use during a run. If one gives a file a name or takes one away while
+  it's crossing, the file is read a second time.

@@ -47,9 +47,25 @@ pub fn Groups.first_name(edit self) -> Name {
 
 // Opens the group's file by its first name. Fails if that no longer has the group's inode number.
 pub fn Groups.open_first(edit self, source: io.Folder) -> Node {
-  path = @first_name().path
+  open_name(source, @first_name().path, @inode)
+}
+
+// The same, by any name that will do, since the first may be in a project that's still in use.
+pub fn Groups.open_any(edit self, source: io.Folder) -> Node {
+  @open_first(source) catch io.Error(failure) {
+    inode = @inode
+    var found: Node? = none
+    @each_name(name => if found is none {
+      found = open_name(source, name.path, inode) catch _ { none }
+    })
+
+    take found else fail failure
+  }
+}
+
+fn open_name(source: io.Folder, path: Str, inode: Int?) -> Node {
   file = node.open(source, path) else fail source.error(path, :changed)
-  if file.stamp.inode != @inode { fail source.error(path, :changed) }
+  if file.stamp.inode != inode { fail source.error(path, :changed) }
   file
 }
 

@@ -71,7 +71,7 @@ pub fn Node.check_unchanged(self, root: io.Folder) {
 }
 
 // Whether this is the file that was opened as `before`, and looks the same but for the change time.
-pub fn Node.has_only_gained_names(self, before: Node) -> Bool {
+pub fn Node.has_only_other_names(self, before: Node) -> Bool {
   Stamp { ..@stamp, changed: before.stamp.changed } == before.stamp
     and have_same_owner_and_mode(@metadata, before.metadata)
 }

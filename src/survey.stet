@@ -89,7 +89,7 @@ fn examine(
   policy: Policy,
 ) -> Standing {
   now = Clock.now()
-  original = groups.open_first(migration.source)
+  original = groups.open_any(migration.source)
   :link(earlier) = matching.find_copy(migration, edit revision, crossing, original, policy)
     else return :not_crossed
   fresh = Crossing(original.stamp, earlier.node.stamp, now)

@@ -108,12 +108,15 @@ fn Transfer.bring_file(edit self, inode: Int, edit groups: Groups, edit revision
   // The ledger only learns of a file after both ends have been checked for changes.
   claim before Revision.replace(_, crossing, _) {
     any Node.check_unchanged(checked, _) returned _ { checked.stamp == crossing.source }
+      or any node.have_same_contents(reread, made) returned true {
+        reread.stamp.inode == crossing.source.inode and made.stamp == crossing.destination
+      }
   }
 
   claim before Revision.replace(_, crossing, _) {
     every matching.find_copy returned found {
       if found is :link(earlier) {
-        any Node.has_only_gained_names(made, judged) returned true {
+        any Node.has_only_other_names(made, judged) returned true {
           made.stamp == crossing.destination and judged.stamp == earlier.node.stamp
         }
       }
@@ -139,13 +142,13 @@ fn Transfer.bring_file(edit self, inode: Int, edit groups: Groups, edit revision
     file_details.make_hard_link_in(destination, first_path, @staged_path(name.path))
   })
 
-  original.check_unchanged(source)
-
   // Each link changes the copy's stamp, so it's taken last.
   made = node.open(destination, first_path) else fail destination.error(first_path, :changed)
-  if matched is some(:link(earlier)) and not made.has_only_gained_names(earlier.node) {
+  if matched is some(:link(earlier)) and not made.has_only_other_names(earlier.node) {
     fail destination.error(earlier.node.path, :changed)
   }
+
+  check_original(source, original, made)
 
   crossing = Crossing(original.stamp, made.stamp, now)
   revision.replace(crossing, path => match matched {
@@ -156,6 +159,17 @@ fn Transfer.bring_file(edit self, inode: Int, edit groups: Groups, edit revision
   })
 
   groups.each_name(name => revision.add_name(name.path))
+}
+
+// Fails if `original` was edited while it crossed. Its change time also moves when another project
+// gives it a name or takes one away, and only reading it again tells that from a disguised edit.
+fn check_original(source: io.Folder, original: Node, made: Node) {
+  original.check_unchanged(source) catch io.Error { reason: :changed, .. } {
+    is_as_copied = node.open(source, original.path) is some(now)
+      and now.has_only_other_names(original)
+      and node.have_same_contents(now, made)
+    if not is_as_copied { fail source.error(original.path, :changed) }
+  }
 }
 
 // An earlier copy is among other people's files, so it may have changed since it was opened, which
