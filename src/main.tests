@@ -810,13 +810,14 @@ test "a name that's taken during a run is neither overwritten nor counted as a p
   with_store(() => {
     _ = succeed("run old new alpha")
     write_file("old/readme", "theirs")
-    _ = interrupt("run old new readme", each(1..=last_operation), () => {
+    (result, _) = interrupt("run old new readme gamma", each(1..=last_operation), () => {
       io.save_new("new/readme", "ours") catch io.Error { reason: :exists, .. } { return }
       write_file("was taken", "")
     })
 
     was_taken = io.exists("was taken")
     expect io.read_text("new/readme") == if was_taken { "ours" } else { "theirs" }
+    expect io.exists("new/gamma") and result.exit_code == if was_taken { 1 } else { 0 }
     expect run_command("plan old new").stderr.contains("readme is held") == was_taken
   })
 }
