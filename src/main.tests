@@ -822,6 +822,24 @@ test "a name that's taken during a run is neither overwritten nor counted as a p
   })
 }
 
+test "whatever takes a project's name, on any disk, the night goes on and leaves nothing behind"
+    with scenarios {
+  set_time_limit(300s)
+  with_coarse_store(() => {
+    _ = succeed("run old new alpha")
+    (is_like_nfs, is_folder) = (each(true, false), each(true, false))
+    main_host().edit_disk(disk => { disk.supports_new_renames = not is_like_nfs })
+    (result, _) = interrupt("run old new", each(1..=last_operation), () => {
+      if io.exists("new/beta") { return }
+      write_file(if is_folder { "new/beta/ours" } else { "new/beta" }, "ours")
+    })
+
+    expect result.exit_code == if io.exists("new/beta/ref") { 0 } else { 1 }
+    expect arrived() == ["alpha", "beta", "gamma"] and is_shared("new/alpha/ref", "new/gamma/ref")
+    expect io.list_names("new/.ferry") == ["ledger", "lock"]
+  })
+}
+
 test "of two runs at once, one gives way" with scenarios {
   set_time_limit(300s)
   with_store(() => {
