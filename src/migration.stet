@@ -143,9 +143,11 @@ pub fn Migration.revise_for(self, project: Str) -> Revision {
   Revision(@ledger, new_draft(@state), header, forgotten: project)
 }
 
-// Puts the staged project in place, with the ledger from `revise_for`. If this fails, only the next
-// run can tell whether the project arrived.
-pub fn Migration.publish(edit self, project: Str, take draft: io.File) {
+// Puts the staged project in place, with the ledger from `revise_for`. Returns false if something
+// else has taken its name. If this fails, only the next run can tell whether the project arrived.
+pub fn Migration.publish(edit self, project: Str, take draft: io.File) -> Bool {
+  claim if succeeds { result == (io.Folder.rename_new returned _) }
+
   // A project only gets its name once it has been synced, and so has the ledger that lists it.
   claim before io.Folder.rename_new(_, _, _, _) {
     (FileControl.sync_filesystem returned :done or walk.walk returned _)
@@ -163,11 +165,19 @@ pub fn Migration.publish(edit self, project: Str, take draft: io.File) {
 
   sync_staged(@destination)
   install(@state, draft, next_ledger_name)
-  @destination.rename_new(staging_name, project)
+  @destination.rename_new(staging_name, project) catch e {
+    // On NFS, a request that's sent again may find the name that it made itself.
+    is_taken = e.reason is :exists | :not_empty | :not_folder
+    if not is_taken or has_arrived(@destination, project) { fail e }
+    @state.remove(next_ledger_name)
+    return false
+  }
+
   @state.rename(next_ledger_name, ledger_name)
 
   @crossed = @crossed_with(project)
   @ledger = @state.open(ledger_name)
+  true
 }
 
 // The library's `sync_tree` does this too, but holds all of a folder's names in memory.

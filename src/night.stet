@@ -112,19 +112,31 @@ fn copy_project(edit migration: Migration, project: Str, policy: Policy, allowan
     }
   }
 
-  claim if succeeds and result is none { Migration.publish never called }
+  claim if succeeds and result is none {
+    Migration.publish never called
+      or (Migration.publish.calls.size == 1 and Migration.publish returned false)
+  }
+
   claim if succeeds and result is some(added) {
     any transfer.stage returned staged { added == staged.counts.added_bytes }
   }
 
   staged = transfer.stage(migration, project, policy, allowance) catch e {
-    Log.line("ferry: {project} wasn't copied: {e}")
-    migration.discard_work()
+    give_up(migration, project, "{e}")
     return none
   }
 
   counts = staged.counts
-  migration.publish(project, take staged.ledger)
+  if not migration.publish(project, take staged.ledger) {
+    give_up(migration, project, "something else has taken its name at the destination")
+    return none
+  }
+
   io.write_stdout(report.copied(project, counts))
   counts.added_bytes
+}
+
+fn give_up(migration: Migration, project: Str, reason: LogLine) {
+  Log.line("ferry: {project} wasn't copied: {reason}")
+  migration.discard_work()
 }
