@@ -81,6 +81,12 @@ test "a symbolic link without its owner counts as inexact" {
   expect not copy_node(opened("link"), here(), "link 2", :loose)
 }
 
+test "--loose goes without a mode that the disk refuses" {
+  io.save("a", "x")
+  FileControl.chmod_in.answer_next(:failed(:denied))
+  expect not copy_node(opened("a"), here(), "b", :loose)
+}
+
 test "--loose doesn't excuse a full disk" {
   io.save("a", "x")
   set_attribute(here().open("a"), "user.genome", "GRCh38")

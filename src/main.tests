@@ -126,6 +126,16 @@ test "an owner that can't be kept stops a project, unless --loose goes without i
   })
 }
 
+test "a disk that ignores modes stops a project, unless --loose goes without them" with scenarios {
+  with_store(() => {
+    file_details.chmod("old/gamma/notes", 0o600)
+    main_host().edit_disk(disk => { disk.fixed_mode = 0o777 })
+    result = run_command("run old new gamma")
+    expect result.exit_code == 1 and result.stderr.contains("can't keep the mode")
+    expect succeed("run old new gamma --loose").ends_with("; 3 without all their metadata\n")
+  })
+}
+
 test "a project that fails leaves nothing behind, and the others are copied" with scenarios {
   with_store(() => {
     file_details.chmod("old/gamma/notes", 0)
