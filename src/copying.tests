@@ -87,6 +87,40 @@ test "--loose goes without a mode that the disk refuses" {
   expect not copy_node(opened("a"), here(), "b", :loose)
 }
 
+type Original = file | pipe | folder
+
+fn metadata_at(path: Str) -> Metadata { node.look_up(here(), path) else panic("the test made it") }
+
+// Makes "a", which belongs to someone else, and copies it to "b" once `prepare` has been called.
+fn copy_theirs(original: Original, fidelity: Fidelity, prepare: fn()) -> Bool {
+  match original {
+    :file => io.save("a", "x")
+    :pipe => file_details.make_pipe("a", 0o600)
+    :folder => for path in ["a", "b"] { make_private_folder(here(), path) }
+  }
+
+  file_details.set_metadata(here(), "a", mode: 0o6750, user: 5, group: 6)
+  prepare()
+  if original is not :folder { return copy_node(opened("a"), here(), "b", fidelity) }
+  copy_metadata(open_folder(here(), "a"), metadata_at("a"), open_folder(here(), "b"), fidelity)
+}
+
+test "a copy is only called exact if it has its owner and mode, whatever the disk answers" {
+  fidelity = each(Fidelity.all)
+  is_exact = copy_theirs(each(Original.all), fidelity, () => match each(0..3) {
+    0 => FileControl.chown_in.answer_next(each(:done, :failed(:denied), :failed(:unsupported)))
+    1 => FileControl.chmod_in.answer_next(each(:done, :failed(:denied), :failed(:unsupported)))
+    else => {}
+  }) catch CannotKeep(_) {
+    expect fidelity is :exact
+    false
+  }
+
+  made = metadata_at("b")
+  expect is_exact == ((made.mode, made.user, made.group) == (0o6750, 5, 6))
+  expect made.user == 5 or made.mode & 0o6000 == 0
+}
+
 test "--loose doesn't excuse a full disk" {
   io.save("a", "x")
   set_attribute(here().open("a"), "user.genome", "GRCh38")
