@@ -6,7 +6,8 @@ import system
 import unix { Metadata }
 import ./node { Node }
 
-// With :loose, a copy goes without an owner or an attribute that the destination refuses.
+// With :loose, a copy goes without an owner, a mode or an attribute that the destination won't
+// keep.
 pub type Fidelity = exact | loose
 
 pub data CannotKeep { path: Text, what: Text, reason: system.FsError }
@@ -43,14 +44,12 @@ pub fn copy_node(original: Node, root: io.Folder, path: Str, fidelity: Fidelity)
     })
   }
 
-  Metadata { user, group, modified, accessed, .. } = original.metadata
-  has_owner = attempt(fidelity, root.name_of(path), "owner", () => {
-    file_details.set_metadata(root, path, user: user, group: group)
-  })
-
-  mode = if original.contents is :pipe { mode_for(original.metadata, has_owner) } else { none }
-  file_details.set_metadata(root, path, mode: mode, modified: modified, accessed: accessed)
-  has_owner
+  (made, metadata) = (Made.named(root, path), original.metadata)
+  has_owner = copy_owner(root.name_of(path), metadata, made, fidelity)
+  has_mode = original.contents is :symlink(_)
+    or copy_mode(root.name_of(path), metadata, has_owner, made, fidelity)
+  file_details.set_metadata(root, path, modified: metadata.modified, accessed: metadata.accessed)
+  has_owner and has_mode
 }
 
 fn copy_bytes(from: io.File, to: io.File, metadata: Metadata) {
@@ -81,11 +80,7 @@ fn write_with_holes(to: io.File, at: Int, chunk: [u8]) {
 // Gives an open file or folder the owner, attributes, mode and times of `from`, in that order,
 // since a new owner clears capabilities and set-id bits. Returns false if something was left out.
 pub fn copy_metadata(from: io.File, metadata: Metadata, to: io.File, fidelity: Fidelity) -> Bool {
-  Metadata { user, group, modified, accessed, .. } = metadata
-  has_owner = attempt(fidelity, from.name, "owner", () => {
-    file_details.set_metadata(to, user: user, group: group)
-  })
-
+  has_owner = copy_owner(from.name, metadata, :open(to), fidelity)
   var is_exact = has_owner
   for name in attribute_names(from) {
     value = node.attribute(from, name) else fail from.error(:changed)
@@ -93,13 +88,9 @@ pub fn copy_metadata(from: io.File, metadata: Metadata, to: io.File, fidelity: F
     if not is_kept { is_exact = false }
   }
 
-  file_details.set_metadata(
-    to,
-    mode: mode_for(metadata, has_owner),
-    modified: modified,
-    accessed: accessed,
-  )
-  is_exact
+  has_mode = copy_mode(from.name, metadata, has_owner, :open(to), fidelity)
+  file_details.set_metadata(to, modified: metadata.modified, accessed: metadata.accessed)
+  is_exact and has_mode
 }
 
 // A default access list on the destination would let in people who had no access at the source.
@@ -123,9 +114,41 @@ fn set_attribute(file: io.File, name: Str, value: [u8]) {
   }
 }
 
-// A program mustn't run with the rights of an owner that it didn't have at the source.
-fn mode_for(metadata: Metadata, has_owner: Bool) -> Int {
-  if has_owner { metadata.mode } else { metadata.mode & ~set_id_bits }
+// A new copy. A symbolic link or a pipe can't be opened.
+type Made = open(read io.File) | named(root: read io.Folder, path: Str)
+
+// Some disks report success for an owner or a mode that they ignore, so this looks at the result.
+fn Made.set(self, user: Int? = none, group: Int? = none, mode: Int? = none) {
+  (after, ignored) = match self {
+    :open(file) => {
+      file_details.set_metadata(file, mode: mode, user: user, group: group)
+      (file_details.metadata_of(file), file.error(:unsupported))
+    }
+    :named(root, path) => {
+      file_details.set_metadata(root, path, mode: mode, user: user, group: group)
+      found = node.look_up(root, path) else fail root.error(path, :missing)
+      (found, root.error(path, :unsupported))
+    }
+  }
+
+  wanted = (user else after.user, group else after.group, mode else after.mode)
+  if (after.user, after.group, after.mode) != wanted { fail ignored }
+}
+
+fn copy_owner(name: Str, metadata: Metadata, made: Made, fidelity: Fidelity) -> Bool {
+  attempt(fidelity, name, "owner", () => made.set(user: metadata.user, group: metadata.group))
+}
+
+fn copy_mode(
+  name: Str,
+  metadata: Metadata,
+  has_owner: Bool,
+  made: Made,
+  fidelity: Fidelity,
+) -> Bool {
+  // A program mustn't run with the rights of an owner that it didn't have at the source.
+  mode = if has_owner { metadata.mode } else { metadata.mode & ~set_id_bits }
+  attempt(fidelity, name, "mode", () => made.set(mode: mode))
 }
 
 // Returns false if the destination refuses the change, and the copy may go without it.
