@@ -87,6 +87,14 @@ test "--loose goes without a mode that the disk refuses" {
   expect not copy_node(opened("a"), here(), "b", :loose)
 }
 
+test "a copy that can't keep its user still keeps its group" {
+  io.save("a", "for the lab")
+  file_details.set_metadata(here(), "a", mode: 0o640, user: 5, group: 6)
+  FileControl.chown_in.answer_next(:failed(:denied))
+  expect not copy_node(opened("a"), here(), "b", :loose)
+  expect opened("b").metadata.group == 6
+}
+
 type Original = file | pipe | folder
 
 fn metadata_at(path: Str) -> Metadata { node.look_up(here(), path) else panic("the test made it") }
