@@ -126,6 +126,7 @@ test "a copy is only called exact if it has its owner and mode, whatever the dis
 
   made = metadata_at("b")
   expect is_exact == ((made.mode, made.user, made.group) == (0o6750, 5, 6))
+  expect made.group == 6 or fidelity is :exact  // --loose only goes without what it has to.
   expect made.user == 5 or made.mode & 0o6000 == 0
 }
 
