@@ -42,7 +42,8 @@
 - A link to an earlier copy has that copy's times and extended attributes.
 - Sockets and devices are left out, each with a warning, and don't change the exit code. One at the
   top of the source isn't a project.
-- With `--loose`, a copy whose owner can't be kept loses its set-user-ID and set-group-ID bits.
+- With `--loose`, a copy whose owner can't be kept loses its set-user-ID and set-group-ID bits. It
+  still keeps its group if it can.
 - `--loose` holds for one run. A later project needs it again to share a copy whose permissions differ.
 - A store whose remaining files add up to 8 EiB or more, holes included, is refused.
 - A file crosses a second time if its earlier copy has none of its recorded names any more, as after

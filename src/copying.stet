@@ -136,7 +136,12 @@ fn Made.set(self, user: Int? = none, group: Int? = none, mode: Int? = none) {
 }
 
 fn copy_owner(name: Str, metadata: Metadata, made: Made, fidelity: Fidelity) -> Bool {
-  attempt(fidelity, name, "owner", () => made.set(user: metadata.user, group: metadata.group))
+  Metadata { user, group, .. } = metadata
+  if attempt(fidelity, name, "owner", () => made.set(user: user, group: group)) { return true }
+
+  // Only root may set the user, but any member of the group may set that.
+  _ = attempt(fidelity, name, "group", () => made.set(group: group))
+  false
 }
 
 fn copy_mode(
