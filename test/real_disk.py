@@ -178,6 +178,19 @@ def a_socket_at_the_top_is_left_out():
     assert "Ready: 0 projects" in ferry("plan", "old", "new")
 
 
+def an_attribute_that_cannot_be_named_needs_loose():
+    write("old/alpha/reads", b"ACGT")
+    try:
+        os.setxattr("old/alpha/reads", b"user.esp\xe8ce", b"rat")
+    except OSError as error:
+        print(f"this disk has no such attributes: {error}")
+        return
+
+    os.mkdir("new")
+    assert "see --loose" in ferry("run", "old", "new", code=1)
+    assert "1 without all their metadata" in ferry("run", "old", "new", "--loose")
+
+
 def paths_may_be_longer_than_the_system_allows():
     def descend(project, make):
         folder = os.open(project, os.O_RDONLY)
@@ -203,6 +216,7 @@ for check in [
     a_reused_number_is_a_new_file,
     another_access_list_holds_the_project,
     a_socket_at_the_top_is_left_out,
+    an_attribute_that_cannot_be_named_needs_loose,
     paths_may_be_longer_than_the_system_allows,
 ]:
     os.mkdir(check.__name__)
