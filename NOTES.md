@@ -55,3 +55,4 @@
   one whose name had the file at the source on the night of the split.
 - Other projects may stay in use during a run. If one gives a file a name or takes one away while
   it's crossing, the file is read a second time.
+- An attribute whose name isn't UTF-8 can't be kept.

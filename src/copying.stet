@@ -83,9 +83,7 @@ pub fn copy_metadata(from: io.File, metadata: Metadata, to: io.File, fidelity: F
   has_owner = copy_owner(from.name, metadata, :open(to), fidelity)
   var is_exact = has_owner
   for name in attribute_names(from) {
-    value = node.attribute(from, name) else fail from.error(:changed)
-    is_kept = attempt(fidelity, from.name, name, () => set_attribute(to, name, value))
-    if not is_kept { is_exact = false }
+    if not copy_attribute(from, to, name, fidelity) { is_exact = false }
   }
 
   has_mode = copy_mode(from.name, metadata, has_owner, :open(to), fidelity)
@@ -93,19 +91,29 @@ pub fn copy_metadata(from: io.File, metadata: Metadata, to: io.File, fidelity: F
   is_exact and has_mode
 }
 
+fn copy_attribute(from: io.File, to: io.File, raw_name: [u8], fidelity: Fidelity) -> Bool {
+  name = raw_name.utf8() else {
+    // The library can only name an attribute by text.
+    return attempt(fidelity, from.name, raw_name.utf8_lossy(), () => fail from.error(:unsupported))
+  }
+
+  value = node.attribute(from, name) else fail from.error(:changed)
+  attempt(fidelity, from.name, name, () => set_attribute(to, name, value))
+}
+
 // A default access list on the destination would let in people who had no access at the source.
 fn remove_inherited_access(file: io.File) {
-  for name in attribute_names(file) {
-    if name.starts_with("system.posix_acl_") { set_attribute(file, name, []) }
+  for raw_name in attribute_names(file) {
+    if raw_name.utf8() is some(name) and name.starts_with("system.posix_acl_") {
+      set_attribute(file, name, [])
+    }
   }
 }
 
 // The access list comes last, since it may take away the right to set the others.
-fn attribute_names(file: io.File) -> List<Text> {
+fn attribute_names(file: io.File) -> List<List<u8>> {
   names = file_details.attributes(file) catch io.Error { reason: :unsupported, .. } { [] }
-  names
-    .map(name => system.decode_file_name(name))
-    .sorted_by(name => name == node.access_list_attribute)
+  names.sorted_by(name => name == node.access_list_attribute.bytes)
 }
 
 fn set_attribute(file: io.File, name: Str, value: [u8]) {

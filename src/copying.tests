@@ -141,7 +141,8 @@ test "the access list is set after the other attributes" {
   io.save("a", "x")
   names = ["user.first", "system.posix_acl_access", "user.last"]
   FileInfo.read_attributes.answer_next(:ok(names.map(name => copy name.bytes)))
-  expect attribute_names(io.open("a")) == ["user.first", "user.last", "system.posix_acl_access"]
+  expect attribute_names(io.open("a")).map(name => name.utf8_lossy())
+    == ["user.first", "user.last", "system.posix_acl_access"]
 }
 
 test "a file or a folder is private until it has its own permissions" {
