@@ -361,6 +361,18 @@ test "a sparse file of an exbibyte is sized, and doesn't hold up the other proje
   })
 }
 
+test "a sparse file that's too large to make fails its own project, and no other" with scenarios {
+  on_file_system(FileSystem { size_scale: 1 << 60 }, () => {
+    io.make_folders("new")
+    write_file("old/alpha/huge", "1".repeat(each(1..=7)))
+    link("old/alpha/huge", "old/alpha/huge again")
+    write_file("old/beta/notes", "bbb")
+    result = run_command("run old new")
+    expect result.exit_code == 1 and result.stderr.ends_with("it's too large\n")
+    expect arrived() == ["beta"]
+  })
+}
+
 test "every kind of name is copied or left out with a warning, wherever it is" with scenarios {
   kind = each(FileKind.all)
   on_file_system(FileSystem { pipes_seem: kind }, () => {
