@@ -53,6 +53,8 @@ pub fn copy_node(original: Node, root: io.Folder, path: Str, fidelity: Fidelity)
 }
 
 fn copy_bytes(from: io.File, to: io.File, metadata: Metadata) {
+  claim never panics
+
   is_sparse = metadata.blocks < metadata.size / 512
   if is_sparse { to.resize(metadata.size) }
 
