@@ -17,6 +17,7 @@ pub CannotKeep is Shown {
 }
 
 const hole_size = 4096
+const max_file_size = 1 << 62  // the most that the library can write
 const set_id_bits = 0o6000
 
 // Copies `original` to `path` below `root`. Returns false if some of its metadata was left out.
@@ -55,6 +56,7 @@ pub fn copy_node(original: Node, root: io.Folder, path: Str, fidelity: Fidelity)
 fn copy_bytes(from: io.File, to: io.File, metadata: Metadata) {
   claim never panics
 
+  if not (0 <= metadata.size <= max_file_size) { fail from.error(:too_large) }
   is_sparse = metadata.blocks < metadata.size / 512
   if is_sparse { to.resize(metadata.size) }
 
@@ -66,6 +68,8 @@ fn copy_bytes(from: io.File, to: io.File, metadata: Metadata) {
 
 // Writes the blocks of `chunk` that aren't all zeros.
 fn write_with_holes(to: io.File, at: Int, chunk: [u8]) {
+  require 0 <= at <= max_file_size - chunk.size
+
   zeros: [u8; hole_size] = [0; hole_size]
   var unwritten = 0
   for start in 0..chunk.size by hole_size {

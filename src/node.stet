@@ -107,6 +107,9 @@ fn have_same_bytes(first: io.File, second: io.File, size: Int) -> Bool {
 
 // Reads the chunk at `at` of a file that should have `size` bytes.
 pub fn read_chunk(file: io.File, at: Int, size: Int) -> List<u8> {
+  require 0 <= at <= size
+  claim if succeeds { result.size <= size - at }
+
   file.read_exact(at, min(chunk_size, size - at)) else fail file.error(:changed)
 }
 
