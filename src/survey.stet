@@ -88,6 +88,9 @@ fn examine(
   crossing: Crossing,
   policy: Policy,
 ) -> Standing {
+  // Stamps are judged by the time before they were taken, and not by when a long comparison ends.
+  claim before Clock.now() { Groups.open_any never called }
+
   now = Clock.now()
   original = groups.open_any(migration.source)
   :link(earlier) = matching.find_copy(migration, edit revision, crossing, original, policy)

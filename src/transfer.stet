@@ -123,6 +123,9 @@ fn Transfer.bring_file(edit self, inode: Int, edit groups: Groups, edit revision
     }
   }
 
+  // Stamps are judged by the time before they were taken, and not by when a long copy ends.
+  claim before Clock.now() { Groups.open_first never called }
+
   source = @migration.source
   destination = @migration.destination
   now = Clock.now()
