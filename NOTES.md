@@ -7,6 +7,13 @@
 - **Do later changes to a project that has crossed follow it?** No. A project crosses once, as it is
   that night. So if one of its names is later made, or pointed at another file, at the source, that
   name isn't part of any link group at the destination.
+- **Should ferry look again at the projects that have crossed?** It doesn't, since that would mean
+  walking them at both ends every night. So each of these ends with exit code 0:
+  - If the source's files get new inode numbers, as after a restore into the same folder, shared
+    files cross a second time with no warning.
+  - If a project is renamed at the destination, its shared files cross a second time. So does a file
+    that's both renamed and edited at the source. The project's line counts those.
+  - A new project with the name of one that has crossed is taken to be across, and isn't copied.
 - **What identifies a file on a disk with no birth times, such as most NFS mounts?** Its inode
   number, contents and permissions, along with its modification time or one of its old names. So a
   new file that has all of those is linked as the old one, and one that has an old name and number
@@ -16,16 +23,20 @@
   can be missed if it comes while ferry is linking to that copy, or within one tick
   of the disk's clock afterward. Likewise, a change to the source during a run can be missed if it
   comes in the same tick as the one before it, so stop writing to a project before it's copied.
+- **Should `--loose` narrow a mode?** It keeps the mode where it can't keep the group or the access
+  list, so the copy's group may get access that it didn't have. Clearing the group's bits would be
+  safer, but would lock out people who had access. A pipe's access list is never kept or reported,
+  and a pipe at the top inherits the destination's.
 - **Is a size in bytes or in blocks?** In bytes of regular files, as `ls -l` gives them, since blocks
   depend on the destination's file system. Holes count, and folders and symbolic links don't.
 
 ## Rules that must always hold
 1. Names that share a file at the source share one at the destination, even when copied weeks apart,
-   unless the operator passes `--split`.
+   unless the operator passes `--split`. Names with separate files there stay separate.
 2. A matching inode number alone never causes a link, and no name gets another file's contents.
 3. Each shared file is counted once in an installment's size, and a night stays within its budget.
 4. A project arrives whole or not at all, whenever the run is killed, the power fails or the disk fills.
-5. The source is never changed, and nothing that's at the destination is overwritten.
+5. The source is only read, and nothing that's at the destination is overwritten.
 6. Memory doesn't grow with the number of files.
 
 ## Other rules
@@ -34,11 +45,15 @@
 - One run or plan at a time may use a destination. A second exits with 2 at once.
 - A plan copies nothing, but it makes `.ferry`, clears up after a killed run, and records the
   comparisons that it made.
-- Once a project has crossed, the ledger is refused for any other source. Until then, a destination
-  that already has a project's name is refused, since its ledger may have been lost.
+- Once a project has crossed, the ledger is refused for a source folder with another inode number or
+  birth time. Until then, a destination that already has a project's name is refused, since its
+  ledger may have been lost.
 - Sizes are in powers of 1,024. Naming a project that's already across does nothing.
-- A copy keeps its owner, mode, times and holes. Files and folders keep their extended attributes
-  and access lists too, and inherit none from the destination.
+- A copy keeps its owner, mode, modification time and holes. Files and folders keep their extended
+  attributes and access lists too, and inherit none from the destination. Access times are copied,
+  but ferry's own reading may have moved them.
+- A project fails, even with `--loose` or `--split`, if a file has more names or larger attributes
+  than the destination allows. On ext4 that's 65,000 names.
 - A link to an earlier copy has that copy's times and extended attributes.
 - Sockets and devices are left out, each with a warning, and don't change the exit code. One at the
   top of the source isn't a project.
