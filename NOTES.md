@@ -1,12 +1,6 @@
 # Notes
 
 ## Open questions about the spec
-- **What if a shared file is edited between two nights, at either end?** Its names can't then both
-  share one file and have the source's contents, unless a project that has crossed is overwritten.
-  The project that needs the file is held back, and the operator chooses (README.md, "Held projects").
-- **Do later changes to a project that has crossed follow it?** No. A project crosses once, as it is
-  that night. So if one of its names is later made, or pointed at another file, at the source, that
-  name isn't part of any link group at the destination.
 - **Should ferry look again at the projects that have crossed?** It doesn't, since that would mean
   walking them at both ends every night. So each of these ends with exit code 0:
   - If the source's files get new inode numbers, as after a restore into the same folder, shared
@@ -14,21 +8,9 @@
   - If a project is renamed at the destination, its shared files cross a second time. So does a file
     that's both renamed and edited at the source. The project's line counts those.
   - A new project with the name of one that has crossed is taken to be across, and isn't copied.
-- **What identifies a file on a disk with no birth times, such as most NFS mounts?** Its inode
-  number, contents and permissions, along with its modification time or one of its old names. So a
-  new file that has all of those is linked as the old one, and one that has an old name and number
-  but other contents is held as an edit. Symbolic links and pipes are always identified this way.
-- **Must every change to a copy be noticed?** Only reading each shared file every night would do
-  that. A link moves the copy's change time, so an edit that keeps its size and modification time
-  can be missed if it comes while ferry is linking to that copy, or within one tick
-  of the disk's clock afterward. Likewise, a change to the source during a run can be missed if it
-  comes in the same tick as the one before it, so stop writing to a project before it's copied.
 - **Should `--loose` narrow a mode?** It keeps the mode where it can't keep the group or the access
   list, so the copy's group may get access that it didn't have. Clearing the group's bits would be
-  safer, but would lock out people who had access. A pipe's access list is never kept or reported,
-  and a pipe at the top inherits the destination's.
-- **Is a size in bytes or in blocks?** In bytes of regular files, as `ls -l` gives them, since blocks
-  depend on the destination's file system. Holes count, and folders and symbolic links don't.
+  safer, but would lock out people who had access.
 
 ## Rules that must always hold
 1. Names that share a file at the source share one at the destination, even when copied weeks apart,
@@ -40,6 +22,19 @@
 6. Memory doesn't grow with the number of files.
 
 ## Other rules
+- A shared file that's edited between two nights, at either end, holds the project that needs it.
+- A project crosses once, as it is that night. Later changes to it don't follow it.
+- A size is in bytes of regular files, as `ls -l` gives them. Holes count, and folders and symbolic
+  links don't.
+- On a disk with no birth times, such as most NFS mounts, a file is identified by its inode number,
+  contents and permissions, along with its modification time or one of its old names. So a new file
+  that has all of those is linked as the old one. Symbolic links and pipes are always identified
+  this way.
+- A link moves a copy's change time, so an edit that keeps its size and modification time can be
+  missed if it comes while ferry is linking to that copy, or within one tick of the disk's clock
+  afterward. A change to the source during a run can be missed if it comes in the same tick as the
+  one before it.
+- A pipe's access list is never kept or reported, and a pipe at the top inherits the destination's.
 - `lost+found`, `.ferry` and `.ferry-partial` at the top of the source aren't projects.
 - The destination has to exist, and keeps its own owner and mode. Neither end may be inside the other.
 - One run or plan at a time may use a destination. A second exits with 2 at once.

@@ -563,6 +563,50 @@ test "a project that was removed from the destination is copied again only by na
   })
 }
 
+// What a night prints if these projects remain, share nothing, and the first is tonight's.
+fn plan_of(projects: [(Text, Int)]) -> Text {
+  var text = "            ADDS        FULL SIZE  PROJECT\n"
+  for (name, size) in projects {
+    text.add("               {size}                {size}  {name}\n")
+  }
+
+  total = projects.sum(project => project.1)
+  text.add("Ready: {projects.size.with_noun("project", "projects")}, adding {total} bytes\n")
+  (first, adds) = projects[0]
+  text.add("Tonight: 1 project, adding {adds} bytes\n")
+  text + "               {adds}                   {first}\n"
+}
+
+test "files that are only alike stay separate, and changes in a crossed project hold nothing"
+    with scenarios {
+  scenarios.run(main, autostart: false, () => {
+    for project in ["a", "b"] { write_file("s/{project}/f", "ACGT") }
+    write_file("s/c/g", "TT")
+    write_file("d/keep", "x")
+    unlinked = "bytes in 1 file, and linked 0 to earlier copies\n"
+    expect succeed("run s d a")
+      == plan_of([("a", 4), ("b", 4), ("c", 2)]) + "Copied a: added 4 {unlinked}"
+    expect succeed("run s d b") == plan_of([("b", 4), ("c", 2)]) + "Copied b: added 4 {unlinked}"
+
+    write_file("s/a/late", "new")
+    expect succeed("plan s d") == plan_of([("c", 2)])
+    write_file("d/b/f", "edited at the destination")
+    expect succeed("run s d --loose") == plan_of([("c", 2)]) + "Copied c: added 2 {unlinked}"
+
+    write_file("s/e/f", "GG")
+    write_file("d/e/f", "GG")
+    stdout = """
+                  ADDS        FULL SIZE  PROJECT
+                  held                -  e
+      Ready: 0 projects, adding 0 bytes
+      Tonight: 0 projects, adding 0 bytes
+
+      """
+    stderr = "ferry: e is held: something else has its name at the destination\n"
+    expect run_command("plan s d") == CommandResult { exit_code: 1, stdout, stderr }
+  })
+}
+
 // Alpha's reference becomes a file of its own, with the same contents.
 fn unshare_reference(end: Path) { io.save("{end}/alpha/ref", "r".repeat(1000)) }
 
