@@ -95,6 +95,38 @@ test "a copy that can't keep its user still keeps its group" {
   expect opened("b").metadata.group == 6
 }
 
+test "a copy in another group gives its group and others only what both had" {
+  (mode, narrowed) = each((0o640, 0o600), (0o664, 0o644), (0o755, 0o755), (0o604, 0o600))
+  io.save("a", "for the lab")
+  file_details.set_metadata(here(), "a", mode: mode, group: 6)
+  for _ in 0..2 { FileControl.chown_in.answer_next(:failed(:denied)) }
+  expect not copy_node(opened("a"), here(), "b", :loose)
+  expect opened("b").metadata.mode == narrowed
+}
+
+// The simulated disk has no access lists, so this makes the next original seem to have one.
+fn pretend_attribute(name: Str, value: [u8], is_kept: Bool) {
+  FileInfo.read_attributes.answer_next(:ok([copy name.bytes]))
+  FileInfo.get_attribute.answer_next(:ok(value))
+  FileControl.set_attribute.answer_next(if is_kept { :done } else { :failed(:unsupported) })
+}
+
+test "a copy without its access list is for its owner alone" {
+  for path in ["a", "b"] { make_private_folder(here(), path) }
+  file_details.set_metadata(here(), "a", mode: 0o775)
+  (name, narrowed) = each(
+    ("system.posix_acl_access", 0o700),
+    ("system.nfs4_acl", 0o700),
+    ("system.posix_acl_default", 0o775),
+    ("user.genome", 0o775),
+  )
+
+  pretend_attribute(name, "a list", is_kept: false)
+  (from, to) = (open_folder(here(), "a"), open_folder(here(), "b"))
+  expect not copy_metadata(from, metadata_at("a"), to, :loose)
+  expect metadata_at("b").mode == narrowed
+}
+
 type Original = file | pipe | folder
 
 fn metadata_at(path: Str) -> Metadata { node.look_up(here(), path) else panic("the test made it") }
