@@ -162,6 +162,89 @@ test "a copy is only called exact if it has its owner and mode, whatever the dis
   expect made.user == 5 or made.mode & 0o6000 == 0
 }
 
+// One right, such as reading, and who has it. With an access list, `group` is the list's mask.
+data Rights { group: Bool, others: Bool, list: Entries? }
+data Entries { named_user: Bool, own_group: Bool, named_group: Bool }
+data Person { is_named: Bool, is_in_own_group: Bool, is_in_named_group: Bool }
+
+// How Linux decides for anyone but the owner.
+fn Rights.admit(self, person: Person) -> Bool {
+  if @group and @list is some(list) {
+    if person.is_named { return list.named_user }
+    if not person.is_in_own_group and not person.is_in_named_group { return @others }
+    return (person.is_in_own_group and list.own_group)
+      or (person.is_in_named_group and list.named_group)
+  }
+
+  if person.is_in_own_group { @group } else { @others }
+}
+
+fn Rights.mode(self, bit: Int) -> Int {
+  0o700 + (if @group { bit * 8 } else { 0 }) + if @others { bit } else { 0 }
+}
+
+fn Rights.encoded_list(self, bit: Int) -> List<u8>? {
+  list = try @list
+  var encoded: List<u8> = [2, 0, 0, 0]
+  allowed = [true, list.named_user, list.own_group, list.named_group, @group, @others]
+  for index, is_allowed in allowed {
+    encoded.extend([u8(1 << index), 0, if is_allowed { u8(bit) } else { 0 }, 0, 9, 0, 0, 0])
+  }
+
+  encoded
+}
+
+fn rights_in_list(encoded: [u8], bit: Int) -> Rights {
+  allowed = List.filled_by(6, index => (Int(encoded[6 + 8 * index]) & bit) != 0)
+  list = Entries { named_user: allowed[1], own_group: allowed[2], named_group: allowed[3] }
+  Rights { group: allowed[4], others: allowed[5], list }
+}
+
+fn either() -> Bool { each(true, false) }
+
+test "whatever the destination refuses, a copy never admits anyone whom its original doesn't" {
+  set_time_limit(120s)
+  (original, bit) = (each(Original.all), each(1, 2, 4))
+  var rights = Rights { group: either(), others: either(), list: none }
+  if original is :folder and either() {
+    rights.list = Entries { named_user: either(), own_group: either(), named_group: either() }
+  }
+
+  keeps_list = rights.list is not none and either()
+  _ = copy_theirs(original, :loose, () => {
+    file_details.set_metadata(here(), "a", mode: rights.mode(bit))
+    for _ in 0..each(0..=2) { FileControl.chown_in.answer_next(:failed(:denied)) }
+    if rights.encoded_list(bit) is some(list) {
+      pretend_attribute("system.posix_acl_access", list, keeps_list)
+    }
+  })
+
+  made = metadata_at("b")
+  at_last = Rights {
+    group: (made.mode & (bit * 8)) != 0,
+    others: (made.mode & bit) != 0,
+    list: none,
+  }
+
+  var stages: List<Rights> = [at_last]
+  if keeps_list {
+    // A list takes effect when it's set, and the run may be killed before it sets the mode.
+    at_first = rights_in_list(FileControl.set_attribute.calls[0].args.data, bit)
+    stages = [at_first, Rights { ..at_last, list: at_first.list }]
+  }
+
+  for kind in 0..16 {
+    before = Person {
+      is_named: (kind & 1) != 0,
+      is_in_own_group: (kind & 2) != 0,
+      is_in_named_group: (kind & 4) != 0,
+    }
+
+    after = if made.group == 6 { before } else { Person { ..before, is_in_own_group: kind >= 8 } }
+    expect rights.admit(before) or not stages.any(stage => stage.admit(after))
+  }
+}
+
 test "--loose doesn't excuse a full disk" {
   io.save("a", "x")
   set_attribute(here().open("a"), "user.genome", "GRCh38")
