@@ -8,9 +8,6 @@
   - If a project is renamed at the destination, its shared files cross a second time. So does a file
     that's both renamed and edited at the source. The project's line counts those.
   - A new project with the name of one that has crossed is taken to be across, and isn't copied.
-- **Should `--loose` narrow a mode?** It keeps the mode where it can't keep the group or the access
-  list, so the copy's group may get access that it didn't have. Clearing the group's bits would be
-  safer, but would lock out people who had access.
 
 ## Rules that must always hold
 1. Names that share a file at the source share one at the destination, even when copied weeks apart,
@@ -54,6 +51,10 @@
   top of the source isn't a project.
 - With `--loose`, a copy whose owner can't be kept loses its set-user-ID and set-group-ID bits. It
   still keeps its group if it can.
+- With `--loose`, if a copy's group can't be kept, its group and others each get only the bits that
+  both had. If it has an access list, those are the bits that every group in the list had too.
+- With `--loose`, if a file's or a folder's access list (POSIX or NFSv4) can't be kept, only the
+  owner's bits remain. Losing a folder's default list doesn't change its mode.
 - `--loose` holds for one run. A later project needs it again to share a copy whose permissions differ.
 - A store whose remaining files add up to 8 EiB or more, holes included, is refused.
 - A file crosses a second time if its earlier copy has none of its recorded names any more, as after

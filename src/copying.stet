@@ -4,6 +4,7 @@ import file_details
 import io
 import system
 import unix { Metadata }
+import ./access { Kept }
 import ./node { Node }
 
 // With :loose, a copy goes without an owner, a mode or an attribute that the destination won't
@@ -18,7 +19,6 @@ pub CannotKeep is Shown {
 
 const hole_size = 4096
 const max_file_size = 1 << 62  // the most that the library can write
-const set_id_bits = 0o6000
 
 // Copies `original` to `path` below `root`. Returns false if some of its metadata was left out.
 pub fn copy_node(original: Node, root: io.Folder, path: Str, fidelity: Fidelity) -> Bool {
@@ -46,11 +46,12 @@ pub fn copy_node(original: Node, root: io.Folder, path: Str, fidelity: Fidelity)
   }
 
   (made, metadata) = (Made.named(root, path), original.metadata)
-  has_owner = copy_owner(root.name_of(path), metadata, made, fidelity)
+  kept = copy_owner(root.name_of(path), metadata, made, fidelity)
+  mode = access.mode_of_copy(metadata.mode, kept)
   has_mode = original.contents is :symlink(_)
-    or copy_mode(root.name_of(path), metadata, has_owner, made, fidelity)
+    or attempt(fidelity, root.name_of(path), "mode", () => made.set(mode: mode))
   file_details.set_metadata(root, path, modified: metadata.modified, accessed: metadata.accessed)
-  has_owner and has_mode
+  kept.owner and has_mode
 }
 
 fn copy_bytes(from: io.File, to: io.File, metadata: Metadata) {
@@ -86,25 +87,33 @@ fn write_with_holes(to: io.File, at: Int, chunk: [u8]) {
 // Gives an open file or folder the owner, attributes, mode and times of `from`, in that order,
 // since a new owner clears capabilities and set-id bits. Returns false if something was left out.
 pub fn copy_metadata(from: io.File, metadata: Metadata, to: io.File, fidelity: Fidelity) -> Bool {
-  has_owner = copy_owner(from.name, metadata, :open(to), fidelity)
-  var is_exact = has_owner
-  for name in attribute_names(from) {
-    if not copy_attribute(from, to, name, fidelity) { is_exact = false }
+  made = Made.open(to)
+  var kept = copy_owner(from.name, metadata, made, fidelity)
+  var is_exact = kept.owner, group_rights = access.all_rights
+  for raw_name in attribute_names(from) {
+    name = raw_name.utf8() else {
+      // The library can only name an attribute by text.
+      _ = attempt(fidelity, from.name, raw_name.utf8_lossy(), () => fail from.error(:unsupported))
+      is_exact = false
+      continue
+    }
+
+    var value = node.attribute(from, name) else fail from.error(:changed)
+    if name == node.access_list_attribute and not kept.group {
+      group_rights = access.rights_of_every_group(value)
+      access.apply_mode(edit value, access.mode_of_copy(metadata.mode, kept, group_rights))
+    }
+
+    if not attempt(fidelity, from.name, name, () => set_attribute(to, name, value)) {
+      is_exact = false
+      if access.is_list(name) { kept.list = false }
+    }
   }
 
-  has_mode = copy_mode(from.name, metadata, has_owner, :open(to), fidelity)
+  mode = access.mode_of_copy(metadata.mode, kept, group_rights)
+  has_mode = attempt(fidelity, from.name, "mode", () => made.set(mode: mode))
   file_details.set_metadata(to, modified: metadata.modified, accessed: metadata.accessed)
   is_exact and has_mode
-}
-
-fn copy_attribute(from: io.File, to: io.File, raw_name: [u8], fidelity: Fidelity) -> Bool {
-  name = raw_name.utf8() else {
-    // The library can only name an attribute by text.
-    return attempt(fidelity, from.name, raw_name.utf8_lossy(), () => fail from.error(:unsupported))
-  }
-
-  value = node.attribute(from, name) else fail from.error(:changed)
-  attempt(fidelity, from.name, name, () => set_attribute(to, name, value))
 }
 
 // A default access list on the destination would let in people who had no access at the source.
@@ -149,25 +158,12 @@ fn Made.set(self, user: Int? = none, group: Int? = none, mode: Int? = none) {
   if (after.user, after.group, after.mode) != wanted { fail ignored }
 }
 
-fn copy_owner(name: Str, metadata: Metadata, made: Made, fidelity: Fidelity) -> Bool {
+fn copy_owner(name: Str, metadata: Metadata, made: Made, fidelity: Fidelity) -> Kept {
   Metadata { user, group, .. } = metadata
-  if attempt(fidelity, name, "owner", () => made.set(user: user, group: group)) { return true }
+  owner = attempt(fidelity, name, "owner", () => made.set(user: user, group: group))
 
   // Only root may set the user, but any member of the group may set that.
-  _ = attempt(fidelity, name, "group", () => made.set(group: group))
-  false
-}
-
-fn copy_mode(
-  name: Str,
-  metadata: Metadata,
-  has_owner: Bool,
-  made: Made,
-  fidelity: Fidelity,
-) -> Bool {
-  // A program mustn't run with the rights of an owner that it didn't have at the source.
-  mode = if has_owner { metadata.mode } else { metadata.mode & ~set_id_bits }
-  attempt(fidelity, name, "mode", () => made.set(mode: mode))
+  Kept { owner, group: owner or attempt(fidelity, name, "group", () => made.set(group: group)) }
 }
 
 // Returns false if the destination refuses the change, and the copy may go without it.
