@@ -652,6 +652,34 @@ test "a new file with the copy's inode number is told from it by its birth time"
   })
 }
 
+const replaced_alpha = "ferry: alpha is held: another project crossed under that name"
+
+test "a new project with a crossed one's name is held until the old copy is moved away"
+    with scenarios {
+  with_coarse_store(() => {
+    disks.set_birth_time("old/alpha", 1)
+    _ = succeed("run old new alpha")
+    io.remove_tree("old/alpha")
+    write_file("old/alpha/reads", "new")
+    disks.set_birth_time("old/alpha", 2)
+
+    other = run_command("run old new beta")
+    expect other.exit_code == 0 and other.stdout.contains("held                -  alpha\n")
+    for arguments in ["plan old new", "plan old new alpha", "run old new alpha", "run old new"] {
+      result = run_command(arguments)
+      expect result.exit_code == 1 and result.stderr.starts_with(replaced_alpha)
+    }
+
+    io.rename("new/alpha", "new/first alpha")
+    expect run_command("run old new --split --loose").exit_code == 1 and not io.exists("new/alpha")
+    _ = succeed("run old new alpha")
+    expect io.list_names("new/alpha") == ["reads"]
+
+    write_file("old/alpha/late", "")
+    _ = succeed("run old new")
+  })
+}
+
 // `is_slow` leaves time for the stamps to settle after each step.
 data Conditions { has_birth_times: Bool, is_coarse: Bool, is_loose: Bool, is_slow: Bool }
 
