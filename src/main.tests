@@ -3,7 +3,7 @@
 import file_details
 import io
 import sim
-import system { FileKind }
+import system { FileKind, FileTime }
 import unix
 import server/scenarios {
   CommandResult, kill, main_host, power_loss, run_command, wait, write_file,
@@ -677,6 +677,68 @@ test "a new project with a crossed one's name is held until the old copy is move
 
     write_file("old/alpha/late", "")
     _ = succeed("run old new")
+  })
+}
+
+// A project that has one file, or is one.
+data Tiny { depth: Int, is_pipe: Bool, size: Int, modified: Int }
+
+fn make_alpha(tiny: Tiny, born: Int?) {
+  paths: List<Path> = ["old/alpha", "old/alpha/data", "old/alpha/data/reads"]
+  path = paths[tiny.depth]
+  io.make_folders(if tiny.depth == 0 { "old" } else { paths[tiny.depth - 1] })
+  if tiny.is_pipe {
+    file_details.make_pipe(path, 0o644)
+  } else {
+    overwrite(path, "r".repeat(tiny.size))
+  }
+
+  time = FileTime.from_seconds(tiny.modified)
+  file_details.set_times(path, time, time)
+  if born is some(birth) and stat("old/alpha").kind is not :pipe {
+    disks.set_birth_time("old/alpha", birth)
+  }
+}
+
+test "whatever replaces a project, a night only passes if its files are across" with scenarios {
+  on_file_system(FileSystem {}, () => {
+    io.make_folders("new")
+    has_birth_times = each(true, false)
+    first = Tiny { depth: each(0..3), is_pipe: false, size: 0, modified: 1 }
+    make_alpha(first, if has_birth_times { 1 } else { none })
+    _ = succeed("run old new")
+
+    // Only a birth time or another kind gives away a project that has the old one's inode number.
+    second = Tiny {
+      depth: each(0..3),
+      is_pipe: each(true, false),
+      size: each(0, 1),
+      modified: each(1, 2),
+    }
+
+    if has_birth_times or (first.depth == 0) != (second.depth == 0) {
+      io.remove_tree("old/alpha")
+    } else {
+      io.rename("old/alpha", "backup")
+    }
+
+    make_alpha(second, if has_birth_times { 2 } else { none })
+    for _ in 0..2 {
+      result = run_command("run old new")
+      expect result.exit_code == if second == first { 0 } else { 1 }
+      expect result.stderr.starts_with(replaced_alpha) == (second != first)
+    }
+  })
+}
+
+test "a project that was made again empty is held once it has a file" with scenarios {
+  with_store(() => {
+    _ = succeed("run old new")
+    io.rename("old/alpha", "backup")
+    io.make_folders("old/alpha")
+    _ = succeed("run old new")
+    write_file("old/alpha/reads", "new")
+    expect run_command("run old new").stderr.starts_with(replaced_alpha)
   })
 }
 
