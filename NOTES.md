@@ -7,7 +7,6 @@
     files cross a second time with no warning.
   - If a project is renamed at the destination, its shared files cross a second time. So does a file
     that's both renamed and edited at the source. The project's line counts those.
-  - A new project with the name of one that has crossed is taken to be across, and isn't copied.
 
 ## Rules that must always hold
 1. Names that share a file at the source share one at the destination, even when copied weeks apart,
@@ -21,6 +20,11 @@
 ## Other rules
 - A shared file that's edited between two nights, at either end, holds the project that needs it.
 - A project crosses once, as it is that night. Later changes to it don't follow it.
+- A project that has been replaced at the source is held, whether it's named or not, unless each
+  file, symbolic link and pipe in it is at the destination with the same kind, size and modification
+  time. That's checked every night, so a restored project is held if it later gains or changes a
+  file. Once the old copy is moved away, naming it copies it. Changes inside the very folder that
+  crossed don't hold it.
 - A size is in bytes of regular files, as `ls -l` gives them. Holes count, and folders and symbolic
   links don't.
 - On a disk with no birth times, such as most NFS mounts, a file is identified by its inode number,

@@ -8,12 +8,13 @@ import io
 import system
 import ./identity { Crossing }
 import ./records
+import ./tops { Top }
 
 // Tells one store from another. A device number can't, since a reboot or a remount may change it.
 pub data StoreId { inode: Int, born: Int? }
 
-// `projects` are those that have crossed, with the latest last.
-pub data Header { store: StoreId, projects: List<Text> }
+// `projects` are those that have crossed, with the latest last. Older ledgers have no `tops`.
+pub data Header { store: StoreId, projects: List<Text>, tops: Map<Text, Top> = Map() }
 
 Header is Bytes { is_saved = true }
 

@@ -9,6 +9,7 @@ import server/scenarios {
   CommandResult, kill, main_host, power_loss, run_command, wait, write_file,
 }
 import ./disks { FileSystem }
+import ./ledger { Header, Revision, read_header }
 import ./model { Kind, Model, Place, Project, Step }
 import ./node
 
@@ -739,6 +740,28 @@ test "a project that was made again empty is held once it has a file" with scena
     _ = succeed("run old new")
     write_file("old/alpha/reads", "new")
     expect run_command("run old new").stderr.starts_with(replaced_alpha)
+  })
+}
+
+// Rewrites the ledger as it was before it identified projects.
+fn forget_tops() {
+  file = io.open("new/.ferry/ledger")
+  Header { store, projects, .. } = read_header(file)
+  _ = Revision(file, io.create_new("older", none), Header { store, projects }).finish()
+  io.rename("older", "new/.ferry/ledger")
+}
+
+test "an older ledger still links, and notices a replacement after its first night" with scenarios {
+  with_store(() => {
+    _ = succeed("run old new alpha")
+    forget_tops()
+    write_file("old/alpha/late", "")
+    _ = succeed("plan old new")
+
+    io.rename("old/alpha", "backup")
+    write_file("old/alpha/reads", "new")
+    expect run_command("run old new").stderr.starts_with(replaced_alpha)
+    expect is_shared("new/alpha/ref", "new/beta/data/ref")
   })
 }
 

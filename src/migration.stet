@@ -12,6 +12,7 @@ import io
 import ./ledger { Header, Revision, StoreId }
 import ./node
 import ./records
+import ./tops { Top }
 import ./walk
 
 const state_name = ".ferry"
@@ -32,8 +33,7 @@ pub type Migration {
   pub readonly destination: io.Folder,
   pub readonly state: io.Folder,
   pub readonly memory: Size,
-  store: StoreId,
-  crossed: List<Text>,
+  header: Header,
   ledger: io.File,
   lock: io.File,
 }
@@ -67,18 +67,18 @@ pub fn Migration.open(source_path: Path, destination_path: Path, memory: Size) -
 
   file = state.open(ledger_name)
   header = ledger.read_header(file)
-  migration = Migration {
+  var migration = Migration {
     source,
     destination,
     state,
     memory,
-    store,
-    crossed: header.projects,
+    header: Header { ..header, store },
     ledger: file,
     lock,
   }
 
   migration.check_ledger_applies(header.store)
+  migration.learn_tops()
   migration
 }
 
@@ -89,7 +89,7 @@ fn identify(source: io.Folder) -> StoreId {
 
 // With the wrong ledger or a lost one, every shared file would quietly cross a second time.
 fn Migration.check_ledger_applies(self, recorded: StoreId) {
-  if @crossed.is_empty() {
+  if @header.projects.is_empty() {
     for project in @projects() {
       if @destination.exists(project) {
         fail error.other(
@@ -101,9 +101,25 @@ fn Migration.check_ledger_applies(self, recorded: StoreId) {
     return
   }
 
-  is_younger = recorded.born is some(first) and @store.born is some(second) and first != second
-  if recorded.inode != @store.inode or is_younger {
+  is_younger =
+    recorded.born is some(first) and @header.store.born is some(second) and first != second
+  if recorded.inode != @header.store.inode or is_younger {
     fail error.other("the destination's ledger is for another source")
+  }
+}
+
+// An older ledger doesn't identify its projects, so those that have their names now are taken to be
+// the ones that crossed.
+fn Migration.learn_tops(edit self) {
+  known = @header.tops.size
+  for project in @header.projects.filter(name => not @header.tops.has(name)) {
+    found = tops.identify(@source, project) catch _ { none }  // The next night tries again.
+    if found is some(top) { @header.tops[project] = top }
+  }
+
+  if @header.tops.size > known {
+    draft = @revise().finish()
+    @replace_ledger(draft)
   }
 }
 
@@ -112,7 +128,13 @@ pub fn Migration.projects(self) -> List<Text> {
   @source.list_names().filter(name => not reserved_names.has(name))
 }
 
-pub fn Migration.has_crossed(self, project: Str) -> Bool { @crossed.has(project) }
+pub fn Migration.has_crossed(self, project: Str) -> Bool { @header.projects.has(project) }
+
+pub fn Migration.check_not_replaced(self, project: Str) {
+  if @header.tops.get(project) is some(crossed) {
+    tops.check_not_replaced(@source, @destination, project, crossed)
+  }
+}
 
 fn new_draft(state: io.Folder) -> io.File { state.create_new(draft_name, none, mode: 0o600) }
 
@@ -121,14 +143,8 @@ fn install(state: io.Folder, draft: io.File, name: Str) {
   state.rename(draft_name, name)
 }
 
-fn Migration.crossed_with(self, project: Str) -> List<Text> {
-  @crossed.filter(name => name != project) + [Text(project)]
-}
-
 // Starts a ledger that lists the same projects.
-pub fn Migration.revise(self) -> Revision {
-  Revision(@ledger, new_draft(@state), Header { store: @store, projects: @crossed })
-}
+pub fn Migration.revise(self) -> Revision { Revision(@ledger, new_draft(@state), @header) }
 
 // Puts the ledger from `revise` in place.
 pub fn Migration.replace_ledger(edit self, take draft: io.File) {
@@ -138,8 +154,10 @@ pub fn Migration.replace_ledger(edit self, take draft: io.File) {
 
 // Starts the ledger that will apply once `project` has arrived. If it has crossed before, its old
 // names are forgotten, since they may now be given to other files.
-pub fn Migration.revise_for(self, project: Str) -> Revision {
-  header = Header { store: @store, projects: @crossed_with(project) }
+pub fn Migration.revise_for(self, project: Str, top: Top) -> Revision {
+  var header = copy @header
+  header.projects = header.projects.filter(name => name != project) + [Text(project)]
+  header.tops[project] = top
   Revision(@ledger, new_draft(@state), header, forgotten: project)
 }
 
@@ -175,8 +193,8 @@ pub fn Migration.publish(edit self, project: Str, take draft: io.File) -> Bool {
 
   @state.rename(next_ledger_name, ledger_name)
 
-  @crossed = @crossed_with(project)
   @ledger = @state.open(ledger_name)
+  @header = ledger.read_header(@ledger)
   true
 }
 

@@ -5,7 +5,7 @@ import io
 import ./matching { Policy }
 import ./migration { Migration }
 import ./report
-import ./survey { Survey }
+import ./survey { Project, Survey, hold }
 import ./transfer
 import ./walk
 
@@ -30,8 +30,9 @@ pub fn work(edit migration: Migration, request: Request, is_dry_run: Bool) -> Ou
   claim if request.budget is some(budget) { added_tonight() <= budget }
   claim never uses Migration.publish except [copy_project]
 
-  remaining = remaining_projects(migration, request.projects)
-  survey = Survey.of(edit migration, remaining, request.policy)
+  projects = remaining_projects(migration, request.projects)
+  remaining = projects.map(project => project.name)
+  survey = Survey.of(edit migration, projects, request.policy)
   var ready = Set<Int>()
   for index, project in survey.projects {
     if not project.is_held { ready.add(index) }
@@ -77,21 +78,27 @@ pub fn work(edit migration: Migration, request: Request, is_dry_run: Bool) -> Ou
 }
 
 // A project that has crossed and was then removed from the destination only counts if it's named.
-fn remaining_projects(migration: Migration, named: [Text]) -> List<Text> {
+// One that has been replaced at the source is held until then.
+fn remaining_projects(migration: Migration, named: [Text]) -> List<Project> {
   projects = migration.projects()
   for name in named {
     if not projects.has(name) { fail error.other("the source has no project called {name}") }
   }
 
-  var remaining = List<Text>()
+  var remaining = List<Project>()
   for name in projects {
     is_wanted = not migration.has_crossed(name)
       or (named.has(name) and not migration.destination.exists(name))
-    if not is_wanted { continue }
-    if is_special(migration.source, name) {
+    var project = Project { name }
+    if not is_wanted {
+      migration.check_not_replaced(name) catch e {
+        hold(edit project, "{e}")
+        remaining.push(project)
+      }
+    } else if is_special(migration.source, name) {
       transfer.warn_left_out(name)
     } else {
-      remaining.push(name)
+      remaining.push(project)
     }
   }
 

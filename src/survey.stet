@@ -21,15 +21,18 @@ pub data Project {
 
 pub type Survey { pub readonly projects: List<Project>, shares: Shares }
 
-fn hold(edit project: Project, reason: LogLine) {
+pub fn hold(edit project: Project, reason: LogLine) {
   Log.line("ferry: {project.name} is held: {reason}")
   project.is_held = true
 }
 
-pub fn Survey.of(edit migration: Migration, remaining: [Text], policy: Policy) -> Survey {
-  var projects = remaining.map(name => Project { name })
+pub fn Survey.of(
+  edit migration: Migration,
+  take projects: List<Project>,
+  policy: Policy,
+) -> Survey {
   for edit project in projects {
-    if migration.destination.exists(project.name) {
+    if not project.is_held and migration.destination.exists(project.name) {
       hold(edit project, "something else has its name at the destination")
     }
   }
@@ -103,6 +106,7 @@ fn examine(
 fn list_names(migration: Migration, edit projects: [Project]) -> io.File {
   var names = Sorter(migration.state, migration.memory)
   for index, edit project in projects {
+    if project.is_held { continue }
     walk.walk(migration.source, project.name, (found, path, metadata) => {
       if found is :leaf(_) {
         // Trouble with the scratch file is no fault of this project's, so it ends the survey.

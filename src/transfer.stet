@@ -13,6 +13,7 @@ import ./migration { Migration, staging_name }
 import ./node { Node }
 import ./records
 import ./sorter { Sorter }
+import ./tops
 import ./walk
 
 // Each of these counts a file once, however many names it has.
@@ -46,10 +47,13 @@ pub fn stage(migration: Migration, project: Str, policy: Policy, allowance: Size
   claim if succeeds and allowance is some(limit) { result.counts.added_bytes <= limit }
   claim never uses copying.copy_node except [Transfer.copy_across]
 
+  // This comes before the walk, so that a later replacement is never taken for what was copied.
+  top = tops.identify(migration.source, project) else fail migration.source.error(project, :missing)
+
   var transfer = Transfer { migration, project, policy, allowance }
   (names, folders) = transfer.make_folders()
 
-  var groups = Groups(names), revision = migration.revise_for(project)
+  var groups = Groups(names), revision = migration.revise_for(project, top)
   while groups.next() is some(inode) { transfer.bring_file(inode, edit groups, edit revision) }
 
   transfer.finish_folders(folders)

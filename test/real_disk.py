@@ -145,6 +145,27 @@ def a_reused_number_is_a_new_file():
         assert read(f"new/alpha/{name}") == b"before"
 
 
+def shell(commands):
+    subprocess.run(commands, shell=True, check=True)
+
+
+def cross_one_of_two():
+    write("s/a/f", b"ACGT")
+    shell("mkdir s/b d; ln s/a/f s/b/f")
+    ferry("run", "s", "d", "a")
+    time.sleep(0.05)  # What's made next gets another birth time.
+
+
+def a_new_project_with_an_old_name_is_held():
+    cross_one_of_two()
+    shell("rm -r s/a; mkdir s/a; echo new > s/a/g")
+    for named in [["a"], []]:
+        assert "another project crossed under that name" in ferry("run", "s", "d", *named, code=1)
+    shell("mv d/a d/first")
+    ferry("run", "s", "d", "a")
+    assert read("d/a/g") == b"new\n" and os.path.samefile("d/first/f", "d/b/f")
+
+
 def another_access_list_holds_the_project():
     """The lists name different users, and give the file the same mode."""
     write("old/alpha/ref", b"private")
@@ -214,6 +235,7 @@ def paths_may_be_longer_than_the_system_allows():
 for check in [
     every_kind_of_name_crosses,
     a_reused_number_is_a_new_file,
+    a_new_project_with_an_old_name_is_held,
     another_access_list_holds_the_project,
     a_socket_at_the_top_is_left_out,
     an_attribute_that_cannot_be_named_needs_loose,
