@@ -765,6 +765,129 @@ test "an older ledger still links, and notices a replacement after its first nig
   })
 }
 
+// Gives these projects a new file to share, with the old one's contents, as a restore would.
+fn restore_reference(projects: [Text], contents: Str = "1") {
+  write_file("restored", contents)
+  disks.set_birth_time("restored", 2)
+  for project in projects {
+    io.remove("old/{project}/ref")
+    link("restored", "old/{project}/ref")
+  }
+
+  io.remove("restored")
+}
+
+// Alpha has crossed, with the file that it shares with beta and gamma.
+fn after_alpha(scene: fn()) {
+  with_coarse_store(() => {
+    disks.set_birth_time("old/alpha/ref", 1)
+    wait(1m)
+    _ = succeed("run old new alpha")
+    scene()
+  })
+}
+
+const linked_one = "added 0 bytes in 0 files, and linked 1 to earlier copies\n"
+
+test "a restore of the source keeps a link group whole" with scenarios {
+  after_alpha(() => {
+    restore_reference(["alpha", "beta", "gamma"])
+    expect succeed("plan old new").contains("Ready: 2 projects, adding 0 bytes")
+    expect succeed("run old new beta").ends_with(linked_one)
+
+    for project in ["alpha", "beta"] { io.remove_tree("old/{project}") }
+    expect succeed("run old new").ends_with(linked_one) and stat("new/alpha/ref").links == 3
+  })
+}
+
+test "files that are deduplicated after one has crossed share its copy" with scenarios {
+  with_store(() => {
+    write_file("old/gamma/notes", "aaa")
+    _ = succeed("run old new alpha")
+    io.remove("old/alpha/notes")
+    link("old/gamma/notes", "old/alpha/notes")
+    expect succeed("run old new gamma").contains("Copied gamma: added 200 bytes")
+    expect is_shared("new/alpha/notes", "new/gamma/notes")
+  })
+}
+
+test "a restored file that differs from the copy under its name holds its project" with scenarios {
+  after_alpha(() => {
+    has_other_contents = each(true, false)
+    restore_reference(["alpha", "beta", "gamma"], if has_other_contents { "2" } else { "1" })
+    file_details.chmod("old/alpha/ref", 0o600)
+    expect_held("beta", if has_other_contents { "different contents" } else { "permissions" })
+
+    // Later projects share the newest copy, even after another restore.
+    _ = succeed("run old new beta --split")
+    restore_reference(["alpha", "beta", "gamma"], io.read_text("old/beta/ref"))
+    file_details.chmod("old/alpha/ref", 0o600)
+    _ = succeed("run old new")
+    expect is_shared("new/beta/ref", "new/gamma/ref") and stat("new/alpha/ref").links == 1
+  })
+}
+
+test "a link that would join separate files holds the project, until --split" with scenarios {
+  after_alpha(() => {
+    _ = succeed("run old new beta")
+    restore_reference(["beta", "gamma"])
+    expect_held("gamma", "old/alpha/ref, which is another file")
+    expect succeed("run old new --split").contains("Copied gamma: added 1 byte")
+    expect stat("new/gamma/ref").links == 1
+  })
+}
+
+test "a copy goes to the file that has its name, and then never to the one that had it"
+    with scenarios {
+  after_alpha(() => {
+    restore_reference(["alpha", "beta"])
+    expect run_command(each("run old new", "run old new gamma beta")).exit_code == 1
+    expect is_shared("new/alpha/ref", "new/beta/ref")
+
+    io.make_folders("old/delta")
+    link("old/beta/ref", "old/delta/ref")
+    for project in ["alpha", "beta"] {
+      io.remove_tree("old/{project}")
+      expect_held("gamma", "which is another file")
+    }
+
+    _ = succeed("run old new gamma --split")
+    _ = succeed("run old new")
+    expect stat("new/gamma/ref").links == 1 and is_shared("new/beta/ref", "new/delta/ref")
+  })
+}
+
+test "two files don't arrive as one because their copies were deduplicated" with scenarios {
+  after_alpha(() => {
+    restore_reference(["beta"])
+    link("old/beta/ref", "old/gamma/twin")
+    _ = succeed("run old new beta")
+    io.remove("new/beta/ref")
+    link("new/alpha/ref", "new/beta/ref")
+    if each(true, false) {
+      for project in ["alpha", "beta"] { io.remove_tree("old/{project}") }
+    }
+
+    expect_held("gamma", "which is another file")
+  })
+}
+
+test "a crossed project that can't be read only holds those whose files it may have"
+    with scenarios {
+  after_alpha(() => {
+    write_file("old/delta/reads", "own")
+    file_details.chmod("old/alpha", 0)
+    _ = succeed("plan old new")
+
+    file_details.chmod("old/alpha", 0o755)
+    restore_reference(["alpha", "beta", "gamma"])
+    file_details.chmod("old/alpha", 0)
+    expect_held("beta", "may have a name in a crossed project that can't be read")
+    expect run_command("run old new delta").exit_code == 0
+    _ = succeed("run old new beta --split")
+  })
+}
+
 // `is_slow` leaves time for the stamps to settle after each step.
 data Conditions { has_birth_times: Bool, is_coarse: Bool, is_loose: Bool, is_slow: Bool }
 
