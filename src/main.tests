@@ -906,7 +906,7 @@ fn check_against_model(conditions: Conditions, shared: Kind, steps: [Step]) {
   }
 
   on_file_system(FileSystem { is_coarse: conditions.is_coarse }, () => {
-    var model = Model(conditions.has_birth_times, conditions.is_loose)
+    var model = Model(conditions.has_birth_times, conditions.is_coarse, conditions.is_loose)
     for step in all_steps {
       model.take_step(step)
       if conditions.is_slow { wait(1m) }
@@ -944,6 +944,10 @@ const upsets: List<Step> = [
   :replace_copy(second_place),
   :mend_copy(first_place),
   :unshare(first_place),
+  :restore(keeps_links: true, reuses_numbers: false),
+  :restore(keeps_links: true, reuses_numbers: true),
+  :restore(keeps_links: false, reuses_numbers: true),
+  :link(first_place, Place { project: :b, slot: :x }),
   :remove_project(:a),
   :remove_project(:b),
   :plan,

@@ -19,9 +19,10 @@ pub type Step =
   | remove(End, Place)
   | overwrite(End, Place, keeps_time: Bool)
   | chmod(End, Place)
-  | replace_copy(Place)      // with a new file
-  | mend_copy(Place)         // in place, with the source's contents
-  | unshare(Place)           // The name gets a file of its own, with the same contents and time.
+  | replace_copy(Place)  // with a new file
+  | mend_copy(Place)  // in place, with the source's contents
+  | unshare(Place)  // The name gets a file of its own, with the same contents and time.
+  | restore(keeps_links: Bool, reuses_numbers: Bool)  // Each file at the source is made again.
   | remove_project(Project)  // from the destination
   | toggle_loose
   | plan
@@ -31,26 +32,31 @@ pub type Step =
 data File { kind: Kind, contents: Text, mode: Int }
 
 // What's remembered under an inode number.
-data Crossed { original: Int, made: Int, names: List<Place> }
+data Crossed { original: Int, size_and_time: (Int, FileTime), made: Int, names: List<Place> }
+
+// A file at the source has a name that leads to a copy, or else it's remembered to have had one.
+data Claim { file: Int, made: Int, has_name: Bool }
 
 pub type Model {
   has_birth_times: Bool,
+  is_coarse: Bool,
   is_loose: Bool,
   steps_taken: Int = 0,
   files: List<File> = [],
   inodes: Map<Int, Int> = Map(),
   names: Map<(End, Place), Int> = Map(),
   ledger: Map<Int, Crossed> = Map(),
+  claims: List<Claim> = [],  // as they were when the night began
   crossed: List<Project> = [],
   removed: List<Project> = [],  // these only cross again by name
   parted: Set<Int> = Set(),     // files that --split gave another copy
   intact: Set<Place> = Set(),   // names that crossed, and still have the same files at both ends
 }
 
-pub fn Model.new(has_birth_times: Bool, is_loose: Bool) -> Model {
+pub fn Model.new(has_birth_times: Bool, is_coarse: Bool, is_loose: Bool) -> Model {
   io.make_folders("new")
   for project in Project.all { io.make_folders("old/{project.name}") }
-  Model { has_birth_times, is_loose }
+  Model { has_birth_times, is_coarse, is_loose }
 }
 
 fn path_of(end: End, place: Place) -> Path {
@@ -59,6 +65,8 @@ fn path_of(end: End, place: Place) -> Path {
 }
 
 fn places_in(project: Project) -> List<Place> { Slot.all.map(slot => Place { project, slot }) }
+
+fn all_places() -> List<Place> { Project.all.flat_map(project => places_in(project)) }
 
 fn stat(end: End, place: Place) -> unix.Metadata {
   file_details.metadata(path_of(end, place), false) else panic("the model has that name")
@@ -97,7 +105,7 @@ fn Model.create(edit self, end: End, place: Place, kind: Kind, contents: Str) {
       if @has_birth_times { disks.set_birth_time(path, 1 + file) }
     }
     :symlink => file_details.with_parent(path, (parent, name) => {
-      file_details.make_symlink_below(parent, name, "target {file}")
+      file_details.make_symlink_below(parent, name, contents)
     })
     :pipe => {
       // Nothing but its number then tells one pipe from another.
@@ -128,15 +136,47 @@ fn Model.overwrite(edit self, end: End, place: Place, contents: Str, keeps_time:
   @files[@names[(end, place)]].contents = contents
 }
 
+fn Model.link(edit self, from: Place, to: Place) {
+  @remove(:source, to)
+  file_details.make_hard_link(path_of(:source, from), path_of(:source, to))
+  @names[(:source, to)] = @names[(:source, from)]
+}
+
+fn Model.restore(edit self, keeps_links: Bool, reuses_numbers: Bool) {
+  places = all_places().filter(place => @names.has((:source, place)))
+  backup = places.map(place => (place, @names[(:source, place)], stat(:source, place)))
+  for index, place in places {
+    if not reuses_numbers {
+      file_details.make_hard_link(path_of(:source, place), "./kept {@steps_taken} {index}")
+    }
+
+    @remove(:source, place)
+  }
+
+  var restored = Map<Int, Place>()
+  for (place, file, before) in backup.reversed() {
+    if keeps_links and restored.get(file) is some(first) {
+      @link(first, place)
+      continue
+    }
+
+    File { kind, contents, mode } = copy @files[file]
+    @create(:source, place, kind, contents)
+    file_details.with_parent(path_of(:source, place), (parent, name) => {
+      file_details.set_metadata(parent, name, modified: before.modified)
+      if kind is not :symlink { file_details.set_metadata(parent, name, mode: mode) }
+    })
+
+    @files[@names[(:source, place)]].mode = mode
+    restored[file] = place
+  }
+}
+
 pub fn Model.take_step(edit self, step: Step) {
   @steps_taken += 1
   match step {
     :create(place, kind, size) => @create(:source, place, kind, @new_contents(1 + Int(size) % 99))
-    :link(from, to) => if from != to and @names.get((:source, from)) is some(file) {
-      @remove(:source, to)
-      file_details.make_hard_link(path_of(:source, from), path_of(:source, to))
-      @names[(:source, to)] = file
-    }
+    :link(from, to) => if from != to and @names.has((:source, from)) { @link(from, to) }
     :remove(end, place) => @remove(end, place)
     :overwrite(end, place, keeps_time) => if @file_at(end, place, :file) is some(file) {
       // Without birth times, the modification time is part of what identifies a file.
@@ -159,6 +199,7 @@ pub fn Model.take_step(edit self, step: Step) {
       @create(:source, place, :file, @files[file].contents)
       file_details.set_times(path_of(:source, place), before.modified, before.accessed)
     }
+    :restore(keeps_links, reuses_numbers) => @restore(keeps_links, reuses_numbers)
     :remove_project(project) => if @crossed.has(project) {
       for place in places_in(project) { @remove(:destination, place) }
       io.remove("new/{project.name}")
@@ -174,29 +215,116 @@ pub fn Model.take_step(edit self, step: Step) {
 
 type Standing = to_copy | to_link(made: Int) | conflict
 
-// What's remembered of the file, or of one that can't be told from it.
-fn Model.remembered(self, file: Int) -> Crossed? {
+fn Model.names_of(self, end: End, file: Int) -> List<Place> {
+  all_places().filter(place => @names.get((end, place)) == file)
+}
+
+fn Model.copy_at(self, place: Place) -> Int? { @names.get((:destination, place)) }
+
+fn Model.size_and_time(self, file: Int) -> (Int, FileTime) {
+  now = stat(:source, @names_of(:source, file)[0])
+  (now.size, if @is_coarse { disks.rounded(now.modified) } else { now.modified })
+}
+
+fn Model.has_birth_time(self, file: Int) -> Bool { @has_birth_times and @files[file].kind is :file }
+
+// The file's names at the source that are at the destination too.
+fn Model.crossed_names(self, file: Int) -> List<Place> {
+  @names_of(:source, file).filter(place => @copy_at(place) is not none)
+}
+
+// What's remembered of the file, or of one that can't be told from it with the help of `names`.
+fn Model.remembered(self, file: Int, names: [Place]) -> Crossed? {
   crossed = try @ledger.get(@inodes[file])
-  now = @files[file]
-  is_told_apart = now.kind != @files[crossed.original].kind
-    or (@has_birth_times and now.kind is :file and crossed.original != file)
-  if is_told_apart { none } else { crossed }
+  is_same = @files[file].kind == @files[crossed.original].kind
+    and if @has_birth_time(file) {
+      crossed.original == file
+    } else {
+      crossed.size_and_time == @size_and_time(file) or names.any(place => crossed.names.has(place))
+    }
+
+  if is_same { crossed } else { none }
+}
+
+// Whether the file has crossed names, none of which is remembered as its own.
+fn Model.is_found_by_name(self, file: Int) -> Bool {
+  names = @crossed_names(file)
+  recorded = @remembered(file, names)?.names else []
+  not names.is_empty() and not names.any(place => recorded.has(place))
+}
+
+fn Model.passes_for(self, made: Int, recorded: Int) -> Bool {
+  has_birth_times = @has_birth_time(made) and @has_birth_time(recorded)
+  if has_birth_times { made == recorded } else { @inodes[made] == @inodes[recorded] }
+}
+
+fn Model.earlier_copy(self, file: Int) -> Int? {
+  names = @crossed_names(file)
+  if @is_found_by_name(file) {
+    latest_first = @crossed.reversed().flat_map(project => places_in(project))
+    return @copy_at(try latest_first.first_where(place => names.has(place)))
+  }
+
+  crossed = try @remembered(file, names)
+  copies = crossed.names.filter_map(place => @copy_at(place))
+  stand_ins = crossed.names
+    .filter(place => (@names.get((:source, place)) else file) == file)
+    .filter_map(place => @copy_at(place))
+  copies.first_where(made => @passes_for(made, crossed.made)) else stand_ins.first()
+}
+
+fn Model.is_contested(self, file: Int, made: Int) -> Bool {
+  rivals = @claims.filter(claim => claim.made == made and claim.file != file)
+  if @claims.has(Claim { file, made, has_name: true }) {
+    rivals.any(rival => rival.has_name)
+  } else {
+    rivals.any(rival => @have_same_contents(rival.file, made))
+  }
+}
+
+fn Model.have_same_contents(self, first: Int, second: Int) -> Bool {
+  @files[first].kind == @files[second].kind and @files[first].contents == @files[second].contents
 }
 
 fn Model.standing(self, file: Int, may_split: Bool) -> Standing {
-  crossed = @remembered(file) else return :to_copy
-  now = @files[file]
-  names = crossed.names.filter(place => @names.has((:destination, place)))
-  name = names.first_where(place => @names[(:destination, place)] == crossed.made)
-    else names.first_where(place => (@names.get((:source, place)) else file) == file)
-  if name.map(place => @names[(:destination, place)]) is some(made)
-      and @files[made].contents == now.contents {
-    if @files[made].mode == now.mode or @is_loose { return :to_link(made) }
-  } else if not names.any(place => @names.get((:source, place)) == file) {
+  made = @earlier_copy(file) else return :to_copy
+  if @have_same_contents(file, made) {
+    is_permitted = @files[made].mode == @files[file].mode or @is_loose
+    if is_permitted and not @is_contested(file, made) { return :to_link(made) }
+  } else if @crossed_names(file).is_empty() {
     return :to_copy
   }
 
   if may_split { :to_copy } else { :conflict }
+}
+
+fn Model.find_claims(self, remaining: [Project]) -> List<Claim> {
+  var claims = List<Claim>()
+  for file in @files_in(Project.all) {
+    for made in @crossed_names(file).filter_map(place => @copy_at(place)) {
+      claims.push(Claim { file, made, has_name: true })
+    }
+  }
+
+  for file in @files_in(remaining) {
+    for made in (@remembered(file, [])?.names else []).filter_map(place => @copy_at(place)) {
+      claims.push(Claim { file, made, has_name: false })
+    }
+  }
+
+  claims
+}
+
+fn Model.remember(edit self, file: Int, made: Int, is_linked: Bool) {
+  var names = @crossed_names(file)
+  if not @is_found_by_name(file) {
+    names = (@remembered(file, names)?.names else []).filter(
+      place => is_linked or @names.get((:source, place)) == file
+    )
+  }
+
+  size_and_time = @size_and_time(file)
+  @ledger[@inodes[file]] = Crossed { original: file, size_and_time, made, names }
 }
 
 fn Model.files_in(self, projects: [Project]) -> List<Int> {
@@ -220,26 +348,22 @@ fn Model.copy_project(edit self, project: Project, may_split: Bool) -> Text {
 
   var added = 0, copied = 0, linked = 0
   for file in @files_in([project]) {
-    var crossed = Crossed { original: file, made: @files.size, names: [] }
     if @standing(file, may_split) is :to_link(made) {
-      (crossed.made, crossed.names) = (made, @ledger[@inodes[file]].names)
+      @remember(file, made, is_linked: true)
       linked += 1
     } else {
-      if @remembered(file) is some(earlier) {
-        crossed.names = earlier.names.filter(place => @names.get((:source, place)) == file)
-      }
-
+      made = @files.size
+      @remember(file, made, is_linked: false)
       @files.push(@files[file])
+      @inodes[made] = -made  // It has no number until the command has run.
       added += @size_of(file)
       copied += 1
     }
 
-    for place in places_in(project).filter(place => @names.get((:source, place)) == file) {
-      @names[(:destination, place)] = crossed.made
-      crossed.names.push(place)
+    for place in @names_of(:source, file).filter(place => place.project == project) {
+      @names[(:destination, place)] = @ledger[@inodes[file]].made
+      @ledger[@inodes[file]].names.push(place)
     }
-
-    @ledger[@inodes[file]] = crossed
   }
 
   @crossed.push(project)
@@ -260,16 +384,20 @@ fn Model.run_night(edit self, command: Str, named: Project?, budget: Int?, may_s
     not @crossed.has(project) and (not @removed.has(project) or named == project)
   })
 
+  @claims = @find_claims(remaining)
   ready = remaining.filter(project => {
     not @files_in([project]).any(file => @standing(file, may_split) is :conflict)
   })
 
-  // A file that stands in for a lost copy is recorded as the copy, once its stamps have settled.
+  // A file or a copy that stands in for a lost one is recorded, once its stamps have settled.
   for file in @files_in(remaining) {
-    if @standing(file, may_split) is :to_link(made) and made != @ledger[@inodes[file]].made {
-      wait(1m)
-      @ledger[@inodes[file]].made = made
+    :to_link(made) = @standing(file, may_split) else continue
+    if not @is_found_by_name(file) {
+      crossed = @ledger[@inodes[file]]
+      if (crossed.made, crossed.size_and_time) != (made, @size_and_time(file)) { wait(1m) }
     }
+
+    @remember(file, made, is_linked: true)
   }
 
   var lines: List<Text> = ["ADDS FULL SIZE PROJECT"]
@@ -305,6 +433,10 @@ fn Model.run_night(edit self, command: Str, named: Project?, budget: Int?, may_s
   is_stuck = tonight.is_empty() and not candidates.is_empty()
   expect result.exit_code == if is_stuck or candidates != asked_for { 1 } else { 0 }
 
+  for place in arriving.flat_map(project => places_in(project)) {
+    if @copy_at(place) is some(made) { @inodes[made] = stat(:destination, place).inode }
+  }
+
   for project in arriving { @expect_no_harm(project, may_split) }
   @expect_same_disk()
 }
@@ -315,6 +447,23 @@ fn Model.expect_no_harm(edit self, project: Project, may_split: Bool) {
     (original, made) = (on_disk(:source, place), on_disk(:destination, place))
     expect made?.contents == original?.contents and (made == original or @is_loose)
     if original is none { continue }
+
+    // It only gets its own copy by --split if it shares its file with a name that's across, however
+    // that name came by the file.
+    earlier = @crossed[..@crossed.find(project) else panic("it has arrived")]
+    across = earlier
+      .flat_map(other => places_in(other))
+      .filter(other => End.all.all(end => on_disk(end, other) is not none))
+    if across.any(other => is_shared(:source, place, other)) and not may_split {
+      expect earlier.flat_map(other => places_in(other)).any(other => {
+        on_disk(:destination, other) is not none and is_shared(:destination, place, other)
+      })
+    }
+
+    // Its copy isn't one of another file's too.
+    for other in across.filter(other => is_shared(:destination, place, other)) {
+      expect is_shared(:source, place, other) or on_disk(:source, other)?.contents != made?.contents
+    }
 
     at_source = @intact.filter(other => is_shared(:source, place, other))
     at_destination = @intact.filter(other => is_shared(:destination, place, other))
@@ -337,7 +486,7 @@ fn Model.expect_same_disk(self) {
   expect io.list_names("new")
     == [Text(".ferry")] + @crossed.map(project => Text(project.name)).sorted()
   for end in End.all {
-    for place in Project.all.flat_map(project => places_in(project)) {
+    for place in all_places() {
       expect on_disk(end, place) == @names.get((end, place)).map(file => @files[file])
     }
   }
