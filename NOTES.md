@@ -1,10 +1,14 @@
 # Notes
 
 ## Open questions about the spec
+- **Which links count as joining separate files?** The ticket speaks of a file that has a crossed
+  name. Ferry holds that file's project if any other name of the copy has another file at the source,
+  even with no restore. So if one of two crossed projects replaces its reference with a new version,
+  the projects that still need the old one are held. If the file has no name of the copy any more, the
+  link is made as before, unless the copy could be another source file's too: one that has the same
+  contents, and has one of the copy's names, or is yet to cross and had one.
 - **Should ferry look again at the projects that have crossed?** It doesn't, since that would mean
   walking them at both ends every night. So each of these ends with exit code 0:
-  - If the source's files get new inode numbers, as after a restore into the same folder, shared
-    files cross a second time with no warning.
   - If a project is renamed at the destination, its shared files cross a second time. So does a file
     that's both renamed and edited at the source. The project's line counts those.
 
@@ -16,8 +20,17 @@
 4. A project arrives whole or not at all, whenever the run is killed, the power fails or the disk fills.
 5. The source is only read, and nothing that's at the destination is overwritten.
 6. Memory doesn't grow with the number of files.
+7. Without `--split`, no project arrives with its own copy of a file that it shares, at the source,
+   with a crossed name that's still at the destination.
+8. Two files that the source holds never get the same copy.
 
 ## Other rules
+- When a file has, at the source, a name that has crossed, the file under that name at the destination
+  is its earlier copy. They're compared byte for byte. A file with another birth time is linked in
+  this way alone. Any name that a crossed project has at both ends counts, even one made by hand.
+- Where a link would join separate files, the project is held, and `--split` gives it its own copy.
+- If part of a crossed project can't be read, a file that has no known copy, and more names than
+  were found, holds its project. `--split` goes past that.
 - A shared file that's edited between two nights, at either end, holds the project that needs it.
 - A project crosses once, as it is that night. Later changes to it don't follow it.
 - A project that has been replaced at the source is held, whether it's named or not, unless each

@@ -32,20 +32,22 @@ pub data Crossing {
 pub type Difference = contents | permissions
 
 pub data Evidence {
-  crossing: Crossing,          // what was recorded under this inode number
+  crossing: Crossing?,         // what was recorded under this inode number
   source: Stamp,               // the file that has the number now
   destination: Stamp?,         // the copy now, or none if it has none of its names any more
   has_old_name: Bool,          // one of the names that crossed leads to this file at the source
+  has_rival: Bool,             // a link to the copy would join this file to another at the source
   has_same_permissions: Bool,  // the file and the copy do, now
   has_same_contents: Bool?,    // none unless they've been read
 }
 
 pub type Verdict =
   | link
-  | reused  // The number now belongs to another file.
+  | new_file  // It hasn't crossed, though another file with its number may have.
   | copy_again  // The copy is gone or differs, and none of its names has to share with this file.
   | compare  // The stamps can't decide, so read both and ask again.
   | conflict(Difference)  // The names should share the copy, but it differs.
+  | contested  // A link would join files that are separate at the source.
 
 // Some file systems round their times to whole seconds, or to two.
 const coarsest_tick = 2s
@@ -71,42 +73,49 @@ pub fn Crossing.new(source: Stamp, destination: Stamp, now: Moment) -> Crossing 
   Crossing { source, destination, is_settled }
 }
 
-// Whether the file that has the number now can be the one that crossed. Without birth times this
-// is only a guess, which the contents have to bear out.
-fn may_be_same_file(evidence: Evidence) -> Bool {
-  then = evidence.crossing.source
-  now = evidence.source
+// Whether the file that has a number now can be the one that was recorded with it. Without birth
+// times this is only a guess, which the contents have to bear out.
+pub fn may_be_same_file(then: Stamp, now: Stamp, has_recorded_name: Bool) -> Bool {
   if then.inode != now.inode or then.kind != now.kind { return false }
   if then.born is some(first) and now.born is some(second) { return first == second }
-  evidence.has_old_name or (then.size == now.size and then.modified == now.modified)
+  has_recorded_name or (then.size == now.size and then.modified == now.modified)
 }
 
 spec fn is_untouched(evidence: Evidence) -> Bool {
-  evidence.crossing.is_settled
-    and evidence.source == evidence.crossing.source
-    and evidence.destination == evidence.crossing.destination
+  evidence.crossing is some(crossing)
+    and crossing.is_settled
+    and evidence.source == crossing.source
+    and evidence.destination == crossing.destination
 }
 
 spec fn was_born_again(evidence: Evidence) -> Bool {
-  evidence.crossing.source.born is some(first)
+  evidence.crossing is some(crossing)
+    and crossing.source.born is some(first)
     and evidence.source.born is some(second)
     and first != second
 }
 
 pub fn judge(evidence: Evidence) -> Verdict {
-  spec then = evidence.crossing.source
   spec now = evidence.source
 
   // A matching inode number never causes a link by itself, even if the contents match too. This
   // covers conflicts as well, since the operator may link in spite of one.
   claim if result is :link | :conflict(_) {
-    then.inode == now.inode
-      and ((then.born is not none and then.born == now.born)
-        or then.modified == now.modified
-        or evidence.has_old_name)
+    evidence.has_old_name
+      or (evidence.crossing is some(Crossing { source: then, .. })
+        and then.inode == now.inode
+        and ((then.born is not none and then.born == now.born) or then.modified == now.modified))
   }
 
-  claim if was_born_again(evidence) { result is :reused }
+  // A file with another birth time is only linked by a crossed name, and a comparison.
+  claim if was_born_again(evidence) and not evidence.has_old_name { result is :new_file }
+  claim if was_born_again(evidence) and result is :link | :conflict(:permissions) {
+    evidence.has_same_contents == true
+  }
+
+  // Separate files never get one copy, even with --loose.
+  claim if result is :link | :conflict(:permissions) { not evidence.has_rival }
+  claim if result is :contested { evidence.has_rival }
 
   // No name gets other contents or permissions than its file has at the source.
   claim if result is :link | :conflict(:permissions) {
@@ -120,17 +129,17 @@ pub fn judge(evidence: Evidence) -> Verdict {
   claim if result is :conflict(:contents) { evidence.has_same_contents == false }
 
   // Names that share a file at the source are never quietly given separate copies.
-  claim if evidence.has_old_name
-      and evidence.destination is not none
-      and then.inode == now.inode
-      and then.kind == now.kind
-      and not was_born_again(evidence) {
-    result is :link | :compare | :conflict(_)
+  claim if evidence.has_old_name and evidence.destination is not none {
+    result is :link | :compare | :conflict(_) | :contested
   }
 
   // A file that's untouched isn't read, and one that's alike isn't held back.
   claim if is_untouched(evidence) and evidence.has_same_contents is none {
-    result is :link | :conflict(:permissions)
+    if evidence.has_rival {
+      result is :contested
+    } else {
+      result is :link | :conflict(:permissions)
+    }
   }
 
   claim if result is :conflict(:permissions) { not evidence.has_same_permissions }
@@ -138,13 +147,17 @@ pub fn judge(evidence: Evidence) -> Verdict {
     evidence.has_same_contents is none and evidence.destination is not none
   }
 
-  if not may_be_same_file(evidence) { return :reused }
+  is_recorded = evidence.crossing is some(crossing)
+    and may_be_same_file(crossing.source, evidence.source, false)
+  if not is_recorded and not evidence.has_old_name { return :new_file }
   destination = evidence.destination else return :copy_again
 
+  // No comparison could let this one through, so it isn't read every night that it's held.
+  if evidence.has_rival and evidence.has_old_name { return :contested }
+
   has_same_contents = evidence.has_same_contents else {
-    crossing = evidence.crossing
-    is_same = evidence.source == crossing.source and destination == crossing.destination
-    if not (crossing.is_settled and is_same) { return :compare }
+    untouched = Crossing { source: evidence.source, destination, is_settled: true }
+    if evidence.crossing != untouched { return :compare }
     true
   }
 
@@ -152,5 +165,6 @@ pub fn judge(evidence: Evidence) -> Verdict {
     return if evidence.has_old_name { :conflict(:contents) } else { :copy_again }
   }
 
+  if evidence.has_rival { return :contested }
   if evidence.has_same_permissions { :link } else { :conflict(:permissions) }
 }

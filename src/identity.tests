@@ -13,6 +13,7 @@ fn untouched(born: Int?) -> Evidence {
     source,
     destination,
     has_old_name: true,
+    has_rival: false,
     has_same_permissions: true,
     has_same_contents: none,
   }
@@ -22,10 +23,14 @@ const later = FileTime.from_seconds(2000)
 
 test "an untouched file is linked" { expect judge(untouched(each(some(1), none))) == :link }
 
-test "a new birth time means a new file, even with the old name, size and times" {
+test "a file with a new birth time or no record is only linked by a name and a comparison" {
   var evidence = untouched(1)
-  evidence.source.born = 2
-  expect judge(evidence) == :reused
+  if each(true, false) { evidence.source.born = 2 } else { evidence.crossing = none }
+  expect judge(evidence) == :compare
+  expect judge(Evidence { ..evidence, has_same_contents: false }) == :conflict(:contents)
+  evidence.has_same_contents = true
+  expect judge(evidence) == :link
+  expect judge(Evidence { ..evidence, has_old_name: false }) == :new_file
 }
 
 test "a file that gained or lost a name is read before it's linked" {
@@ -42,12 +47,12 @@ test "without birth times, a stranger with the number is new, or is found out by
   evidence.source.changed = later
   expect judge(Evidence { ..evidence, has_same_contents: false }) == :copy_again
   evidence.source.modified = later
-  expect judge(evidence) == :reused
+  expect judge(evidence) == :new_file
 }
 
 test "an edited copy is a conflict while its name shares the file at the source" {
   var evidence = untouched(1)
-  evidence.destination = Stamp { ..evidence.crossing.destination, changed: later }
+  evidence.destination = Stamp { ..stamp(70, 1), changed: later }
   expect judge(evidence) == :compare
   evidence.has_same_contents = false
   expect judge(evidence) == :conflict(:contents)
@@ -68,21 +73,22 @@ test "a stamp from within a tick of the last change isn't trusted" {
   expect stamp(7, 1).is_settled(Moment.from_seconds(1003))
 
   var evidence = untouched(1)
-  evidence.crossing.is_settled = false
+  if edit evidence.crossing is some(crossing) { crossing.is_settled = false }
   expect judge(evidence) == :compare
 }
 
-test "another kind of file is a new one, whatever its name and time" {
+test "another kind of file is a new one, whatever its time, unless it has a crossed name" {
   var evidence = untouched(none)
   evidence.source.kind = :pipe
-  expect judge(evidence) == :reused
+  expect judge(Evidence { ..evidence, has_old_name: false }) == :new_file
+  expect judge(evidence) == :compare
 }
 
 test "without birth times or an old name, a file of another size is a new one" {
   var evidence = untouched(none)
   evidence.has_old_name = false
   evidence.source.size += 1
-  expect judge(evidence) == :reused
+  expect judge(evidence) == :new_file
 }
 
 test "a copy that has just been made is trusted only if its modification time is old" {

@@ -876,10 +876,6 @@ test "a crossed project that can't be read only holds those whose files it may h
     with scenarios {
   after_alpha(() => {
     write_file("old/delta/reads", "own")
-    file_details.chmod("old/alpha", 0)
-    _ = succeed("plan old new")
-
-    file_details.chmod("old/alpha", 0o755)
     restore_reference(["alpha", "beta", "gamma"])
     file_details.chmod("old/alpha", 0)
     expect_held("beta", "may have a name in a crossed project that can't be read")
@@ -1052,7 +1048,7 @@ fn interrupt_beta(operation: Int, meanwhile: concurrent fn()) -> CommandResult {
   interrupt("run old new beta --budget 200", operation, meanwhile).0
 }
 
-const last_operation = 400
+const last_operation = 500
 
 test "a run that's killed at any point is finished by the next" with scenarios {
   set_time_limit(300s)

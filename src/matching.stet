@@ -1,5 +1,6 @@
 // Looks for an earlier copy of a file. It gathers the evidence, and the identity module judges it.
 import ./copying { Fidelity }
+import ./crossed { Crossed }
 import ./identity { Crossing, Difference, Evidence }
 import ./ledger { Revision }
 import ./migration { Migration }
@@ -8,19 +9,23 @@ import ./node { Node }
 // What the operator allows.
 pub data Policy {
   fidelity: Fidelity,
-  may_split: Bool,  // a file whose earlier copy differs gets a second one
+  may_split: Bool,  // a file that can't share its earlier copy gets a second one
 }
+
+// What led to a copy: the ledger's entry for the file, or a crossed name that the entry lacks.
+pub type Route = by_record | by_name
 
 pub type EarlierCopy {
   pub node: Node,
+  pub route: Route,
   pub was_read: Bool,  // its stamps weren't enough to show that it has the same contents
   pub has_same_permissions: Bool,
 }
 
 pub type Match =
   | link(EarlierCopy)
-  | reused      // The inode number was recorded for another file.
-  | copy_again  // Its earlier copy is gone, or differs and may be parted from.
+  | new_file
+  | copy_again(Route)  // Its earlier copy is gone, or may be parted from.
 
 // A file should share its earlier copy, but they differ.
 pub data Conflict { source: Text, destination: Text, difference: Difference }
@@ -35,11 +40,21 @@ pub Conflict is Shown {
   }
 }
 
+// A file can't share its earlier copy without being joined to another file.
+pub data Contested { source: Text, destination: Text, rival: Text }
+
+pub Contested is Shown {
+  fn text(self) -> LogLine {
+    "linking {@source} to {@destination} would join it to {@rival}, which is another file"
+  }
+}
+
 // `crossing` is what `revision` has just found under the inode number of `original`.
 pub fn find_copy(
   migration: Migration,
+  crossed: Crossed,
   edit revision: Revision,
-  crossing: Crossing,
+  crossing: Crossing?,
   original: Node,
   policy: Policy,
 ) -> Match {
@@ -58,7 +73,7 @@ pub fn find_copy(
 
   // Only the operator's --split gets past any other conflict.
   claim if succeeds and result is not :link(_) and not policy.may_split {
-    last identity.judge returned :reused or last identity.judge returned :copy_again
+    last identity.judge returned :new_file or last identity.judge returned :copy_again
   }
 
   // The judge is told of this file, its record and a real comparison, and the copy that's returned
@@ -80,12 +95,20 @@ pub fn find_copy(
       and earlier.has_same_permissions == told.has_same_permissions
   }
 
-  (found, has_old_name) = follow_old_names(migration, edit revision, crossing, original)
+  Trail { found, has_old_name, route } =
+    follow_names(migration, crossed, edit revision, crossing, original)
+  rival = if found is some(made) {
+    crossed.find_rival(migration.source, original, made)
+  } else {
+    none
+  }
+
   var evidence = Evidence {
     crossing,
     source: original.stamp,
     destination: found?.stamp,
     has_old_name,
+    has_rival: rival is not none,
     has_same_permissions: found is some(made) and node.have_same_permissions(original, made),
     has_same_contents: none,
   }
@@ -98,33 +121,77 @@ pub fn find_copy(
   match identity.judge(evidence) {
     :link => {}
     :conflict(:permissions) if policy.fidelity is :loose => {}
-    :conflict(_) if policy.may_split => return :copy_again
+    :conflict(_) | :contested if policy.may_split => return :copy_again(route)
     :conflict(difference) => fail Conflict {
       source: migration.source.name_of(original.path),
       destination: migration.destination.name_of(found?.path else panic("only a copy conflicts")),
       difference,
     }
-    :copy_again => return :copy_again
-    :reused => return :reused
+    :contested => fail Contested {
+      source: migration.source.name_of(original.path),
+      destination: migration.destination.name_of(found?.path else panic("only a copy has rivals")),
+      rival: migration.source.name_of(rival else panic("only a rival contests")),
+    }
+    :copy_again => return :copy_again(route)
+    :new_file => return :new_file
     :compare => panic("they have been compared")
   }
 
   :link(EarlierCopy {
     node: take found else panic("only a copy is linked"),
+    route,
     was_read: evidence.has_same_contents is not none,
     has_same_permissions: evidence.has_same_permissions,
   })
 }
 
+// Where a file's crossed names lead at the destination.
+type Trail {
+  found: Node? = none,
+  has_old_name: Bool = false,  // a name that's there leads to the file at the source
+  route: Route = :by_record,
+}
+
+// A name that the file has now counts for more than a record of names that it has lost.
+fn follow_names(
+  migration: Migration,
+  crossed: Crossed,
+  edit revision: Revision,
+  crossing: Crossing?,
+  original: Node,
+) -> Trail {
+  var trail = Trail {}
+  if crossing is some(recorded) {
+    trail = follow_old_names(migration, edit revision, recorded, original)
+    if not identity.may_be_same_file(recorded.source, original.stamp, trail.has_old_name) {
+      trail = Trail {}
+    }
+  }
+
+  if trail.has_old_name { return trail }
+
+  // After a split there are several copies. The latest project's first name has the one to share.
+  var named: Node? = none
+  crossed.each_name(original.stamp.inode, path => {
+    if named is some(best) and (path.cut('/').0 != best.path.cut('/').0 or path > best.path) {
+      return
+    }
+
+    if not original.is_at(migration.source, path) { return }
+    named = node.open(migration.destination, path) else return
+  })
+
+  if named is none { trail } else { Trail { found: named, has_old_name: true, route: :by_name } }
+}
+
 // Opens what the file's recorded names lead to at the destination, which is the copy that was made
-// if any name still has that. Also returns whether a name that's there leads to `original` at the
-// source.
+// if any name still has that.
 fn follow_old_names(
   migration: Migration,
   edit revision: Revision,
   crossing: Crossing,
   original: Node,
-) -> (Node?, Bool) {
+) -> Trail {
   var found: Node? = none, has_old_name = false
   revision.each_old_name(path => {
     is_found = found is some(so_far) and so_far.stamp.may_be(crossing.destination)
@@ -143,5 +210,11 @@ fn follow_old_names(
     if found is none or is_recorded { found = candidate }
   })
 
-  (found, has_old_name)
+  Trail { found, has_old_name }
+}
+
+// Starts a new entry for a file whose copy was found by name, with all its crossed names.
+pub fn record_by_name(crossed: Crossed, edit revision: Revision, crossing: Crossing) {
+  revision.replace(crossing, _ => false)
+  crossed.each_name(crossing.source.inode, path => revision.add_name(path))
 }

@@ -130,6 +130,12 @@ pub fn Migration.projects(self) -> List<Text> {
 
 pub fn Migration.has_crossed(self, project: Str) -> Bool { @header.projects.has(project) }
 
+// Returns those that have crossed and are still at the source, with the latest last.
+pub fn Migration.crossed_projects(self) -> List<Text> {
+  at_source = Set.of(@projects())
+  @header.projects.filter(name => at_source.has(name))
+}
+
 pub fn Migration.check_not_replaced(self, project: Str) {
   if @header.tops.get(project) is some(crossed) {
     tops.check_not_replaced(@source, @destination, project, crossed)

@@ -451,14 +451,12 @@ fn Model.expect_no_harm(edit self, project: Project, may_split: Bool) {
     // It only gets its own copy by --split if it shares its file with a name that's across, however
     // that name came by the file.
     earlier = @crossed[..@crossed.find(project) else panic("it has arrived")]
-    across = earlier
+    copies = earlier
       .flat_map(other => places_in(other))
-      .filter(other => End.all.all(end => on_disk(end, other) is not none))
-    if across.any(other => is_shared(:source, place, other)) and not may_split {
-      expect earlier.flat_map(other => places_in(other)).any(other => {
-        on_disk(:destination, other) is not none and is_shared(:destination, place, other)
-      })
-    }
+      .filter(other => on_disk(:destination, other) is not none)
+    is_linked = copies.any(other => is_shared(:destination, place, other))
+    across = copies.filter(other => on_disk(:source, other) is not none)
+    expect is_linked or may_split or not across.any(other => is_shared(:source, place, other))
 
     // Its copy isn't one of another file's too.
     for other in across.filter(other => is_shared(:destination, place, other)) {
@@ -472,7 +470,7 @@ fn Model.expect_no_harm(edit self, project: Project, may_split: Bool) {
     // Only --split starts another copy, and a group that it never parted is whole.
     file = @names[(:source, place)]
     if at_destination.is_empty() and not at_source.is_empty() {
-      expect may_split
+      expect may_split or (is_linked and @parted.has(file))
       @parted.add(file)
     }
 

@@ -2,6 +2,7 @@
 import error
 import file_details
 import io
+import ./crossed { Crossed }
 import ./matching { Policy }
 import ./migration { Migration }
 import ./report
@@ -66,7 +67,8 @@ pub fn work(edit migration: Migration, request: Request, is_dry_run: Bool) -> Ou
       allowance is some(left) and added_tonight() + left == budget
     }
 
-    spent = copy_project(edit migration, remaining[pick.project], request.policy, allowance) else {
+    project = remaining[pick.project]
+    spent = copy_project(edit migration, survey.crossed, project, request.policy, allowance) else {
       outcome = :needs_attention
       continue
     }
@@ -112,7 +114,13 @@ fn is_special(source: io.Folder, name: Str) -> Bool {
 }
 
 // Returns the bytes that the project added, or none if it wasn't copied.
-fn copy_project(edit migration: Migration, project: Str, policy: Policy, allowance: Size?) -> Int? {
+fn copy_project(
+  edit migration: Migration,
+  crossed: Crossed,
+  project: Str,
+  policy: Policy,
+  allowance: Size?,
+) -> Int? {
   claim before Migration.publish(_, _, _) {
     any transfer.stage returned staged {
       if allowance is some(limit) { staged.counts.added_bytes <= limit }
@@ -128,7 +136,7 @@ fn copy_project(edit migration: Migration, project: Str, policy: Policy, allowan
     any transfer.stage returned staged { added == staged.counts.added_bytes }
   }
 
-  staged = transfer.stage(migration, project, policy, allowance) catch e {
+  staged = transfer.stage(migration, crossed, project, policy, allowance) catch e {
     give_up(migration, project, "{e}")
     return none
   }

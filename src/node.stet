@@ -25,6 +25,12 @@ pub fn look_up(root: io.Folder, path: Str) -> Metadata? {
   file_details.metadata_in(root, path) catch io.Error { reason: :link, .. } { none }
 }
 
+// The same, but only for what can be a Node.
+pub fn look_up_leaf(root: io.Folder, path: Str) -> Metadata? {
+  metadata = try look_up(root, path)
+  if walk.classify(metadata) is :leaf(_) { metadata } else { none }
+}
+
 // Returns none if nothing that can be a Node is at `path`.
 pub fn open(root: io.Folder, path: Str) -> Node? {
   metadata = try look_up(root, path)

@@ -2,10 +2,11 @@
 // each.
 import error
 import io
+import ./crossed { Crossed }
 import ./identity { Crossing }
 import ./inventory { Groups }
 import ./ledger { Revision }
-import ./matching { Policy }
+import ./matching { Policy, Route }
 import ./migration { Migration }
 import ./records
 import ./shares { ShareWriter, Shares }
@@ -19,7 +20,11 @@ pub data Project {
   is_held: Bool = false,  // it can't be copied as things are
 }
 
-pub type Survey { pub readonly projects: List<Project>, shares: Shares }
+pub type Survey {
+  pub readonly projects: List<Project>,
+  pub readonly crossed: Crossed,
+  shares: Shares,
+}
 
 pub fn hold(edit project: Project, reason: LogLine) {
   Log.line("ferry: {project.name} is held: {reason}")
@@ -38,6 +43,8 @@ pub fn Survey.of(
   }
 
   names = list_names(migration, edit projects)
+  has_work = projects.any(project => not project.is_held)
+  crossed = Crossed.of(migration, if has_work { migration.crossed_projects() } else { [] }, names)
   var groups = Groups(names), revision = migration.revise()
   var shares = ShareWriter(migration.state, migration.memory / 2)
   var store_size = 0, has_learned = false
@@ -53,12 +60,13 @@ pub fn Survey.of(
       store_size.checked_add(size) else fail error.other("the store's size is over 8 EiB")
     for project in holders { projects[project].full_size += size }
 
-    crossing = revision.find(inode) else {
+    crossing = revision.find(inode)
+    if crossing is none and crossed.unread is none and not crossed.has_name_for(inode) {
       shares.add(proof_only(inode), holders, size)
       continue
     }
 
-    standing = examine(migration, edit groups, edit revision, crossing, policy) catch e {
+    standing = examine(migration, crossed, edit groups, edit revision, crossing, policy) catch e {
       if e is records.Damaged(damage) { fail damage }
       for project in holders { hold(edit projects[project], "{e}") }
       continue
@@ -67,8 +75,12 @@ pub fn Survey.of(
     match standing {
       :not_crossed => shares.add(proof_only(inode), holders, size)
       :crossed => {}
-      :confirmed(fresh) => {
-        revision.replace(fresh, _ => true)
+      :confirmed(fresh, route) => {
+        match route {
+          :by_record => revision.replace(fresh, _ => true)
+          :by_name => matching.record_by_name(crossed, edit revision, fresh)
+        }
+
         has_learned = true
       }
     }
@@ -77,18 +89,19 @@ pub fn Survey.of(
   // This reads the ledger to its end, so any damage is found before a project is copied.
   draft = revision.finish()
   if has_learned { migration.replace_ledger(draft) } else { migration.discard_work() }
-  Survey { projects, shares: shares.finish() }
+  Survey { projects, crossed, shares: shares.finish() }
 }
 
 // A file is `confirmed` if it had to be read to show that it has crossed. Its new stamps go in the
 // ledger, so that a huge file isn't read again every night.
-type Standing = not_crossed | crossed | confirmed(Crossing)
+type Standing = not_crossed | crossed | confirmed(Crossing, Route)
 
 fn examine(
   migration: Migration,
+  crossed: Crossed,
   edit groups: Groups,
   edit revision: Revision,
-  crossing: Crossing,
+  crossing: Crossing?,
   policy: Policy,
 ) -> Standing {
   // Stamps are judged by the time before they were taken, and not by when a long comparison ends.
@@ -96,10 +109,31 @@ fn examine(
 
   now = Clock.now()
   original = groups.open_any(migration.source)
-  :link(earlier) = matching.find_copy(migration, edit revision, crossing, original, policy)
-    else return :not_crossed
+  matched = matching.find_copy(migration, crossed, edit revision, crossing, original, policy)
+  :link(earlier) = matched else {
+    if crossed.unread is some(reason) and not policy.may_split {
+      var unseen = original.metadata.links
+      groups.each_name(_ => { unseen -= 1 })
+      if unseen > 0 {
+        fail Unseen { source: migration.source.name_of(original.path), reason }
+      }
+    }
+
+    return :not_crossed
+  }
+
   fresh = Crossing(original.stamp, earlier.node.stamp, now)
-  if earlier.was_read and fresh.is_settled { :confirmed(fresh) } else { :crossed }
+  is_news = earlier.route is :by_name or (earlier.was_read and fresh.is_settled)
+  if is_news { :confirmed(fresh, earlier.route) } else { :crossed }
+}
+
+// A file has names that weren't found, and one of them may lead to its copy.
+data Unseen { source: Text, reason: LogLine }
+
+Unseen is Shown {
+  fn text(self) -> LogLine {
+    "{@source} may have a name in a crossed project that can't be read: {@reason}"
+  }
 }
 
 // Returns the names in all the projects, sorted by inode number and then by project.

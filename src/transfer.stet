@@ -5,10 +5,11 @@ import file_details
 import io
 import system { FileTime }
 import ./copying
+import ./crossed { Crossed }
 import ./identity { Crossing }
 import ./inventory { Groups }
 import ./ledger { Revision }
-import ./matching { Match, Policy }
+import ./matching { EarlierCopy, Match, Policy }
 import ./migration { Migration, staging_name }
 import ./node { Node }
 import ./records
@@ -35,6 +36,7 @@ WalkedFolder is Bytes
 
 type Transfer {
   migration: read Migration,
+  crossed: read Crossed,
   project: Str,
   policy: Policy,
   allowance: Size?,  // the most that it may add
@@ -43,14 +45,20 @@ type Transfer {
   claim if @allowance is some(limit) { @counts.added_bytes <= limit }
   claim every method { @counts.added_bytes >= old @counts.added_bytes }
 
-pub fn stage(migration: Migration, project: Str, policy: Policy, allowance: Size?) -> Staged {
+pub fn stage(
+  migration: Migration,
+  crossed: Crossed,
+  project: Str,
+  policy: Policy,
+  allowance: Size?,
+) -> Staged {
   claim if succeeds and allowance is some(limit) { result.counts.added_bytes <= limit }
   claim never uses copying.copy_node except [Transfer.copy_across]
 
   // This comes before the walk, so that a later replacement is never taken for what was copied.
   top = tops.identify(migration.source, project) else fail migration.source.error(project, :missing)
 
-  var transfer = Transfer { migration, project, policy, allowance }
+  var transfer = Transfer { migration, crossed, project, policy, allowance }
   (names, folders) = transfer.make_folders()
 
   var groups = Groups(names), revision = migration.revise_for(project, top)
@@ -88,12 +96,12 @@ pub fn warn_left_out(path: Str) {
 
 // Makes all the names that the project has for one file, and records them.
 fn Transfer.bring_file(edit self, inode: Int, edit groups: Groups, edit revision: Revision) {
-  // A file is copied once at most, and only if the ledger has no copy that it may share.
+  // A file is copied once at most, and only after a search found no copy that it may share.
   claim copying.copy_node.calls.size <= 1
   claim before copying.copy_node(_, _, _, _) {
-    last Revision.find(_, sought) returned recorded
+    last Revision.find(_, sought) returned _
       and sought == inode
-      and (recorded is none or matching.find_copy returned _)
+      and matching.find_copy returned _
       and every matching.find_copy returned found { found is not :link(_) }
   }
 
@@ -137,7 +145,7 @@ fn Transfer.bring_file(edit self, inode: Int, edit groups: Groups, edit revision
   first_path = @staged_path(original.path)
 
   matched = @find_earlier_copy(inode, original, edit revision)
-  if matched is some(:link(earlier)) {
+  if matched is :link(earlier) {
     link_earlier_copy(destination, earlier.node, first_path)
   } else {
     @copy_across(original, first_path)
@@ -151,19 +159,21 @@ fn Transfer.bring_file(edit self, inode: Int, edit groups: Groups, edit revision
 
   // Each link changes the copy's stamp, so it's taken last.
   made = node.open(destination, first_path) else fail destination.error(first_path, :changed)
-  if matched is some(:link(earlier)) and not made.has_only_other_names(earlier.node) {
+  if matched is :link(earlier) and not made.has_only_other_names(earlier.node) {
     fail destination.error(earlier.node.path, :changed)
   }
 
   check_original(source, original, made)
 
   crossing = Crossing(original.stamp, made.stamp, now)
-  revision.replace(crossing, path => match matched {
-    some(:link(_)) => true
+  match matched {
+    :link(EarlierCopy { route: :by_name, .. }) | :copy_again(:by_name) =>
+      matching.record_by_name(@crossed, edit revision, crossing)
+    :link(_) => revision.replace(crossing, _ => true)
     // These names still belong to the group, though they have an older copy.
-    some(:copy_again) => original.is_at(source, path)
-    some(:reused) | none => false
-  })
+    :copy_again(:by_record) => revision.replace(crossing, path => original.is_at(source, path))
+    :new_file => revision.replace(crossing, _ => false)
+  }
 
   groups.each_name(name => revision.add_name(name.path))
 }
@@ -186,22 +196,21 @@ fn link_earlier_copy(destination: io.Folder, earlier: Node, path: Str) {
   file_details.make_hard_link_in(destination, earlier.path, path)
 }
 
-// Returns none if the ledger has nothing under this number.
 fn Transfer.find_earlier_copy(
   edit self,
   inode: Int,
   original: Node,
   edit revision: Revision,
-) -> Match? {
-  crossing = try revision.find(inode)
-  matched = matching.find_copy(@migration, edit revision, crossing, original, @policy)
+) -> Match {
+  crossing = revision.find(inode)
+  matched = matching.find_copy(@migration, @crossed, edit revision, crossing, original, @policy)
   match matched {
     :link(earlier) => {
       @counts.linked += 1
       if not earlier.has_same_permissions { @counts.inexact += 1 }
     }
-    :reused => @counts.reused += 1
-    :copy_again => @counts.copied_again += 1
+    :new_file => if crossing is not none { @counts.reused += 1 }
+    :copy_again(_) => @counts.copied_again += 1
   }
 
   matched

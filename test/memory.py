@@ -45,3 +45,10 @@ for index in range(FILES):
     name = f"sample-{index:060}"
     copy = os.stat(f"new/beta/{name}")
     assert copy.st_nlink == 2 and copy.st_ino == os.stat(f"new/alpha/{name}").st_ino
+
+# After a restore, each of a third project's files has to be found by its crossed names.
+commands = "mkdir gone; mv old/beta old/gamma; cp -a old bak; mv old/* gone; mv bak/* old"
+subprocess.run(commands, shell=True, check=True)
+for index in range(NAMES_IN_GROUP):  # ext4 has no room for a third set of these.
+    os.remove(f"old/gamma/ref-{index:0200}")
+assert f"added 0 bytes in 0 files, and linked {FILES:,} " in run("gamma")

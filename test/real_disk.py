@@ -137,6 +137,11 @@ def a_reused_number_is_a_new_file():
         print("this disk reused no inode number, or has no birth times")
         return
 
+    # Their names have crossed, so they're compared with those copies. Their numbers count for nothing.
+    shell("cp new/.ferry/ledger ledger")
+    assert ferry("plan", "old", "new", code=1).count("now have different contents") == 100
+    shell("cp ledger new/.ferry/ledger; rm -r old/alpha")
+
     output = ferry("run", "old", "new")
     assert "added 1,200 bytes" in output and f"; {reused} had a reused inode number" in output, output
     for name in names:
@@ -154,6 +159,24 @@ def cross_one_of_two():
     shell("mkdir s/b d; ln s/a/f s/b/f")
     ferry("run", "s", "d", "a")
     time.sleep(0.05)  # What's made next gets another birth time.
+
+
+def a_restore_keeps_links():
+    cross_one_of_two()
+    shell("cp -a s bak; rm -r s/*; mv bak/* s/")
+    assert "Copied b: added 0 bytes" in ferry("run", "s", "d", "b")
+    assert os.path.samefile("d/a/f", "d/b/f")
+    assert "Ready: 0 projects" in ferry("run", "s", "d")
+
+
+def deduplicated_files_are_linked():
+    for project in "ab":
+        write(f"s/{project}/f", b"ACGT")
+    os.mkdir("d")
+    ferry("run", "s", "d", "a")
+    shell("ln -f s/b/f s/a/f")
+    assert "Copied b: added 0 bytes" in ferry("run", "s", "d", "b")
+    assert os.path.samefile("d/a/f", "d/b/f")
 
 
 def a_new_project_with_an_old_name_is_held():
@@ -235,6 +258,8 @@ def paths_may_be_longer_than_the_system_allows():
 for check in [
     every_kind_of_name_crosses,
     a_reused_number_is_a_new_file,
+    a_restore_keeps_links,
+    deduplicated_files_are_linked,
     a_new_project_with_an_old_name_is_held,
     another_access_list_holds_the_project,
     a_socket_at_the_top_is_left_out,

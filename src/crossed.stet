@@ -1,0 +1,150 @@
+// What has become of the names that crossed, as things stand when a night begins. The ledger can't
+// say, since a name may have gone to another file at either end.
+import bytes { Bytes }
+import error
+import file_details
+import io
+import unix { Metadata }
+import ./identity { Stamp }
+import ./index { Index }
+import ./inventory { Groups }
+import ./migration { Migration }
+import ./node { Node }
+import ./sorter { Sorter }
+import ./walk
+
+// A file at the source whose copy a file at the destination may be. `recorded` is none if they both
+// have the name `path`. Otherwise the ledger ties the copy to a file with that stamp.
+data Claimant { inode: Int, path: Text, recorded: Stamp? }
+
+Claimant is Bytes
+
+pub type Crossed {
+  names: Index,                   // by the source's inode numbers, with the latest project's first
+  claimants: Index,               // by the destination's
+  pub readonly unread: LogLine?,  // why some names may be left out
+}
+
+type Gathering {
+  migration: read Migration,
+  device: Int,  // the destination's
+  names: Sorter,
+  claimants: Sorter,
+}
+
+// `remaining` is the inventory of the projects that have yet to cross.
+pub fn Crossed.of(migration: Migration, projects: [Text], remaining: io.File) -> Crossed {
+  var gathering = Gathering {
+    migration,
+    device: file_details.metadata_of(migration.destination).device,
+    names: Sorter(migration.state, migration.memory / 2),
+    claimants: Sorter(migration.state, migration.memory / 2),
+  }
+
+  var unread: LogLine? = none
+  for project in reverse projects {
+    walk.walk(migration.source, project, (found, path, metadata) => if found is :leaf(_) {
+      gathering.add_name(path, metadata) catch e { fail error.other("{e}") }
+    }) catch e {
+      match e {
+        io.Error(reason) => if migration.source.exists(project) { unread = "{reason}" }
+        walk.OtherFileSystem(reason) => unread = "{reason}"
+        error.Error(reason) => fail reason
+      }
+    }
+  }
+
+  gathering.add_records(remaining)
+  Crossed {
+    names: Index((take gathering.names).finish(), migration.memory),
+    claimants: Index((take gathering.claimants).finish(), migration.memory),
+    unread,
+  }
+}
+
+fn Gathering.add_name(edit self, path: Str, original: Metadata) {
+  // If the copy can't be looked at, a project that needs it will be held with the reason.
+  found = node.look_up_leaf(@migration.destination, path) catch _ {
+    @names.add(original.inode, path)
+    return
+  }
+
+  made = found else return
+  @names.add(original.inode, path)
+  @add_claimant(made, Claimant { inode: original.inode, path, recorded: none })
+}
+
+fn Gathering.add_claimant(edit self, made: Metadata, claimant: Claimant) {
+  if made.device == @device { @claimants.add(made.inode, bytes.encode(claimant)) }
+}
+
+// A remaining file may have a copy by the ledger alone, if its crossed names have been deleted.
+fn Gathering.add_records(edit self, remaining: io.File) {
+  var groups = Groups(remaining), revision = @migration.revise()
+  while groups.next() is some(inode) {
+    crossing = revision.find(inode) else continue
+    claimant = Claimant { inode, path: groups.first_name().path, recorded: crossing.source }
+    var last: Int? = none
+    revision.each_old_name(path => {
+      made = (node.look_up_leaf(@migration.destination, path) catch _ { none }) else return
+      if made.inode != last { @add_claimant(made, claimant) }
+      last = made.inode
+    })
+  }
+
+  @migration.discard_work()
+}
+
+// Calls `visit` with each crossed name that this number had at the source.
+pub fn Crossed.each_name<E>(self, inode: Int, visit: fn(Str) fails E) {
+  @names.each_with_key(inode, path => visit(path.utf8() else fail @names.damaged()))
+}
+
+pub fn Crossed.has_name_for(self, inode: Int) -> Bool {
+  var has_name = false
+  @names.each_with_key(inode, _ => { has_name = true })
+  has_name
+}
+
+fn Crossed.each_claimant<E>(self, made: Node, visit: fn(Claimant) fails E) {
+  @claimants.each_with_key(made.stamp.inode, value => {
+    visit(bytes.try_decode<Claimant>(value) else fail @claimants.damaged())
+  })
+}
+
+// Returns a name of another file at the source, that `original` would be joined to by a link to
+// `made`.
+pub fn Crossed.find_rival(self, source: io.Folder, original: Node, made: Node) -> Text? {
+  var shares_a_name = false, has_others = false, rival: Text? = none
+  @each_claimant(made, claimant => {
+    is_other = claimant.inode != original.stamp.inode
+    if is_other { has_others = true }
+    if claimant.recorded is none {
+      if is_other { rival = claimant.path } else { shares_a_name = true }
+    }
+  })
+
+  if shares_a_name or not has_others { return rival }
+
+  // Only the ledger ties the two together. That stands unless the copy could be another file's.
+  rival = none
+  var compared = original.stamp.inode
+  @each_claimant(made, claimant => {
+    if rival is not none or [original.stamp.inode, compared].has(claimant.inode) { return }
+    if claimant.may_own(source, made) { rival = claimant.path }
+    compared = claimant.inode
+  })
+
+  rival
+}
+
+fn Claimant.may_own(self, source: io.Folder, made: Node) -> Bool {
+  // If it has lost this name since the night began, it may still have another.
+  file = node.open(source, @path) else return true
+  if file.stamp.inode != @inode { return true }
+  if @recorded is some(stamp) and not identity.may_be_same_file(stamp, file.stamp, false) {
+    return false
+  }
+
+  node.have_same_contents(file, made)
+}
