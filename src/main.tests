@@ -255,10 +255,11 @@ test "a copy that was restored from a backup is still shared" with scenarios {
   })
 }
 
-test "a file whose copy is gone crosses again" with scenarios {
+test "a file whose copy is gone only crosses again with --split" with scenarios {
   with_newcomer(() => {
     for project in ["alpha", "beta"] { io.remove_tree("new/{project}") }
-    expect succeed("run old new").ends_with("; 1 crossed a second time\n")
+    expect_held("delta", missing_reference)
+    expect succeed("run old new --split").ends_with("; 1 crossed a second time\n")
     expect io.read_text("new/delta/ref") == "r".repeat(1000)
   })
 }
@@ -881,6 +882,70 @@ test "a crossed project that can't be read only holds those whose files it may h
     expect_held("beta", "may have a name in a crossed project that can't be read")
     expect run_command("run old new delta").exit_code == 0
     _ = succeed("run old new beta --split")
+  })
+}
+
+const missing_reference = "new/alpha/ref is missing"
+
+test "a copy that was renamed holds the project, until it's put back" with scenarios {
+  after_alpha(() => {
+    (from, to): (Path, Path) = if each(true, false) {
+      ("new/alpha", "new/alpha 2")
+    } else {
+      ("new/alpha/ref", "new/alpha/genome")
+    }
+
+    io.rename(from, to)
+    match each(0..3) {
+      0 => io.remove_tree("old/alpha")
+      1 => restore_reference(["alpha", "beta", "gamma"])
+      else => {}
+    }
+
+    plan = run_command("plan old new")
+    expect plan.exit_code == 1 and plan.stderr.contains(missing_reference)
+    expect_held("beta", missing_reference)
+    io.rename(to, from)
+    expect succeed("run old new beta").ends_with(linked_one)
+  })
+}
+
+test "a copy is still missed once another file is recorded under its original's number"
+    with scenarios {
+  after_alpha(() => {
+    number = stat("old/alpha/ref").inode
+    io.make_folders("old/delta")
+    restore_reference(["alpha", "beta", "gamma"])
+    overwrite("old/delta/reads", "own")
+    expect stat("old/delta/reads").inode == number
+
+    io.remove("new/alpha/ref")
+    expect run_command("run old new delta").exit_code == 0
+    expect_held("beta", missing_reference)
+  })
+}
+
+test "a name that a crossed project gained later has no copy to miss" with scenarios {
+  with_store(() => {
+    _ = succeed("run old new alpha")
+    link("old/gamma/notes", "old/alpha/late")
+    expect succeed("run old new gamma").ends_with("in 2 files, and linked 0 to earlier copies\n")
+  })
+}
+
+test "the files of a project that's copied again hold no project in that run" with scenarios {
+  after_alpha(() => {
+    _ = succeed("run old new beta")
+    for project in ["alpha", "beta"] { io.remove_tree("new/{project}") }
+    match each(0..3) {
+      0 => io.remove("old/alpha/ref")
+      1 => restore_reference(["alpha", "beta", "gamma"])
+      else => {}
+    }
+
+    expect_held("gamma", "is missing")
+    _ = succeed(each("run old new alpha gamma", "run old new gamma alpha"))
+    expect stat("new/gamma/ref").links == if io.exists("old/alpha/ref") { 2 } else { 1 }
   })
 }
 
