@@ -1049,6 +1049,20 @@ test "any upset to a shared file matches the model, if its project is then copie
   check_against_model(conditions, :file, [:copy_project(:a, false), upset, :remove_project(:a)])
 }
 
+test "any upset to a shared file matches the model, if its copy then goes missing" with scenarios {
+  set_time_limit(120s)
+  conditions = Conditions {
+    has_birth_times: each(true, false),
+    is_coarse: false,
+    is_loose: each(true, false),
+    is_slow: true,
+  }
+
+  upset = upsets[each(0..upsets.size)]
+  steps: List<Step> = [:copy_project(:a, false), upset, :remove(:destination, first_place)]
+  check_against_model(conditions, each(Kind.all), steps)
+}
+
 fn expect_whole(project: Str) {
   originals = io.walk("old/{project}", _ => true)
   copies = io.walk("new/{project}", _ => true)

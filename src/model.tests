@@ -46,7 +46,9 @@ pub type Model {
   inodes: Map<Int, Int> = Map(),
   names: Map<(End, Place), Int> = Map(),
   ledger: Map<Int, Crossed> = Map(),
-  claims: List<Claim> = [],  // as they were when the night began
+  claims: List<Claim> = [],     // as they were when the night began
+  excused: List<Int> = [],      // files that a project had, which is being copied again tonight
+  brought: Set<Place> = Set(),  // the names that each project had when it last crossed
   crossed: List<Project> = [],
   removed: List<Project> = [],  // these only cross again by name
   parted: Set<Int> = Set(),     // files that --split gave another copy
@@ -286,13 +288,30 @@ fn Model.have_same_contents(self, first: Int, second: Int) -> Bool {
   @files[first].kind == @files[second].kind and @files[first].contents == @files[second].contents
 }
 
+// The names that crossed and are the file's, by the source or by what's remembered.
+fn Model.names_brought(self, file: Int) -> List<Place> {
+  @names_of(:source, file).filter(place => @brought.has(place))
+    + (@remembered(file, [])?.names else [])
+}
+
+fn Model.is_missed(self, file: Int) -> Bool {
+  is_there = @remembered(file, []) is some(crossed)
+    and crossed.names.any(
+      place => @copy_at(place) is some(made) and @passes_for(made, crossed.made)
+    )
+  not is_there
+    and not @excused.has(file)
+    and @names_brought(file).any(place => @copy_at(place) is none)
+}
+
 fn Model.standing(self, file: Int, may_split: Bool) -> Standing {
-  made = @earlier_copy(file) else return :to_copy
+  alone: Standing = if @is_missed(file) and not may_split { :conflict } else { :to_copy }
+  made = @earlier_copy(file) else return alone
   if @have_same_contents(file, made) {
     is_permitted = @files[made].mode == @files[file].mode or @is_loose
     if is_permitted and not @is_contested(file, made) { return :to_link(made) }
   } else if @crossed_names(file).is_empty() {
-    return :to_copy
+    return alone
   }
 
   if may_split { :to_copy } else { :conflict }
@@ -345,6 +364,7 @@ fn Model.added_by(self, projects: [Project], may_split: Bool) -> Int {
 // Returns the start of the line that reports it.
 fn Model.copy_project(edit self, project: Project, may_split: Bool) -> Text {
   for _, edit crossed in @ledger { crossed.names.retain(place => place.project != project) }
+  @brought.retain(place => place.project != project)
 
   var added = 0, copied = 0, linked = 0
   for file in @files_in([project]) {
@@ -362,6 +382,7 @@ fn Model.copy_project(edit self, project: Project, may_split: Bool) -> Text {
 
     for place in @names_of(:source, file).filter(place => place.project == project) {
       @names[(:destination, place)] = @ledger[@inodes[file]].made
+      @brought.add(place)
       @ledger[@inodes[file]].names.push(place)
     }
   }
@@ -385,6 +406,10 @@ fn Model.run_night(edit self, command: Str, named: Project?, budget: Int?, may_s
   })
 
   @claims = @find_claims(remaining)
+  @excused = @files_in(remaining).filter(file => {
+    @names_brought(file).any(place => remaining.has(place.project))
+  })
+
   ready = remaining.filter(project => {
     not @files_in([project]).any(file => @standing(file, may_split) is :conflict)
   })
