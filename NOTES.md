@@ -7,10 +7,6 @@
   the projects that still need the old one are held. If the file has no name of the copy any more, the
   link is made as before, unless the copy could be another source file's too: one that has the same
   contents, and has one of the copy's names, or is yet to cross and had one.
-- **Should ferry look again at the projects that have crossed?** It doesn't, since that would mean
-  walking them at both ends every night. So each of these ends with exit code 0:
-  - If a project is renamed at the destination, its shared files cross a second time. So does a file
-    that's both renamed and edited at the source. The project's line counts those.
 
 ## Rules that must always hold
 1. Names that share a file at the source share one at the destination, even when copied weeks apart,
@@ -74,9 +70,13 @@
   owner's bits remain. Losing a folder's default list doesn't change its mode.
 - `--loose` holds for one run. A later project needs it again to share a copy whose permissions differ.
 - A store whose remaining files add up to 8 EiB or more, holes included, is refused.
-- A file crosses a second time if its earlier copy has none of its recorded names any more, as after
-  a rename at the destination, or if their contents differ and none of those names has the file at
-  the source. The project's line says how many did.
+- If a file's earlier copy isn't under any of its crossed names, and one of those is missing from the
+  destination, the project is held, even if that name is gone from the source too. Ferry doesn't
+  search for it. Putting it back lets the project link, and `--split` makes a second copy.
+- In a run that names a project to copy it again, the files that it had hold no project by being
+  missing. Once it has arrived, its old names are forgotten.
+- A file crosses a second time if it and its earlier copy differ in contents, and none of the copy's
+  names has the file at the source. The project's line says how many did.
 - Another file that has taken a copy's name, as after a restore, counts as the copy, unless that name
   has gone to another file at the source too, or its project has been copied again.
 - After `--split`, later projects share the newest copy. If that's gone, they go back to the oldest

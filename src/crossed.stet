@@ -1,6 +1,7 @@
 // What has become of the names that crossed, as things stand when a night begins. The ledger can't
 // say, since a name may have gone to another file at either end.
 import bytes { Bytes }
+import crc
 import error
 import file_details
 import io
@@ -22,26 +23,30 @@ Claimant is Bytes
 pub type Crossed {
   names: Index,                   // by the source's inode numbers, with the latest project's first
   claimants: Index,               // by the destination's
+  repeated: Set<Text>,            // the crossed projects that were named to be copied again
   pub readonly unread: LogLine?,  // why some names may be left out
 }
 
 type Gathering {
   migration: read Migration,
-  device: Int,  // the destination's
+  device: Int,     // the destination's
+  brought: Index,  // the ledger's names, by their checksums
   names: Sorter,
   claimants: Sorter,
 }
 
-// `remaining` is the inventory of the projects that have yet to cross.
-pub fn Crossed.of(migration: Migration, projects: [Text], remaining: io.File) -> Crossed {
+// `remaining` is the inventory of `wanted`, which are the projects that have yet to cross.
+pub fn Crossed.of(migration: Migration, wanted: [Text], remaining: io.File) -> Crossed {
   var gathering = Gathering {
     migration,
     device: file_details.metadata_of(migration.destination).device,
+    brought: index_ledger_names(migration),
     names: Sorter(migration.state, migration.memory / 2),
     claimants: Sorter(migration.state, migration.memory / 2),
   }
 
   var unread: LogLine? = none
+  projects = if wanted.is_empty() { [] } else { migration.crossed_projects() }
   for project in reverse projects {
     walk.walk(migration.source, project, (found, path, metadata) => if found is :leaf(_) {
       gathering.add_name(path, metadata) catch e { fail error.other("{e}") }
@@ -54,12 +59,30 @@ pub fn Crossed.of(migration: Migration, projects: [Text], remaining: io.File) ->
     }
   }
 
-  gathering.add_records(remaining)
+  repeated = Set.of(wanted.filter(project => migration.has_crossed(project)))
+  gathering.add_records(remaining, repeated)
   Crossed {
     names: Index((take gathering.names).finish(), migration.memory),
     claimants: Index((take gathering.claimants).finish(), migration.memory),
+    repeated,
     unread,
   }
+}
+
+pub fn project_of(path: Str) -> Str { path.cut('/').0 }
+
+fn checksum(path: Str) -> Int { crc.crc32c(0, path) }
+
+fn index_ledger_names(migration: Migration) -> Index {
+  var names = Sorter(migration.state, migration.memory)
+  migration.each_crossed_name(path => names.add(checksum(path), path))
+  Index(names.finish(), migration.memory)
+}
+
+fn Gathering.was_brought(self, path: Str) -> Bool {
+  var is_listed = false
+  @brought.each_with_key(checksum(path), name => if name == path.bytes { is_listed = true })
+  is_listed
 }
 
 fn Gathering.add_name(edit self, path: Str, original: Metadata) {
@@ -69,7 +92,11 @@ fn Gathering.add_name(edit self, path: Str, original: Metadata) {
     return
   }
 
-  made = found else return
+  made = found else {
+    if original.links > 1 and @was_brought(path) { @names.add(original.inode, path) }
+    return
+  }
+
   @names.add(original.inode, path)
   @add_claimant(made, Claimant { inode: original.inode, path, recorded: none })
 }
@@ -79,13 +106,16 @@ fn Gathering.add_claimant(edit self, made: Metadata, claimant: Claimant) {
 }
 
 // A remaining file may have a copy by the ledger alone, if its crossed names have been deleted.
-fn Gathering.add_records(edit self, remaining: io.File) {
+fn Gathering.add_records(edit self, remaining: io.File, repeated: Set<Text>) {
   var groups = Groups(remaining), revision = @migration.revise()
   while groups.next() is some(inode) {
     crossing = revision.find(inode) else continue
     claimant = Claimant { inode, path: groups.first_name().path, recorded: crossing.source }
     var last: Int? = none
     revision.each_old_name(path => {
+      // The ledger forgets these when their project arrives, but they count for the whole night.
+      if repeated.has(project_of(path)) { @names.add(inode, path) }
+
       made = (node.look_up_leaf(@migration.destination, path) catch _ { none }) else return
       if made.inode != last { @add_claimant(made, claimant) }
       last = made.inode
@@ -99,6 +129,8 @@ fn Gathering.add_records(edit self, remaining: io.File) {
 pub fn Crossed.each_name<E>(self, inode: Int, visit: fn(Str) fails E) {
   @names.each_with_key(inode, path => visit(path.utf8() else fail @names.damaged()))
 }
+
+pub fn Crossed.is_repeated(self, path: Str) -> Bool { @repeated.has(project_of(path)) }
 
 pub fn Crossed.has_name_for(self, inode: Int) -> Bool {
   var has_name = false

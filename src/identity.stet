@@ -36,6 +36,7 @@ pub data Evidence {
   source: Stamp,               // the file that has the number now
   destination: Stamp?,         // the copy now, or none if it has none of its names any more
   has_old_name: Bool,          // one of the names that crossed leads to this file at the source
+  is_missed: Bool,             // a crossed name is gone from the destination, and the copy with it
   has_rival: Bool,             // a link to the copy would join this file to another at the source
   has_same_permissions: Bool,  // the file and the copy do, now
   has_same_contents: Bool?,    // none unless they've been read
@@ -48,6 +49,7 @@ pub type Verdict =
   | compare  // The stamps can't decide, so read both and ask again.
   | conflict(Difference)  // The names should share the copy, but it differs.
   | contested  // A link would join files that are separate at the source.
+  | missing  // The copy may only have been renamed, so another could double it.
 
 // Some file systems round their times to whole seconds, or to two.
 const coarsest_tick = 2s
@@ -108,7 +110,7 @@ pub fn judge(evidence: Evidence) -> Verdict {
   }
 
   // A file with another birth time is only linked by a crossed name, and a comparison.
-  claim if was_born_again(evidence) and not evidence.has_old_name { result is :new_file }
+  claim if was_born_again(evidence) and not evidence.has_old_name { result is :new_file | :missing }
   claim if was_born_again(evidence) and result is :link | :conflict(:permissions) {
     evidence.has_same_contents == true
   }
@@ -133,6 +135,13 @@ pub fn judge(evidence: Evidence) -> Verdict {
     result is :link | :compare | :conflict(_) | :contested
   }
 
+  // Nor is a file whose copy has gone missing, and no other file is held for that.
+  claim if evidence.is_missed {
+    result is not :new_file | :copy_again
+  } else {
+    result is not :missing
+  }
+
   // A file that's untouched isn't read, and one that's alike isn't held back.
   claim if is_untouched(evidence) and evidence.has_same_contents is none {
     if evidence.has_rival {
@@ -149,8 +158,16 @@ pub fn judge(evidence: Evidence) -> Verdict {
 
   is_recorded = evidence.crossing is some(crossing)
     and may_be_same_file(crossing.source, evidence.source, false)
-  if not is_recorded and not evidence.has_old_name { return :new_file }
-  destination = evidence.destination else return :copy_again
+  unlinked: Verdict = if evidence.is_missed {
+    :missing
+  } else if is_recorded {
+    :copy_again
+  } else {
+    :new_file
+  }
+
+  if not is_recorded and not evidence.has_old_name { return unlinked }
+  destination = evidence.destination else return unlinked
 
   // No comparison could let this one through, so it isn't read every night that it's held.
   if evidence.has_rival and evidence.has_old_name { return :contested }
@@ -162,7 +179,7 @@ pub fn judge(evidence: Evidence) -> Verdict {
   }
 
   if not has_same_contents {
-    return if evidence.has_old_name { :conflict(:contents) } else { :copy_again }
+    return if evidence.has_old_name { :conflict(:contents) } else { unlinked }
   }
 
   if evidence.has_rival { return :contested }

@@ -13,6 +13,7 @@ fn untouched(born: Int?) -> Evidence {
     source,
     destination,
     has_old_name: true,
+    is_missed: false,
     has_rival: false,
     has_same_permissions: true,
     has_same_contents: none,
@@ -63,8 +64,10 @@ test "other permissions are a conflict whatever the stamps say, and take no read
   expect judge(Evidence { ..untouched(1), has_same_permissions: false }) == :conflict(:permissions)
 }
 
-test "a copy that's gone is made again" {
-  expect judge(Evidence { ..untouched(1), destination: none }) == :copy_again
+test "a copy that's gone is only made again if it isn't missed" {
+  evidence = Evidence { ..untouched(1), destination: none }
+  expect judge(evidence) == :copy_again
+  expect judge(Evidence { ..evidence, is_missed: true }) == :missing
 }
 
 test "a stamp from within a tick of the last change isn't trusted" {

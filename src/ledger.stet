@@ -2,6 +2,7 @@
 // source's inode numbers, and has an entry for each file: a Crossing, and then the file's names.
 //
 // Every file has an entry, even one with a single name, since it may be given another next week.
+// A name that an entry gives up is marked as former, and stays there to show that it has crossed.
 // A ledger is never changed in place. A Revision reads it once, in order, and writes the next one.
 import bytes { Bytes }
 import io
@@ -22,10 +23,25 @@ data SavedCrossing { crossing: Crossing }
 
 SavedCrossing is Bytes { is_saved = true }
 
+// No path begins with this.
+const former_mark = "/"
+
 pub fn read_header(ledger: io.File) -> Header {
   reader = records.Reader(ledger)
   bytes.try_decode<Header>(reader.value()) else fail reader.damaged()
 }
+
+// Calls `visit` with every name that has crossed, whichever file it had.
+pub fn each_crossed_name<E>(ledger: io.File, visit: fn(Str) fails E) {
+  var entries = records.Reader(ledger)
+  entries.next_run()
+  while entries.key is some(inode) {
+    entries.advance()
+    entries.each_with_key(inode, name => visit(system.decode_file_name(unmarked(name))))
+  }
+}
+
+fn unmarked(name: [u8]) -> [u8] { name.strip_prefix(former_mark) else name }
 
 fn start(take file: io.File, header: Header) -> records.Writer {
   var out = records.Writer(file)
@@ -90,7 +106,7 @@ fn each_name<E>(
   visit: fn([u8]) fails E,
 ) {
   entries.each_with_key(inode, name => {
-    if system.decode_file_name(name.cut('/').0) != forgotten { visit(name) }
+    if system.decode_file_name(unmarked(name).cut('/').0) != forgotten { visit(name) }
   })
 }
 
@@ -105,16 +121,22 @@ fn Revision.rewind_to_names(edit self) -> Int {
 // Calls `visit` with each name in the entry that was found, until that's replaced.
 pub fn Revision.each_old_name<E>(edit self, visit: fn(Str) fails E) {
   inode = @rewind_to_names()
-  each_name(edit @old_entries, inode, @forgotten, name => visit(system.decode_file_name(name)))
+  each_name(edit @old_entries, inode, @forgotten, name => {
+    if not name.starts_with(former_mark) { visit(system.decode_file_name(name)) }
+  })
 }
 
 // Starts a new entry for the number that was asked for, with those of its old names that `keeps`
-// accepts.
+// accepts. The others become former names.
 pub fn Revision.replace<E>(edit self, crossing: Crossing, keeps: fn(Str) -> Bool fails E) {
   inode = @rewind_to_names()
   @out.add(inode, bytes.encode(SavedCrossing { crossing }))
   each_name(edit @old_entries, inode, @forgotten, name => {
-    if keeps(system.decode_file_name(name)) { @out.add(inode, name) }
+    if name.starts_with(former_mark) or keeps(system.decode_file_name(name)) {
+      @out.add(inode, name)
+    } else {
+      @out.add(inode, concat([former_mark, name]))
+    }
   })
 
   @unwritten = @old_entries.position

@@ -19,7 +19,7 @@ type Step = pass_over | look | add_name | start_again
 
 test "a ledger matches a map, night after night" (nights: List<[Step; 4]>) {
   var file = write_empty(io.create_new("first", none), header(-1))
-  var model = Map<Int, (Crossing, List<Text>)>()
+  var model = Map<Int, (Crossing, List<Text>)>(), all_names = List<Text>()
 
   // The last night looks at every entry.
   all_nights = nights + [[Step.look; 4]]
@@ -40,9 +40,13 @@ test "a ledger matches a map, night after night" (nights: List<[Step; 4]>) {
       if step is :start_again { names.clear() }
       name = system.decode_file_name(concat(["{night}/", [0xff]]))
       revision.add_name(name)
+      all_names.push(name)
       model[inode] = (crossing(inode, night), names + [name])
     }
 
     file = revision.finish()
+    var crossed = List<Text>()
+    each_crossed_name(file, name => crossed.push(name))
+    expect crossed.sorted() == all_names.sorted()
   }
 }

@@ -1,6 +1,6 @@
 // Looks for an earlier copy of a file. It gathers the evidence, and the identity module judges it.
 import ./copying { Fidelity }
-import ./crossed { Crossed }
+import ./crossed { Crossed, project_of }
 import ./identity { Crossing, Difference, Evidence }
 import ./ledger { Revision }
 import ./migration { Migration }
@@ -46,6 +46,14 @@ pub data Contested { source: Text, destination: Text, rival: Text }
 pub Contested is Shown {
   fn text(self) -> LogLine {
     "linking {@source} to {@destination} would join it to {@rival}, which is another file"
+  }
+}
+
+pub data Missing { source: Text, destination: Text }
+
+pub Missing is Shown {
+  fn text(self) -> LogLine {
+    "{@source} has crossed, but its earlier copy {@destination} is missing"
   }
 }
 
@@ -95,7 +103,7 @@ pub fn find_copy(
       and earlier.has_same_permissions == told.has_same_permissions
   }
 
-  Trail { found, has_old_name, route } =
+  Trail { found, has_old_name, route, missing } =
     follow_names(migration, crossed, edit revision, crossing, original)
   rival = if found is some(made) {
     crossed.find_rival(migration.source, original, made)
@@ -108,6 +116,7 @@ pub fn find_copy(
     source: original.stamp,
     destination: found?.stamp,
     has_old_name,
+    is_missed: missing is not none,
     has_rival: rival is not none,
     has_same_permissions: found is some(made) and node.have_same_permissions(original, made),
     has_same_contents: none,
@@ -121,7 +130,7 @@ pub fn find_copy(
   match identity.judge(evidence) {
     :link => {}
     :conflict(:permissions) if policy.fidelity is :loose => {}
-    :conflict(_) | :contested if policy.may_split => return :copy_again(route)
+    :conflict(_) | :contested | :missing if policy.may_split => return :copy_again(route)
     :conflict(difference) => fail Conflict {
       source: migration.source.name_of(original.path),
       destination: migration.destination.name_of(found?.path else panic("only a copy conflicts")),
@@ -131,6 +140,10 @@ pub fn find_copy(
       source: migration.source.name_of(original.path),
       destination: migration.destination.name_of(found?.path else panic("only a copy has rivals")),
       rival: migration.source.name_of(rival else panic("only a rival contests")),
+    }
+    :missing => fail Missing {
+      source: migration.source.name_of(original.path),
+      destination: migration.destination.name_of(missing else panic("only a name is missed")),
     }
     :copy_again => return :copy_again(route)
     :new_file => return :new_file
@@ -150,6 +163,7 @@ type Trail {
   found: Node? = none,
   has_old_name: Bool = false,  // a name that's there leads to the file at the source
   route: Route = :by_record,
+  missing: Text? = none,  // a name that isn't there, unless the recorded copy has another
 }
 
 // A name that the file has now counts for more than a record of names that it has lost.
@@ -160,28 +174,41 @@ fn follow_names(
   crossing: Crossing?,
   original: Node,
 ) -> Trail {
-  var trail = Trail {}
+  var trail = Trail {}, is_recorded = false
   if crossing is some(recorded) {
-    trail = follow_old_names(migration, edit revision, recorded, original)
-    if not identity.may_be_same_file(recorded.source, original.stamp, trail.has_old_name) {
-      trail = Trail {}
-    }
+    by_record = follow_old_names(migration, edit revision, recorded, original)
+    is_recorded = identity.may_be_same_file(recorded.source, original.stamp, by_record.has_old_name)
+    if is_recorded { trail = by_record }
   }
 
   if trail.has_old_name { return trail }
 
-  // After a split there are several copies. The latest project's first name has the one to share.
-  var named: Node? = none
+  var named: Node? = none, is_repeated = false
   crossed.each_name(original.stamp.inode, path => {
-    if named is some(best) and (path.cut('/').0 != best.path.cut('/').0 or path > best.path) {
+    if crossed.is_repeated(path) {
+      if is_recorded or original.is_at(migration.source, path) { is_repeated = true }
+      return
+    }
+
+    // After a split there are several copies. The latest project's first name has the one to share.
+    if named is some(best) and (project_of(path) != project_of(best.path) or path > best.path) {
       return
     }
 
     if not original.is_at(migration.source, path) { return }
-    named = node.open(migration.destination, path) else return
+    named = node.open(migration.destination, path) else {
+      trail.missing = path
+      return
+    }
   })
 
-  if named is none { trail } else { Trail { found: named, has_old_name: true, route: :by_name } }
+  if named is not none {
+    return Trail { found: named, has_old_name: true, route: :by_name }
+  }
+
+  // The operator removed this copy on purpose, along with a project that's to be copied again.
+  if is_repeated { trail.missing = none }
+  trail
 }
 
 // Opens what the file's recorded names lead to at the destination, which is the copy that was made
@@ -192,12 +219,16 @@ fn follow_old_names(
   crossing: Crossing,
   original: Node,
 ) -> Trail {
-  var found: Node? = none, has_old_name = false
+  var found: Node? = none, has_old_name = false, missing: Text? = none
   revision.each_old_name(path => {
     is_found = found is some(so_far) and so_far.stamp.may_be(crossing.destination)
     if is_found and has_old_name { return }
 
-    candidate = node.open(migration.destination, path) else return
+    candidate = node.open(migration.destination, path) else {
+      if missing is none and not is_found { missing = path }
+      return
+    }
+
     is_recorded = candidate.stamp.may_be(crossing.destination)
     if node.look_up(migration.source, path) is some(at_source) {
       if at_source.is_same_file(original.metadata) {
@@ -208,13 +239,16 @@ fn follow_old_names(
     }
 
     if found is none or is_recorded { found = candidate }
+    if is_recorded { missing = none }
   })
 
-  Trail { found, has_old_name }
+  Trail { found, has_old_name, missing }
 }
 
 // Starts a new entry for a file whose copy was found by name, with all its crossed names.
 pub fn record_by_name(crossed: Crossed, edit revision: Revision, crossing: Crossing) {
   revision.replace(crossing, _ => false)
-  crossed.each_name(crossing.source.inode, path => revision.add_name(path))
+  crossed.each_name(crossing.source.inode, path => {
+    if not crossed.is_repeated(path) { revision.add_name(path) }
+  })
 }

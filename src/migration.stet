@@ -136,6 +136,10 @@ pub fn Migration.crossed_projects(self) -> List<Text> {
   @header.projects.filter(name => at_source.has(name))
 }
 
+pub fn Migration.each_crossed_name<E>(self, visit: fn(Str) fails E) {
+  ledger.each_crossed_name(@ledger, visit)
+}
+
 pub fn Migration.check_not_replaced(self, project: Str) {
   if @header.tops.get(project) is some(crossed) {
     tops.check_not_replaced(@source, @destination, project, crossed)

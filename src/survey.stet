@@ -43,8 +43,8 @@ pub fn Survey.of(
   }
 
   names = list_names(migration, edit projects)
-  has_work = projects.any(project => not project.is_held)
-  crossed = Crossed.of(migration, if has_work { migration.crossed_projects() } else { [] }, names)
+  wanted = projects.filter(project => not project.is_held).map(project => project.name)
+  crossed = Crossed.of(migration, wanted, names)
   var groups = Groups(names), revision = migration.revise()
   var shares = ShareWriter(migration.state, migration.memory / 2)
   var store_size = 0, has_learned = false

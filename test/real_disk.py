@@ -179,6 +179,15 @@ def deduplicated_files_are_linked():
     assert os.path.samefile("d/a/f", "d/b/f")
 
 
+def a_renamed_copy_holds_the_project():
+    cross_one_of_two()
+    shell("mv d/a d/a2")
+    assert "d/a/f is missing" in ferry("plan", "s", "d", code=1)
+    shell("mv d/a2 d/a; mv d/a/f d/a/g; rm -r s/a")
+    assert "d/a/f is missing" in ferry("run", "s", "d", "b", code=1)
+    assert "Copied b: added 4 bytes" in ferry("run", "s", "d", "b", "--split")
+
+
 def a_new_project_with_an_old_name_is_held():
     cross_one_of_two()
     shell("rm -r s/a; mkdir s/a; echo new > s/a/g")
@@ -260,6 +269,7 @@ for check in [
     a_reused_number_is_a_new_file,
     a_restore_keeps_links,
     deduplicated_files_are_linked,
+    a_renamed_copy_holds_the_project,
     a_new_project_with_an_old_name_is_held,
     another_access_list_holds_the_project,
     a_socket_at_the_top_is_left_out,
