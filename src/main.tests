@@ -925,6 +925,24 @@ test "a copy is still missed once another file is recorded under its original's 
   })
 }
 
+test "a missing copy isn't overlooked because a stranger has its number" with scenarios {
+  conditions = Conditions {
+    has_birth_times: false,
+    is_coarse: false,
+    is_loose: false,
+    is_slow: false,
+  }
+
+  other = Place { project: :c, slot: :x }
+  check_against_model(conditions, :pipe, [
+    :copy_project(:a, false),
+    :copy_project(:c, false),
+    :remove(:destination, first_place),
+    :replace_copy(other),
+    :create(other, :file, 0),
+  ])
+}
+
 test "a name that a crossed project gained later has no copy to miss" with scenarios {
   with_store(() => {
     _ = succeed("run old new alpha")
@@ -1337,6 +1355,16 @@ test "nothing that a busy project does with its own names holds up a quiet one" 
 
     expect result.exit_code == 0 and is_shared("new/alpha/ref", "new/beta/data/ref")
     expect_whole("beta")
+  })
+}
+
+test "a crossed project may be deleted from the source at any point in a run" with scenarios {
+  set_time_limit(300s)
+  with_store(() => {
+    _ = succeed("run old new alpha")
+    result = interrupt_beta(each(1..=last_operation), () => io.remove_tree("old/alpha"))
+    expect (result.exit_code, result.stderr) == (0, "")
+    expect is_shared("new/alpha/ref", "new/beta/data/ref")
   })
 }
 

@@ -163,7 +163,7 @@ type Trail {
   found: Node? = none,
   has_old_name: Bool = false,  // a name that's there leads to the file at the source
   route: Route = :by_record,
-  missing: Text? = none,  // a name that isn't there, unless the recorded copy has another
+  missing: Text? = none,  // a crossed name that the copy may have lost
 }
 
 // A name that the file has now counts for more than a record of names that it has lost.

@@ -141,8 +141,9 @@ pub fn Migration.each_crossed_name<E>(self, visit: fn(Str) fails E) {
 }
 
 pub fn Migration.check_not_replaced(self, project: Str) {
-  if @header.tops.get(project) is some(crossed) {
-    tops.check_not_replaced(@source, @destination, project, crossed)
+  crossed = @header.tops.get(project) else return
+  tops.check_not_replaced(@source, @destination, project, crossed) catch io.Error(failure) {
+    if @source.exists(project) { fail failure }  // It may be deleted at any time.
   }
 }
 

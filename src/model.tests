@@ -299,9 +299,9 @@ fn Model.is_missed(self, file: Int) -> Bool {
     and crossed.names.any(
       place => @copy_at(place) is some(made) and @passes_for(made, crossed.made)
     )
-  not is_there
-    and not @excused.has(file)
-    and @names_brought(file).any(place => @copy_at(place) is none)
+  missing = @names_brought(file).filter(place => @copy_at(place) is none)
+  not @excused.has(file)
+    and missing.any(place => not is_there or @names.get((:source, place)) == file)
 }
 
 fn Model.standing(self, file: Int, may_split: Bool) -> Standing {
