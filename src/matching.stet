@@ -79,6 +79,21 @@ pub fn find_copy(
     }
   }
 
+  // No option links a file to a copy that another file at the source was found to have.
+  claim if succeeds and result is :link(earlier) {
+    any Crossed.find_rival(_, _, file, made) returned none {
+      file.stamp == original.stamp and made.stamp == earlier.node.stamp
+    }
+  }
+
+  // Without --split, a file isn't given its own copy if a crossed name was found to have it, or to
+  // be missing.
+  claim if succeeds and result is not :link(_) and not policy.may_split {
+    any follow_names returned trail {
+      trail.missing is none and not (trail.has_old_name and trail.found is not none)
+    }
+  }
+
   // Only the operator's --split gets past any other conflict.
   claim if succeeds and result is not :link(_) and not policy.may_split {
     last identity.judge returned :new_file or last identity.judge returned :copy_again
