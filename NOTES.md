@@ -1,12 +1,13 @@
 # Notes
 
 ## Open questions about the spec
-- **Which links count as joining separate files?** The ticket speaks of a file that has a crossed
-  name. Ferry holds that file's project if any other name of the copy has another file at the source,
-  even with no restore. So if one of two crossed projects replaces its reference with a new version,
-  the projects that still need the old one are held. If the file has no name of the copy any more, the
-  link is made as before, unless the copy could be another source file's too: one that has the same
-  contents, and has one of the copy's names, or is yet to cross and had one.
+- **Should a new version in one crossed project hold the others?** Say two crossed projects share a
+  reference, and one replaces its name with a new version at the source. Linking a third would join
+  names whose files are separate, so it's held, though there has been no restore. Replacing that name
+  at the destination too lets it link.
+- **What if the file has none of its copy's names any more?** The ticket doesn't say. It's linked by
+  the ledger, unless another file at the source has the copy's contents, and either has one of the
+  copy's names or is yet to cross and had one. Then its project is held, for rule 8.
 
 ## Rules that must always hold
 1. Names that share a file at the source share one at the destination, even when copied weeks apart,
@@ -27,7 +28,8 @@
 - Where a link would join separate files, the project is held, and `--split` gives it its own copy.
 - If part of a crossed project can't be read, a file that has no known copy, and more names than
   were found, holds its project. `--split` goes past that.
-- A shared file that's edited between two nights, at either end, holds the project that needs it.
+- A shared file that's edited between two nights, at either end, holds the project that needs it,
+  while it has a crossed name at the source.
 - A project crosses once, as it is that night. Later changes to it don't follow it.
 - A project that has been replaced at the source is held, whether it's named or not, unless each
   file, symbolic link and pipe in it is at the destination with the same kind, size and modification
@@ -38,8 +40,8 @@
   links don't.
 - On a disk with no birth times, such as most NFS mounts, a file is identified by its inode number,
   contents and permissions, along with its modification time or one of its old names. So a new file
-  that has all of those is linked as the old one. Symbolic links and pipes are always identified
-  this way.
+  that has all of those is linked as the old one, and one that has an old name but other contents is
+  held as an edit. Symbolic links and pipes are always identified this way.
 - A link moves a copy's change time, so an edit that keeps its size and modification time can be
   missed if it comes while ferry is linking to that copy, or within one tick of the disk's clock
   afterward. A change to the source during a run can be missed if it comes in the same tick as the

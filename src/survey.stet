@@ -92,8 +92,8 @@ pub fn Survey.of(
   Survey { projects, crossed, shares: shares.finish() }
 }
 
-// A file is `confirmed` if it had to be read to show that it has crossed. Its new stamps go in the
-// ledger, so that a huge file isn't read again every night.
+// A file is `confirmed` if it had to be read, or found by name, to show that it has crossed. That
+// goes in the ledger, so that a huge file isn't read every night, and its old names may be deleted.
 type Standing = not_crossed | crossed | confirmed(Crossing, Route)
 
 fn examine(
