@@ -1,31 +1,44 @@
 # Notes
 
 ## Open questions about the spec
-- **Should a new version in one crossed project hold the others?** Say two crossed projects share a
-  reference, and one replaces its name with a new version at the source. Linking a third would join
-  names whose files are separate, so it's held, though there has been no restore. Replacing that name
-  at the destination too lets it link.
-- **What if the file has none of its copy's names any more?** The ticket doesn't say. It's linked by
-  the ledger, unless another file at the source has the copy's contents, and either has one of the
-  copy's names or is yet to cross and had one. Then its project is held, for rule 8.
+- **May a project be caught up on a disk that can't swap two names, such as NFS?** It is, by two
+  renames. A run that ends between them leaves the project without its name until the next plan or
+  run, though both versions are whole. Refusing would leave only a full copy, and a longer absence.
+- **Should a file that's deleted at the destination just be copied again by `--update`?** The ticket
+  keeps the hold for a missing copy, so its project is held until `--split`, even if the file has one
+  name. It may only have been moved.
+- **May a project link to a copy that another file's name still has?** Say a has crossed, b hasn't,
+  and s/a/f becomes a separate file that's just like s/b/f. With `--update` the original keeps the
+  copy, so b links to d/a/f, and the two share it until a catches up.
 
 ## Rules that must always hold
 1. Names that share a file at the source share one at the destination, even when copied weeks apart,
-   unless the operator passes `--split`. Names with separate files there stay separate.
+   unless the operator passes `--split`. Names with separate files there stay separate. A project
+   that's behind has its old files and groups until it catches up.
 2. A matching inode number alone never causes a link, and no name gets another file's contents.
 3. Each shared file is counted once in an installment's size, and a night stays within its budget.
 4. A project arrives whole or not at all, whenever the run is killed, the power fails or the disk fills.
 5. The source is only read, and nothing that's at the destination is overwritten.
 6. Memory doesn't grow with the number of files.
 7. Without `--split`, no project arrives with its own copy of a file that it shares, at the source,
-   with a crossed name that's still at the destination.
+   with a crossed name that's still at the destination, unless `--update` finds that name behind.
 8. Two files that the source holds never get the same copy.
+9. Catching up loses and alters no file at the destination. However a run ends, each project there is
+   wholly its old version or wholly its new one.
+10. After a `run --update` that leaves nothing held or waiting, the source's projects have the same
+    files and link groups at both ends, and a second run copies nothing.
 
 ## Other rules
+With `--update`, the next section comes first.
 - When a file has, at the source, a name that has crossed, the file under that name at the destination
   is its earlier copy. They're compared byte for byte. A file with another birth time is linked in
   this way alone. Any name that a crossed project has at both ends counts, even one made by hand.
 - Where a link would join separate files, the project is held, and `--split` gives it its own copy.
+  A crossed name whose file at the source now has other contents is only out of date, and linking to
+  its old copy joins nothing.
+- A file that has none of its copy's names any more is linked by the ledger. But its project is held
+  if another file at the source has the copy's contents, and either has one of the copy's names or is
+  yet to cross and had one.
 - If part of a crossed project can't be read, a file that has no known copy, and more names than
   were found, holds its project. `--split` goes past that.
 - A shared file that's edited between two nights, at either end, holds the project that needs it,
@@ -86,3 +99,29 @@
 - Other projects may stay in use during a run. If one gives a file a name or takes one away while
   it's crossing, the file is read a second time.
 - An attribute whose name isn't UTF-8 can't be kept.
+
+## Other rules with `--update`
+- A copy matches a file if it has its kind, its contents or target, a regular file's modification
+  time as nearly as the destination can keep it and, without `--loose`, its owner and permissions. So
+  a file that's only touched or given another mode gets a new copy.
+- Only the copies under a file's crossed names, and the one in its record, can match it. A file that's
+  merely like another isn't linked to that one's copy.
+- Permissions are the mode and the POSIX access lists, including a folder's default list.
+- If no file that matches a copy is known to be its original, the lowest inode number keeps it.
+- A file was made or edited at the destination unless ferry put one of that kind, size and
+  modification time under that very name. That goes for one that was renamed, linked or mended by
+  hand too, though it holds nothing while it's the matching copy. Folders, sockets and devices that
+  were made there hold nothing, and stay with the old version.
+- A copy whose permissions were changed at the destination leaves its projects behind, and holds a
+  new project that needs it until one of them has caught up.
+- A copy that's edited or missing holds each project that needs it, unless the file's size or
+  modification time has changed at the source too. `--split` gives it a new copy, but never in place
+  of the edited one.
+- A replaced project that's up to date is unlisted. It's held once it's behind, until it's named.
+- A file that moves between projects adds 0 if they catch up in the same run, or the one that gained
+  it goes first. A copy that's only in an old version isn't used on a later night.
+- A file that's made or edited at the destination in the moment before its project is replaced ends
+  up in the old version. The run says so, and exits with 1.
+- A file has a project's names twice while its old version is kept, which counts toward the disk's
+  limit on names.
+- Only its owner or root can catch up a project that's a folder.
