@@ -145,24 +145,25 @@ fn Crossed.each_claimant<E>(self, made: Node, visit: fn(Claimant) fails E) {
 }
 
 // Returns a name of another file at the source, that `original` would be joined to by a link to
-// `made`.
+// `made`. A name whose file has other contents now is only out of date.
 pub fn Crossed.find_rival(self, source: io.Folder, original: Node, made: Node) -> Text? {
-  var shares_a_name = false, has_others = false, rival: Text? = none
+  var shares_a_name = false, has_others = false
   @each_claimant(made, claimant => {
-    is_other = claimant.inode != original.stamp.inode
-    if is_other { has_others = true }
-    if claimant.recorded is none {
-      if is_other { rival = claimant.path } else { shares_a_name = true }
+    if claimant.inode != original.stamp.inode {
+      has_others = true
+    } else if claimant.recorded is none {
+      shares_a_name = true
     }
   })
 
-  if shares_a_name or not has_others { return rival }
+  if not has_others { return none }
 
-  // Only the ledger ties the two together. That stands unless the copy could be another file's.
-  rival = none
-  var compared = original.stamp.inode
+  var rival: Text? = none, compared = original.stamp.inode
   @each_claimant(made, claimant => {
     if rival is not none or [original.stamp.inode, compared].has(claimant.inode) { return }
+
+    // A name that they share counts for more than another file's record.
+    if shares_a_name and claimant.recorded is not none { return }
     if claimant.may_own(source, made) { rival = claimant.path }
     compared = claimant.inode
   })

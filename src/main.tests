@@ -838,6 +838,15 @@ test "a link that would join separate files holds the project, until --split" wi
   })
 }
 
+test "a crossed name with a new version is only out of date, and holds nothing" with scenarios {
+  after_alpha(() => {
+    _ = succeed("run old new beta")
+    restore_reference(["alpha"], each("2", "22"))
+    expect succeed("run old new").ends_with(linked_one)
+    expect is_shared("new/beta/ref", "new/gamma/ref")
+  })
+}
+
 test "a copy goes to the file that has its name, and then never to the one that had it"
     with scenarios {
   after_alpha(() => {

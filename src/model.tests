@@ -276,12 +276,10 @@ fn Model.earlier_copy(self, file: Int) -> Int? {
 }
 
 fn Model.is_contested(self, file: Int, made: Int) -> Bool {
-  rivals = @claims.filter(claim => claim.made == made and claim.file != file)
-  if @claims.has(Claim { file, made, has_name: true }) {
-    rivals.any(rival => rival.has_name)
-  } else {
-    rivals.any(rival => @have_same_contents(rival.file, made))
-  }
+  shares_a_name = @claims.has(Claim { file, made, has_name: true })
+  @claims
+    .filter(claim => claim.made == made and claim.file != file)
+    .any(rival => (rival.has_name or not shares_a_name) and @have_same_contents(rival.file, made))
 }
 
 fn Model.have_same_contents(self, first: Int, second: Int) -> Bool {
