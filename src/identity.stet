@@ -20,6 +20,11 @@ pub fn Stamp.may_be(self, other: Stamp) -> Bool {
   @inode == other.inode and (@born is none or other.born is none or @born == other.born)
 }
 
+// The part of a stamp that an ordinary edit changes, and that a link, a chmod or a backup doesn't.
+pub data Version { kind: Kind, size: Int, modified: FileTime }
+
+pub fn Stamp.version(self) -> Version { Version { kind: @kind, size: @size, modified: @modified } }
+
 // A file and its copy, at a moment when they were known to have the same contents.
 pub data Crossing {
   source: Stamp,

@@ -3,11 +3,13 @@
 //
 // Every file has an entry, even one with a single name, since it may be given another next week.
 // A name that an entry gives up is marked as former, and stays there to show that it has crossed.
+// If what ferry put under a name isn't the version of its entry's copy, a note follows the name. It
+// has the version that was put there, or is empty if the name was only found.
 // A ledger is never changed in place. A Revision reads it once, in order, and writes the next one.
 import bytes { Bytes }
 import io
 import system
-import ./identity { Crossing }
+import ./identity { Crossing, Version }
 import ./records
 import ./tops { Top }
 
@@ -23,8 +25,13 @@ data SavedCrossing { crossing: Crossing }
 
 SavedCrossing is Bytes { is_saved = true }
 
-// No path begins with this.
+data SavedVersion { version: Version }
+
+SavedVersion is Bytes { is_saved = true }
+
+// No path begins with the first of these, or has the second.
 const former_mark = "/"
+const note_mark: u8 = 0
 
 pub fn read_header(ledger: io.File) -> Header {
   reader = records.Reader(ledger)
@@ -37,11 +44,38 @@ pub fn each_crossed_name<E>(ledger: io.File, visit: fn(Str) fails E) {
   entries.next_run()
   while entries.key is some(inode) {
     entries.advance()
-    entries.each_with_key(inode, name => visit(system.decode_file_name(unmarked(name))))
+    entries.each_with_key(inode, name => visit(path_of(name)))
   }
 }
 
-fn unmarked(name: [u8]) -> [u8] { name.strip_prefix(former_mark) else name }
+// Calls `visit` with each name that ferry made, and the version that it put there. An older ledger
+// has no notes, so it has lost the versions of its former names and of those that --split left.
+pub fn each_placed_name<E>(ledger: io.File, visit: fn(Str, Version) fails E) {
+  var entries = records.Reader(ledger)
+  entries.next_run()
+  while entries.key is some(inode) {
+    latest = read_crossing(entries).destination.version()
+    entries.advance()
+    entries.each_with_key(inode, name => match note_of(name) {
+      none => if not name.starts_with(former_mark) { visit(path_of(name), latest) }
+      some(note) => if not note.is_empty() {
+        saved = bytes.try_decode<SavedVersion>(note) else fail records.Damaged { file: ledger.name }
+        visit(path_of(name), saved.version)
+      }
+    })
+  }
+}
+
+fn read_crossing(entries: records.Reader) -> Crossing {
+  saved = bytes.try_decode<SavedCrossing>(entries.value()) else fail entries.damaged()
+  saved.crossing
+}
+
+fn unmarked(name: [u8]) -> [u8] { (name.strip_prefix(former_mark) else name).cut(note_mark).0 }
+
+fn path_of(name: [u8]) -> Text { system.decode_file_name(unmarked(name)) }
+
+fn note_of(name: [u8]) -> [u8]? { name.cut(note_mark).1 }
 
 fn start(take file: io.File, header: Header) -> records.Writer {
   var out = records.Writer(file)
@@ -60,6 +94,7 @@ pub type Revision {
   forgotten: Text?,  // a project whose old names are left out
   unwritten: Size,  // where the first old entry that's neither copied nor replaced begins
   pub readonly inode: Int? = none,  // the number that was last asked for
+  found: Version? = none,  // the version of the copy in that number's entry
 }
 
 pub fn Revision.new(
@@ -82,9 +117,11 @@ pub fn Revision.find(edit self, inode: Int) -> Crossing? {
 
   @copy_entries_before(inode)
   @inode = inode
+  @found = none
   if @old_entries.key != inode { return none }
-  saved = bytes.try_decode<SavedCrossing>(@old_entries.value()) else fail @old_entries.damaged()
-  saved.crossing
+  crossing = read_crossing(@old_entries)
+  @found = crossing.destination.version()
+  crossing
 }
 
 fn Revision.copy_entries_before(edit self, end: Int?) {
@@ -122,7 +159,7 @@ fn Revision.rewind_to_names(edit self) -> Int {
 pub fn Revision.each_old_name<E>(edit self, visit: fn(Str) fails E) {
   inode = @rewind_to_names()
   each_name(edit @old_entries, inode, @forgotten, name => {
-    if not name.starts_with(former_mark) { visit(system.decode_file_name(name)) }
+    if not name.starts_with(former_mark) { visit(path_of(name)) }
   })
 }
 
@@ -132,19 +169,31 @@ pub fn Revision.replace<E>(edit self, crossing: Crossing, keeps: fn(Str) -> Bool
   inode = @rewind_to_names()
   @out.add(inode, bytes.encode(SavedCrossing { crossing }))
   each_name(edit @old_entries, inode, @forgotten, name => {
-    if name.starts_with(former_mark) or keeps(system.decode_file_name(name)) {
-      @out.add(inode, name)
-    } else {
-      @out.add(inode, concat([former_mark, name]))
+    if name.starts_with(former_mark) { return @out.add(inode, name) }
+    is_kept = keeps(path_of(name))
+    var revised = concat([if is_kept { "" } else { former_mark }, name])
+    version = @found else panic("a name belongs to an entry")
+    if note_of(name) is none and (not is_kept or version != crossing.destination.version()) {
+      revised.push(note_mark)
+      revised.extend(bytes.encode(SavedVersion { version }))
     }
+
+    @out.add(inode, revised)
   })
 
   @unwritten = @old_entries.position
 }
 
-// Adds a name to the entry that `replace` started.
-pub fn Revision.add_name(edit self, path: Str) {
-  @out.add(@inode else panic("an entry has to be started first"), system.raw_name_bytes(path))
+// Adds a name that ferry has made to the entry that `replace` started.
+pub fn Revision.add_name(edit self, path: Str) { @add(system.raw_name_bytes(path)) }
+
+// The same for a name that was already there, whatever it leads to.
+pub fn Revision.add_found_name(edit self, path: Str) {
+  @add(concat([system.raw_name_bytes(path), [note_mark]]))
+}
+
+fn Revision.add(edit self, name: [u8]) {
+  @out.add(@inode else panic("an entry has to be started first"), name)
 }
 
 // Copies the remaining entries, and returns the new ledger, which isn't synced.

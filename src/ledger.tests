@@ -1,6 +1,6 @@
 import io
 import system { FakeDisk, FileTime }
-import ./identity { Crossing, Stamp }
+import ./identity { Crossing, Stamp, Version }
 
 with Fs, Disk, FileInfo, FileControl = FakeDisk.new()
 
@@ -9,17 +9,18 @@ fn header(night: Int) -> Header {
 }
 
 fn crossing(inode: Int, night: Int) -> Crossing {
-  time = FileTime.from_seconds(night)
+  time = FileTime.from_seconds(night / 2)  // Some nights keep the version.
   stamp = Stamp { kind: :file, inode, born: night, size: 1, modified: time, changed: time }
   Crossing { source: stamp, destination: stamp, is_settled: true }
 }
 
 // What one night does with one inode number.
-type Step = pass_over | look | add_name | start_again
+type Step = pass_over | look | add_name | find_name | start_again
 
 test "a ledger matches a map, night after night" (nights: List<[Step; 4]>) {
   var file = write_empty(io.create_new("first", none), header(-1))
   var model = Map<Int, (Crossing, List<Text>)>(), all_names = List<Text>()
+  var all_placed = List<(Text, Version)>()
 
   // The last night looks at every entry.
   all_nights = nights + [[Step.look; 4]]
@@ -36,10 +37,16 @@ test "a ledger matches a map, night after night" (nights: List<[Step; 4]>) {
       expect names == (model.get(inode)?.1 else [])
       if step is :look { continue }
 
-      revision.replace(crossing(inode, night), _ => step is :add_name)
+      revision.replace(crossing(inode, night), _ => step is not :start_again)
       if step is :start_again { names.clear() }
-      name = system.decode_file_name(concat(["{night}/", [0xff]]))
-      revision.add_name(name)
+      name = system.decode_file_name(concat(["{night}/{index}", [0xff]]))
+      if step is :find_name {
+        revision.add_found_name(name)
+      } else {
+        revision.add_name(name)
+        all_placed.push((name, crossing(inode, night).destination.version()))
+      }
+
       all_names.push(name)
       model[inode] = (crossing(inode, night), names + [name])
     }
@@ -48,5 +55,9 @@ test "a ledger matches a map, night after night" (nights: List<[Step; 4]>) {
     var crossed = List<Text>()
     each_crossed_name(file, name => crossed.push(name))
     expect crossed.sorted() == all_names.sorted()
+
+    var placed = List<(Text, Version)>()
+    each_placed_name(file, (name, version) => placed.push((name, version)))
+    expect placed.sorted_by(pair => pair.0) == all_placed.sorted_by(pair => pair.0)
   }
 }

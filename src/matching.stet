@@ -264,6 +264,6 @@ fn follow_old_names(
 pub fn record_by_name(crossed: Crossed, edit revision: Revision, crossing: Crossing) {
   revision.replace(crossing, _ => false)
   crossed.each_name(crossing.source.inode, path => {
-    if not crossed.is_repeated(path) { revision.add_name(path) }
+    if not crossed.is_repeated(path) { revision.add_found_name(path) }
   })
 }
