@@ -5,17 +5,18 @@
 // 2. The staged project gets its real name. This is the step that decides.
 // 3. The next ledger becomes the ledger.
 // A run that finds a next ledger takes the third step if the second was taken, and else undoes the
-// first.
+// first. For a project that's catching up, the second step is a Handover.
 import error
 import file_details
 import io
+import ./handover { Handover }
 import ./ledger { Header, Revision, StoreId }
 import ./node
 import ./records
 import ./tops { Top }
 import ./walk
 
-const state_name = ".ferry"
+pub const state_name = ".ferry"
 
 // This is beside the projects, because only root can move a read-only folder to another parent.
 pub const staging_name = ".ferry-partial"
@@ -26,6 +27,7 @@ const reserved_names: List<Text> = [state_name, staging_name, "lost+found"]
 const ledger_name = "ledger"
 const next_ledger_name = "ledger.next"
 const draft_name = "ledger.draft"
+const handover_name = "handover"
 
 // Only one run at a time has a Migration for a destination.
 pub type Migration {
@@ -202,11 +204,40 @@ pub fn Migration.publish(edit self, project: Str, take draft: io.File) -> Bool {
     return false
   }
 
-  @state.rename(next_ledger_name, ledger_name)
+  @adopt_next_ledger()
+  true
+}
 
+// Like `publish`, for a project that's catching up. Returns false if the old version can't be
+// moved.
+pub fn Migration.publish_over(edit self, swap: Handover, take draft: io.File) -> Bool {
+  sync_staged(@destination)
+  install(@state, draft, next_ledger_name)
+  install(@state, swap.write(new_draft(@state)), handover_name)
+  swap.exchange(@destination) catch e {
+    is_refused = e.reason is :busy | :denied | :exists | :not_empty | :not_folder
+    if not is_refused or not swap.is_staged(@destination) { fail e }
+  }
+
+  finish_handover(@destination, @state, swap)
+  if not has_arrived(@destination, swap.project) {
+    @state.remove(next_ledger_name)
+    return false
+  }
+
+  @adopt_next_ledger()
+  true
+}
+
+fn finish_handover(destination: io.Folder, state: io.Folder, swap: Handover) {
+  swap.finish(destination)
+  state.remove(handover_name)
+}
+
+fn Migration.adopt_next_ledger(edit self) {
+  @state.rename(next_ledger_name, ledger_name)
   @ledger = @state.open(ledger_name)
   @header = ledger.read_header(@ledger)
-  true
 }
 
 // The library's `sync_tree` does this too, but holds all of a folder's names in memory.
@@ -228,6 +259,10 @@ fn recover(destination: io.Folder, state: io.Folder) {
   // An earlier run may have ended between a rename and its sync.
   destination.sync()
   state.sync()
+
+  if state.exists(handover_name) {
+    finish_handover(destination, state, handover.load(state.open(handover_name)))
+  }
 
   if state.exists(next_ledger_name) {
     next = ledger.read_header(state.open(next_ledger_name))
