@@ -35,8 +35,13 @@ type Gathering {
   claimants: Sorter,
 }
 
-// `remaining` is the inventory of `wanted`, which are the projects that have yet to cross.
-pub fn Crossed.of(migration: Migration, wanted: [Text], remaining: io.File) -> Crossed {
+// `remaining` is the inventory of `wanted`, which are the projects that may be copied tonight.
+pub fn Crossed.of(
+  migration: Migration,
+  wanted: [Text],
+  take repeated: Set<Text>,
+  remaining: io.File,
+) -> Crossed {
   var gathering = Gathering {
     migration,
     device: file_details.metadata_of(migration.destination).device,
@@ -59,7 +64,6 @@ pub fn Crossed.of(migration: Migration, wanted: [Text], remaining: io.File) -> C
     }
   }
 
-  repeated = Set.of(wanted.filter(project => migration.has_crossed(project)))
   gathering.add_records(remaining, repeated)
   Crossed {
     names: Index((take gathering.names).finish(), migration.memory),

@@ -77,3 +77,10 @@ pub fn Groups.each_name<E>(edit self, visit: fn(Name) fails E) {
     @reader.advance()
   }
 }
+
+// Returns the projects that have a name in the group.
+pub fn Groups.holders(edit self) -> List<Int> {
+  var holders = List<Int>()
+  @each_name(name => if holders.last() != name.project { holders.push(name.project) })
+  holders
+}

@@ -1,4 +1,5 @@
 import cli
+import error
 import io
 import settings
 import ./identity
@@ -24,6 +25,7 @@ type Command =
 data Options {
   budget: ByteCount?,  // the most to add tonight, such as 500G
   memory: ByteCount = ByteCount { bytes: 16 << 20 },  // the memory to sort in, at least 64K
+  update: Bool,  // also catch up the projects that have changed since they crossed
   split: Bool,  // copy a file again if its earlier copy now differs
   loose: Bool,  // go on where an owner, a mode or an attribute can't be kept
 } where memory.bytes >= 64 << 10, "--memory has to be at least 64K"
@@ -55,14 +57,19 @@ fn carry_out(command: Command) -> night.Outcome {
     policy: Policy {
       fidelity: if options.loose { :loose } else { :exact },
       may_split: options.split,
+      catches_up: options.update,
     },
+  }
+
+  if options.update and command is :run(_, _, _, _) {
+    fail error.other("only plan has --update so far")
   }
 
   var migration = Migration.open(source.path(), destination.path(), options.memory.bytes)
   night.work(edit migration, request, is_dry_run: command is :plan(_, _, _, _))
 }
 
-fn main() -> u8 {
+pub fn main() -> u8 {
   command = cli.read<Command>("ferry") catch e { return cli.report(e) }
   outcome = carry_out(command) catch e { return io.report(2, "ferry: {e}") }
   match outcome {

@@ -4,7 +4,6 @@ import file_details
 import io
 import sim
 import system { FileKind, FileTime }
-import unix
 import server/scenarios {
   CommandResult, kill, main_host, power_loss, run_command, wait, write_file,
 }
@@ -12,8 +11,7 @@ import ./disks { FileSystem }
 import ./ledger { Header, Revision, read_header }
 import ./model { Kind, Model, Place, Project, Step }
 import ./node
-
-fn link(from: Path, to: Path) { file_details.make_hard_link(from, to) }
+import ./scenes { is_shared, link, on_file_system, overwrite, stat, succeed }
 
 // Three projects. The first two share 1,000 bytes, and the last two share 200.
 fn with_store(scene: fn()) {
@@ -73,19 +71,6 @@ test "a wrong command line is refused" with scenarios {
     expect_refusal("plan old new --memory 1K", "at least 64K")
     expect_refusal("plan old new --memory lots", "must be a size")
   })
-}
-
-fn stat(path: Path) -> unix.Metadata {
-  file_details.metadata(path, false) else panic("it's missing")
-}
-
-fn is_shared(first: Path, second: Path) -> Bool { stat(first).is_same_file(stat(second)) }
-
-// Runs a command that has to succeed without complaint, and returns its output.
-fn succeed(arguments: Str) -> Text {
-  result = run_command(arguments)
-  expect (result.exit_code, result.stderr) == (0, "")
-  result.stdout
 }
 
 test "a run copies each project once, with its links and its read-only folders" with scenarios {
@@ -183,8 +168,6 @@ fn with_newcomer(scene: fn()) {
     scene()
   })
 }
-
-fn overwrite(path: Path, text: Str) { io.open_to_write(path).write_at(0, text) }
 
 test "a file is shared with copies from earlier nights, even if it had one name then"
     with scenarios {
@@ -341,10 +324,6 @@ test "damage anywhere in the ledger stops the night before anything is copied" w
     expect result.exit_code == 2 and result.stderr.contains("is damaged")
     expect result.stderr.lines().size == 1 and not io.exists("new/delta")
   })
-}
-
-fn on_file_system(file_system: FileSystem, scene: fn()) {
-  scenarios.run(() => with FileInfo = file_system { main() }, autostart: false, scene)
 }
 
 test "a sparse file of an exbibyte is sized, and doesn't hold up the other projects"

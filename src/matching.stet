@@ -9,7 +9,8 @@ import ./node { Node }
 // What the operator allows.
 pub data Policy {
   fidelity: Fidelity,
-  may_split: Bool,  // a file that can't share its earlier copy gets a second one
+  may_split: Bool,   // a file that can't share its earlier copy gets a second one
+  catches_up: Bool,  // crossed projects follow the source, and a changed file gets a new copy
 }
 
 // What led to a copy: the ledger's entry for the file, or a crossed name that the entry lacks.
@@ -174,15 +175,23 @@ pub fn find_copy(
 }
 
 // Where a file's crossed names lead at the destination.
-type Trail {
+pub data Trail {
   found: Node? = none,
   has_old_name: Bool = false,  // a name that's there leads to the file at the source
   route: Route = :by_record,
   missing: Text? = none,  // a crossed name that the copy may have lost
 }
 
+// Returns `crossing`, unless that's the record of another file with the original's number.
+pub fn Trail.own_record(self, crossing: Crossing?, original: Node) -> Crossing? {
+  recorded = try crossing
+  has_recorded_name = @has_old_name and @route is :by_record
+  is_own = identity.may_be_same_file(recorded.source, original.stamp, has_recorded_name)
+  if is_own { recorded } else { none }
+}
+
 // A name that the file has now counts for more than a record of names that it has lost.
-fn follow_names(
+pub fn follow_names(
   migration: Migration,
   crossed: Crossed,
   edit revision: Revision,

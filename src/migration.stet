@@ -9,6 +9,7 @@
 import error
 import file_details
 import io
+import system { FileTime }
 import ./handover { Handover }
 import ./ledger { Header, Revision, StoreId }
 import ./node
@@ -147,6 +148,17 @@ pub fn Migration.check_not_replaced(self, project: Str) {
   tops.check_not_replaced(@source, @destination, project, crossed) catch io.Error(failure) {
     if @source.exists(project) { fail failure }  // It may be deleted at any time.
   }
+}
+
+pub fn Migration.is_replaced(self, project: Str) -> Bool {
+  @header.tops.get(project) is some(crossed) and tops.is_replaced(@source, project, crossed)
+}
+
+// Returns what becomes of a modification time at the destination, whose disk may round it.
+pub fn Migration.time_as_kept(self, modified: FileTime) -> FileTime {
+  trial = records.scratch_file(@state)
+  file_details.set_metadata(trial, modified: modified)
+  file_details.metadata_of(trial).modified
 }
 
 fn new_draft(state: io.Folder) -> io.File { state.create_new(draft_name, none, mode: 0o600) }

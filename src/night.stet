@@ -31,19 +31,21 @@ pub fn work(edit migration: Migration, request: Request, is_dry_run: Bool) -> Ou
   claim if request.budget is some(budget) { added_tonight() <= budget }
   claim never uses Migration.publish except [copy_project]
 
-  projects = remaining_projects(migration, request.projects)
+  projects = remaining_projects(migration, request.projects, request.policy)
   remaining = projects.map(project => project.name)
   survey = Survey.of(edit migration, projects, request.policy)
   var ready = Set<Int>()
   for index, project in survey.projects {
-    if not project.is_held { ready.add(index) }
+    if project.is_listed() and not project.is_held { ready.add(index) }
   }
 
   added = survey.tally(Set()).extra
   io.write_stdout(report.remaining(survey.projects, added, survey.tally(ready).total))
 
   wanted = if request.projects.is_empty() { remaining } else { request.projects }
-  asked_for = Set.of(wanted).filter_map(name => remaining.find(name))
+  asked_for = Set.of(wanted)
+    .filter_map(name => remaining.find(name))
+    .filter(index => survey.projects[index].is_listed())
   candidates = asked_for.filter(index => ready.has(index))
   installment = survey.choose(candidates, request.budget)
   io.write_stdout(report.installment(survey.projects, installment))
@@ -80,8 +82,8 @@ pub fn work(edit migration: Migration, request: Request, is_dry_run: Bool) -> Ou
 }
 
 // A project that has crossed and was then removed from the destination only counts if it's named.
-// One that has been replaced at the source is held until then.
-fn remaining_projects(migration: Migration, named: [Text]) -> List<Project> {
+// One that has been replaced at the source is held until then. With --update, every project counts.
+fn remaining_projects(migration: Migration, named: [Text], policy: Policy) -> List<Project> {
   projects = migration.projects()
   for name in named {
     if not projects.has(name) { fail error.other("the source has no project called {name}") }
@@ -91,15 +93,26 @@ fn remaining_projects(migration: Migration, named: [Text]) -> List<Project> {
   for name in projects {
     is_wanted = not migration.has_crossed(name)
       or (named.has(name) and not migration.destination.exists(name))
-    var project = Project { name }
-    if not is_wanted {
+    var project = Project { name, is_named: named.has(name) }
+    if is_wanted and is_special(migration.source, name) {
+      transfer.warn_left_out(name)
+    } else if is_wanted {
+      remaining.push(project)
+    } else if not policy.catches_up {
       migration.check_not_replaced(name) catch e {
         hold(edit project, "{e}")
         remaining.push(project)
       }
-    } else if is_special(migration.source, name) {
-      transfer.warn_left_out(name)
-    } else {
+    } else if not is_special(migration.source, name) {
+      project.progress = :across
+      if not migration.destination.exists(name) {
+        path = migration.destination.name_of(name)
+        hold(
+          edit project,
+          "its copy {path} is gone from the destination (name it to copy it again)",
+        )
+      }
+
       remaining.push(project)
     }
   }

@@ -9,6 +9,7 @@ import ./walk
 pub const chunk_size = 256 << 10
 
 pub const access_list_attribute = "system.posix_acl_access"
+const default_list_attribute = "system.posix_acl_default"
 
 pub type Contents = file(io.File) | symlink(target: List<u8>) | pipe
 
@@ -130,4 +131,11 @@ pub fn have_same_permissions(first: Node, second: Node) -> Bool {
   }
 
   true
+}
+
+// Whether two open folders have the same owner and permissions.
+pub fn are_folders_alike(first: io.File, second: io.File) -> Bool {
+  have_same_owner_and_mode(file_details.metadata_of(first), file_details.metadata_of(second))
+    and attribute(first, access_list_attribute) == attribute(second, access_list_attribute)
+    and attribute(first, default_list_attribute) == attribute(second, default_list_attribute)
 }

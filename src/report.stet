@@ -15,20 +15,25 @@ fn row(added: Str, full_size: Str, project: Str) -> Text {
   "{added.pad_start(16)} {full_size.pad_start(16)}  {shown(project)}\n"
 }
 
+fn label(project: Project) -> Text {
+  if project.progress is :behind { "{project.name} (behind)" } else { project.name }
+}
+
 // `added` has what each project would add if it were the next to be copied.
 pub fn remaining(projects: [Project], added: [Int], together: Int) -> Text {
   var text = row("ADDS", "FULL SIZE", "PROJECT")
   for index, project in projects {
+    if not project.is_listed() { continue }
     text.add(
       if project.is_held {
         row("held", "-", project.name)
       } else {
-        row("{added[index]}", "{project.full_size}", project.name)
+        row("{added[index]}", "{project.full_size}", label(project))
       }
     )
   }
 
-  ready = projects.count(project => not project.is_held)
+  ready = projects.count(project => project.is_listed() and not project.is_held)
   text + "Ready: {ready.with_noun("project", "projects")}, adding {size(together)}\n"
 }
 
@@ -36,7 +41,7 @@ pub fn installment(projects: [Project], chosen: Installment) -> Text {
   var text =
     "Tonight: {chosen.picks.size.with_noun("project", "projects")}, adding {size(chosen.size)}\n"
   for pick in chosen.picks {
-    text.add(row("{pick.adds}", "", projects[pick.project].name))
+    text.add(row("{pick.adds}", "", label(projects[pick.project])))
   }
 
   text

@@ -2,27 +2,37 @@
 // each.
 import error
 import io
+import ./behind
 import ./crossed { Crossed }
 import ./identity { Crossing }
 import ./inventory { Groups }
 import ./ledger { Revision }
 import ./matching { Policy, Route }
 import ./migration { Migration }
+import ./pairing { Pairs }
 import ./records
 import ./shares { ShareWriter, Shares }
 import ./sizing { Tally, size_of, size_with }
 import ./sorter { Sorter }
 import ./walk
 
+// With --update, a project that has crossed is `across` until it's found to be `behind`.
+pub type Progress = remaining | across | behind
+
 pub data Project {
   name: Text,
+  is_named: Bool,  // on the command line
+  progress: Progress = :remaining,
   full_size: Int = 0,     // what it would take if it shared nothing with other projects
   is_held: Bool = false,  // it can't be copied as things are
 }
 
+pub fn Project.is_listed(self) -> Bool { @is_held or @progress is not :across }
+
 pub type Survey {
   pub readonly projects: List<Project>,
   pub readonly crossed: Crossed,
+  pub readonly pairs: Pairs?,  // only with --update
   shares: Shares,
 }
 
@@ -31,20 +41,38 @@ pub fn hold(edit project: Project, reason: LogLine) {
   project.is_held = true
 }
 
+// Holds a project that can't be read, unless it has crossed and is being deleted.
+fn hold_unread(migration: Migration, edit project: Project, reason: LogLine) {
+  is_deleted = project.progress is :across and not migration.source.exists(project.name)
+  if not is_deleted { hold(edit project, reason) }
+}
+
 pub fn Survey.of(
   edit migration: Migration,
   take projects: List<Project>,
   policy: Policy,
 ) -> Survey {
   for edit project in projects {
-    if not project.is_held and migration.destination.exists(project.name) {
+    if project.is_held or project.progress is :across { continue }
+    if migration.destination.exists(project.name) {
       hold(edit project, "something else has its name at the destination")
     }
   }
 
   names = list_names(migration, edit projects)
   wanted = projects.filter(project => not project.is_held).map(project => project.name)
-  crossed = Crossed.of(migration, wanted, names)
+  repeated = projects
+    .filter(project => not project.is_held and project.progress is :remaining)
+    .map(project => project.name)
+    .filter(name => migration.has_crossed(name))
+  crossed = Crossed.of(migration, wanted, Set.of(repeated), names)
+
+  began = Clock.now()
+  var pairs: Pairs? = none
+  if policy.catches_up {
+    pairs = find_behind(migration, crossed, names, edit projects, policy)
+  }
+
   var groups = Groups(names), revision = migration.revise()
   var shares = ShareWriter(migration.state, migration.memory / 2)
   var store_size = 0, has_learned = false
@@ -52,8 +80,7 @@ pub fn Survey.of(
     invariant every added in shares.inodes { revision.inode is some(last) and added <= last }
 
     size = groups.first_name().size
-    var holders = List<Int>()
-    groups.each_name(name => if holders.last() != name.project { holders.push(name.project) })
+    holders = groups.holders()
 
     // No other sum of sizes is larger than this one.
     store_size =
@@ -61,6 +88,21 @@ pub fn Survey.of(
     for project in holders { projects[project].full_size += size }
 
     crossing = revision.find(inode)
+    if pairs is some(paired) {
+      bid = paired.get(inode) else {
+        shares.add(proof_only(inode), holders, size)
+        continue
+      }
+
+      fresh = Crossing(bid.source, bid.made, began)
+      if crossing != fresh or bid.route is :by_name {
+        record(crossed, edit revision, fresh, bid.route)
+        has_learned = true
+      }
+
+      continue
+    }
+
     if crossing is none and crossed.unread is none and not crossed.has_name_for(inode) {
       shares.add(proof_only(inode), holders, size)
       continue
@@ -76,11 +118,7 @@ pub fn Survey.of(
       :not_crossed => shares.add(proof_only(inode), holders, size)
       :crossed => {}
       :confirmed(fresh, route) => {
-        match route {
-          :by_record => revision.replace(fresh, _ => true)
-          :by_name => matching.record_by_name(crossed, edit revision, fresh)
-        }
-
+        record(crossed, edit revision, fresh, route)
         has_learned = true
       }
     }
@@ -89,7 +127,48 @@ pub fn Survey.of(
   // This reads the ledger to its end, so any damage is found before a project is copied.
   draft = revision.finish()
   if has_learned { migration.replace_ledger(draft) } else { migration.discard_work() }
-  Survey { projects, crossed, shares: shares.finish() }
+  Survey { projects, crossed, pairs, shares: shares.finish() }
+}
+
+fn record(crossed: Crossed, edit revision: Revision, fresh: Crossing, route: Route) {
+  match route {
+    :by_record => revision.replace(fresh, _ => true)
+    :by_name => matching.record_by_name(crossed, edit revision, fresh)
+  }
+}
+
+fn find_behind(
+  migration: Migration,
+  crossed: Crossed,
+  names: io.File,
+  edit projects: [Project],
+  policy: Policy,
+) -> Pairs {
+  pairs = Pairs.of(migration, crossed, names, policy.fidelity, (project, reason) => {
+    hold_unread(migration, edit projects[project], reason)
+  })
+
+  for edit project in projects {
+    if project.is_held or project.progress is not :across { continue }
+    compare(migration, pairs, edit project, policy) catch e {
+      if e is records.Damaged(damage) { fail damage }
+      hold_unread(migration, edit project, "{e}")
+    }
+  }
+
+  pairs
+}
+
+fn compare(migration: Migration, pairs: Pairs, edit project: Project, policy: Policy) {
+  name = project.name
+  is_behind = behind.is_behind(migration, pairs, name, policy.fidelity)
+  if not is_behind or not migration.source.exists(name) { return }
+
+  project.progress = :behind
+  if not project.is_named and migration.is_replaced(name) {
+    path = migration.source.name_of(name)
+    hold(edit project, "since it crossed, {path} was replaced (name it to catch it up)")
+  }
 }
 
 // A file is `confirmed` if it had to be read, or found by name, to show that it has crossed. That
@@ -148,7 +227,7 @@ fn list_names(migration: Migration, edit projects: [Project]) -> io.File {
       }
     }) catch e {
       match e {
-        io.Error(reason) => hold(edit project, "{reason}")
+        io.Error(reason) => hold_unread(migration, edit project, "{reason}")
         walk.OtherFileSystem(reason) => hold(edit project, "{reason}")
         error.Error(reason) => fail reason
       }

@@ -35,6 +35,10 @@ fn Top.may_be(self, other: Top) -> Bool {
     and (@born is none or other.born is none or @born == other.born)
 }
 
+pub fn is_replaced(source: io.Folder, project: Str, crossed: Top) -> Bool {
+  identify(source, project) is some(now) and not now.may_be(crossed)
+}
+
 pub data Replaced { file: Text }
 
 pub Replaced is Shown {
@@ -46,8 +50,7 @@ pub Replaced is Shown {
 // Fails if the project isn't the one that `crossed`, and has a file that the destination lacks. A
 // replacement that passes isn't recorded, since it may be a new project that's still empty.
 pub fn check_not_replaced(source: io.Folder, destination: io.Folder, project: Str, crossed: Top) {
-  now = identify(source, project) else return
-  if now.may_be(crossed) { return }
+  if not is_replaced(source, project, crossed) { return }
 
   walk.walk(source, project, (found, path, original) => if found is :leaf(_) {
     is_across = node.look_up(destination, path) is some(made)

@@ -1,0 +1,172 @@
+// Pairs each file at the source with the copy that it should have, for --update. This is settled
+// once for the night, since catching up changes where the crossed names lead.
+import bytes
+import file_details
+import io
+import ./bids { Bid, Title }
+import ./copying { Fidelity }
+import ./crossed { Crossed }
+import ./identity { Crossing, Evidence }
+import ./index { Index }
+import ./inventory { Groups }
+import ./ledger { Revision }
+import ./matching { Route, Trail }
+import ./migration { Migration }
+import ./node { Node }
+import ./records
+
+pub type Pairs { bids: Index }
+
+// `names` is an inventory. `blame` is called for each project with a file that can't be paired
+// because something can't be read.
+pub fn Pairs.of<E>(
+  migration: Migration,
+  crossed: Crossed,
+  names: io.File,
+  fidelity: Fidelity,
+  blame: fn(Int, LogLine) fails E,
+) -> Pairs {
+  var groups = Groups(names), revision = migration.revise()
+  var out = records.Writer(records.scratch_file(migration.state))
+  device = file_details.metadata_of(migration.destination).device
+  while groups.next() is some(inode) {
+    recorded = revision.find(inode)
+    if recorded is none and not crossed.has_name_for(inode) { continue }
+    {
+      original = groups.open_any(migration.source)
+      var search = Search { migration, device, fidelity, original, recorded }
+      search.bid(crossed, edit revision, edit out)
+    } catch io.Error(reason) {
+      for project in groups.holders() { blame(project, "{reason}") }
+    }
+  }
+
+  migration.discard_work()
+  settled = bids.settle(out.finish(), migration.state, migration.memory)
+  Pairs { bids: Index(settled, migration.memory) }
+}
+
+// Returns the winning bid of the file with this number.
+pub fn Pairs.get(self, inode: Int) -> Bid? {
+  var first: Bid? = none
+  @bids.each_with_key(inode, value => if first is none {
+    first = bytes.try_decode<Bid>(value) else fail @bids.damaged()
+  })
+
+  first
+}
+
+// Whether `made` is as a new copy of `original` would be. `crossing` is what's recorded under the
+// original's number, and `has_name` says whether it has a crossed name.
+pub fn is_match(
+  migration: Migration,
+  crossing: Crossing?,
+  original: Node,
+  made: Node,
+  has_name: Bool,
+  fidelity: Fidelity,
+) -> Bool {
+  if original.stamp.kind is :file and original.stamp.version() != made.stamp.version() {
+    if original.stamp.size != made.stamp.size { return false }
+    if migration.time_as_kept(original.stamp.modified) != made.stamp.modified { return false }
+  }
+
+  var evidence = Evidence {
+    crossing,
+    source: original.stamp,
+    destination: made.stamp,
+    has_old_name: has_name,
+    is_missed: false,
+    has_rival: false,  // The bids settle that.
+    has_same_permissions: node.have_same_permissions(original, made),
+    has_same_contents: none,
+  }
+
+  if fidelity is :exact and not evidence.has_same_permissions { return false }
+  if identity.judge(evidence) is :compare {
+    evidence.has_same_contents = node.have_same_contents(original, made)
+  }
+
+  identity.judge(evidence) is :link | :conflict(:permissions)
+}
+
+// The search for one file's matching copies.
+type Search {
+  migration: read Migration,
+  device: Int,  // the destination's
+  fidelity: Fidelity,
+  original: Node,
+  recorded: Crossing?,
+  tried: Set<Int> = Set(),  // the latest copies, so that one with many names is read once
+  has_bid: Bool = false,
+  is_over: Bool = false,
+}
+
+const most_tried = 1024
+
+// Bids first for the copy that a new project would share, and then for any others.
+fn Search.bid(edit self, crossed: Crossed, edit revision: Revision, edit out: records.Writer) {
+  // A name that can't be followed only matters if no other leads to a match.
+  var failure: io.Error? = none
+  trail = matching.follow_names(
+    @migration,
+    crossed,
+    edit revision,
+    @recorded,
+    @original,
+  ) catch io.Error(reason) {
+    failure = reason
+    Trail {}
+  }
+
+  @recorded = trail.own_record(@recorded, @original)
+  if trail.found is some(made) { @try_copy(edit out, made, trail.route, trail.has_old_name) }
+  if @is_over { return }
+
+  if @recorded is not none {
+    revision.each_old_name(path => {
+      @try_name(edit out, path, :by_record) catch reason { failure = reason }
+    })
+  }
+
+  crossed.each_name(@original.stamp.inode, path => {
+    @try_name(edit out, path, :by_name) catch reason { failure = reason }
+  })
+
+  if not @has_bid and failure is some(reason) { fail reason }
+}
+
+fn Search.is_own_copy(self, made: Node) -> Bool {
+  @recorded is some(crossing) and made.stamp.may_be(crossing.destination)
+}
+
+fn Search.try_name(edit self, edit out: records.Writer, path: Str, route: Route) {
+  if @is_over { return }
+  made = node.open(@migration.destination, path) else return
+  at_source = node.look_up(@migration.source, path)
+  has_name = at_source is some(found) and found.is_same_file(@original.metadata)
+  if has_name or (route is :by_record and (at_source is none or @is_own_copy(made))) {
+    @try_copy(edit out, made, route, has_name)
+  }
+}
+
+fn Search.try_copy(edit self, edit out: records.Writer, made: Node, route: Route, has_name: Bool) {
+  if made.metadata.device != @device { fail @migration.destination.error(made.path, :cross_device) }
+  if @tried.has(made.stamp.inode) { return }
+  if @tried.size == most_tried { @tried.clear() }
+  @tried.add(made.stamp.inode)
+  if not is_match(@migration, @recorded, @original, made, has_name, @fidelity) { return }
+
+  source = @original.stamp
+  title = Title { is_original: @is_own_copy(made), has_name }
+  out.add(source.inode, bytes.encode(Bid {
+    source,
+    made: made.stamp,
+    path: made.path,
+    route,
+    title,
+  }))
+
+  @has_bid = true
+  @is_over = title.is_original and title.has_name  // No other file has a better title.
+}

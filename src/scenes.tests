@@ -1,0 +1,64 @@
+// Helpers for the tests that run the real main on a simulated machine.
+import file_details
+import io
+import unix
+import server/scenarios { run_command, wait, write_file }
+import ./disks { FileSystem }
+import ./main as ferry
+
+pub fn on_file_system(file_system: FileSystem, scene: fn()) {
+  scenarios.run(() => with FileInfo = file_system { ferry.main() }, autostart: false, scene)
+}
+
+pub fn link(from: Path, to: Path) { file_details.make_hard_link(from, to) }
+
+pub fn overwrite(path: Path, text: Str) { io.open_to_write(path).write_at(0, text) }
+
+pub fn stat(path: Path) -> unix.Metadata {
+  file_details.metadata(path, false) else panic("it's missing")
+}
+
+pub fn is_shared(first: Path, second: Path) -> Bool { stat(first).is_same_file(stat(second)) }
+
+// Runs a command that has to succeed without complaint, and returns its output.
+pub fn succeed(arguments: Str) -> Text {
+  result = run_command(arguments)
+  expect (result.exit_code, result.stderr) == (0, "")
+  result.stdout
+}
+
+// Projects a and b have crossed from s to d. They share f, and each has a file of its own.
+pub fn after_crossing(scene: fn()) {
+  on_file_system(FileSystem {}, () => {
+    io.make_folders("d")
+    write_file("s/a/f", "ACGT")
+    write_file("s/a/sub/g", "TT")
+    write_file("s/b/h", "GGG")
+    link("s/a/f", "s/b/f")
+    wait(1m)
+    _ = succeed("run s d")
+    wait(1m)
+    scene()
+  })
+}
+
+// Starts a project that has one name, for an existing file.
+pub fn share_with(project: Str, file: Path) {
+  io.make_folders("s/{project}")
+  link(file, "s/{project}/f")
+}
+
+// Returns the first list that a night prints, as in "0 6 a (behind), held - b".
+pub fn listed(stdout: Str) -> Text {
+  rows = stdout.cut_text("Ready:").0.lines()
+  rows[1..].map(row => row.words().list().join(" ")).join(", ")
+}
+
+pub fn plan(options: Str = "") -> Text { listed(succeed("plan s d --update {options}")) }
+
+// Gives `to` a new file with the contents and the time of `from`.
+pub fn clone(from: Path, to: Path) {
+  before = stat(from)
+  io.save(to, io.read(from))
+  file_details.set_times(to, before.modified, before.accessed)
+}
