@@ -4,11 +4,19 @@ import ./copying { Fidelity }
 import ./migration { Migration }
 import ./node
 import ./pairing { Pairs }
+import ./placed { Edited }
 import ./walk
 
 // A project is up to date if it has the same names at both ends, its folders are alike, and each of
-// its other names leads to the copy that its file was paired with.
-pub fn is_behind(migration: Migration, pairs: Pairs, project: Str, fidelity: Fidelity) -> Bool {
+// its other names leads to the copy that its file was paired with. `protect` is called for whatever
+// catching up would drop or replace, that isn't ferry's own work.
+pub fn is_behind(
+  migration: Migration,
+  pairs: Pairs,
+  project: Str,
+  fidelity: Fidelity,
+  protect: fn(Edited),
+) -> Bool {
   var differs = false, unmatched = 0
   walk.walk(migration.destination, project, (found, path, made) => {
     is_current = match found {
@@ -17,8 +25,12 @@ pub fn is_behind(migration: Migration, pairs: Pairs, project: Str, fidelity: Fid
       :folder_end | :special => return
     }
 
-    if not is_current { differs = true }
     unmatched += 1
+    if is_current { return }
+    differs = true
+    if pairs.placed.is_edited(path, made) {
+      protect(Edited { path: migration.destination.name_of(path) })
+    }
   })
 
   if differs { return true }

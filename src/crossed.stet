@@ -75,7 +75,7 @@ pub fn Crossed.of(
 
 pub fn project_of(path: Str) -> Str { path.cut('/').0 }
 
-fn checksum(path: Str) -> Int { crc.crc32c(0, path) }
+pub fn checksum(path: Str) -> Int { crc.crc32c(0, path) }
 
 fn index_ledger_names(migration: Migration) -> Index {
   var names = Sorter(migration.state, migration.memory)

@@ -190,6 +190,10 @@ pub fn Trail.own_record(self, crossing: Crossing?, original: Node) -> Crossing? 
   if is_own { recorded } else { none }
 }
 
+pub fn is_recorded_copy(made: Node, recorded: Crossing?) -> Bool {
+  recorded is some(crossing) and made.stamp.may_be(crossing.destination)
+}
+
 // A name that the file has now counts for more than a record of names that it has lost.
 pub fn follow_names(
   migration: Migration,

@@ -11,6 +11,7 @@ import file_details
 import io
 import system { FileTime }
 import ./handover { Handover }
+import ./identity { Version }
 import ./ledger { Header, Revision, StoreId }
 import ./node
 import ./records
@@ -141,6 +142,10 @@ pub fn Migration.crossed_projects(self) -> List<Text> {
 
 pub fn Migration.each_crossed_name<E>(self, visit: fn(Str) fails E) {
   ledger.each_crossed_name(@ledger, visit)
+}
+
+pub fn Migration.each_placed_name<E>(self, visit: fn(Str, Version) fails E) {
+  ledger.each_placed_name(@ledger, visit)
 }
 
 pub fn Migration.check_not_replaced(self, project: Str) {

@@ -10,12 +10,13 @@ import ./identity { Crossing, Evidence }
 import ./index { Index }
 import ./inventory { Groups }
 import ./ledger { Revision }
-import ./matching { Route, Trail }
+import ./matching { Route, Trail, is_recorded_copy }
 import ./migration { Migration }
 import ./node { Node }
+import ./placed { Placed }
 import ./records
 
-pub type Pairs { bids: Index }
+pub type Pairs { bids: Index, pub readonly placed: Placed }
 
 // `names` is an inventory. `blame` is called for each project with a file that can't be paired
 // because something can't be read.
@@ -43,7 +44,7 @@ pub fn Pairs.of<E>(
 
   migration.discard_work()
   settled = bids.settle(out.finish(), migration.state, migration.memory)
-  Pairs { bids: Index(settled, migration.memory) }
+  Pairs { bids: Index(settled, migration.memory), placed: Placed.of(migration) }
 }
 
 // Returns the winning bid of the file with this number.
@@ -136,16 +137,13 @@ fn Search.bid(edit self, crossed: Crossed, edit revision: Revision, edit out: re
   if not @has_bid and failure is some(reason) { fail reason }
 }
 
-fn Search.is_own_copy(self, made: Node) -> Bool {
-  @recorded is some(crossing) and made.stamp.may_be(crossing.destination)
-}
-
 fn Search.try_name(edit self, edit out: records.Writer, path: Str, route: Route) {
   if @is_over { return }
   made = node.open(@migration.destination, path) else return
   at_source = node.look_up(@migration.source, path)
   has_name = at_source is some(found) and found.is_same_file(@original.metadata)
-  if has_name or (route is :by_record and (at_source is none or @is_own_copy(made))) {
+  if has_name
+      or (route is :by_record and (at_source is none or is_recorded_copy(made, @recorded))) {
     @try_copy(edit out, made, route, has_name)
   }
 }
@@ -158,7 +156,7 @@ fn Search.try_copy(edit self, edit out: records.Writer, made: Node, route: Route
   if not is_match(@migration, @recorded, @original, made, has_name, @fidelity) { return }
 
   source = @original.stamp
-  title = Title { is_original: @is_own_copy(made), has_name }
+  title = Title { is_original: is_recorded_copy(made, @recorded), has_name }
   out.add(source.inode, bytes.encode(Bid {
     source,
     made: made.stamp,

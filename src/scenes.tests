@@ -56,6 +56,11 @@ pub fn listed(stdout: Str) -> Text {
 
 pub fn plan(options: Str = "") -> Text { listed(succeed("plan s d --update {options}")) }
 
+pub fn expect_holds(options: Str, rows: Str, reason: Str) {
+  result = run_command("plan s d --update {options}")
+  expect result.exit_code == 1 and listed(result.stdout) == rows and result.stderr.contains(reason)
+}
+
 // Gives `to` a new file with the contents and the time of `from`.
 pub fn clone(from: Path, to: Path) {
   before = stat(from)

@@ -3,14 +3,17 @@
 import error
 import io
 import ./behind
+import ./bids { Bid }
 import ./crossed { Crossed }
 import ./identity { Crossing }
 import ./inventory { Groups }
 import ./ledger { Revision }
-import ./matching { Policy, Route }
+import ./matching { Conflict, Policy, Route }
 import ./migration { Migration }
+import ./node { Node }
 import ./pairing { Pairs }
 import ./records
+import ./renewal { Renewal }
 import ./shares { ShareWriter, Shares }
 import ./sizing { Tally, size_of, size_with }
 import ./sorter { Sorter }
@@ -88,30 +91,33 @@ pub fn Survey.of(
     for project in holders { projects[project].full_size += size }
 
     crossing = revision.find(inode)
-    if pairs is some(paired) {
-      bid = paired.get(inode) else {
-        shares.add(proof_only(inode), holders, size)
-        continue
-      }
-
-      fresh = Crossing(bid.source, bid.made, began)
-      if crossing != fresh or bid.route is :by_name {
-        record(crossed, edit revision, fresh, bid.route)
-        has_learned = true
-      }
-
-      continue
-    }
-
-    if crossing is none and crossed.unread is none and not crossed.has_name_for(inode) {
+    is_new = crossing is none and crossed.unread is none and not crossed.has_name_for(inode)
+    if is_new and holders.all(project => projects[project].progress is :remaining) {
       shares.add(proof_only(inode), holders, size)
       continue
     }
 
-    standing = examine(migration, crossed, edit groups, edit revision, crossing, policy) catch e {
-      if e is records.Damaged(damage) { fail damage }
-      for project in holders { hold(edit projects[project], "{e}") }
-      continue
+    standing = {
+      if pairs is some(paired) {
+        is_catching_up = holders.all(project => projects[project].progress is not :remaining)
+        renewal = Renewal { migration, crossed, placed: paired.placed, policy, is_catching_up }
+        examine_pair(renewal, paired.get(inode), edit groups, edit revision, crossing, began)
+      } else {
+        examine(migration, crossed, edit groups, edit revision, crossing, policy)
+      }
+    } catch e {
+      for index in holders {
+        edit project = projects[index]
+        match e {
+          records.Damaged(damage) => fail damage
+          Conflict { difference: :permissions, .. } if project.progress is :behind => {}
+          io.Error(_) if project.is_held and policy.catches_up => {}  // The pairing has said so.
+          io.Error(reason) => hold_unread(migration, edit project, "{reason}")
+          else => hold(edit project, "{e}")
+        }
+      }
+
+      Standing.not_crossed
     }
 
     match standing {
@@ -160,8 +166,11 @@ fn find_behind(
 }
 
 fn compare(migration: Migration, pairs: Pairs, edit project: Project, policy: Policy) {
-  name = project.name
-  is_behind = behind.is_behind(migration, pairs, name, policy.fidelity)
+  name = copy project.name
+  is_behind = behind.is_behind(migration, pairs, name, policy.fidelity, edited => {
+    hold(edit project, "{edited}")
+  })
+
   if not is_behind or not migration.source.exists(name) { return }
 
   project.progress = :behind
@@ -190,20 +199,51 @@ fn examine(
   original = groups.open_any(migration.source)
   matched = matching.find_copy(migration, crossed, edit revision, crossing, original, policy)
   :link(earlier) = matched else {
-    if crossed.unread is some(reason) and not policy.may_split {
-      var unseen = original.metadata.links
-      groups.each_name(_ => { unseen -= 1 })
-      if unseen > 0 {
-        fail Unseen { source: migration.source.name_of(original.path), reason }
-      }
-    }
-
+    check_all_seen(migration, crossed, edit groups, original, policy)
     return :not_crossed
   }
 
   fresh = Crossing(original.stamp, earlier.node.stamp, now)
   is_news = earlier.route is :by_name or (earlier.was_read and fresh.is_settled)
   if is_news { :confirmed(fresh, earlier.route) } else { :crossed }
+}
+
+// The same for --update. `began` is from before the stamps in the file's winning bid were taken.
+fn examine_pair(
+  renewal: Renewal,
+  won: Bid?,
+  edit groups: Groups,
+  edit revision: Revision,
+  crossing: Crossing?,
+  began: Moment,
+) -> Standing {
+  bid = won else {
+    original = groups.open_any(renewal.migration.source)
+    if renewal.allow(edit revision, crossing, original) is :new_file {
+      check_all_seen(renewal.migration, renewal.crossed, edit groups, original, renewal.policy)
+    }
+
+    return :not_crossed
+  }
+
+  fresh = Crossing(bid.source, bid.made, began)
+  if bid.route is :by_name or crossing != fresh { :confirmed(fresh, bid.route) } else { :crossed }
+}
+
+fn check_all_seen(
+  migration: Migration,
+  crossed: Crossed,
+  edit groups: Groups,
+  original: Node,
+  policy: Policy,
+) {
+  if crossed.unread is some(reason) and not policy.may_split {
+    var unseen = original.metadata.links
+    groups.each_name(_ => { unseen -= 1 })
+    if unseen > 0 {
+      fail Unseen { source: migration.source.name_of(original.path), reason }
+    }
+  }
 }
 
 // A file has names that weren't found, and one of them may lead to its copy.

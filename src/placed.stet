@@ -1,0 +1,54 @@
+// What ferry put under each name at the destination, which tells its copies from other people's
+// work.
+import bytes { Bytes }
+import unix { Metadata }
+import ./crossed { checksum }
+import ./identity { Version }
+import ./index { Index }
+import ./migration { Migration }
+import ./sorter { Sorter }
+import ./walk
+
+data Placement { path: Text, version: Version }
+
+Placement is Bytes
+
+pub type Placed { by_checksum: Index }
+
+pub fn Placed.of(migration: Migration) -> Placed {
+  var names = Sorter(migration.state, migration.memory)
+  migration.each_placed_name((path, version) => {
+    names.add(checksum(path), bytes.encode(Placement { path, version }))
+  })
+
+  Placed { by_checksum: Index(names.finish(), migration.memory) }
+}
+
+// It's `unknown` if ferry put nothing there, or an older ledger has lost what it was.
+pub type Likeness = same | other | unknown
+
+pub fn Placed.compare(self, path: Str, version: Version) -> Likeness {
+  var likeness: Likeness = :unknown
+  @by_checksum.each_with_key(checksum(path), value => {
+    placement = bytes.try_decode<Placement>(value) else fail @by_checksum.damaged()
+    if placement.path == path and likeness is not :same {
+      likeness = if placement.version == version { :same } else { :other }
+    }
+  })
+
+  likeness
+}
+
+// Whether `found` is a file, a symbolic link or a pipe that isn't as ferry put it at `path`.
+pub fn Placed.is_edited(self, path: Str, found: Metadata) -> Bool {
+  :leaf(kind) = walk.classify(found) else return false
+  @compare(path, Version { kind, size: found.size, modified: found.modified }) is not :same
+}
+
+pub data Edited { path: Text }
+
+pub Edited is Shown {
+  fn text(self) -> LogLine {
+    "as far as the ledger shows, {@path} was made or edited at the destination"
+  }
+}

@@ -1,0 +1,123 @@
+// What --update does when it's the destination that has changed.
+import file_details
+import io
+import system { FileTime }
+import server/scenarios { run_command, wait, write_file }
+import ./scenes {
+  after_crossing, clone, expect_holds, link, listed, overwrite, plan, share_with, stat, succeed,
+}
+
+const long_ago = FileTime.from_seconds(1)
+
+test "nothing that was made or edited at the destination is dropped, with any option"
+    with scenarios {
+  after_crossing(() => {
+    name = each("new", "sub/g")
+    path: Path = if name == "new" { "d/a/new" } else { "d/a/sub/g" }
+    io.remove(path)
+    match each(0..4) {
+      0 => io.save(path, "TT")
+      1 => file_details.make_symlink("f", path)
+      2 => file_details.make_pipe(path, 0o644)
+      else => link("d/a/f", path)
+    }
+
+    if each(true, false) { io.remove_tree("s/a/sub") }
+    for options in ["", "a --split --loose"] {
+      expect_holds(options, "held - a", "d/a/{name} was made or edited")
+    }
+  })
+}
+
+test "an edit is still noticed after a plain plan has compared the copy" with scenarios {
+  after_crossing(() => {
+    share_with("c", "s/b/h")
+    file_details.set_times("d/b/h", long_ago, long_ago)
+    wait(1m)
+    _ = succeed("plan s d")
+    expect_holds("", "held - b, held - c", "d/b/h was made or edited")
+    expect_holds("--split", "held - b, 3 3 c", "d/b/h was made or edited")
+  })
+}
+
+test "a file that was copied by hand holds nothing until it would be replaced" with scenarios {
+  after_crossing(() => {
+    write_file("s/a/late", "A")
+    clone("s/a/late", "d/a/late")
+    if each(true, false) { expect plan() == "" }
+
+    link("s/a/late", "s/a/later")
+    clone("s/a/late", "d/a/later")
+    for _ in 0..2 { expect_holds("", "held - a", "d/a/later was made or edited") }
+  })
+}
+
+test "an edited copy holds a new project, unless the file has changed at the source too"
+    with scenarios {
+  after_crossing(() => {
+    share_with("c", "s/b/h")
+    overwrite("d/b/h", "X")
+    expect_holds("", "held - b, held - c", "d/b/h now have different contents")
+
+    io.remove("s/c/f")
+    if each(true, false) { overwrite("s/b/h", "CCCC") } else { io.save("s/b/h", "CCCC") }
+    share_with("c", "s/b/h")
+    expect_holds("", "held - b, 4 4 c", "d/b/h was made or edited")
+  })
+}
+
+test "a disguised edit holds the project if the source is untouched" with scenarios {
+  after_crossing(() => {
+    before = stat("d/b/h")
+    overwrite("d/b/h", "X")
+    file_details.set_times("d/b/h", before.modified, before.accessed)
+    expect_holds("", "held - b", "d/b/h now have different contents")
+  })
+}
+
+test "other permissions only hold a new project if it's the copy that was changed" with scenarios {
+  after_crossing(() => {
+    share_with("c", "s/b/h")
+    expect plan() == "0 3 c"
+    wait(1m)
+    if each(true, false) {
+      file_details.chmod("s/b/h", 0o600)
+      expect plan() == "3 7 b (behind), 3 3 c"
+    } else {
+      file_details.chmod("d/b/h", 0o600)
+      expect_holds("", "3 7 b (behind), held - c", "different owners or permissions")
+    }
+  })
+}
+
+test "a missing copy holds its project, unless it has another name or is out of date"
+    with scenarios {
+  after_crossing(() => {
+    io.remove("d/a/f")
+    expect plan() == "0 6 a (behind)"
+    io.remove("d/b/f")
+    expect_holds("", "held - a, held - b", "d/a/f is missing")
+    expect plan("--split") == "4 6 a (behind), 4 7 b (behind)"
+    overwrite("s/a/f", "C")
+    expect plan() == "4 6 a (behind), 4 7 b (behind)"
+  })
+}
+
+test "a copy that --split left behind isn't taken for an edit" with scenarios {
+  after_crossing(() => {
+    overwrite("s/b/h", "C")
+    share_with("c", "s/b/h")
+    _ = succeed("run s d --split")
+    expect plan() == "0 7 b (behind)"
+  })
+}
+
+test "a new file that can't be read holds its crossed project, with one line" with scenarios {
+  after_crossing(() => {
+    path: Path = if each(true, false) { "s/b/late" } else { "s/b/h" }
+    overwrite(path, "C")
+    file_details.chmod(path, 0)
+    result = run_command("plan s d --update")
+    expect listed(result.stdout) == "held - b" and result.stderr.lines().size == 1
+  })
+}
