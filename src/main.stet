@@ -1,5 +1,4 @@
 import cli
-import error
 import io
 import settings
 import ./identity
@@ -59,10 +58,6 @@ fn carry_out(command: Command) -> night.Outcome {
       may_split: options.split,
       catches_up: options.update,
     },
-  }
-
-  if options.update and command is :run(_, _, _, _) {
-    fail error.other("only plan has --update so far")
   }
 
   var migration = Migration.open(source.path(), destination.path(), options.memory.bytes)

@@ -40,6 +40,8 @@ pub type Migration {
   header: Header,
   ledger: io.File,
   lock: io.File,
+  pub readonly arrived: Set<Text> = Set(),     // the projects that this run has put in place
+  pub readonly kept: Map<Text, Text> = Map(),  // where it has kept their old versions
 }
 
 pub fn Migration.open(source_path: Path, destination_path: Path, memory: Size) -> Migration {
@@ -222,6 +224,7 @@ pub fn Migration.publish(edit self, project: Str, take draft: io.File) -> Bool {
   }
 
   @adopt_next_ledger()
+  @arrived.add(project)
   true
 }
 
@@ -243,6 +246,8 @@ pub fn Migration.publish_over(edit self, swap: Handover, take draft: io.File) ->
   }
 
   @adopt_next_ledger()
+  @arrived.add(swap.project)
+  @kept[swap.project] = swap.kept_path()
   true
 }
 
@@ -258,7 +263,7 @@ fn Migration.adopt_next_ledger(edit self) {
 }
 
 // The library's `sync_tree` does this too, but holds all of a folder's names in memory.
-fn sync_staged(destination: io.Folder) {
+pub fn sync_staged(destination: io.Folder) {
   match FileControl.sync_filesystem(destination.handle) {
     :done => {}
     :failed(:invalid) => walk.walk(destination, staging_name, (found, path, _) => {

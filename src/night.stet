@@ -2,7 +2,6 @@
 import error
 import file_details
 import io
-import ./crossed { Crossed }
 import ./matching { Policy }
 import ./migration { Migration }
 import ./report
@@ -69,13 +68,17 @@ pub fn work(edit migration: Migration, request: Request, is_dry_run: Bool) -> Ou
       allowance is some(left) and added_tonight() + left == budget
     }
 
-    project = remaining[pick.project]
-    spent = copy_project(edit migration, survey.crossed, project, request.policy, allowance) else {
+    project = survey.projects[pick.project]
+    spent = copy_project(edit migration, survey, project, request.policy, allowance) else {
       outcome = :needs_attention
       continue
     }
 
     if allowance is some(left) { allowance = left - spent }
+    check_old_version(migration, survey, project.name) catch e {
+      Log.line("ferry: look at the old {project.name} before you delete it: {e}")
+      outcome = :needs_attention
+    }
   }
 
   outcome
@@ -129,8 +132,8 @@ fn is_special(source: io.Folder, name: Str) -> Bool {
 // Returns the bytes that the project added, or none if it wasn't copied.
 fn copy_project(
   edit migration: Migration,
-  crossed: Crossed,
-  project: Str,
+  survey: Survey,
+  project: Project,
   policy: Policy,
   allowance: Size?,
 ) -> Int? {
@@ -149,19 +152,38 @@ fn copy_project(
     any transfer.stage returned staged { added == staged.counts.added_bytes }
   }
 
-  staged = transfer.stage(migration, crossed, project, policy, allowance) catch e {
-    give_up(migration, project, "{e}")
+  name = project.name
+  staged = transfer.stage(migration, survey, project, policy, allowance) catch e {
+    give_up(migration, name, "{e}")
     return none
   }
 
   counts = staged.counts
-  if not migration.publish(project, take staged.ledger) {
-    give_up(migration, project, "something else has taken its name at the destination")
-    return none
+  if staged.handover is some(handover) {
+    if not migration.publish_over(handover, take staged.ledger) {
+      path = migration.destination.name_of(name)
+      give_up(migration, name, "its copy {path} is in use, or can't be moved")
+      return none
+    }
+
+    kept = migration.destination.name_of(handover.kept_path())
+    io.write_stdout(report.updated(name, counts, kept))
+  } else {
+    if not migration.publish(name, take staged.ledger) {
+      give_up(migration, name, "something else has taken its name at the destination")
+      return none
+    }
+
+    io.write_stdout(report.copied(name, counts))
   }
 
-  io.write_stdout(report.copied(project, counts))
   counts.added_bytes
+}
+
+// Someone may have written to a project's copy between the last look at it and the swap.
+fn check_old_version(migration: Migration, survey: Survey, project: Str) {
+  kept = migration.kept.get(project) else return
+  survey.placed().check_none_dropped(migration.destination, project, kept, project)
 }
 
 fn give_up(migration: Migration, project: Str, reason: LogLine) {

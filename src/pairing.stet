@@ -5,12 +5,12 @@ import file_details
 import io
 import ./bids { Bid, Title }
 import ./copying { Fidelity }
-import ./crossed { Crossed }
+import ./crossed { Crossed, project_of }
 import ./identity { Crossing, Evidence }
 import ./index { Index }
 import ./inventory { Groups }
 import ./ledger { Revision }
-import ./matching { Route, Trail, is_recorded_copy }
+import ./matching { EarlierCopy, Route, Trail, is_recorded_copy }
 import ./migration { Migration }
 import ./node { Node }
 import ./placed { Placed }
@@ -57,19 +57,73 @@ pub fn Pairs.get(self, inode: Int) -> Bid? {
   first
 }
 
-// Whether `made` is as a new copy of `original` would be. `crossing` is what's recorded under the
-// original's number, and `has_name` says whether it has a crossed name.
-pub fn is_match(
+// Returns the copy that a file was paired with, or that it has been given tonight. `crossing` is
+// what `revision` has just found under its number, which is the record of that copy.
+pub fn Pairs.find_copy(
+  self,
+  migration: Migration,
+  edit revision: Revision,
+  crossing: Crossing?,
+  original: Node,
+  fidelity: Fidelity,
+) -> EarlierCopy? {
+  recorded = try crossing
+  (name, path) = try @locate(migration, edit revision, recorded)
+  made =
+    node.open(migration.destination, path) else fail migration.destination.error(path, :changed)
+  if made.stamp.version() != recorded.destination.version()
+      or not is_recorded_copy(made, recorded) {
+    fail migration.destination.error(path, :changed)
+  }
+
+  has_name = original.is_at(migration.source, name) catch _ { false }  // The record is enough.
+  earlier = as_match(migration, recorded, original, made, has_name, fidelity)
+
+  // A file that has been edited since the plan gets a new copy, if the budget allows.
+  if earlier is none and original.stamp.version() == recorded.source.version() {
+    fail migration.source.error(original.path, :changed)
+  }
+
+  earlier
+}
+
+// Returns a name that the recorded copy has had tonight, and where that name is now.
+fn Pairs.locate(
+  self,
+  migration: Migration,
+  edit revision: Revision,
+  recorded: Crossing,
+) -> (Text, Text)? {
+  var arrived: Text? = none
+  revision.each_old_name(name => {
+    if arrived is not none or not migration.arrived.has(project_of(name)) { return }
+    if node.look_up(migration.destination, name)?.inode == recorded.destination.inode {
+      arrived = name
+    }
+  })
+
+  if arrived is some(name) { return (name, name) }
+
+  // A file that has moved out of a project may only have its copy in that one's old version by now.
+  bid = try @get(recorded.source.inode)
+  project = project_of(bid.path)
+  top = migration.kept.get(project) else return (bid.path, bid.path)
+  (bid.path, "{top}{bid.path.trim_prefix(project)}")
+}
+
+// Returns `made` if it's as a new copy of `original` would be. `crossing` is what's recorded under
+// the original's number, and `has_name` says whether it has a crossed name.
+fn as_match(
   migration: Migration,
   crossing: Crossing?,
   original: Node,
-  made: Node,
+  take made: Node,
   has_name: Bool,
   fidelity: Fidelity,
-) -> Bool {
+) -> EarlierCopy? {
   if original.stamp.kind is :file and original.stamp.version() != made.stamp.version() {
-    if original.stamp.size != made.stamp.size { return false }
-    if migration.time_as_kept(original.stamp.modified) != made.stamp.modified { return false }
+    if original.stamp.size != made.stamp.size { return none }
+    if migration.time_as_kept(original.stamp.modified) != made.stamp.modified { return none }
   }
 
   var evidence = Evidence {
@@ -83,12 +137,18 @@ pub fn is_match(
     has_same_contents: none,
   }
 
-  if fidelity is :exact and not evidence.has_same_permissions { return false }
+  if fidelity is :exact and not evidence.has_same_permissions { return none }
   if identity.judge(evidence) is :compare {
     evidence.has_same_contents = node.have_same_contents(original, made)
   }
 
-  identity.judge(evidence) is :link | :conflict(:permissions)
+  if identity.judge(evidence) is not :link | :conflict(:permissions) { return none }
+  EarlierCopy {
+    node: made,
+    route: :by_record,
+    was_read: evidence.has_same_contents is not none,
+    has_same_permissions: evidence.has_same_permissions,
+  }
 }
 
 // The search for one file's matching copies.
@@ -121,7 +181,7 @@ fn Search.bid(edit self, crossed: Crossed, edit revision: Revision, edit out: re
   }
 
   @recorded = trail.own_record(@recorded, @original)
-  if trail.found is some(made) { @try_copy(edit out, made, trail.route, trail.has_old_name) }
+  if take trail.found is some(made) { @try_copy(edit out, made, trail.route, trail.has_old_name) }
   if @is_over { return }
 
   if @recorded is not none {
@@ -148,23 +208,22 @@ fn Search.try_name(edit self, edit out: records.Writer, path: Str, route: Route)
   }
 }
 
-fn Search.try_copy(edit self, edit out: records.Writer, made: Node, route: Route, has_name: Bool) {
+fn Search.try_copy(
+  edit self,
+  edit out: records.Writer,
+  take made: Node,
+  route: Route,
+  has_name: Bool,
+) {
   if made.metadata.device != @device { fail @migration.destination.error(made.path, :cross_device) }
   if @tried.has(made.stamp.inode) { return }
   if @tried.size == most_tried { @tried.clear() }
   @tried.add(made.stamp.inode)
-  if not is_match(@migration, @recorded, @original, made, has_name, @fidelity) { return }
 
-  source = @original.stamp
   title = Title { is_original: is_recorded_copy(made, @recorded), has_name }
-  out.add(source.inode, bytes.encode(Bid {
-    source,
-    made: made.stamp,
-    path: made.path,
-    route,
-    title,
-  }))
-
+  bid = Bid { source: @original.stamp, made: made.stamp, path: made.path, route, title }
+  if as_match(@migration, @recorded, @original, made, has_name, @fidelity) is none { return }
+  out.add(bid.source.inode, bytes.encode(bid))
   @has_bid = true
   @is_over = title.is_original and title.has_name  // No other file has a better title.
 }

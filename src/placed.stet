@@ -1,11 +1,13 @@
 // What ferry put under each name at the destination, which tells its copies from other people's
 // work.
 import bytes { Bytes }
+import io
 import unix { Metadata }
 import ./crossed { checksum }
 import ./identity { Version }
 import ./index { Index }
 import ./migration { Migration }
+import ./node
 import ./sorter { Sorter }
 import ./walk
 
@@ -43,6 +45,24 @@ pub fn Placed.compare(self, path: Str, version: Version) -> Likeness {
 pub fn Placed.is_edited(self, path: Str, found: Metadata) -> Bool {
   :leaf(kind) = walk.classify(found) else return false
   @compare(path, Version { kind, size: found.size, modified: found.modified }) is not :same
+}
+
+// Fails if the version of `project` at `old_top` has an edit that the one at `new_top` lacks.
+pub fn Placed.check_none_dropped(
+  self,
+  destination: io.Folder,
+  project: Str,
+  old_top: Str,
+  new_top: Str,
+) {
+  walk.walk(destination, old_top, (found, path, made) => if found is :leaf(_) {
+    below = path.trim_prefix(old_top)
+    is_kept =
+      node.look_up(destination, "{new_top}{below}") is some(other) and other.is_same_file(made)
+    if not is_kept and @is_edited("{project}{below}", made) {
+      fail Edited { path: destination.name_of(path) }
+    }
+  })
 }
 
 pub data Edited { path: Text }

@@ -47,10 +47,23 @@ pub fn installment(projects: [Project], chosen: Installment) -> Text {
   text
 }
 
+fn totals(counts: Counts) -> Text {
+  text = "added {size(counts.added_bytes)} in {counts.copied.with_noun("file", "files")}"
+  text + ", and linked {counts.linked.with_commas()} to earlier copies"
+}
+
+fn metadata_ending(counts: Counts) -> Text {
+  if counts.inexact == 0 { return "" }
+  "; {counts.inexact.with_commas()} without all their metadata"
+}
+
+pub fn updated(project: Str, counts: Counts, kept: Str) -> Text {
+  "Updated {shown(project)}: {totals(counts)}{metadata_ending(counts)}\n"
+    + "Kept the old {shown(project)} as {shown(kept)}\n"
+}
+
 pub fn copied(project: Str, counts: Counts) -> Text {
-  var text = "Copied {shown(project)}: added {size(counts.added_bytes)}"
-  text.add(" in {counts.copied.with_noun("file", "files")}")
-  text.add(", and linked {counts.linked.with_commas()} to earlier copies")
+  var text = "Copied {shown(project)}: {totals(counts)}"
   if counts.reused > 0 {
     text.add("; {counts.reused.with_commas()} had a reused inode number")
   }
@@ -59,9 +72,5 @@ pub fn copied(project: Str, counts: Counts) -> Text {
     text.add("; {counts.copied_again.with_commas()} crossed a second time")
   }
 
-  if counts.inexact > 0 {
-    text.add("; {counts.inexact.with_commas()} without all their metadata")
-  }
-
-  text + "\n"
+  "{text}{metadata_ending(counts)}\n"
 }

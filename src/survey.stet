@@ -12,6 +12,7 @@ import ./matching { Conflict, Policy, Route }
 import ./migration { Migration }
 import ./node { Node }
 import ./pairing { Pairs }
+import ./placed { Placed }
 import ./records
 import ./renewal { Renewal }
 import ./shares { ShareWriter, Shares }
@@ -275,6 +276,11 @@ fn list_names(migration: Migration, edit projects: [Project]) -> io.File {
   }
 
   names.finish()
+}
+
+pub fn Survey.placed(self) -> read Placed {
+  pairs = @pairs else panic("only --update finds a project behind")
+  pairs.placed
 }
 
 // Counts every share toward an installment of these projects.

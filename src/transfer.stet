@@ -5,15 +5,17 @@ import file_details
 import io
 import system { FileTime }
 import ./copying
-import ./crossed { Crossed }
+import ./handover { Handover }
 import ./identity { Crossing }
 import ./inventory { Groups }
 import ./ledger { Revision }
 import ./matching { EarlierCopy, Match, Policy }
-import ./migration { Migration, staging_name }
+import ./migration { Migration, staging_name, sync_staged }
 import ./node { Node }
 import ./records
+import ./renewal { Renewal }
 import ./sorter { Sorter }
+import ./survey { Project, Survey }
 import ./tops
 import ./walk
 
@@ -27,7 +29,8 @@ pub data Counts {
   inexact: Int = 0,       // files and folders that lack some of their metadata
 }
 
-pub type Staged { pub counts: Counts, pub ledger: io.File }
+// Only a project that's catching up has a `handover`.
+pub type Staged { pub counts: Counts, pub ledger: io.File, pub handover: Handover? }
 
 // A folder as it was before its names were read.
 data WalkedFolder { path: Text, inode: Int, changed: FileTime }
@@ -36,8 +39,8 @@ WalkedFolder is Bytes
 
 type Transfer {
   migration: read Migration,
-  crossed: read Crossed,
-  project: Str,
+  survey: read Survey,
+  project: read Project,
   policy: Policy,
   allowance: Size?,  // the most that it may add
   counts: Counts = Counts {},
@@ -47,8 +50,8 @@ type Transfer {
 
 pub fn stage(
   migration: Migration,
-  crossed: Crossed,
-  project: Str,
+  survey: Survey,
+  project: Project,
   policy: Policy,
   allowance: Size?,
 ) -> Staged {
@@ -56,20 +59,38 @@ pub fn stage(
   claim never uses copying.copy_node except [Transfer.copy_across]
 
   // This comes before the walk, so that a later replacement is never taken for what was copied.
-  top = tops.identify(migration.source, project) else fail migration.source.error(project, :missing)
+  name = project.name
+  top = tops.identify(migration.source, name) else fail migration.source.error(name, :missing)
 
-  var transfer = Transfer { migration, crossed, project, policy, allowance }
+  var transfer = Transfer { migration, survey, project, policy, allowance }
   (names, folders) = transfer.make_folders()
 
-  var groups = Groups(names), revision = migration.revise_for(project, top)
+  var groups = Groups(names), revision = migration.revise_for(name, top)
   while groups.next() is some(inode) { transfer.bring_file(inode, edit groups, edit revision) }
 
   transfer.finish_folders(folders)
-  Staged { counts: transfer.counts, ledger: revision.finish() }
+  Staged {
+    counts: transfer.counts,
+    ledger: revision.finish(),
+    handover: if project.progress is :behind { transfer.prepare_handover() } else { none },
+  }
+}
+
+// The plan may be hours old, so this looks again for what would have held the project. The long
+// sync comes first, to leave little time between the look and the swap.
+fn Transfer.prepare_handover(self) -> Handover {
+  (name, destination) = (@project.name, @migration.destination)
+  sync_staged(destination)
+  if not @project.is_named and @migration.is_replaced(name) {
+    fail @migration.source.error(name, :changed)
+  }
+
+  @survey.placed().check_none_dropped(destination, name, name, staging_name)
+  handover.prepare(destination, name)
 }
 
 fn Transfer.staged_path(self, path: Str) -> Text {
-  "{staging_name}{path.strip_prefix(@project) else panic("the walk stays in the project")}"
+  "{staging_name}{path.strip_prefix(@project.name) else panic("the walk stays in the project")}"
 }
 
 // Walks the project and makes its folders. Returns its other names, sorted by inode number, and its
@@ -77,7 +98,7 @@ fn Transfer.staged_path(self, path: Str) -> Text {
 fn Transfer.make_folders(self) -> (io.File, io.File) {
   var names = Sorter(@migration.state, @migration.memory)
   var folders = records.Writer(records.scratch_file(@migration.state))
-  walk.walk(@migration.source, @project, (found, path, metadata) => match found {
+  walk.walk(@migration.source, @project.name, (found, path, metadata) => match found {
     :folder => copying.make_private_folder(@migration.destination, @staged_path(path))
     :folder_end => {
       folder = WalkedFolder { path, inode: metadata.inode, changed: metadata.changed }
@@ -101,15 +122,15 @@ fn Transfer.bring_file(edit self, inode: Int, edit groups: Groups, edit revision
   claim before copying.copy_node(_, _, _, _) {
     last Revision.find(_, sought) returned _
       and sought == inode
-      and matching.find_copy returned _
-      and every matching.find_copy returned found { found is not :link(_) }
+      and Transfer.search returned _
+      and every Transfer.search returned found { found is not :link(_) }
   }
 
   // A name is linked to this project's first name for the file, or else to the copy that was
   // matched with it, after a check that the copy is as it was.
   claim before file_details.make_hard_link_in(_, target, _) {
     any Groups.open_first returned original { target == (old self).staged_path(original.path) }
-      or any matching.find_copy returned :link(earlier) {
+      or any Transfer.search returned :link(earlier) {
         target == earlier.node.path
           and any Node.check_unchanged(checked, _) returned _ {
             checked.stamp == earlier.node.stamp
@@ -126,7 +147,7 @@ fn Transfer.bring_file(edit self, inode: Int, edit groups: Groups, edit revision
   }
 
   claim before Revision.replace(_, crossing, _) {
-    every matching.find_copy returned found {
+    every Transfer.search returned found {
       if found is :link(earlier) {
         any Node.has_only_other_names(made, judged) returned true {
           made.stamp == crossing.destination and judged.stamp == earlier.node.stamp
@@ -168,7 +189,7 @@ fn Transfer.bring_file(edit self, inode: Int, edit groups: Groups, edit revision
   crossing = Crossing(original.stamp, made.stamp, now)
   match matched {
     :link(EarlierCopy { route: :by_name, .. }) | :copy_again(:by_name) =>
-      matching.record_by_name(@crossed, edit revision, crossing)
+      matching.record_by_name(@survey.crossed, edit revision, crossing)
     :link(_) => revision.replace(crossing, _ => true)
     // These names still belong to the group, though they have an older copy.
     :copy_again(:by_record) => revision.replace(crossing, path => original.is_at(source, path))
@@ -203,7 +224,7 @@ fn Transfer.find_earlier_copy(
   edit revision: Revision,
 ) -> Match {
   crossing = revision.find(inode)
-  matched = matching.find_copy(@migration, @crossed, edit revision, crossing, original, @policy)
+  matched = @search(edit revision, crossing, original)
   match matched {
     :link(earlier) => {
       @counts.linked += 1
@@ -214,6 +235,24 @@ fn Transfer.find_earlier_copy(
   }
 
   matched
+}
+
+fn Transfer.search(self, edit revision: Revision, crossing: Crossing?, original: Node) -> Match {
+  crossed = @survey.crossed
+  pairs = @survey.pairs
+    else return matching.find_copy(@migration, crossed, edit revision, crossing, original, @policy)
+
+  paired = pairs.find_copy(@migration, edit revision, crossing, original, @policy.fidelity)
+  if take paired is some(earlier) { return :link(earlier) }
+  renewal = Renewal {
+    migration: @migration,
+    crossed,
+    placed: pairs.placed,
+    policy: @policy,
+    is_catching_up: @project.progress is :behind,
+  }
+
+  renewal.allow(edit revision, crossing, original)
 }
 
 fn Transfer.copy_across(edit self, original: Node, path: Str) {
