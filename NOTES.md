@@ -104,7 +104,7 @@ With `--update`, the next section comes first.
 - A copy matches a file if it has its kind, its contents or target, a regular file's modification
   time as nearly as the destination can keep it and, without `--loose`, its owner and permissions. So
   a file that's only touched or given another mode gets a new copy.
-- Only the copies under a file's crossed names, and the one in its record, can match it. A file that's
+- Only the copies under the crossed names that a file has or had can match it. A file that's
   merely like another isn't linked to that one's copy.
 - Permissions are the mode and the POSIX access lists, including a folder's default list.
 - If no file that matches a copy is known to be its original, the lowest inode number keeps it.
@@ -112,8 +112,8 @@ With `--update`, the next section comes first.
   modification time under that very name. That goes for one that was renamed, linked or mended by
   hand too, though it holds nothing while it's the matching copy. Folders, sockets and devices that
   were made there hold nothing, and stay with the old version.
-- A copy whose permissions were changed at the destination leaves its projects behind, and holds a
-  new project that needs it until one of them has caught up.
+- A change of owner or permissions at the destination isn't an edit. Ferry can't tell which end it
+  was made at, so the file gets a new copy, and no project is held.
 - A copy that's edited or missing holds each project that needs it, unless the file's size or
   modification time has changed at the source too. `--split` gives it a new copy, but never in place
   of the edited one.

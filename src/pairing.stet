@@ -202,10 +202,7 @@ fn Search.try_name(edit self, edit out: records.Writer, path: Str, route: Route)
   made = node.open(@migration.destination, path) else return
   at_source = node.look_up(@migration.source, path)
   has_name = at_source is some(found) and found.is_same_file(@original.metadata)
-  if has_name
-      or (route is :by_record and (at_source is none or is_recorded_copy(made, @recorded))) {
-    @try_copy(edit out, made, route, has_name)
-  }
+  if has_name or route is :by_record { @try_copy(edit out, made, route, has_name) }
 }
 
 fn Search.try_copy(

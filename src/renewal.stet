@@ -1,5 +1,5 @@
 // Decides whether --update may make a new copy of a file that has no matching one. It may if the
-// file has changed at the source. If it's the copy that has changed, the usual holds apply.
+// file has changed at the source. If its copy was edited or is missing, the usual holds apply.
 import ./crossed { Crossed }
 import ./identity { Crossing }
 import ./ledger { Revision }
@@ -13,7 +13,6 @@ pub data Renewal {
   crossed: read Crossed,
   placed: read Placed,
   policy: Policy,
-  is_catching_up: Bool,  // the copy is for a project that's behind
 }
 
 // `crossing` is what `revision` has just found under the inode number of `original`.
@@ -23,12 +22,12 @@ pub fn Renewal.allow(self, edit revision: Revision, crossing: Crossing?, origina
   if not @policy.may_split {
     @check_not_missing(trail, recorded, original)
     if trail.has_old_name and trail.found is some(made) {
-      @check_not_altered(made, recorded, original)
+      @check_not_edited(made, recorded, original)
     }
   }
 
-  has_crossed = recorded is not none or trail.found is not none or trail.missing is not none
-  if has_crossed { :copy_again(trail.route) } else { :new_file }
+  if recorded is not none { return :copy_again(:by_record) }
+  if trail.found is none and trail.missing is none { :new_file } else { :copy_again(:by_name) }
 }
 
 // Whether the file is another version than the one that crossed as `path`.
@@ -48,9 +47,11 @@ fn Renewal.check_not_missing(self, trail: Trail, recorded: Crossing?, original: 
   }
 }
 
-fn Renewal.check_not_altered(self, made: Node, recorded: Crossing?, original: Node) {
+fn Renewal.check_not_edited(self, made: Node, recorded: Crossing?, original: Node) {
   if @has_changed(made.path, recorded, original) { return }
   is_edited = @placed.is_edited(made.path, made.metadata)
+
+  // This finds an edit that kept the size and the time.
   is_only_copy_touched = matching.is_recorded_copy(made, recorded)
     and recorded?.source == original.stamp
     and recorded?.destination != made.stamp
@@ -62,13 +63,5 @@ fn Renewal.check_not_altered(self, made: Node, recorded: Crossing?, original: No
     fail Conflict { source, destination, difference: :contents }
   }
 
-  if is_edited and made.stamp.version() != original.stamp.version() {
-    fail Edited { path: destination }
-  }
-
-  // Catching up is how a copy gets the source's permissions back.
-  if @is_catching_up or @policy.fidelity is :loose { return }
-  if not node.have_same_permissions(original, made) {
-    fail Conflict { source, destination, difference: :permissions }
-  }
+  if is_edited { fail Edited { path: destination } }
 }

@@ -75,18 +75,11 @@ test "a disguised edit holds the project if the source is untouched" with scenar
   })
 }
 
-test "other permissions only hold a new project if it's the copy that was changed" with scenarios {
+test "other permissions at either end call for a new copy, and hold nothing" with scenarios {
   after_crossing(() => {
     share_with("c", "s/b/h")
-    expect plan() == "0 3 c"
-    wait(1m)
-    if each(true, false) {
-      file_details.chmod("s/b/h", 0o600)
-      expect plan() == "3 7 b (behind), 3 3 c"
-    } else {
-      file_details.chmod("d/b/h", 0o600)
-      expect_holds("", "3 7 b (behind), held - c", "different owners or permissions")
-    }
+    file_details.chmod(if each(true, false) { "s/b/h" } else { "d/b/h" }, 0o600)
+    expect plan() == "3 7 b (behind), 3 3 c"
   })
 }
 

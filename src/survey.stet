@@ -1,14 +1,16 @@
 // Finds the bytes that the remaining projects have yet to bring across, and which of them share
 // each.
+import bytes
 import error
 import io
 import ./behind
 import ./bids { Bid }
 import ./crossed { Crossed }
 import ./identity { Crossing }
+import ./index { Index }
 import ./inventory { Groups }
 import ./ledger { Revision }
-import ./matching { Conflict, Policy, Route }
+import ./matching { Policy, Route }
 import ./migration { Migration }
 import ./node { Node }
 import ./pairing { Pairs }
@@ -37,6 +39,7 @@ pub type Survey {
   pub readonly projects: List<Project>,
   pub readonly crossed: Crossed,
   pub readonly pairs: Pairs?,  // only with --update
+  names: Index?,               // the inventory, only with --update
   shares: Shares,
 }
 
@@ -100,8 +103,7 @@ pub fn Survey.of(
 
     standing = {
       if pairs is some(paired) {
-        is_catching_up = holders.all(project => projects[project].progress is not :remaining)
-        renewal = Renewal { migration, crossed, placed: paired.placed, policy, is_catching_up }
+        renewal = Renewal { migration, crossed, placed: paired.placed, policy }
         examine_pair(renewal, paired.get(inode), edit groups, edit revision, crossing, began)
       } else {
         examine(migration, crossed, edit groups, edit revision, crossing, policy)
@@ -111,14 +113,13 @@ pub fn Survey.of(
         edit project = projects[index]
         match e {
           records.Damaged(damage) => fail damage
-          Conflict { difference: :permissions, .. } if project.progress is :behind => {}
           io.Error(_) if project.is_held and policy.catches_up => {}  // The pairing has said so.
           io.Error(reason) => hold_unread(migration, edit project, "{reason}")
           else => hold(edit project, "{e}")
         }
       }
 
-      Standing.not_crossed
+      continue
     }
 
     match standing {
@@ -134,7 +135,8 @@ pub fn Survey.of(
   // This reads the ledger to its end, so any damage is found before a project is copied.
   draft = revision.finish()
   if has_learned { migration.replace_ledger(draft) } else { migration.discard_work() }
-  Survey { projects, crossed, pairs, shares: shares.finish() }
+  indexed: Index? = if policy.catches_up { Index(names, migration.memory) } else { none }
+  Survey { projects, crossed, pairs, names: indexed, shares: shares.finish() }
 }
 
 fn record(crossed: Crossed, edit revision: Revision, fresh: Crossing, route: Route) {
@@ -281,6 +283,18 @@ fn list_names(migration: Migration, edit projects: [Project]) -> io.File {
 pub fn Survey.placed(self) -> read Placed {
   pairs = @pairs else panic("only --update finds a project behind")
   pairs.placed
+}
+
+// Whether the project had a name with this inode number when it was surveyed.
+pub fn Survey.has_seen(self, project: Str, inode: Int) -> Bool {
+  names = @names else panic("only --update asks")
+  var has_seen = false
+  names.each_with_key(inode, value => {
+    name = bytes.try_decode<inventory.Name>(value) else fail names.damaged()
+    if @projects[name.project].name == project { has_seen = true }
+  })
+
+  has_seen
 }
 
 // Counts every share toward an installment of these projects.

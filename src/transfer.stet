@@ -191,6 +191,8 @@ fn Transfer.bring_file(edit self, inode: Int, edit groups: Groups, edit revision
     :link(EarlierCopy { route: :by_name, .. }) | :copy_again(:by_name) =>
       matching.record_by_name(@survey.crossed, edit revision, crossing)
     :link(_) => revision.replace(crossing, _ => true)
+    // The file may change back, and match the copy under any of its old names.
+    :copy_again(:by_record) if @policy.catches_up => revision.replace(crossing, _ => true)
     // These names still belong to the group, though they have an older copy.
     :copy_again(:by_record) => revision.replace(crossing, path => original.is_at(source, path))
     :new_file => revision.replace(crossing, _ => false)
@@ -244,12 +246,15 @@ fn Transfer.search(self, edit revision: Revision, crossing: Crossing?, original:
 
   paired = pairs.find_copy(@migration, edit revision, crossing, original, @policy.fidelity)
   if take paired is some(earlier) { return :link(earlier) }
+
+  // The plan's verdict stands. Asking again could give another, as the project's names are
+  // forgotten.
+  was_allowed = @survey.has_seen(@project.name, original.stamp.inode)
   renewal = Renewal {
     migration: @migration,
     crossed,
     placed: pairs.placed,
-    policy: @policy,
-    is_catching_up: @project.progress is :behind,
+    policy: Policy { ..@policy, may_split: @policy.may_split or was_allowed },
   }
 
   renewal.allow(edit revision, crossing, original)
