@@ -61,3 +61,23 @@ pub FileSystem is FileInfo {
   forward read_attributes, check_access, has_writer_in, real_path_of, take_cause, forget_causes
   forward are_new_files_private
 }
+
+// Rounds down the times that a program sets, as a destination that's coarser than the source does.
+pub data CoarseCopies {}
+
+pub CoarseCopies is FileControl {
+  fn set_times_in(
+    self,
+    at: OpenFile,
+    name: [u8],
+    modified: FileTime,
+    accessed: FileTime,
+  ) -> FileControl.set_times_in {
+    FileControl.set_times_in(at, name, rounded(modified), accessed)
+  }
+
+  forward reopen, check_write_access_in, open_append, append, set_crash_log, set_crash_file
+  forward make_pipe_in, remove_in, remove_folder_in, rename_new_in, swap_in, link_in, symlink_in
+  forward any_link_in, chmod_in, chown_in, flock, sync_filesystem, send_to_drive, set_attribute
+  forward clone_file
+}

@@ -108,7 +108,9 @@ fn remaining_projects(migration: Migration, named: [Text], policy: Policy) -> Li
       }
     } else if not is_special(migration.source, name) {
       project.progress = :across
-      if not migration.destination.exists(name) {
+
+      // If the copy can't be looked at, the survey holds it and says why.
+      if not (migration.destination.exists(name) catch _ { true }) {
         path = migration.destination.name_of(name)
         hold(
           edit project,

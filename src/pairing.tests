@@ -1,8 +1,10 @@
 // What a run with --update does.
 import file_details
 import io
-import server/scenarios { CommandResult, run_command, wait, write_file }
-import ./disks { FileSystem }
+import system { FileTime }
+import server/scenarios { run_command, wait, write_file }
+import ./disks { CoarseCopies, FileSystem }
+import ./main as ferry
 import ./scenes {
   after_crossing, clone, expect_holds, is_shared, link, listed, on_file_system, overwrite, plan,
   share_with, stat, succeed,
@@ -248,5 +250,18 @@ test "with --loose, catching up keeps a copy whose permissions differ, and says 
     write_file("s/b/late", "A")
     expect update("--loose").contains("linked 2 to earlier copies; 1 without all their metadata\n")
     expect plan("--loose") == "" and plan() == "3 8 b (behind)"
+  })
+}
+
+test "a time that the destination has to round doesn't leave a project behind" with scenarios {
+  scenarios.run(() => with FileControl = CoarseCopies {} { ferry.main() }, autostart: false, () => {
+    io.make_folders("d")
+    write_file("s/a/f", "ACGT")
+    for seconds in [11, 21] {
+      time = FileTime.from_seconds(seconds, 5)
+      file_details.set_times("s/a/f", time, time)
+      expect update().contains("a: added 4 bytes") and stat("d/a/f").modified != time
+      expect plan() == ""
+    }
   })
 }

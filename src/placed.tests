@@ -152,3 +152,12 @@ test "a project that's deleted or replaced during a run keeps its files, and hol
     expect contents("d/a") == "CCGT"
   })
 }
+
+test "a file whose copy is missing isn't doubled by joining a project during a run" with scenarios {
+  set_time_limit(300s)
+  when_behind(() => {
+    io.rename("d/b/h", "elsewhere")
+    _ = interrupt("a", () => link("s/b/h", "s/a/sub/h"))
+    expect not io.exists("d/a/sub/h")
+  })
+}

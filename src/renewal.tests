@@ -3,6 +3,7 @@ import file_details
 import io
 import system { FileTime }
 import server/scenarios { run_command, wait, write_file }
+import ./records
 import ./scenes {
   after_crossing, clone, expect_holds, link, listed, overwrite, plan, share_with, stat, succeed,
 }
@@ -96,12 +97,41 @@ test "a missing copy holds its project, unless it has another name or is out of 
   })
 }
 
-test "a copy that --split left behind isn't taken for an edit" with scenarios {
+// Rewrites the ledger as it was before its names had notes.
+fn forget_notes() {
+  file = io.open("d/.ferry/ledger")
+  var reader = records.Reader(file), out = records.Writer(io.create_new("older", none))
+  out.add(0, reader.value())
+  out.end_run()
+  reader.next_run()
+  while reader.key is some(inode) {
+    out.add(inode, reader.value())
+    reader.advance()
+    reader.each_with_key(inode, name => out.add(inode, name.cut(0).0))
+  }
+
+  _ = out.finish()
+  io.rename("older", "d/.ferry/ledger")
+}
+
+test "an older ledger's projects catch up on different nights" with scenarios {
+  after_crossing(() => {
+    forget_notes()
+    overwrite("s/a/f", "C")
+    _ = succeed("run s d --update a")
+    expect plan() == "0 7 b (behind)"
+  })
+}
+
+test "a copy that --split left behind is only held if an older ledger can't vouch for it"
+    with scenarios {
   after_crossing(() => {
     overwrite("s/b/h", "C")
     share_with("c", "s/b/h")
     _ = succeed("run s d --split")
     expect plan() == "0 7 b (behind)"
+    forget_notes()
+    expect_holds("--split", "held - b", "d/b/h was made or edited")
   })
 }
 

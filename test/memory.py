@@ -16,8 +16,8 @@ if not os.path.exists("/usr/bin/time"):
     sys.exit(0)
 
 
-def run(project):
-    command = [os.environ["PROGRAM"], "run", "old", "new", project, "--memory", "1M"]
+def run(project, *options):
+    command = [os.environ["PROGRAM"], "run", "old", "new", project, "--memory", "1M", *options]
     output = subprocess.check_output(["/usr/bin/time", "-f", "%M", "-o", "peak", *command], text=True)
     with open("peak") as peak:
         assert (used := int(peak.read())) < LIMIT_KIB, f"{project} took {used} KiB"
@@ -52,3 +52,8 @@ subprocess.run(commands, shell=True, check=True)
 for index in range(NAMES_IN_GROUP):  # ext4 has no room for a third set of these.
     os.remove(f"old/gamma/ref-{index:0200}")
 assert f"added 0 bytes in 0 files, and linked {FILES:,} " in run("gamma")
+
+# Catching up pairs every file in the store with its copy.
+with open("old/gamma/late", "w") as file:
+    file.write("7 bytes")
+assert f"Updated gamma: added 7 bytes in 1 file, and linked {FILES:,} " in run("gamma", "--update")

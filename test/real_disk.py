@@ -109,8 +109,19 @@ def every_kind_of_name_crosses():
     assert after[1] == before[1]
     assert after[0] == before[0], [name for name in before[0] if after[0].get(name) != before[0][name]]
     assert os.stat("new/alpha/sparse").st_blocks <= os.stat("old/alpha/sparse").st_blocks + 64
-    for top in ["old", "new"]:
-        os.chmod(f"{top}/beta/archive", 0o755)
+    assert "Ready: 0 projects" in ferry("plan", "old", "new", "--update")
+
+    write(os.fsdecode(b"old/alpha/line\nbreak \xff/\xfe"), b"odder")
+    write("old/README", b"edited in place")
+    shell("mv old/alpha/pipe old/alpha/fifo; rm old/alpha/empty; ln -sfn elsewhere old/alpha/symlink")
+    assert "Tonight: 3 projects, adding 20 bytes" in ferry("run", "old", "new", "--update")
+    assert describe("new") == describe("old")
+    assert describe("new/.ferry/old/alpha/1")[0] == {
+        name[len("alpha/") :]: details for name, details in before[0].items() if name.startswith("alpha/")
+    }
+    assert "Ready: 0 projects" in ferry("run", "old", "new", "--update")
+    for top in ["old/beta", "new/beta", "new/.ferry/old/beta/1"]:
+        os.chmod(f"{top}/archive", 0o755)
 
 
 def a_reused_number_is_a_new_file():
@@ -222,6 +233,52 @@ def another_access_list_holds_the_project():
     assert os.path.samefile("new/alpha/ref", "new/beta/ref")
 
 
+def bytes_read():
+    """Counts what this process and its finished children have read."""
+    with open("/proc/self/io") as counts:
+        return int(counts.readline().split()[1])
+
+
+def catching_up_reads_no_untouched_file():
+    if not os.path.exists("/proc/self/io"):
+        print("this system doesn't count reads")
+        return
+
+    size = 20 << 20
+    write("s/a/ref", bytes(size))
+    shell("mkdir s/b d; ln s/a/ref s/b/ref")
+    time.sleep(2.1)
+    start = bytes_read()
+    ferry("run", "s", "d")
+    assert bytes_read() - start > size
+
+    start = bytes_read()
+    for project in "aba":
+        write(f"s/{project}/{time.time_ns()}", b"7 bytes")
+        assert f"Updated {project}: added 7 bytes" in ferry("run", "s", "d", "--update")
+    assert "Ready: 0 projects" in ferry("plan", "s", "d", "--update")
+    assert bytes_read() - start < size
+
+
+def another_access_list_leaves_a_project_behind():
+    write("s/a/sub/f", b"private")
+    lists = [("s/a/sub/f", "access"), ("s/a/sub", "access"), ("s/a", "default")]
+    try:
+        for path, kind in lists:
+            os.setxattr(path, f"system.posix_acl_{kind}", access_list(1000))
+    except OSError as error:
+        print(f"this disk has no access lists: {error}")
+        return
+
+    os.mkdir("d")
+    ferry("run", "s", "d")
+    for path, kind in lists:
+        os.setxattr(path, f"system.posix_acl_{kind}", access_list(1001))
+        assert "Ready: 0 projects" in ferry("plan", "s", "d", "--update", "--loose")
+        assert "Updated a" in ferry("run", "s", "d", "--update")
+        assert describe("d") == describe("s")
+
+
 def a_socket_at_the_top_is_left_out():
     write("old/yeast/reads", b"ACGT")
     socket.socket(socket.AF_UNIX).bind("old/agent")
@@ -272,6 +329,8 @@ for check in [
     a_renamed_copy_holds_the_project,
     a_new_project_with_an_old_name_is_held,
     another_access_list_holds_the_project,
+    catching_up_reads_no_untouched_file,
+    another_access_list_leaves_a_project_behind,
     a_socket_at_the_top_is_left_out,
     an_attribute_that_cannot_be_named_needs_loose,
     paths_may_be_longer_than_the_system_allows,
