@@ -231,6 +231,23 @@ pub fn Migration.publish(edit self, project: Str, take draft: io.File) -> Bool {
 // Like `publish`, for a project that's catching up. Returns false if the old version can't be
 // moved.
 pub fn Migration.publish_over(edit self, swap: Handover, take draft: io.File) -> Bool {
+  // Neither version moves until the new one is synced, and the next run could finish the job.
+  claim before Handover.exchange(_, _) {
+    (FileControl.sync_filesystem returned :done or walk.walk returned _)
+      and io.File.sync returned _
+      and (any io.Folder.rename(_, _, to, durable) returned _ {
+        to == next_ledger_name and durable
+      })
+      and any io.Folder.rename(_, _, to, durable) returned _ { to == handover_name and durable }
+  }
+
+  // The only renames that may replace a name are of ferry's own files, and the ledger's comes last.
+  claim before io.Folder.rename(_, _, to, _) {
+    to == next_ledger_name
+      or to == handover_name
+      or (to == ledger_name and Handover.finish returned _)
+  }
+
   sync_staged(@destination)
   install(@state, draft, next_ledger_name)
   install(@state, swap.write(new_draft(@state)), handover_name)
@@ -278,6 +295,12 @@ pub fn sync_staged(destination: io.Folder) {
 pub fn Migration.discard_work(self) { remove_unfinished(@destination, @state) }
 
 fn recover(destination: io.Folder, state: io.Folder) {
+  // What has the staging name isn't discarded while it may be a project's old version.
+  claim before remove_unfinished(_, _) {
+    Handover.finish returned _
+      or any io.Folder.exists(_, name) returned false { name == handover_name }
+  }
+
   // An earlier run may have ended between a rename and its sync.
   destination.sync()
   state.sync()

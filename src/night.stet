@@ -3,7 +3,8 @@ import error
 import file_details
 import io
 import ./matching { Policy }
-import ./migration { Migration }
+import ./migration { Migration, staging_name }
+import ./placed { Placed }
 import ./report
 import ./survey { Project, Survey, hold }
 import ./transfer
@@ -23,12 +24,15 @@ spec fn added_tonight() -> Int {
 
 pub fn work(edit migration: Migration, request: Request, is_dry_run: Bool) -> Outcome {
   claim if is_dry_run {
-    transfer.stage never called and Migration.publish never called
+    transfer.stage never called
+      and Migration.publish never called
+      and Migration.publish_over never called
   }
 
   // The night stays within its budget, however much its projects have grown since they were sized.
   claim if request.budget is some(budget) { added_tonight() <= budget }
   claim never uses Migration.publish except [copy_project]
+  claim never uses Migration.publish_over except [copy_project]
 
   projects = remaining_projects(migration, request.projects, request.policy)
   remaining = projects.map(project => project.name)
@@ -148,6 +152,27 @@ fn copy_project(
   claim if succeeds and result is none {
     Migration.publish never called
       or (Migration.publish.calls.size == 1 and Migration.publish returned false)
+  }
+
+  claim before Migration.publish_over(_, _, _) {
+    any transfer.stage returned staged {
+      if allowance is some(limit) { staged.counts.added_bytes <= limit }
+    }
+  }
+
+  claim if succeeds and result is none {
+    Migration.publish_over never called
+      or (Migration.publish_over.calls.size == 1 and Migration.publish_over returned false)
+  }
+
+  // Only a project that's behind is replaced, after a last look found no edit that would be
+  // dropped.
+  claim before Migration.publish_over(_, swap, _) {
+    project.progress is :behind
+      and swap.project == project.name
+      and any Placed.check_none_dropped(_, _, checked, old_top, new_top) returned _ {
+        checked == project.name and old_top == project.name and new_top == staging_name
+      }
   }
 
   claim if succeeds and result is some(added) {

@@ -57,6 +57,10 @@ pub fn Pairs.get(self, inode: Int) -> Bid? {
   first
 }
 
+spec fn are_untouched(crossing: Crossing?, original: Node, made: Node) -> Bool {
+  crossing == Crossing { source: original.stamp, destination: made.stamp, is_settled: true }
+}
+
 // Returns the copy that a file was paired with, or that it has been given tonight. `crossing` is
 // what `revision` has just found under its number, which is the record of that copy.
 pub fn Pairs.find_copy(
@@ -67,6 +71,38 @@ pub fn Pairs.find_copy(
   original: Node,
   fidelity: Fidelity,
 ) -> EarlierCopy? {
+  // Whatever the bids say, only the judge lets a file be linked, and it's told of this file, its
+  // record and the copy that's returned.
+  claim if succeeds and result is some(earlier) {
+    last identity.judge(told) returned verdict
+      and (verdict is :link or (fidelity is :loose and verdict is :conflict(:permissions)))
+      and told.crossing == crossing
+      and told.source == original.stamp
+      and told.destination == earlier.node.stamp
+  }
+
+  // No name gets other contents than its file has, or without --loose other permissions.
+  claim if succeeds and result is some(earlier) {
+    are_untouched(crossing, original, earlier.node)
+      or any node.have_same_contents(first, second) returned true {
+        first.stamp == original.stamp and second.stamp == earlier.node.stamp
+      }
+  }
+
+  claim if succeeds and result is some(earlier) and fidelity is :exact {
+    any node.have_same_permissions(first, second) returned true {
+      first.stamp == original.stamp and second.stamp == earlier.node.stamp
+    }
+  }
+
+  // Nor does it get another modification time, which would leave its project behind.
+  claim if succeeds and result is some(earlier) and original.stamp.kind is :file {
+    earlier.node.stamp.modified == original.stamp.modified
+      or any Migration.time_as_kept(_, time) returned kept {
+        time == original.stamp.modified and kept == earlier.node.stamp.modified
+      }
+  }
+
   recorded = try crossing
   (name, path) = try @locate(migration, edit revision, recorded)
   made =
@@ -121,6 +157,8 @@ fn as_match(
   has_name: Bool,
   fidelity: Fidelity,
 ) -> EarlierCopy? {
+  claim if are_untouched(crossing, original, old made) { node.have_same_contents never called }
+
   if original.stamp.kind is :file and original.stamp.version() != made.stamp.version() {
     if original.stamp.size != made.stamp.size { return none }
     if migration.time_as_kept(original.stamp.modified) != made.stamp.modified { return none }

@@ -126,7 +126,11 @@ pub fn Survey.of(
       :not_crossed => shares.add(proof_only(inode), holders, size)
       :crossed => {}
       :confirmed(fresh, route) => {
-        record(crossed, edit revision, fresh, route)
+        match route {
+          :by_record => revision.replace(fresh, _ => true)
+          :by_name => matching.record_by_name(crossed, edit revision, fresh)
+        }
+
         has_learned = true
       }
     }
@@ -137,13 +141,6 @@ pub fn Survey.of(
   if has_learned { migration.replace_ledger(draft) } else { migration.discard_work() }
   indexed: Index? = if policy.catches_up { Index(names, migration.memory) } else { none }
   Survey { projects, crossed, pairs, names: indexed, shares: shares.finish() }
-}
-
-fn record(crossed: Crossed, edit revision: Revision, fresh: Crossing, route: Route) {
-  match route {
-    :by_record => revision.replace(fresh, _ => true)
-    :by_name => matching.record_by_name(crossed, edit revision, fresh)
-  }
 }
 
 fn find_behind(

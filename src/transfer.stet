@@ -12,6 +12,7 @@ import ./ledger { Revision }
 import ./matching { EarlierCopy, Match, Policy }
 import ./migration { Migration, staging_name, sync_staged }
 import ./node { Node }
+import ./pairing { Pairs }
 import ./records
 import ./renewal { Renewal }
 import ./sorter { Sorter }
@@ -239,7 +240,25 @@ fn Transfer.find_earlier_copy(
   matched
 }
 
+spec fn is_same_name(first: Node, second: Node) -> Bool {
+  first.path == second.path and first.stamp == second.stamp
+}
+
 fn Transfer.search(self, edit revision: Revision, crossing: Crossing?, original: Node) -> Match {
+  // A link is to the copy that was matched with the file, and there's always one if there's a
+  // match.
+  claim if succeeds and result is :link(earlier) {
+    (any matching.find_copy returned :link(found) { is_same_name(found.node, earlier.node) })
+      or any Pairs.find_copy returned some(found) { is_same_name(found.node, earlier.node) }
+  }
+
+  claim if succeeds and result is not :link(_) {
+    (any matching.find_copy returned found { found is not :link(_) })
+      or (Pairs.find_copy returned none and Renewal.allow returned _)
+  }
+
+  claim if @survey.pairs is none { Pairs.find_copy never called }
+
   crossed = @survey.crossed
   pairs = @survey.pairs
     else return matching.find_copy(@migration, crossed, edit revision, crossing, original, @policy)
