@@ -23,13 +23,12 @@ data Bidder { inode: Int, title: Title }
 
 Bidder is Bytes
 
-// Takes bids that are sorted by the source's inode numbers, and drops those that lose. Each file
-// then has the copy in its first bid, if it has any left.
+// Takes bids that are sorted by the source's inode numbers, and returns those that win.
 pub fn settle(take all_bids: io.File, scratch: io.Folder, memory: Size) -> io.File {
   var bids = all_bids
   loop {
     losers = find_losers(bids, scratch, memory)
-    if records.Reader(losers).key is none { return bids }
+    if records.Reader(losers).key is none { return keep_first_bids(bids, scratch) }
     bids = drop_first_bids(bids, losers, scratch)
   }
 }
@@ -73,6 +72,16 @@ fn drop_first_bids(bids: io.File, losers: io.File, scratch: io.Folder) -> io.Fil
   while reader.key is some(inode) {
     if loser.key == inode { loser.advance() } else { out.add(inode, reader.value()) }
     reader.advance()
+  }
+
+  out.finish()
+}
+
+fn keep_first_bids(bids: io.File, scratch: io.Folder) -> io.File {
+  var reader = records.Reader(bids), out = records.Writer(records.scratch_file(scratch))
+  while reader.key is some(inode) {
+    out.add(inode, reader.value())
+    reader.each_with_key(inode, _ => {})
   }
 
   out.finish()

@@ -28,9 +28,10 @@ fn grant(files: [List<Wish>]) -> Map<Int, Int> {
   settled = settle(out.finish(), scratch, 200)
   var reader = records.Reader(settled), granted = Map<Int, Int>()
   while reader.key is some(file) {
-    first = bytes.try_decode<Bid>(reader.value()) else panic("it's a bid")
-    granted[file] = first.path.to_int() else panic("it's a position")
-    reader.each_with_key(file, _ => {})
+    won = bytes.try_decode<Bid>(reader.value()) else panic("it's a bid")
+    expect not granted.has(file)
+    granted[file] = won.path.to_int() else panic("it's a position")
+    reader.advance()
   }
 
   granted

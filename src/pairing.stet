@@ -49,12 +49,12 @@ pub fn Pairs.of<E>(
 
 // Returns the winning bid of the file with this number.
 pub fn Pairs.get(self, inode: Int) -> Bid? {
-  var first: Bid? = none
-  @bids.each_with_key(inode, value => if first is none {
-    first = bytes.try_decode<Bid>(value) else fail @bids.damaged()
+  var won: Bid? = none
+  @bids.each_with_key(inode, value => {
+    won = bytes.try_decode<Bid>(value) else fail @bids.damaged()
   })
 
-  first
+  won
 }
 
 spec fn are_untouched(crossing: Crossing?, original: Node, made: Node) -> Bool {

@@ -55,7 +55,7 @@ test "whatever fails, each project is one whole version, and the old one is kept
   })
 }
 
-const last_operation = 900
+const last_operation = 1000
 
 // Runs a night, and calls `meanwhile` before each of its file operations in turn.
 fn interrupt(options: Str, meanwhile: concurrent fn()) -> CommandResult? {
