@@ -29,7 +29,7 @@
     files and link groups at both ends, and a second run copies nothing.
 
 ## Other rules
-With `--update`, the next section comes first.
+With `--update`, README.md and the next section say where these differ.
 - When a file has, at the source, a name that has crossed, the file under that name at the destination
   is its earlier copy. They're compared byte for byte. A file with another birth time is linked in
   this way alone. Any name that a crossed project has at both ends counts, even one made by hand.
@@ -43,7 +43,7 @@ With `--update`, the next section comes first.
   were found, holds its project. `--split` goes past that.
 - A shared file that's edited between two nights, at either end, holds the project that needs it,
   while it has a crossed name at the source.
-- A project crosses once, as it is that night. Later changes to it don't follow it.
+- A project crosses once, as it is that night. Later changes only follow it with `--update`.
 - A project that has been replaced at the source is held, whether it's named or not, unless each
   file, symbolic link and pipe in it is at the destination with the same kind, size and modification
   time. That's checked every night, so a restored project is held if it later gains or changes a
@@ -124,4 +124,5 @@ With `--update`, the next section comes first.
   up in the old version. The run says so, and exits with 1.
 - A file has a project's names twice while its old version is kept, which counts toward the disk's
   limit on names.
+- A project that's a single file isn't caught up while its copy is open for writing.
 - Only its owner or root can catch up a project that's a folder.
