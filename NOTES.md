@@ -1,15 +1,12 @@
 # Notes
 
 ## Open questions about the spec
-- **May a project be caught up on a disk that can't swap two names, such as NFS?** It is, by two
-  renames. A run that ends between them leaves the project without its name until the next plan or
-  run, though both versions are whole. Refusing would leave only a full copy, and a longer absence.
-- **Should a file that's deleted at the destination just be copied again by `--update`?** The ticket
-  keeps the hold for a missing copy, so its project is held until `--split`, even if the file has one
-  name. It may only have been moved.
-- **May a project link to a copy that another file's name still has?** Say a has crossed, b hasn't,
-  and s/a/f becomes a separate file that's just like s/b/f. With `--update` the original keeps the
-  copy, so b links to d/a/f, and the two share it until a catches up.
+- **May a skipped project that has crossed still affect the others?** The ticket has the night go as
+  if it weren't in SOURCE, but ignoring its names would double a shared file or join separate ones,
+  against rules 1, 7 and 8. So those names still count, as "Other rules with `--skip`" says.
+- **Should `--skip` get past a destination that has the project's name and no ledger?** It does,
+  unless one of that project's hard-linked files has its name there too, or it can't be read. Then
+  the ledger may have been lost, and going on could break rule 7.
 
 ## Rules that must always hold
 1. Names that share a file at the source share one at the destination, even when copied weeks apart,
@@ -24,12 +21,15 @@
    with a crossed name that's still at the destination, unless `--update` finds that name behind.
 8. Two files that the source holds never get the same copy.
 9. Catching up loses and alters no file at the destination. However a run ends, each project there is
-   wholly its old version or wholly its new one.
-10. After a `run --update` that leaves nothing held or waiting, the source's projects have the same
-    files and link groups at both ends, and a second run copies nothing.
+   wholly its old version or wholly its new one. The exception is a disk that can't swap two names,
+   such as NFS, which takes two renames. A run that ends between them leaves the project without its
+   name until the next plan or run, though both versions are whole.
+10. After a `run --update` that leaves nothing held or waiting, the projects that it didn't skip have
+    the same files and link groups at both ends, and the same run again copies nothing.
+11. A skipped project is never copied or caught up, and is always shown as skipped.
 
 ## Other rules
-With `--update`, README.md and the next section say where these differ.
+With `--update` or `--skip`, README.md and the next sections say where these differ.
 - When a file has, at the source, a name that has crossed, the file under that name at the destination
   is its earlier copy. They're compared byte for byte. A file with another birth time is linked in
   this way alone. Any name that a crossed project has at both ends counts, even one made by hand.
@@ -107,6 +107,9 @@ With `--update`, README.md and the next section say where these differ.
 - Only the copies under the crossed names that a file has or had can match it. A file that's
   merely like another isn't linked to that one's copy.
 - Permissions are the mode and the POSIX access lists, including a folder's default list.
+- An original keeps its copy, even if only a project that's yet to cross has it now. Say a has
+  crossed, b hasn't, and s/a/f becomes a separate file that's just like s/b/f. Then b links to d/a/f,
+  and the two share it until a catches up.
 - If no file that matches a copy is known to be its original, the lowest inode number keeps it.
 - A file was made or edited at the destination unless ferry put one of that kind, size and
   modification time under that very name. That goes for one that was renamed, linked or mended by
@@ -117,6 +120,8 @@ With `--update`, README.md and the next section say where these differ.
 - A copy that's edited or missing holds each project that needs it, unless the file's size or
   modification time has changed at the source too. `--split` gives it a new copy, but never in place
   of the edited one.
+- A file that's deleted at the destination is a missing copy, since it may only have been moved. So
+  it holds its project until `--split`, even if it has one name.
 - A replaced project that's up to date is unlisted. It's held once it's behind, until it's named.
 - A file that moves between projects adds 0 if they catch up in the same run, or the one that gained
   it goes first. A copy that's only in an old version isn't used on a later night.
@@ -126,3 +131,15 @@ With `--update`, README.md and the next section say where these differ.
   limit on names.
 - A project that's a single file isn't caught up while its copy is open for writing.
 - Only its owner or root can catch up a project that's a folder.
+
+## Other rules with `--skip`
+- A trailing slash is allowed, and skipping a project twice is the same as once.
+- Skipping a name that isn't a project, such as a socket or one that's been deleted from the source,
+  exits with 2. So does naming and skipping the same project.
+- A skipped project's crossed names still lead other projects to their earlier copies, and still
+  hold one that would double a copy or join separate files.
+- So does a part of it that can't be read, for a file with more names than were found. Names in a
+  skipped project that's yet to cross aren't looked for.
+- With `--update`, a file in a skipped project keeps the copy under its name, if it's that copy's
+  original and still matches it or can't be read. Any other copy is free for the other projects.
+- A killed run's renames are finished even if their project is now skipped.
