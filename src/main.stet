@@ -24,13 +24,17 @@ type Command =
 data Options {
   budget: ByteCount?,  // the most to add tonight, such as 500G
   memory: ByteCount = ByteCount { bytes: 16 << 20 },  // the memory to sort in, at least 64K
+  skip: List<Text>,  // pass over a project tonight
   update: Bool,  // also catch up the projects that have changed since they crossed
   split: Bool,  // copy a file again if its earlier copy now differs
   loose: Bool,  // go on where an owner, a mode or an attribute can't be kept
 } where memory.bytes >= 64 << 10, "--memory has to be at least 64K"
 
 Command is cli.Cli
-Options is cli.Cli { budget as "--budget SIZE", memory as "--memory SIZE" }
+
+Options is cli.Cli {
+  budget as "--budget SIZE", memory as "--memory SIZE", skip as "--skip PROJECT"
+}
 
 data ByteCount { bytes: Size }
 
@@ -44,6 +48,8 @@ ByteCount is Shown, FromText {
   }
 }
 
+fn project_name(argument: Str) -> Text { argument.trim_suffix("/") }
+
 fn carry_out(command: Command) -> night.Outcome {
   (source, destination, projects, options) = match command {
     :plan(source, destination, projects, options) => (source, destination, projects, options)
@@ -51,7 +57,8 @@ fn carry_out(command: Command) -> night.Outcome {
   }
 
   request = night.Request {
-    projects: projects.map(name => Text(name.trim_suffix("/"))),
+    projects: projects.map(name => project_name(name)),
+    skipped: Set.of(options.skip.map(name => project_name(name))),
     budget: options.budget?.bytes,
     policy: Policy {
       fidelity: if options.loose { :loose } else { :exact },

@@ -11,7 +11,7 @@ import ./disks { FileSystem }
 import ./ledger { Header, Revision, read_header }
 import ./model { Kind, Model, Place, Project, Step }
 import ./node
-import ./scenes { is_shared, link, on_file_system, overwrite, stat, succeed }
+import ./scenes { expect_refusal, is_shared, link, on_file_system, overwrite, stat, succeed }
 
 // Three projects. The first two share 1,000 bytes, and the last two share 200.
 fn with_store(scene: fn()) {
@@ -54,11 +54,6 @@ test "a project that can't be read is held, and the others are still sized" with
     expect result.stdout.contains("held                -  beta\n")
     expect result.stdout.contains("Ready: 2 projects, adding 1,208 bytes")
   })
-}
-
-fn expect_refusal(arguments: Str, message: Str) {
-  result = run_command(arguments)
-  expect result.exit_code == 2 and result.stdout == "" and result.stderr.contains(message)
 }
 
 test "a wrong command line is refused" with scenarios {

@@ -2,6 +2,7 @@
 import error
 import file_details
 import io
+import system
 import ./matching { Policy }
 import ./migration { Migration, staging_name }
 import ./placed { Placed }
@@ -12,6 +13,7 @@ import ./walk
 
 pub data Request {
   projects: List<Text>,  // those to choose from, in order. If it's empty, all that remain
+  skipped: Set<Text>,
   budget: Size?,
   policy: Policy,
 }
@@ -34,7 +36,7 @@ pub fn work(edit migration: Migration, request: Request, is_dry_run: Bool) -> Ou
   claim never uses Migration.publish except [copy_project]
   claim never uses Migration.publish_over except [copy_project]
 
-  projects = remaining_projects(migration, request.projects, request.policy)
+  projects = remaining_projects(migration, request)
   remaining = projects.map(project => project.name)
   survey = Survey.of(edit migration, projects, request.policy)
   var ready = Set<Int>()
@@ -43,7 +45,8 @@ pub fn work(edit migration: Migration, request: Request, is_dry_run: Bool) -> Ou
   }
 
   added = survey.tally(Set()).extra
-  io.write_stdout(report.remaining(survey.projects, added, survey.tally(ready).total))
+  together = survey.tally(ready).total
+  io.write_stdout(report.remaining(survey.projects, request.skipped, added, together))
 
   wanted = if request.projects.is_empty() { remaining } else { request.projects }
   asked_for = Set.of(wanted)
@@ -88,16 +91,32 @@ pub fn work(edit migration: Migration, request: Request, is_dry_run: Bool) -> Ou
   outcome
 }
 
-// A project that has crossed and was then removed from the destination only counts if it's named.
-// One that has been replaced at the source is held until then. With --update, every project counts.
-fn remaining_projects(migration: Migration, named: [Text], policy: Policy) -> List<Project> {
-  projects = migration.projects()
-  for name in named {
+// `projects` are the names at the top of the source.
+fn check_names(source: io.Folder, projects: [Text], request: Request) {
+  for name in request.projects {
     if not projects.has(name) { fail error.other("the source has no project called {name}") }
   }
 
+  for name in request.skipped {
+    shown = system.unquoted_line(name)
+    if not projects.has(name) or is_special(source, name) {
+      fail error.other("the source has no project called {shown}")
+    }
+
+    if request.projects.has(name) { fail error.other("{shown} is both named and skipped") }
+  }
+}
+
+// A project that has crossed and was then removed from the destination only counts if it's named.
+// One that has been replaced at the source is held until then. With --update, every project counts.
+// A skipped one never does.
+fn remaining_projects(migration: Migration, request: Request) -> List<Project> {
+  (projects, named) = (migration.projects(), request.projects)
+  check_names(migration.source, projects, request)
+
   var remaining = List<Project>()
   for name in projects {
+    if request.skipped.has(name) { continue }
     is_wanted = not migration.has_crossed(name)
       or (named.has(name) and not migration.destination.exists(name))
     var project = Project { name, is_named: named.has(name) }
@@ -105,7 +124,7 @@ fn remaining_projects(migration: Migration, named: [Text], policy: Policy) -> Li
       transfer.warn_left_out(name)
     } else if is_wanted {
       remaining.push(project)
-    } else if not policy.catches_up {
+    } else if not request.policy.catches_up {
       migration.check_not_replaced(name) catch e {
         hold(edit project, "{e}")
         remaining.push(project)

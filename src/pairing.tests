@@ -6,8 +6,8 @@ import server/scenarios { run_command, wait, write_file }
 import ./disks { CoarseCopies, FileSystem }
 import ./main as ferry
 import ./scenes {
-  after_crossing, clone, expect_holds, is_shared, link, listed, on_file_system, overwrite, plan,
-  share_with, stat, succeed,
+  after_crossing, clone, expect_holds, expect_night, is_shared, link, listed, on_file_system,
+  overwrite, plan, share_with, stat, succeed,
 }
 
 test "late results are planned, caught up and held as the ticket shows" with scenarios {
@@ -121,16 +121,6 @@ test "late results are planned, caught up and held as the ticket shows" with sce
         """,
     )
   })
-}
-
-fn expect_night(arguments: Str, edited: Str?, lines: Str) {
-  result = run_command(arguments)
-  expect result.stdout == "{lines}\n"
-  if edited is some(path) {
-    expect result.exit_code == 1 and result.stderr.contains(path)
-  } else {
-    expect (result.exit_code, result.stderr) == (0, "")
-  }
 }
 
 fn update(options: Str = "") -> Text { succeed("run s d --update {options}") }

@@ -20,18 +20,20 @@ fn label(project: Project) -> Text {
 }
 
 // `added` has what each project would add if it were the next to be copied.
-pub fn remaining(projects: [Project], added: [Int], together: Int) -> Text {
-  var text = row("ADDS", "FULL SIZE", "PROJECT")
+pub fn remaining(projects: [Project], skipped: Set<Text>, added: [Int], together: Int) -> Text {
+  var rows = Map<Text, Text>()
+  for name in skipped { rows[name] = row("skipped", "-", name) }
   for index, project in projects {
     if not project.is_listed() { continue }
-    text.add(
-      if project.is_held {
-        row("held", "-", project.name)
-      } else {
-        row("{added[index]}", "{project.full_size}", label(project))
-      }
-    )
+    rows[project.name] = if project.is_held {
+      row("held", "-", project.name)
+    } else {
+      row("{added[index]}", "{project.full_size}", label(project))
+    }
   }
+
+  var text = row("ADDS", "FULL SIZE", "PROJECT")
+  for name in rows.keys().sorted() { text.add(rows[name]) }
 
   ready = projects.count(project => project.is_listed() and not project.is_held)
   text + "Ready: {ready.with_noun("project", "projects")}, adding {size(together)}\n"

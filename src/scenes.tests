@@ -27,6 +27,22 @@ pub fn succeed(arguments: Str) -> Text {
   result.stdout
 }
 
+pub fn expect_refusal(arguments: Str, message: Str) {
+  result = run_command(arguments)
+  expect result.exit_code == 2 and result.stdout == "" and result.stderr.contains(message)
+}
+
+// If there's a `complaint`, the night has to make it and exit with 1.
+pub fn expect_night(arguments: Str, complaint: Str?, lines: Str) {
+  result = run_command(arguments)
+  expect result.stdout == "{lines}\n"
+  if complaint is some(words) {
+    expect result.exit_code == 1 and result.stderr.contains(words)
+  } else {
+    expect (result.exit_code, result.stderr) == (0, "")
+  }
+}
+
 // Projects a and b have crossed from s to d. They share f, and each has a file of its own.
 pub fn after_crossing(scene: fn()) {
   on_file_system(FileSystem {}, () => {
