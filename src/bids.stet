@@ -15,6 +15,8 @@ pub data Title {
 
 pub Title is Ordered
 
+pub fn Title.is_best(self) -> Bool { @is_original and @has_name }
+
 pub data Bid { source: Stamp, made: Stamp, path: Text, route: Route, title: Title }
 
 pub Bid is Bytes

@@ -6,7 +6,7 @@ import error
 import file_details
 import io
 import unix { Metadata }
-import ./identity { Stamp }
+import ./identity { Crossing, Stamp }
 import ./index { Index }
 import ./inventory { Groups }
 import ./migration { Migration }
@@ -134,6 +134,15 @@ pub fn Crossed.each_name<E>(self, inode: Int, visit: fn(Str) fails E) {
   @names.each_with_key(inode, path => visit(path.utf8() else fail @names.damaged()))
 }
 
+// Calls `visit` with each crossed name in these projects, in the order of its inode number.
+pub fn Crossed.each_name_in<E>(self, projects: Set<Text>, visit: fn(Int, Str) fails E) {
+  if projects.is_empty() { return }
+  @names.each((inode, name) => {
+    path = name.utf8() else fail @names.damaged()
+    if projects.has(project_of(path)) { visit(inode, path) }
+  })
+}
+
 pub fn Crossed.is_repeated(self, path: Str) -> Bool { @repeated.has(project_of(path)) }
 
 pub fn Crossed.has_name_for(self, inode: Int) -> Bool {
@@ -142,17 +151,27 @@ pub fn Crossed.has_name_for(self, inode: Int) -> Bool {
   has_name
 }
 
-fn Crossed.each_claimant<E>(self, made: Node, visit: fn(Claimant) fails E) {
-  @claimants.each_with_key(made.stamp.inode, value => {
+fn Crossed.each_claimant<E>(self, made: Stamp, visit: fn(Claimant) fails E) {
+  @claimants.each_with_key(made.inode, value => {
     visit(bytes.try_decode<Claimant>(value) else fail @claimants.damaged())
   })
+}
+
+// Whether another file than the recorded one has a name or a record that leads to its copy.
+pub fn Crossed.is_disputed(self, recorded: Crossing) -> Bool {
+  var is_disputed = false
+  @each_claimant(recorded.destination, claimant => {
+    if claimant.inode != recorded.source.inode { is_disputed = true }
+  })
+
+  is_disputed
 }
 
 // Returns a name of another file at the source, that `original` would be joined to by a link to
 // `made`. A name whose file has other contents now is only out of date.
 pub fn Crossed.find_rival(self, source: io.Folder, original: Node, made: Node) -> Text? {
   var shares_a_name = false, has_others = false
-  @each_claimant(made, claimant => {
+  @each_claimant(made.stamp, claimant => {
     if claimant.inode != original.stamp.inode {
       has_others = true
     } else if claimant.recorded is none {
@@ -163,7 +182,7 @@ pub fn Crossed.find_rival(self, source: io.Folder, original: Node, made: Node) -
   if not has_others { return none }
 
   var rival: Text? = none, compared = original.stamp.inode
-  @each_claimant(made, claimant => {
+  @each_claimant(made.stamp, claimant => {
     if rival is not none or [original.stamp.inode, compared].has(claimant.inode) { return }
 
     // A name that they share counts for more than another file's record.

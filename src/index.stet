@@ -43,4 +43,10 @@ pub fn Index.each_with_key<E>(self, key: Int, visit: fn([u8]) fails E) {
   reader.each_with_key(key, visit)
 }
 
+// Calls `visit` with every key and value, in order.
+pub fn Index.each<E>(self, visit: fn(Int, [u8]) fails E) {
+  var reader = records.Reader(@file)
+  while reader.key is some(key) { reader.each_with_key(key, value => visit(key, value)) }
+}
+
 pub fn Index.damaged(self) -> records.Damaged { records.Damaged { file: @file.name } }

@@ -38,7 +38,7 @@ pub fn work(edit migration: Migration, request: Request, is_dry_run: Bool) -> Ou
 
   projects = remaining_projects(migration, request)
   remaining = projects.map(project => project.name)
-  survey = Survey.of(edit migration, projects, request.policy)
+  survey = Survey.of(edit migration, projects, request.skipped, request.policy)
   var ready = Set<Int>()
   for index, project in survey.projects {
     if project.is_listed() and not project.is_held { ready.add(index) }

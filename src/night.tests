@@ -196,3 +196,51 @@ test "a skipped project keeps its old copy of a changed file, and catches up lat
     expect listed(succeed("run s d --update")) == "0 6 a (behind)" and is_shared("d/a/f", "d/b/f")
   })
 }
+
+test "a skipped project's file keeps its copy from a separate one that's just like it"
+    with scenarios {
+  after_crossing(() => {
+    clone("s/b/f", "s/b/f")
+    share_with("c", "s/b/f")
+    expect listed(succeed("run s d --update --skip a")) == "skipped - a, 4 7 b (behind), 4 4 c"
+    expect is_shared("d/b/f", "d/c/f") and not is_shared("d/a/f", "d/b/f") and plan() == ""
+  })
+}
+
+test "a copy is free for the others once a skipped project's file has left it" with scenarios {
+  after_crossing(() => {
+    clone("s/b/f", "s/b/f")
+    share_with("c", "s/b/f")
+    match each(0..4) {
+      0 => overwrite("s/a/f", "T")
+      1 => file_details.chmod("s/a/f", 0o600)
+      2 => io.rename("s/a/f", "s/a/renamed")
+      else => clone("s/a/f", "s/a/f")
+    }
+
+    expect listed(succeed("run s d --update --skip a")) == "skipped - a, 0 4 c"
+    expect is_shared("d/b/f", "d/c/f") and plan() == "4 6 a (behind)"
+  })
+}
+
+test "a skipped project's file that can't be compared keeps its copy" with scenarios {
+  after_crossing(() => {
+    clone("s/b/f", "s/b/f")
+    file_details.chmod("s/a/f", 0)
+    expect plan("--skip a") == "skipped - a, 4 7 b (behind)"
+  })
+}
+
+test "of two files that have each been a copy's original, skipping one doesn't change which wins"
+    with scenarios {
+  after_crossing(() => {
+    clone("s/b/f", "s/b/f")
+    mode = stat("s/a/f").mode
+    file_details.chmod("s/a/f", 0o600)
+    expect plan() == "4 6 a (behind)"  // This records b's file as an original too.
+
+    file_details.chmod("s/a/f", mode)
+    expect plan() == "4 7 b (behind)"
+    expect plan("--skip a") == "skipped - a, 4 7 b (behind)" and plan("--skip b") == "skipped - b"
+  })
+}

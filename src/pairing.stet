@@ -15,6 +15,7 @@ import ./migration { Migration }
 import ./node { Node }
 import ./placed { Placed }
 import ./records
+import ./sorter { Sorter }
 
 pub type Pairs { bids: Index, pub readonly placed: Placed }
 
@@ -24,9 +25,11 @@ pub fn Pairs.of<E>(
   migration: Migration,
   crossed: Crossed,
   names: io.File,
+  skipped: Set<Text>,
   fidelity: Fidelity,
   blame: fn(Int, LogLine) fails E,
 ) -> Pairs {
+  keepers = find_keepers(migration, crossed, skipped, fidelity)
   var groups = Groups(names), revision = migration.revise()
   var out = records.Writer(records.scratch_file(migration.state))
   device = file_details.metadata_of(migration.destination).device
@@ -35,7 +38,7 @@ pub fn Pairs.of<E>(
     if recorded is none and not crossed.has_name_for(inode) { continue }
     {
       original = groups.open_any(migration.source)
-      var search = Search { migration, device, fidelity, original, recorded }
+      var search = Search { migration, keepers, device, fidelity, original, recorded }
       search.bid(crossed, edit revision, edit out)
     } catch io.Error(reason) {
       for project in groups.holders() { blame(project, "{reason}") }
@@ -45,6 +48,43 @@ pub fn Pairs.of<E>(
   migration.discard_work()
   settled = bids.settle(out.finish(), migration.state, migration.memory)
   Pairs { bids: Index(settled, migration.memory), placed: Placed.of(migration) }
+}
+
+// A skipped project makes no bids, but a copy that it rightly has can't go to another file too.
+// Returns the numbers of the files that keep such copies, by the copies' numbers.
+fn find_keepers(
+  migration: Migration,
+  crossed: Crossed,
+  skipped: Set<Text>,
+  fidelity: Fidelity,
+) -> Index {
+  var keepers = Sorter(migration.state, migration.memory), revision = migration.revise()
+  var undecided: Crossing? = none
+  crossed.each_name_in(skipped, (inode, path) => {
+    if revision.inode != inode {
+      undecided = revision.find(inode)
+
+      // The project is only read where another file could take its copy.
+      if undecided is some(found) and not crossed.is_disputed(found) { undecided = none }
+    }
+
+    recorded = undecided else return
+    keeps = {
+      made = node.open(migration.destination, path) else return
+      if not is_recorded_copy(made, recorded) { return }
+      node.open(migration.source, path) is some(original)
+        and identity.may_be_same_file(recorded.source, original.stamp, true)
+        and as_match(migration, recorded, original, made, true, fidelity) is not none
+    } catch io.Error(_) {
+      true
+    }  // A second copy is safer than joining separate files.
+
+    if keeps { keepers.add(recorded.destination.inode, bytes.encode(inode)) }
+    undecided = none
+  })
+
+  migration.discard_work()
+  Index(keepers.finish(), migration.memory)
 }
 
 // Returns the winning bid of the file with this number.
@@ -192,6 +232,7 @@ fn as_match(
 // The search for one file's matching copies.
 type Search {
   migration: read Migration,
+  keepers: read Index,
   device: Int,  // the destination's
   fidelity: Fidelity,
   original: Node,
@@ -224,12 +265,12 @@ fn Search.bid(edit self, crossed: Crossed, edit revision: Revision, edit out: re
 
   if @recorded is not none {
     revision.each_old_name(path => {
-      @try_name(edit out, path, :by_record) catch reason { failure = reason }
+      @try_name(edit out, path, :by_record) catch io.Error(reason) { failure = reason }
     })
   }
 
   crossed.each_name(@original.stamp.inode, path => {
-    @try_name(edit out, path, :by_name) catch reason { failure = reason }
+    @try_name(edit out, path, :by_name) catch io.Error(reason) { failure = reason }
   })
 
   if not @has_bid and failure is some(reason) { fail reason }
@@ -256,9 +297,22 @@ fn Search.try_copy(
   @tried.add(made.stamp.inode)
 
   title = Title { is_original: is_recorded_copy(made, @recorded), has_name }
+  if @loses_to_keeper(made, title) { return }
   bid = Bid { source: @original.stamp, made: made.stamp, path: made.path, route, title }
   if as_match(@migration, @recorded, @original, made, has_name, @fidelity) is none { return }
   out.add(bid.source.inode, bytes.encode(bid))
   @has_bid = true
-  @is_over = title.is_original and title.has_name  // No other file has a better title.
+  @is_over = title.is_best()
+}
+
+// A keeper has the best title, and the lowest number wins a tie, as it does among bids.
+fn Search.loses_to_keeper(self, made: Node, title: Title) -> Bool {
+  var loses = false
+  inode = @original.stamp.inode
+  @keepers.each_with_key(made.stamp.inode, value => {
+    keeper = bytes.try_decode<Int>(value) else fail @keepers.damaged()
+    if keeper < inode or (keeper > inode and not title.is_best()) { loses = true }
+  })
+
+  loses
 }

@@ -57,6 +57,7 @@ fn hold_unread(migration: Migration, edit project: Project, reason: LogLine) {
 pub fn Survey.of(
   edit migration: Migration,
   take projects: List<Project>,
+  skipped: Set<Text>,
   policy: Policy,
 ) -> Survey {
   for edit project in projects {
@@ -77,7 +78,7 @@ pub fn Survey.of(
   began = Clock.now()
   var pairs: Pairs? = none
   if policy.catches_up {
-    pairs = find_behind(migration, crossed, names, edit projects, policy)
+    pairs = find_behind(migration, crossed, names, edit projects, skipped, policy)
   }
 
   var groups = Groups(names), revision = migration.revise()
@@ -148,9 +149,10 @@ fn find_behind(
   crossed: Crossed,
   names: io.File,
   edit projects: [Project],
+  skipped: Set<Text>,
   policy: Policy,
 ) -> Pairs {
-  pairs = Pairs.of(migration, crossed, names, policy.fidelity, (project, reason) => {
+  pairs = Pairs.of(migration, crossed, names, skipped, policy.fidelity, (project, reason) => {
     hold_unread(migration, edit projects[project], reason)
   })
 
