@@ -22,7 +22,7 @@ fn version_at(path: Path) -> (Shape, Text)? {
   (shape, io.read_text("{path}/f"))
 }
 
-fn open_migration() -> Migration { Migration.open("s", "d", 64 << 10) }
+fn open_migration() -> Migration { Migration.open("s", "d", 64 << 10, Set()) }
 
 fn stage(shape: Shape, text: Str) -> Migration {
   migration = open_migration()

@@ -67,7 +67,8 @@ fn carry_out(command: Command) -> night.Outcome {
     },
   }
 
-  var migration = Migration.open(source.path(), destination.path(), options.memory.bytes)
+  var migration =
+    Migration.open(source.path(), destination.path(), options.memory.bytes, request.skipped)
   night.work(edit migration, request, is_dry_run: command is :plan(_, _, _, _))
 }
 

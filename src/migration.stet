@@ -44,7 +44,12 @@ pub type Migration {
   pub readonly kept: Map<Text, Text> = Map(),  // where it has kept their old versions
 }
 
-pub fn Migration.open(source_path: Path, destination_path: Path, memory: Size) -> Migration {
+pub fn Migration.open(
+  source_path: Path,
+  destination_path: Path,
+  memory: Size,
+  skipped: Set<Text>,
+) -> Migration {
   source = io.Folder.open_to_read(source_path)
   destination = io.Folder.open_to_edit(destination_path)
   if io.is_within(source_path, destination_path) or io.is_within(destination_path, source_path) {
@@ -83,7 +88,7 @@ pub fn Migration.open(source_path: Path, destination_path: Path, memory: Size) -
     lock,
   }
 
-  migration.check_ledger_applies(header.store)
+  migration.check_ledger_applies(header.store, skipped)
   migration.learn_tops()
   migration
 }
@@ -94,9 +99,10 @@ fn identify(source: io.Folder) -> StoreId {
 }
 
 // With the wrong ledger or a lost one, every shared file would quietly cross a second time.
-fn Migration.check_ledger_applies(self, recorded: StoreId) {
+fn Migration.check_ledger_applies(self, recorded: StoreId, skipped: Set<Text>) {
   if @header.projects.is_empty() {
     for project in @projects() {
+      if skipped.has(project) and not @may_have_brought_links(project) { continue }
       if @destination.exists(project) {
         fail error.other(
           "the destination already has {project}, and no ledger that says how it got there"
@@ -112,6 +118,23 @@ fn Migration.check_ledger_applies(self, recorded: StoreId) {
   if recorded.inode != @header.store.inode or is_younger {
     fail error.other("the destination's ledger is for another source")
   }
+}
+
+// Whether one of the project's hard-linked files may have its name at the destination too.
+fn Migration.may_have_brought_links(self, project: Str) -> Bool {
+  var has_copy = false
+  {
+    if not @destination.exists(project) { return false }
+    walk.walk(@source, project, (found, path, original) => if found is :leaf(_) {
+      if original.links > 1 and node.look_up_leaf(@destination, path) is not none {
+        has_copy = true
+      }
+    })
+  } catch _ {
+    return true
+  }
+
+  has_copy
 }
 
 // An older ledger doesn't identify its projects, so those that have their names now are taken to be

@@ -244,3 +244,25 @@ test "of two files that have each been a copy's original, skipping one doesn't c
     expect plan("--skip a") == "skipped - a, 4 7 b (behind)" and plan("--skip b") == "skipped - b"
   })
 }
+
+test "a skipped project's name may be taken at the destination on the first night" with scenarios {
+  on_file_system(FileSystem {}, () => {
+    write_file("s/a/f", "ACGT")
+    write_file("s/scratch/t", "AA")
+    link("s/a/f", "s/scratch/f")
+    write_file("d/scratch/t", "mine")
+    expect_refusal("run s d", "already has scratch, and no ledger")
+    expect listed(succeed("run s d --skip scratch")) == "4 4 a, skipped - scratch"
+    expect io.list_names("d/scratch") == ["t"] and io.read_text("d/scratch/t") == "mine"
+  })
+}
+
+test "skipping the projects that crossed doesn't get their shared files past a lost ledger"
+    with scenarios {
+  after_crossing(() => {
+    share_with("c", "s/b/h")
+    io.remove_tree("d/.ferry")
+    if each(true, false) { file_details.chmod("s/a", 0) }
+    expect_refusal("run s d --skip a --skip b", "already has a, and no ledger")
+  })
+}
