@@ -23,6 +23,7 @@ type Step =
   | delete_old_versions
   | plain_run(Project)
   | plan
+  | skip(Project?)  // on the later nights with --update that don't name it
   | update(named: Project?, budget: Budget?, is_loose: Bool)
 
 type Budget = Int where 0 <= it <= 8
@@ -73,11 +74,16 @@ fn are_alike(originals: [File?], copies: [File?], is_loose: Bool) -> Bool {
   true
 }
 
-fn expected_rows() -> Text {
+fn expected_rows(skipped: Project?) -> Text {
   copies = snapshot("d")
   looks = distinct(copies.values().flat_map(files => files)).map(file => file.look)
   var rows = List<Text>()
   for project, names in snapshot("s") {
+    if project == skipped {
+      rows.push("skipped - {project.name}")
+      continue
+    }
+
     if copies.get(project) is some(made) and are_alike(names, made, false) { continue }
     files = distinct(names)
     adds = files.filter(file => not looks.has(file.look)).sum(file => file.size())
@@ -93,6 +99,8 @@ type History {
   steps_taken: Int = 0,
   is_plain: Bool = true,  // no two files are alike, and only ferry has written to the destination
   written: List<Place> = [],  // by others, at the destination
+  skipped: Project? = none,
+  intact: Set<Place> = Set(),  // names that still have the very files that they crossed with
 }
 
 fn source(place: Place) -> Path { "s/{place.project.name}/{place.slot.name}" }
@@ -107,6 +115,8 @@ fn History.give_birth(self, place: Place) {
 fn History.take_step(edit self, step: Step) {
   @steps_taken += 1
   letter = "{Char(u8(64 + @steps_taken))}"
+  before = snapshot("d")
+  @intact.retain(place => not disturbs(step, place))
   match step {
     :create(place, kind) => if is_open(place) {
       io.remove(source(place))
@@ -156,14 +166,53 @@ fn History.take_step(edit self, step: Step) {
     :delete_project(project) => io.remove_tree("s/{project.name}")
     :delete_old_versions => io.remove_tree("d/.ferry/old")
     :plain_run(project) => _ = run_command("run s d {project.name}")
+    :skip(project) => @skipped = project
     :plan => {
-      before = snapshot("d")
-      first = run_command("plan s d --update")
-      expect run_command("plan s d --update").stdout == first.stdout and snapshot("d") == before
+      command = "plan s d --update {skip_option(@skipped_tonight(none))}"
+      first = run_command(command)
+      expect run_command(command).stdout == first.stdout and snapshot("d") == before
     }
     :update(named, budget, is_loose) => {
       if named is some(project) and not io.exists("s/{project.name}") { return }
       @update(named, budget, is_loose)
+    }
+  }
+
+  if step is not :plain_run(_) | :update(_, _, _) { return }
+  for project, copies in snapshot("d") {
+    if before.get(project) == copies { continue }
+    for slot in Slot.all { @intact.add(Place { project, slot }) }
+  }
+}
+
+fn disturbs(step: Step, place: Place) -> Bool {
+  match step {
+    :create(at, _) | :link(_, at) | :remove(at) | :unshare(at) => at == place
+    :rename(from, to) => from == place or to == place
+    :overwrite(at, _) | :touch(at) | :chmod(at) => file_at(source(at)) == file_at(source(place))
+    :write_at_destination(_) => true
+    else => false
+  }
+}
+
+fn History.skipped_tonight(self, named: Project?) -> Project? {
+  project = try @skipped
+  if project != named and io.exists("s/{project.name}") { project } else { none }
+}
+
+fn skip_option(skipped: Project?) -> Text {
+  if skipped is some(project) { "--skip {project.name}" } else { "" }
+}
+
+// A name in the skipped project that's as it crossed doesn't come to share with another file.
+fn History.expect_not_joined(self, skipped: Project, arrived: Project) {
+  for slot in Slot.all {
+    place = Place { project: skipped, slot }
+    (some(original), some(made)) =
+      (file_at(source(place)), file_at(destination(place))) else continue
+    if not @intact.has(place) or original.look != made.look { continue }
+    for other in Slot.all.map(other_slot => Place { project: arrived, slot: other_slot }) {
+      expect file_at(destination(other)) != made or file_at(source(other)) == original
     }
   }
 }
@@ -177,8 +226,10 @@ fn old_versions(project: Project) -> List<List<File?>> {
 fn History.update(self, named: Project?, budget: Budget?, is_loose: Bool) {
   (originals, before) = (snapshot("s"), snapshot("d"))
   kept = Map.of(Project.all, project => (project, old_versions(project)))
-  rows = expected_rows()
-  command = "run s d --update {if is_loose { "--loose" } else { "" }}"
+  skipped = @skipped_tonight(named)
+  rows = expected_rows(skipped)
+  skipped_row = if skipped is some(project) { "skipped - {project.name}" } else { "" }
+  command = "run s d --update {skip_option(skipped)} {if is_loose { "--loose" } else { "" }}"
   limit = if budget is some(bytes) { "--budget {bytes}" } else { "" }
   result = run_command("{command} {named?.name else ""} {limit}")
   after = snapshot("d")
@@ -186,6 +237,7 @@ fn History.update(self, named: Project?, budget: Budget?, is_loose: Bool) {
   expect snapshot("s") == originals and not result.stderr.contains("wasn't copied")
   expect not @written.is_empty() or not result.stdout.contains("held")
   if @is_plain and not is_loose { expect listed(result.stdout) == rows }
+  expect listed(result.stdout).contains(skipped_row)
 
   // A project is left alone, or else it matches the source and its whole old version is kept.
   for project in Project.all {
@@ -193,6 +245,8 @@ fn History.update(self, named: Project?, budget: Budget?, is_loose: Bool) {
     if is_updated or result.stdout.contains("Copied {project.name}:") {
       expect are_alike(originals[project], after[project], is_loose)
       expect before.has(project) == is_updated and before.get(project) != after[project]
+      expect project != skipped
+      if skipped is some(other) { @expect_not_joined(other, project) }
     } else {
       expect after.get(project) == before.get(project)
     }
@@ -212,9 +266,12 @@ fn History.update(self, named: Project?, budget: Budget?, is_loose: Bool) {
   expect tonight.contains("adding {added} byte") and added <= (budget else added)
 
   if named is none and budget is none and not result.stdout.contains("held") {
-    copies = originals.keys().flat_map(project => after[project])
-    expect are_alike(originals.values().flat_map(files => files), copies, is_loose)
-    expect result.exit_code == 0 and listed(succeed(command)) == "" and snapshot("d") == after
+    projects = originals.keys().filter(project => project != skipped)
+    copies = projects.flat_map(project => after[project])
+    expect are_alike(projects.flat_map(project => originals[project]), copies, is_loose)
+    expect result.exit_code == 0
+      and listed(succeed(command)) == skipped_row
+      and snapshot("d") == after
   }
 }
 
@@ -237,6 +294,7 @@ fn check_history(has_birth_times: Bool, is_slow: Bool, shared: Kind, steps: [Ste
   ]
 
   all_steps.extend(steps)
+  all_steps.push(:skip(none))
   all_steps.push(:update(none, none, false))
   on_file_system(FileSystem {}, () => {
     io.make_folders("d")
@@ -288,6 +346,20 @@ test "any two upsets catch up, whichever project goes between them" with scenari
     if each(true, false) { :update(each(Project.all), none, false) } else { :plain_run(:c) }
   )
   steps.push(upsets[each(0..upsets.size)])
+  is_modern = each(true, false)
+  check_history(is_modern, is_modern, :file, steps)
+}
+
+test "any two upsets catch up, whichever project is skipped on the first night after them"
+    with scenarios {
+  set_time_limit(300s)
+  steps: List<Step> = [
+    upsets[each(0..upsets.size)],
+    upsets[each(0..upsets.size)],
+    :skip(each(Project.all)),
+    :update(none, none, false),
+  ]
+
   is_modern = each(true, false)
   check_history(is_modern, is_modern, :file, steps)
 }

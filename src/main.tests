@@ -1036,6 +1036,27 @@ test "any two upsets to a shared file match the model, with or without a night b
   check_against_model(conditions, :file, steps)
 }
 
+test "any upset to a shared file matches the model, whichever projects are then skipped"
+    with scenarios {
+  set_time_limit(120s)
+  var steps: List<Step> = [:link(first_place, second_place), :copy_project(:a, false)]
+  steps.push(upsets[each(0..upsets.size)])
+  for project in Project.all {
+    if each(true, false) { steps.push(:toggle_skip(project)) }
+  }
+
+  steps.push(:night(255))
+  is_modern = each(true, false)
+  conditions = Conditions {
+    has_birth_times: is_modern,
+    is_coarse: not is_modern,
+    is_loose: false,
+    is_slow: true,
+  }
+
+  check_against_model(conditions, :file, steps)
+}
+
 test "any upset to a shared file matches the model, if its project is then copied again"
     with scenarios {
   set_time_limit(120s)

@@ -25,6 +25,7 @@ pub type Step =
   | restore(keeps_links: Bool, reuses_numbers: Bool)  // Each file at the source is made again.
   | remove_project(Project)  // from the destination
   | toggle_loose
+  | toggle_skip(Project)  // on the nights that don't name it
   | plan
   | copy_project(Project, may_split: Bool)
   | night(budget: u8)
@@ -42,6 +43,7 @@ pub type Model {
   is_coarse: Bool,
   is_loose: Bool,
   steps_taken: Int = 0,
+  skipped: Set<Project> = Set(),
   files: List<File> = [],
   inodes: Map<Int, Int> = Map(),
   names: Map<(End, Place), Int> = Map(),
@@ -209,6 +211,11 @@ pub fn Model.take_step(edit self, step: Step) {
       @removed.push(project)
     }
     :toggle_loose => @is_loose = not @is_loose
+    :toggle_skip(project) => if @skipped.has(project) {
+      _ = @skipped.swap_remove(project)
+    } else {
+      @skipped.add(project)
+    }
     :plan => @run_night("plan", none, none, false)
     :copy_project(project, may_split) => @run_night("run", project, none, may_split)
     :night(budget) => @run_night("run", none, Int(budget), false)
@@ -399,7 +406,8 @@ fn Model.total_line(self, title: Str, projects: [Project], may_split: Bool) -> T
 
 // Runs a command, and checks what it prints, its exit code and both ends of the disk.
 fn Model.run_night(edit self, command: Str, named: Project?, budget: Int?, may_split: Bool) {
-  remaining = Project.all.filter(project => {
+  skipped = @skipped.filter(project => named != project)
+  remaining = Project.all.filter(project => not skipped.has(project)).filter(project => {
     not @crossed.has(project) and (not @removed.has(project) or named == project)
   })
 
@@ -424,7 +432,9 @@ fn Model.run_night(edit self, command: Str, named: Project?, budget: Int?, may_s
   }
 
   var lines: List<Text> = ["ADDS FULL SIZE PROJECT"]
-  for project in remaining {
+  for project in Project.all {
+    if skipped.has(project) { lines.push("skipped - {project.name}") }
+    if not remaining.has(project) { continue }
     sizes = "{@added_by([project], may_split)} {@files_in([project]).sum(file => @size_of(file))}"
     lines.push("{if ready.has(project) { sizes } else { "held -" }} {project.name}")
   }
@@ -447,6 +457,7 @@ fn Model.run_night(edit self, command: Str, named: Project?, budget: Int?, may_s
 
   var arguments = "{command} old new {named?.name else ""}"
   if budget is some(limit) { arguments.add(" --budget {limit}") }
+  for project in skipped { arguments.add(" --skip {project.name}") }
   if may_split { arguments.add(" --split") }
   if @is_loose { arguments.add(" --loose") }
   result = run_command(arguments)
