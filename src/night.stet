@@ -36,6 +36,11 @@ pub fn work(edit migration: Migration, request: Request, is_dry_run: Bool) -> Ou
   claim never uses Migration.publish except [copy_project]
   claim never uses Migration.publish_over except [copy_project]
 
+  // A skipped project is neither built nor put in place, as a new project or over its old version.
+  claim before transfer.stage(_, _, project, _, _) { not request.skipped.has(project.name) }
+  claim before Migration.publish(_, name, _) { not request.skipped.has(name) }
+  claim before Migration.publish_over(_, swap, _) { not request.skipped.has(swap.project) }
+
   projects = remaining_projects(migration, request)
   remaining = projects.map(project => project.name)
   survey = Survey.of(edit migration, projects, request.skipped, request.policy)
@@ -111,6 +116,10 @@ fn check_names(source: io.Folder, projects: [Text], request: Request) {
 // One that has been replaced at the source is held until then. With --update, every project counts.
 // A skipped one never does.
 fn remaining_projects(migration: Migration, request: Request) -> List<Project> {
+  claim if succeeds {
+    every project in result { not request.skipped.has(project.name) }
+  }
+
   (projects, named) = (migration.projects(), request.projects)
   check_names(migration.source, projects, request)
 
@@ -162,6 +171,7 @@ fn copy_project(
   policy: Policy,
   allowance: Size?,
 ) -> Int? {
+  claim before Migration.publish(_, published, _) { published == project.name }
   claim before Migration.publish(_, _, _) {
     any transfer.stage returned staged {
       if allowance is some(limit) { staged.counts.added_bytes <= limit }

@@ -54,12 +54,18 @@ fn hold_unread(migration: Migration, edit project: Project, reason: LogLine) {
   if not is_deleted { hold(edit project, reason) }
 }
 
+spec fn have_same_names(first: [Project], second: [Project]) -> Bool {
+  first.size == second.size and every at in 0..first.size { first[at].name == second[at].name }
+}
+
 pub fn Survey.of(
   edit migration: Migration,
   take projects: List<Project>,
   skipped: Set<Text>,
   policy: Policy,
 ) -> Survey {
+  claim if succeeds { have_same_names(result.projects, old projects) }
+
   for edit project in projects {
     if project.is_held or project.progress is :across { continue }
     if migration.destination.exists(project.name) {
