@@ -1071,6 +1071,26 @@ test "any upset to a shared file matches the model, if its project is then copie
   check_against_model(conditions, :file, [:copy_project(:a, false), upset, :remove_project(:a)])
 }
 
+test "a file that moved into a project that's copied again still misses its own copy"
+    with scenarios {
+  moved = Place { project: :c, slot: :y }
+  conditions = Conditions {
+    has_birth_times: each(true, false),
+    is_coarse: false,
+    is_loose: false,
+    is_slow: false,
+  }
+
+  check_against_model(conditions, :pipe, [
+    :create(moved, each(Kind.all), 0),
+    :night(255),
+    :remove_project(:c),
+    :remove_project(:a),
+    :link(moved, first_place),
+    :create(moved, :file, 0),
+  ])
+}
+
 test "any upset to a shared file matches the model, if its copy then goes missing" with scenarios {
   set_time_limit(120s)
   conditions = Conditions {

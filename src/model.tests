@@ -293,9 +293,11 @@ fn Model.have_same_contents(self, first: Int, second: Int) -> Bool {
   @files[first].kind == @files[second].kind and @files[first].contents == @files[second].contents
 }
 
-// The names that crossed and are the file's, by the source or by what's remembered.
+// The names that crossed and are the file's, by what's remembered or, if it's shared, by the
+// source.
 fn Model.names_brought(self, file: Int) -> List<Place> {
-  @names_of(:source, file).filter(place => @brought.has(place))
+  names = @names_of(:source, file)
+  names.filter(place => names.size > 1 and @brought.has(place))
     + (@remembered(file, [])?.names else [])
 }
 
