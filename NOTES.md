@@ -7,6 +7,9 @@
 - **Should `--skip` get past a destination that has the project's name and no ledger?** It does,
   unless one of that project's hard-linked files has its name there too, or it can't be read. Then
   the ledger may have been lost, and going on could break rule 7.
+- **Does rule 8 cover a file that's edited after it took another's copy?** Say s/b/f is replaced by
+  an identical file after b crosses, and c shares the new file, links to d/b/f and is then edited. A
+  later project with the first file links to that copy too, as those names are only out of date.
 
 ## Rules that must always hold
 1. Names that share a file at the source share one at the destination, even when copied weeks apart,

@@ -1091,6 +1091,25 @@ test "a file that moved into a project that's copied again still misses its own 
   ])
 }
 
+test "a copy goes back to the file that had it, once the one that took it has other contents"
+    with scenarios {
+  (taken, later) = (Place { project: :b, slot: :x }, Place { project: :c, slot: :x })
+  conditions = Conditions {
+    has_birth_times: each(true, false),
+    is_coarse: false,
+    is_loose: false,
+    is_slow: false,
+  }
+
+  check_against_model(conditions, :file, [
+    :copy_project(:b, false),
+    :unshare(taken),
+    :link(taken, later),
+    :night(0),
+    :overwrite(:source, later, false),
+  ])
+}
+
 test "any upset to a shared file matches the model, if its copy then goes missing" with scenarios {
   set_time_limit(120s)
   conditions = Conditions {
