@@ -260,6 +260,29 @@ def catching_up_reads_no_untouched_file():
     assert bytes_read() - start < size
 
 
+def a_skipped_project_is_only_read_where_its_copy_is_wanted():
+    if not os.path.exists("/proc/self/io"):
+        print("this system doesn't count reads")
+        return
+
+    size = 20 << 20
+    write("s/a/own", bytes(size))
+    write("s/a/f", b"ACGT")
+    shell("mkdir s/b s/c d; ln s/a/f s/b/f")
+    ferry("run", "--skip", "c", "s", "d")
+
+    # Only reading could now show that a's large file still matches its copy.
+    shell("ln s/a/own s/a/again; cp -p s/b/f s/c/f; ln -f s/c/f s/b/f")
+    start = bytes_read()
+    assert "Updated b: added 4 bytes" in ferry("run", "s", "d", "--update", "--skip", "a")
+    assert bytes_read() - start < size
+    assert os.path.samefile("d/b/f", "d/c/f") and not os.path.samefile("d/a/f", "d/b/f")
+    assert not os.path.exists("d/a/again")
+
+    assert "Updated a: added 0 bytes" in ferry("run", "s", "d", "--update")
+    assert describe("d") == describe("s")
+
+
 def another_access_list_leaves_a_project_behind():
     write("s/a/sub/f", b"private")
     lists = [("s/a/sub/f", "access"), ("s/a/sub", "access"), ("s/a", "default")]
@@ -330,6 +353,7 @@ for check in [
     a_new_project_with_an_old_name_is_held,
     another_access_list_holds_the_project,
     catching_up_reads_no_untouched_file,
+    a_skipped_project_is_only_read_where_its_copy_is_wanted,
     another_access_list_leaves_a_project_behind,
     a_socket_at_the_top_is_left_out,
     an_attribute_that_cannot_be_named_needs_loose,
