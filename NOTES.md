@@ -144,5 +144,6 @@ With `--update` or `--skip`, README.md and the next sections say where these dif
 - So does a part of it that can't be read, for a file with more names than were found. Names in a
   skipped project that's yet to cross aren't looked for.
 - With `--update`, a file in a skipped project keeps the copy under its name, if it's that copy's
-  original and still matches it or can't be read. Any other copy is free for the other projects.
+  original and still matches it or can't be read. Any other copy is free for the other projects. So
+  is one whose name is in a folder that can't be read at the source, as it is without `--skip`.
 - A killed run's renames are finished even if their project is now skipped.

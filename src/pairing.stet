@@ -76,8 +76,8 @@ fn find_keepers(
         and identity.may_be_same_file(recorded.source, original.stamp, true)
         and as_match(migration, recorded, original, made, true, fidelity) is not none
     } catch io.Error(_) {
-      true
-    }  // A second copy is safer than joining separate files.
+      true  // A second copy is safer than joining separate files.
+    }
 
     if keeps { keepers.add(recorded.destination.inode, bytes.encode(inode)) }
     undecided = none
