@@ -111,3 +111,101 @@ README.md or NOTES.md allows each of these. I saw each one, and it could hurt a 
   "the path or the operation is invalid".
 - **A symbolic link at the top that's remade with another target** got its old number, and a run
   without `--update` neither held nor listed it.
+
+## 2027-01-08, of 7b170d9
+The code is as in the review above, so its bugs stand, and I don't repeat them.
+
+### What I tried
+I ran the built program on ext4 and tmpfs. To be refused access I ran it as root with no capabilities,
+which is `setpriv --bounding-set=-all`. Faults, and disks without birth times or an atomic swap, were
+imitated with `strace`. These went right:
+- About 8,100 runs with one fault at one system call: EIO, EACCES, ESTALE, ENOSPC, SIGTERM or SIGKILL.
+  Each project was wholly old or wholly new, no file was lost, and the next run finished the job.
+- 3,500 random histories on those disks, with changes at the source between a run's plan and its
+  copying, and the destination restored from a backup. In 1,500 the ledger was begun by f1a33ff, from
+  before `--update`. They found only bug 2, and the second gap below.
+- Read-only folders, unreadable files, owners that can't be kept, empty and 3,000-byte attributes, a
+  4,095-byte link target, control characters in names, and running out of file descriptors.
+
+I didn't try another user, mounts, real NFS, a disk that ignores case, or inode numbers over 2^63.
+
+### Bugs, worst first
+**1. Separate files are joined when another part of a crossed project can't be read.**
+
+    mkdir -p s/a/p{1..20} s/b d; echo ref > s/a/f; ln s/a/f s/b/f
+    ferry run s d a
+    cp -p s/a/f t; mv t s/a/f    # s/a/f and s/b/f are now separate
+    chmod 0 s/a/p*
+    setpriv --bounding-set=-all ferry run s d
+
+- Right: b is held, as it is without the `chmod`: "linking s/b/f to d/a/f would join it to s/a/f"
+  (rules 1 and 8). Both files and the copy can be read.
+- Seen: `Copied b`, with no warning and exit code 0. d/a/f and d/b/f are one file, so a write to one
+  lab's file changes the other's.
+- It happens to root too, with nothing unreadable. In place of the `chmod`, run
+  `mkdir -p s/a/w{1..20}/{1..100}; rm -r s/a/w* & ferry run s d`. That joined them in 2 of 60 tries.
+
+**2. With `--update --skip`, a shared file crosses twice if it's linked during the run.**
+
+    mkdir -p s/a s/b s/c d; echo ref > s/a/f; head -c 1G /dev/zero > s/b/big
+    ferry run s d a
+    ferry run s d --update --skip a &
+    until [ -e d/.ferry-partial/big ]; do :; done; ln s/a/f s/c/f; wait
+
+- Right: d/c/f is a link to d/a/f (SPEC.md and rule 7), as it is with either option alone. README.md
+  says that other projects link to a skipped one's copies as usual. The file and its copy are alike,
+  and the link was made before c's turn, which on a real night may be hours after the plan.
+- Seen: c gets its own copy without `--split`, with exit code 0. Its line says "1 crossed a second
+  time". Both copies stay until a is caught up, so for good if it's always skipped.
+
+**3. A project that's edited while it's copied arrives in a state that it never had.** `ls -i` has to
+show the three files' numbers in rising order.
+
+    mkdir -p s/a d; echo v1 | tee s/a/{1,2,3}; head -c 1G /dev/zero > s/a/2; sleep 3
+    ferry run s d &
+    until [ -e d/.ferry-partial/2 ]; do :; done; echo v2 > s/a/1; echo v2 > s/a/3; wait
+
+- Right: a isn't copied, and the exit code is 1. README.md lists "It changed while it was being copied"
+  as a reason to hold a project. The edits came seconds after the last ones, so NOTES.md's same tick
+  doesn't excuse them.
+- Seen: `Copied a`, with no warning and exit code 0. d/a/1 has v1 and d/a/3 has v2, though 1 was written
+  first, as with a data file and then its index. `run --update` does the same. A later
+  `plan --update` does list a as behind, but a plain plan doesn't.
+
+**4. Deleting `.ferry-partial` after a stopped catch-up gets the old copy called an edit.**
+
+    mkdir -p s/a d; echo old > s/a/f; ferry run s d; echo newer > s/a/f
+    strace -f -o /dev/null -e inject=renameat2:error=ENOSPC ferry run s d --update
+    rm -r d/.ferry-partial
+    ferry run s d --update
+
+- The second run stops just before the swap, with `"d/.ferry-partial": the disk is full`, so an operator
+  may well delete that. README.md asks only that `.ferry` be kept. A kill at that point does the same.
+- Right: a is behind and catches up, as it does if the run was stopped a little earlier. Nobody has
+  touched d/a/f.
+- Seen: a is held, even with `--split`, because d/a/f "was made or edited at the destination".
+  README.md's first cure for that is to copy it to the source, which would put `old` over the only
+  `newer`.
+
+**5. Deleting crossed projects from the source makes later nights take minutes.** Give s/p000 3,000
+small files, and `cp -al` it to p001 through p199, as when projects share a software environment. Copy
+the first 100, delete those from the source as README.md allows, and `ferry run s d`.
+
+- Right: about 30 s. It took 31 s without the deletion, and 30 s after it with `--update`.
+- Seen: 234 s, though it copies no bytes. With 100 projects of 1,000 files, half of them deleted, it
+  took 22 s in place of 4.
+
+### Known gaps, for the owner to decide
+I saw each of these, and no rule forbids it.
+- **A project that always fails can take the budget every night.** Let a and b have 1,000 bytes each,
+  and a have an owner that can't be kept. Each `run --budget 1500` picks a, fails with exit code 1 and
+  copies nothing, so b never crosses unless it's named or a is skipped.
+- **An older ledger's doubt reads like a real edit.** Where nobody had touched the destination, 6 of the
+  1,500 histories were held with "as far as the ledger shows, … was made or edited at the destination".
+  The cure is the same as in bug 4, and would put stale files back at the source.
+- **A half-finished deletion at the source empties the copy.** After `rm -r s/a/*`, the nightly
+  `run --update` takes the files out of d/a, with exit code 0. Their only copies are then in
+  .ferry/old, which README.md says may be deleted.
+- **`chattr +i` is dropped without a word,** and the check before deleting passes. If it's put back on
+  the copy, a project that shares the file is planned as ready, and then fails with only "the disk or
+  system doesn't support that".
