@@ -1,12 +1,6 @@
 # Notes
 
 ## Open questions about the spec
-- **May a skipped project that has crossed still affect the others?** The ticket has the night go as
-  if it weren't in SOURCE, but ignoring its names would double a shared file or join separate ones,
-  against rules 1, 7 and 8. So those names still count, as "Other rules with `--skip`" says.
-- **Should `--skip` get past a destination that has the project's name and no ledger?** It does,
-  unless one of that project's hard-linked files has its name there too, or it can't be read. Then
-  the ledger may have been lost, and going on could break rule 7.
 - **Does rule 8 cover a file that's edited after it took another's copy?** Say s/b/f is replaced by
   an identical file after b crosses, and c shares the new file, links to d/b/f and is then edited. A
   later project with the first file links to that copy too, as those names are only out of date.
@@ -139,11 +133,14 @@ With `--update` or `--skip`, README.md and the next sections say where these dif
 - A trailing slash is allowed, and skipping a project twice is the same as once.
 - Skipping a name that isn't a project, such as a socket or one that's been deleted from the source,
   exits with 2. So does naming and skipping the same project.
-- A skipped project's crossed names still lead other projects to their earlier copies, and still
-  hold one that would double a copy or join separate files.
+- A skipped project that has crossed still affects the others. Its crossed names lead them to their
+  earlier copies, and hold one that would double a copy or join separate files.
 - So does a part of it that can't be read, for a file with more names than were found. Names in a
   skipped project that's yet to cross aren't looked for.
 - With `--update`, a file in a skipped project keeps the copy under its name, if it's that copy's
   original and still matches it or can't be read. Any other copy is free for the other projects. So
   is one whose name is in a folder that can't be read at the source, as it is without `--skip`.
+- A destination with no ledger may have a skipped project's name. It's still refused if one of that
+  project's hard-linked files has its name there too, or the project can't be read, since the ledger
+  may have been lost.
 - A killed run's renames are finished even if their project is now skipped.
