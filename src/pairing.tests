@@ -123,6 +123,74 @@ test "late results are planned, caught up and held as the ticket shows" with sce
   })
 }
 
+test "a rewritten file is caught up between skipped nights, as its ticket shows" with scenarios {
+  on_file_system(FileSystem {}, () => {
+    write_file("s/a/f", "AAAA")
+    write_file("s/a/index", "v1")
+    write_file("s/b/f", "AAAA")
+    write_file("s/c/h", "GGG")
+    write_file("d/keep", "")
+    expect_night("run s d a", none, """
+                  ADDS        FULL SIZE  PROJECT
+                     6                6  a
+                     4                4  b
+                     3                3  c
+      Ready: 3 projects, adding 13 bytes
+      Tonight: 1 project, adding 6 bytes
+                     6                   a
+      Copied a: added 6 bytes in 2 files, and linked 0 to earlier copies
+      """)
+
+    wait(1s)
+    overwrite("s/a/f", "CCCC")
+    expect_night("plan s d a --update", none, """
+                  ADDS        FULL SIZE  PROJECT
+                     4                6  a (behind)
+                     4                4  b
+                     3                3  c
+      Ready: 3 projects, adding 11 bytes
+      Tonight: 1 project, adding 4 bytes
+                     4                   a (behind)
+      """)
+
+    expect_night("run s d --skip b", none, """
+                  ADDS        FULL SIZE  PROJECT
+               skipped                -  b
+                     3                3  c
+      Ready: 1 project, adding 3 bytes
+      Tonight: 1 project, adding 3 bytes
+                     3                   c
+      Copied c: added 3 bytes in 1 file, and linked 0 to earlier copies
+      """)
+
+    expect_night("plan s d --skip b", none, """
+                  ADDS        FULL SIZE  PROJECT
+               skipped                -  b
+      Ready: 0 projects, adding 0 bytes
+      Tonight: 0 projects, adding 0 bytes
+      """)
+
+    expect_night("run s d --update", none, """
+                  ADDS        FULL SIZE  PROJECT
+                     4                6  a (behind)
+                     4                4  b
+      Ready: 2 projects, adding 8 bytes
+      Tonight: 2 projects, adding 8 bytes
+                     4                   a (behind)
+                     4                   b
+      Updated a: added 4 bytes in 1 file, and linked 1 to earlier copies
+      Kept the old a as d/.ferry/old/a/1
+      Copied b: added 4 bytes in 1 file, and linked 0 to earlier copies
+      """)
+
+    expect_night("plan s d --update", none, """
+                  ADDS        FULL SIZE  PROJECT
+      Ready: 0 projects, adding 0 bytes
+      Tonight: 0 projects, adding 0 bytes
+      """)
+  })
+}
+
 fn update(options: Str = "") -> Text { succeed("run s d --update {options}") }
 
 test "a changed file is copied once, and each project takes it when its turn comes" with scenarios {

@@ -1,0 +1,77 @@
+#!/usr/bin/env python3
+"""Writes through memory maps, which the simulated disk doesn't have. Such a write only moves a
+file's times if it's the first to its page since that page was saved."""
+import mmap
+import os
+import subprocess
+import sys
+import tempfile
+import time
+
+
+def ferry(*arguments, code=0):
+    done = subprocess.run([os.environ["PROGRAM"], *arguments], capture_output=True, text=True)
+    assert done.returncode == code, (arguments, done.returncode, done.stdout, done.stderr)
+    return done.stdout + done.stderr
+
+
+def read(path):
+    with open(path, "rb") as file:
+        return file.read()
+
+
+def map_file(path):
+    with open(path, "r+b") as file:
+        return mmap.mmap(file.fileno(), 4)
+
+
+def settle():
+    """Waits until ferry would trust the times of what has been written."""
+    time.sleep(2.1)
+
+
+def make_store(source):
+    for project in "ab":
+        os.makedirs(f"{source}/{project}")
+    with open(f"{source}/a/f", "w") as file:
+        file.write("ref\n")
+    os.link(f"{source}/a/f", f"{source}/b/f")
+
+
+def disk_shows_mapped_writes():
+    make_store("probe")
+    with map_file("probe/a/f") as memory:
+        memory[:] = b"AAAA"
+        memory.flush()
+        before = os.stat("probe/a/f").st_ctime_ns
+        settle()
+        memory[:] = b"CCCC"
+        return os.stat("probe/a/f").st_ctime_ns != before
+
+
+def a_write_after_the_copy_is_caught_up(d):
+    make_store("s")
+    with map_file("s/a/f") as memory:
+        memory[:] = b"AAAA"
+        settle()
+        ferry("run", "s", d, "a")
+        memory[:] = b"CCCC"
+        memory.flush()
+
+    assert "now have different contents" in ferry("run", "s", d, code=1)
+    assert "a (behind)" in ferry("run", "s", d, "--update")
+    assert read(f"{d}/a/f") == b"CCCC" and os.path.samefile(f"{d}/a/f", f"{d}/b/f")
+    assert "Ready: 0 projects" in ferry("plan", "s", d, "--update")
+
+
+# A run syncs its destination's whole file system, which would hide a miss if the source were on it.
+OTHER_DISK = "/dev/shm"
+
+has_other_disk = os.access(OTHER_DISK, os.W_OK) and os.stat(OTHER_DISK).st_dev != os.stat(".").st_dev
+if not has_other_disk or not disk_shows_mapped_writes():
+    with open(os.environ["SKIP_FILE"], "w") as reason:
+        reason.write("it needs a disk that shows a write through a map, and a second file system")
+    sys.exit(0)
+
+with tempfile.TemporaryDirectory(dir=OTHER_DISK) as destination:
+    a_write_after_the_copy_is_caught_up(destination)
