@@ -6,12 +6,18 @@ import ./ledger
 import ./matching { Policy }
 import ./migration { Migration }
 import ./night
+import ./node
 
 // The ledger never trusts the stamps of a file that could be written again without moving them.
 claim before ledger.Revision.replace(_, crossing, _) {
   if crossing.is_settled {
     any Clock.now() returned now { identity.shows_later_writes(crossing, now) }
   }
+}
+
+// Nor are a file's bytes read while a memory map could change them without moving those stamps.
+claim before node.read_chunk(file, _, _) {
+  any node.expose_writes(_, _, exposed) returned _ { identical(exposed, file) }
 }
 
 // Migrates a hard-linked store one project at a time, and keeps its link groups whole.

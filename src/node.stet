@@ -92,6 +92,20 @@ pub fn attribute(file: io.File, name: Str) -> List<u8>? {
   }
 }
 
+// A write through a memory map only moves the file's times if it's the first to that page by that
+// map, or since the page was saved. So after this, every write moves them, if the disk ever does.
+pub fn expose_writes(root: io.Folder, path: Str, file: io.File) {
+  // A sync costs a flush of the drive's cache, which is too much for every file.
+  writer = root.with_parent(path, (parent, name) => {
+    FileInfo.has_writer_in(parent.handle, system.raw_name_bytes(name))
+  }) catch _ {
+    :unknown
+  }
+
+  if writer is :no { return }
+  file.sync() catch io.Error { reason: :invalid | :unsupported | :read_only, .. } {}
+}
+
 // This may read both to their ends.
 pub fn have_same_contents(first: Node, second: Node) -> Bool {
   match first.contents {

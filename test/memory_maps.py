@@ -20,6 +20,12 @@ def read(path):
         return file.read()
 
 
+def bytes_read():
+    """Counts what this process and its finished children have read."""
+    with open("/proc/self/io") as counts:
+        return int(counts.readline().split()[1])
+
+
 def map_file(path):
     with open(path, "r+b") as file:
         return mmap.mmap(file.fileno(), 4)
@@ -64,6 +70,57 @@ def a_write_after_the_copy_is_caught_up(d):
     assert "Ready: 0 projects" in ferry("plan", "s", d, "--update")
 
 
+def no_night_comes_to_trust_a_file_that_it_cannot_watch(other_disk):
+    """A night compares a file with its copy, while either is mapped. The cases share one wait."""
+    nights = [["plan"], ["plan", "--update"], ["plan", "--update", "--skip", "a"]]
+    cases = [(end, night) for end in ["source", "destination"] for night in nights]
+    cases += [("source", ["run"]), ("source", ["run", "--update"])]
+
+    stores = []
+    for index, (end, _) in enumerate(cases):
+        s, d = f"s{index}", f"{other_disk}/d{index}" if end == "source" else f"d{index}"
+        make_store(s)
+        os.mkdir(d)
+        ferry("run", s, d, "a")
+        stores.append((s, d, f"{s if end == 'source' else d}/a/f"))
+
+    maps = []
+    for _, _, path in stores:
+        before = os.stat(path)
+        maps.append(map_file(path))
+        maps[-1][:] = read(path)
+        os.utime(path, ns=(before.st_atime_ns, before.st_mtime_ns))
+
+    settle()
+    missed = []
+    for (end, night), (s, d, _), memory in zip(cases, stores, maps):
+        ferry(night[0], s, d, *night[1:])
+        memory[:] = b"CCCC"
+        memory.close()
+        plan = subprocess.run([os.environ["PROGRAM"], "plan", s, d, "--update"], capture_output=True)
+        if (b"a (behind)" if end == "source" else b"a is held") not in plan.stdout + plan.stderr:
+            missed.append((end, night))
+    assert not missed, missed
+
+
+def a_mapped_file_is_not_read_again_until_it_is_written(d):
+    if not os.path.exists("/proc/self/io"):
+        print("this system doesn't count reads")
+        return
+
+    size = 20 << 20
+    make_store("large")
+    os.truncate("large/a/f", size)
+    with map_file("large/a/f") as memory:
+        memory[:] = b"AAAA"
+        settle()
+        ferry("run", "large", d, "a")
+        start = bytes_read()
+        assert "a (behind)" not in ferry("plan", "large", d, "--update")
+        assert "Copied b: added 0 bytes" in ferry("run", "large", d)
+        assert bytes_read() - start < size
+
+
 # A run syncs its destination's whole file system, which would hide a miss if the source were on it.
 OTHER_DISK = "/dev/shm"
 
@@ -73,5 +130,10 @@ if not has_other_disk or not disk_shows_mapped_writes():
         reason.write("it needs a disk that shows a write through a map, and a second file system")
     sys.exit(0)
 
-with tempfile.TemporaryDirectory(dir=OTHER_DISK) as destination:
-    a_write_after_the_copy_is_caught_up(destination)
+for check in [
+    no_night_comes_to_trust_a_file_that_it_cannot_watch,
+    a_write_after_the_copy_is_caught_up,
+    a_mapped_file_is_not_read_again_until_it_is_written,
+]:
+    with tempfile.TemporaryDirectory(dir=OTHER_DISK) as destination:
+        check(destination)
