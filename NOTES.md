@@ -56,6 +56,8 @@ With `--update` or `--skip`, README.md and the next sections say where these dif
   missed if it comes while ferry is linking to that copy, or within one tick of the disk's clock
   afterward. A change to the source during a run can be missed if it comes in the same tick as the
   one before it.
+- Before it reads a file, ferry asks whether anyone has it open for writing, which takes a lease on it
+  for an instant. Unless the answer is no, it syncs the file, even at the source.
 - A pipe's access list is never kept or reported, and a pipe at the top inherits the destination's.
 - `lost+found`, `.ferry` and `.ferry-partial` at the top of the source aren't projects.
 - The destination has to exist, and keeps its own owner and mode. Neither end may be inside the other.

@@ -26,6 +26,7 @@ pub fn copy_node(original: Node, root: io.Folder, path: Str, fidelity: Fidelity)
     :file(from) => {
       to = root.create_new(path, none, mode: 0o600)
       remove_inherited_access(to)
+      node.expose_writes(original.root, original.path, from)
       copy_bytes(from, to, original.metadata)
       is_exact = copy_metadata(from, original.metadata, to, fidelity)
       to.close()

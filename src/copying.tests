@@ -2,11 +2,20 @@ import file_details
 import io
 import system { FakeDisk, FileTime }
 import ./node { Node }
+import ./scenes { stat }
 
 with Fs, Disk, FileInfo, FileControl = FakeDisk.new()
 
 fn here() -> io.Folder { io.Folder.open_to_edit(".") }
-fn opened(path: Str) -> Node { node.open(here(), path) else panic("the test made it") }
+
+fn opened(root: io.Folder, path: Str) -> Node {
+  node.open(root, path) else panic("the test made it")
+}
+
+fn copy_here(from: Str, to: Str, fidelity: Fidelity) -> Bool {
+  root = here()
+  copy_node(opened(root, from), root, to, fidelity)
+}
 
 test "a copy has the same bytes, owner, mode, attributes and time" {
   contents = List.filled_by(each(0, 1, node.chunk_size + 1), index => u8.wrap(index % 251))
@@ -15,8 +24,8 @@ test "a copy has the same bytes, owner, mode, attributes and time" {
   modified = FileTime.from_seconds(1_000_000, 123)
   file_details.set_metadata(here(), "a", mode: 0o4450, modified: modified, user: 5, group: 6)
 
-  expect copy_node(opened("a"), here(), "b", :exact)
-  made = opened("b").metadata
+  expect copy_here("a", "b", :exact)
+  made = stat("b")
   expect (made.mode, made.user, made.group, made.modified) == (0o4450, 5, 6, modified)
   expect io.read("b") == contents
   expect node.attribute(io.open("b"), "user.genome") == copy "GRCh38".bytes
@@ -25,17 +34,18 @@ test "a copy has the same bytes, owner, mode, attributes and time" {
 test "a symbolic link keeps its target as it's written, and a pipe stays a pipe" {
   expect FileControl.any_link_in("/else/./where", here().handle, "link") is :done
   file_details.make_pipe("pipe", 0o640)
-  expect copy_node(opened("link"), here(), "link 2", :exact)
-  expect copy_node(opened("pipe"), here(), "pipe 2", :exact)
+  expect copy_here("link", "link 2", :exact)
+  expect copy_here("pipe", "pipe 2", :exact)
   expect file_details.link_target("link 2") == "/else/./where".bytes
-  expect node.have_same_contents(opened("pipe"), opened("pipe 2"))
-  expect node.have_same_permissions(opened("pipe"), opened("pipe 2"))
+  root = here()
+  expect node.have_same_contents(opened(root, "pipe"), opened(root, "pipe 2"))
+  expect node.have_same_permissions(opened(root, "pipe"), opened(root, "pipe 2"))
 }
 
 test "a copy replaces nothing" {
   io.save("a", "new")
   io.save("b", "old")
-  expect copy_node(opened("a"), here(), "b", :exact) fails io.Error { reason: :exists, .. }
+  expect copy_here("a", "b", :exact) fails io.Error { reason: :exists, .. }
   expect io.read_text("b") == "old"
 }
 
@@ -57,11 +67,11 @@ test "an owner that can't be kept is a failure, or else the copy loses its set-i
   file_details.set_metadata(here(), "a", mode: 0o6755)
 
   FileControl.chown_in.answer_next(:failed(:denied))
-  expect copy_node(opened("a"), here(), "b", :exact) fails CannotKeep { what: "owner", .. }
+  expect copy_here("a", "b", :exact) fails CannotKeep { what: "owner", .. }
 
   FileControl.chown_in.answer_next(:failed(:denied))
-  expect not copy_node(opened("a"), here(), "c", :loose)
-  expect opened("c").metadata.mode == 0o755
+  expect not copy_here("a", "c", :loose)
+  expect stat("c").mode == 0o755
 }
 
 test "an attribute that can't be kept is a failure, or else the copy counts as inexact" {
@@ -69,30 +79,30 @@ test "an attribute that can't be kept is a failure, or else the copy counts as i
   set_attribute(here().open("a"), "user.genome", "GRCh38")
 
   FileControl.set_attribute.answer_next(:failed(:unsupported))
-  expect copy_node(opened("a"), here(), "b", :exact) fails CannotKeep { what: "user.genome", .. }
+  expect copy_here("a", "b", :exact) fails CannotKeep { what: "user.genome", .. }
 
   FileControl.set_attribute.answer_next(:failed(:unsupported))
-  expect not copy_node(opened("a"), here(), "c", :loose)
+  expect not copy_here("a", "c", :loose)
 }
 
 test "a symbolic link without its owner counts as inexact" {
   file_details.make_symlink("a", "link")
   FileControl.chown_in.answer_next(:failed(:denied))
-  expect not copy_node(opened("link"), here(), "link 2", :loose)
+  expect not copy_here("link", "link 2", :loose)
 }
 
 test "--loose goes without a mode that the disk refuses" {
   io.save("a", "x")
   FileControl.chmod_in.answer_next(:failed(:denied))
-  expect not copy_node(opened("a"), here(), "b", :loose)
+  expect not copy_here("a", "b", :loose)
 }
 
 test "a copy that can't keep its user still keeps its group" {
   io.save("a", "for the lab")
   file_details.set_metadata(here(), "a", mode: 0o640, user: 5, group: 6)
   FileControl.chown_in.answer_next(:failed(:denied))
-  expect not copy_node(opened("a"), here(), "b", :loose)
-  expect opened("b").metadata.group == 6
+  expect not copy_here("a", "b", :loose)
+  expect stat("b").group == 6
 }
 
 test "a copy in another group gives its group and others only what both had" {
@@ -100,8 +110,8 @@ test "a copy in another group gives its group and others only what both had" {
   io.save("a", "for the lab")
   file_details.set_metadata(here(), "a", mode: mode, group: 6)
   for _ in 0..2 { FileControl.chown_in.answer_next(:failed(:denied)) }
-  expect not copy_node(opened("a"), here(), "b", :loose)
-  expect opened("b").metadata.mode == narrowed
+  expect not copy_here("a", "b", :loose)
+  expect stat("b").mode == narrowed
 }
 
 // The simulated disk has no access lists, so this makes the next original seem to have one.
@@ -141,7 +151,7 @@ fn copy_theirs(original: Original, fidelity: Fidelity, prepare: fn()) -> Bool {
 
   file_details.set_metadata(here(), "a", mode: 0o6750, user: 5, group: 6)
   prepare()
-  if original is not :folder { return copy_node(opened("a"), here(), "b", fidelity) }
+  if original is not :folder { return copy_here("a", "b", fidelity) }
   copy_metadata(open_folder(here(), "a"), metadata_at("a"), open_folder(here(), "b"), fidelity)
 }
 
@@ -249,7 +259,7 @@ test "--loose doesn't excuse a full disk" {
   io.save("a", "x")
   set_attribute(here().open("a"), "user.genome", "GRCh38")
   FileControl.set_attribute.answer_next(:failed(:full))
-  expect copy_node(opened("a"), here(), "b", :loose) fails io.Error { reason: :full, .. }
+  expect copy_here("a", "b", :loose) fails io.Error { reason: :full, .. }
 }
 
 test "the access list is set after the other attributes" {
@@ -266,6 +276,6 @@ test "a file or a folder is private until it has its own permissions" {
 
   io.save("a", "secret")
   Fs.free_bytes = 0
-  expect copy_node(opened("a"), here(), "b", :exact) fails io.Error { reason: :full, .. }
-  expect opened("b").metadata.mode == 0o600
+  expect copy_here("a", "b", :exact) fails io.Error { reason: :full, .. }
+  expect stat("b").mode == 0o600
 }

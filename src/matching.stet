@@ -202,6 +202,8 @@ pub fn follow_names(
   crossing: Crossing?,
   original: Node,
 ) -> Trail {
+  from migration
+
   var trail = Trail {}, is_recorded = false
   if crossing is some(recorded) {
     by_record = follow_old_names(migration, edit revision, recorded, original)
@@ -247,6 +249,8 @@ fn follow_old_names(
   crossing: Crossing,
   original: Node,
 ) -> Trail {
+  from migration
+
   var found: Node? = none, has_old_name = false, missing: Text? = none
   revision.each_old_name(path => {
     is_found = found is some(so_far) and so_far.stamp.may_be(crossing.destination)

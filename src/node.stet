@@ -15,6 +15,7 @@ pub type Contents = file(io.File) | symlink(target: List<u8>) | pipe
 
 // A regular file is held open, so the system can't reuse its inode number while the Node lives.
 pub type Node {
+  pub readonly root: read io.Folder,
   pub readonly path: Text,
   pub readonly metadata: Metadata,
   pub readonly stamp: Stamp,
@@ -34,6 +35,8 @@ pub fn look_up_leaf(root: io.Folder, path: Str) -> Metadata? {
 
 // Returns none if nothing that can be a Node is at `path`.
 pub fn open(root: io.Folder, path: Str) -> Node? {
+  from root
+
   metadata = try look_up(root, path)
   :leaf(kind) = walk.classify(metadata) else return none
   match kind {
@@ -42,13 +45,19 @@ pub fn open(root: io.Folder, path: Str) -> Node? {
       opened = file_details.metadata_of(file)
       stamp =
         stamp_of(kind, opened, birth_time(file.handle) catch reason { fail file.error(reason) })
-      Node { path, metadata: opened, stamp, contents: :file(file) }
+      Node { root, path, metadata: opened, stamp, contents: :file(file) }
     }
     :symlink => {
       target = file_details.link_target_in(root, path)
-      Node { path, metadata, stamp: stamp_of(kind, metadata, none), contents: :symlink(target) }
+      Node {
+        root,
+        path,
+        metadata,
+        stamp: stamp_of(kind, metadata, none),
+        contents: :symlink(target),
+      }
     }
-    :pipe => Node { path, metadata, stamp: stamp_of(kind, metadata, none), contents: :pipe }
+    :pipe => Node { root, path, metadata, stamp: stamp_of(kind, metadata, none), contents: :pipe }
   }
 }
 
@@ -111,7 +120,10 @@ pub fn have_same_contents(first: Node, second: Node) -> Bool {
   match first.contents {
     :file(file) => {
       :file(other) = second.contents else return false
-      first.stamp.size == second.stamp.size and have_same_bytes(file, other, first.stamp.size)
+      if first.stamp.size != second.stamp.size { return false }
+      expose_writes(first.root, first.path, file)
+      expose_writes(second.root, second.path, other)
+      have_same_bytes(file, other, first.stamp.size)
     }
     :symlink(target) => second.contents is :symlink(other) and target == other
     :pipe => second.contents is :pipe

@@ -6,13 +6,20 @@ import unix
 with Fs, Disk, FileInfo, FileControl = FakeDisk.new()
 
 fn here() -> io.Folder { io.Folder.open_to_edit(".") }
-fn opened(path: Str) -> Node { open(here(), path) else panic("the test made it") }
+fn opened(root: io.Folder, path: Str) -> Node { open(root, path) else panic("the test made it") }
 
 type Likeness = alike | other_permissions | other_contents
 
 fn likeness(first: Str, second: Str) -> Likeness {
-  if not have_same_contents(opened(first), opened(second)) { return :other_contents }
-  if have_same_permissions(opened(first), opened(second)) { :alike } else { :other_permissions }
+  if not have_same_contents(opened(here(), first), opened(here(), second)) {
+    return :other_contents
+  }
+
+  if have_same_permissions(opened(here(), first), opened(here(), second)) {
+    :alike
+  } else {
+    :other_permissions
+  }
 }
 
 test "one byte makes files differ, wherever it is" {
@@ -77,19 +84,35 @@ test "a stamp has the file's birth time, unless the disk gives none or 0" {
   io.save("a", "x")
   (created, born) = each((some(1234), some(1234)), (some(0), none), (none, none))
   FileInfo.id_of.answer_next(:ok(unix.FileIdentity { mount: 1, created }))
-  expect opened("a").stamp.born == born
+  root = here()
+  expect opened(root, "a").stamp.born == born
 }
 
 test "nothing is opened through a link, and a folder isn't a node" {
   Fs.files["real/a"] = []
   file_details.make_symlink("real", "alias")
-  expect open(here(), each("alias/a", "real", "real/b", "real/a/b", "none/a")) is none
+  root = here()
+  expect open(root, each("alias/a", "real", "real/b", "real/a/b", "none/a")) is none
 }
 
 test "a file that's written or replaced after it was opened is noticed" {
   io.save("a", "x")
-  node = opened("a")
+  root = here()
+  node = opened(root, "a")
   node.check_unchanged(here())
   if each(true, false) { io.open_to_write("a").add("y") } else { io.save("a", "x") }
   expect node.check_unchanged(here()) fails io.Error { reason: :changed, .. }
+}
+
+test "a file that may be mapped is synced before it's read, unless the disk has no syncs" {
+  io.save("a", "x")
+  file = io.open("a")
+  FileInfo.has_writer_in.answer_next(each(:yes, :unknown, :failed(:denied)))
+  if each(true, false) {
+    Disk.sync_yielding.answer_next(:failed(:other))
+    expect expose_writes(here(), "a", file) fails io.Error { reason: :other, .. }
+  } else {
+    Disk.sync_yielding.answer_next(:failed(each(:invalid, :unsupported, :read_only)))
+    expose_writes(here(), "a", file)
+  }
 }
