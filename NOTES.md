@@ -1,6 +1,9 @@
 # Notes
 
 ## Open questions about the spec
+- **Is it worth reading again what an older version copied?** Its ledger may vouch for a copy that
+  missed a write through a memory map, and only reading can tell. So each such file is compared once,
+  which on a large store makes the first night with `--update` a very long one.
 - **Does rule 8 cover a file that's edited after it took another's copy?** Say s/b/f is replaced by
   an identical file after b crosses, and c shares the new file, links to d/b/f and is then edited. A
   later project with the first file links to that copy too, as those names are only out of date.

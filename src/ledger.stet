@@ -21,7 +21,8 @@ pub data Header { store: StoreId, projects: List<Text>, tops: Map<Text, Top> = M
 
 Header is Bytes { is_saved = true }
 
-data SavedCrossing { crossing: Crossing }
+// An older version recorded stamps that a write through a memory map might not move.
+data SavedCrossing { crossing: Crossing, shows_mapped_writes: Bool = false }
 
 SavedCrossing is Bytes { is_saved = true }
 
@@ -68,7 +69,7 @@ pub fn each_placed_name<E>(ledger: io.File, visit: fn(Str, Version) fails E) {
 
 fn read_crossing(entries: records.Reader) -> Crossing {
   saved = bytes.try_decode<SavedCrossing>(entries.value()) else fail entries.damaged()
-  saved.crossing
+  Crossing { ..saved.crossing, is_settled: saved.crossing.is_settled and saved.shows_mapped_writes }
 }
 
 fn unmarked(name: [u8]) -> [u8] { (name.strip_prefix(former_mark) else name).cut(note_mark).0 }
@@ -167,7 +168,7 @@ pub fn Revision.each_old_name<E>(edit self, visit: fn(Str) fails E) {
 // accepts. The others become former names.
 pub fn Revision.replace<E>(edit self, crossing: Crossing, keeps: fn(Str) -> Bool fails E) {
   inode = @rewind_to_names()
-  @out.add(inode, bytes.encode(SavedCrossing { crossing }))
+  @out.add(inode, bytes.encode(SavedCrossing { crossing, shows_mapped_writes: true }))
   each_name(edit @old_entries, inode, @forgotten, name => {
     if name.starts_with(former_mark) { return @out.add(inode, name) }
     is_kept = keeps(path_of(name))

@@ -1,3 +1,4 @@
+import bytes
 import io
 import system { FakeDisk, FileTime }
 import ./identity { Crossing, Stamp, Version }
@@ -60,4 +61,19 @@ test "a ledger matches a map, night after night" (nights: List<[Step; 4]>) {
     each_placed_name(file, (name, version) => placed.push((name, version)))
     expect placed.sorted_by(pair => pair.0) == all_placed.sorted_by(pair => pair.0)
   }
+}
+
+test "an older version's stamps aren't trusted until they're recorded again" {
+  var out = start(io.create_new("older", none), header(0))
+  out.add(1, bytes.encode(SavedCrossing { crossing: crossing(1, 0) }))
+  older = out.finish()
+  passed_over = Revision(older, io.create_new("passed over", none), header(1)).finish()
+
+  var revision = Revision(passed_over, io.create_new("newer", none), header(2))
+  expect revision.find(1) == Crossing { ..crossing(1, 0), is_settled: false }
+  revision.replace(crossing(1, 0), _ => true)
+  newer = revision.finish()
+
+  var latest = Revision(newer, io.create_new("latest", none), header(3))
+  expect latest.find(1) == crossing(1, 0)
 }
