@@ -2,9 +2,10 @@
 import file_details
 import io
 import sim
+import system
 import server/scenarios { CommandResult, run_command, wait, write_file }
 import ./disks { FileSystem }
-import ./scenes { clone, is_shared, link, listed, on_file_system, share_with, succeed }
+import ./scenes { clone, link, listed, on_file_system, share_with, stat, succeed }
 
 // Project a has crossed, and b shares its file. A walk meets one of a's empty folders before that.
 fn after_a(scene: fn()) {
@@ -43,8 +44,7 @@ test "where only an unreadable part could tell, the hold names it, and --split p
     with scenarios {
   after_a(() => {
     clone("s/a/p/f", "s/a/p/f")
-    part: Path = if each(true, false) { "s/a/p" } else { "s/a/p/f" }
-    file_details.chmod(part, 0)
+    file_details.chmod(if each(true, false) { "s/a/p" } else { "s/a/p/f" }, 0)
     expect_b_held(run_command("run s d"), "s/a/p")
     expect_split_gives_b_a_copy()
   })
@@ -73,5 +73,79 @@ test "a folder that's deleted during the night hides no separate file, and holds
     expect operation < last_operation or interruption is none  // So none was left out.
     expect_b_held(result, "would join it to s/a/p/f")
     expect listed(result.stdout) == "held - b, 3 3 c"
+  })
+}
+
+// The names that have left the first file for a second one, which is just like it.
+table Parting | in_a: Bool | in_b: Bool | in_c: Bool {
+  nobody      | false      | false      | false
+  a           | true       | false      | false
+  a_and_b     | true       | true       | false
+  b_and_c     | false      | true       | true
+  everybody   | true       | true       | true
+}
+
+fn part(parting: Parting) {
+  clone("s/b/f", "second")
+  names: List<(Path, Bool)> = [
+    ("s/a/p/f", parting.in_a),
+    ("s/b/f", parting.in_b),
+    ("s/c/f", parting.in_c),
+  ]
+  for (name, has_left) in names {
+    if not has_left { continue }
+    io.remove(name)
+    link("second", name)
+  }
+
+  io.remove("second")
+}
+
+// Returns b's row, and leaves the ledger as it was.
+fn plan_for_b(options: Str) -> (Text, Text) {
+  ledger = io.read("d/.ferry/ledger")
+  result = run_command("plan s d {options}")
+  io.save("d/.ferry/ledger", ledger)
+  row = listed(result.stdout).split(',').first_where(row => row.ends_with(" b")) else panic("no b")
+  (row.trim(), result.stderr.lines().first_where(line => line.contains("b is held: ")) else "")
+}
+
+test "locking a folder never lets a project do what it otherwise couldn't" with scenarios {
+  set_time_limit(300s)
+  after_a(() => {
+    share_with("c", "s/b/f")
+    if each(true, false) { _ = succeed("run s d c") }
+    part(each(Parting.all))
+    wait(1m)
+
+    options = each("", "--skip a", "--update", "--update --skip a")
+    (usual, _) = plan_for_b(options)
+    (usual_split, _) = plan_for_b("{options} --split")
+
+    folders: List<Text> = each(["a"], ["a/p"], ["a/early", "a/tardy"])
+    ends: List<Text> = each(["s"], ["d"], ["s", "d"])
+    mode = each(0, 0o111, 0o444)
+    for end in ends {
+      for folder in folders { file_details.chmod(system.any_path("{end}/{folder}"), mode) }
+    }
+
+    // It's held for the locked part, but only if that has a name of its copy.
+    (row, reason) = plan_for_b(options)
+    is_beside = folders.size > 1
+    if row != usual {
+      expect row == "held - b" and not is_beside
+      expect ends.any(end => reason.contains("\"{end}/{folders[0]}"))
+    }
+
+    // With --split it gets its own copy in place of that, unless the copy itself is out of reach.
+    (split_row, _) = plan_for_b("{options} --split")
+    if split_row != usual_split {
+      expect not is_beside and (split_row == "4 4 b" or (split_row == row and ends.has("d")))
+    }
+
+    expect split_row != "held - b" or ends.has("d")
+    if split_row == "held - b" { return }
+    _ = run_command("run s d b {options} --split")
+    expect (stat("d/b/f").links == 1) == (split_row == "4 4 b")
   })
 }
