@@ -40,7 +40,11 @@ With `--update` or `--skip`, README.md and the next sections say where these dif
   if another file at the source has the copy's contents, and either has one of the copy's names or is
   yet to cross and had one.
 - If part of a crossed project can't be read, a file that has no known copy, and more names than
-  were found, holds its project. `--split` goes past that.
+  were found, holds its project. So does a file whose copy has a name in that part, or under a file
+  that can't be read, since that may be a separate file. `--split` goes past both.
+- The rest of such a project counts as usual. A folder that's deleted from a crossed project during
+  the night isn't unreadable, and holds no other project.
+- Where a part can't be listed at either end, the ledger says which names it has.
 - A shared file that's edited between two nights, at either end, holds the project that needs it,
   while it has a crossed name at the source.
 - A project crosses once, as it is that night. Later changes only follow it with `--update`.
@@ -112,6 +116,8 @@ With `--update` or `--skip`, README.md and the next sections say where these dif
 - An original keeps its copy, even if only a project that's yet to cross has it now. Say a has
   crossed, b hasn't, and s/a/f becomes a separate file that's just like s/b/f. Then b links to d/a/f,
   and the two share it until a catches up.
+- Only its original may take a copy that has a name in a part of the source that can't be read. Any
+  other file that matches it holds its projects, and `--split` gives that file its own copy.
 - If no file that matches a copy is known to be its original, the lowest inode number keeps it.
 - A file was made or edited at the destination unless ferry put one of that kind, size and
   modification time under that very name. That goes for one that was renamed, linked or mended by
@@ -143,8 +149,7 @@ With `--update` or `--skip`, README.md and the next sections say where these dif
 - So does a part of it that can't be read, for a file with more names than were found. Names in a
   skipped project that's yet to cross aren't looked for.
 - With `--update`, a file in a skipped project keeps the copy under its name, if it's that copy's
-  original and still matches it or can't be read. Any other copy is free for the other projects. So
-  is one whose name is in a folder that can't be read at the source, as it is without `--skip`.
+  original and still matches it or can't be read. Any other copy is free for the other projects.
 - A destination with no ledger may have a skipped project's name. It's still refused if one of that
   project's hard-linked files has its name there too, or the project can't be read, since the ledger
   may have been lost.

@@ -2,9 +2,9 @@
 // say, since a name may have gone to another file at either end.
 import bytes { Bytes }
 import crc
-import error
 import file_details
 import io
+import system
 import unix { Metadata }
 import ./identity { Crossing, Stamp }
 import ./index { Index }
@@ -12,7 +12,7 @@ import ./inventory { Groups }
 import ./migration { Migration }
 import ./node { Node }
 import ./sorter { Sorter }
-import ./walk
+import ./walk { OtherFileSystem }
 
 // A file at the source whose copy a file at the destination may be. `recorded` is none if they both
 // have the name `path`. Otherwise the ledger ties the copy to a file with that stamp.
@@ -23,6 +23,7 @@ Claimant is Bytes
 pub type Crossed {
   names: Index,                   // by the source's inode numbers, with the latest project's first
   claimants: Index,               // by the destination's
+  doubts: Index,                  // why a copy may have other claimants, by its number
   repeated: Set<Text>,            // the crossed projects that were named to be copied again
   pub readonly unread: LogLine?,  // why some names may be left out
 }
@@ -33,6 +34,9 @@ type Gathering {
   brought: Index,  // the ledger's names, by their checksums
   names: Sorter,
   claimants: Sorter,
+  doubts: Sorter,
+  unread: LogLine? = none,
+  unlisted: Set<Text> = Set(),  // the projects whose copies have a part that can't be read
 }
 
 // `remaining` is the inventory of `wanted`, which are the projects that may be copied tonight.
@@ -48,28 +52,19 @@ pub fn Crossed.of(
     brought: index_ledger_names(migration),
     names: Sorter(migration.state, migration.memory / 2),
     claimants: Sorter(migration.state, migration.memory / 2),
+    doubts: Sorter(migration.state, migration.memory / 8),
   }
 
-  var unread: LogLine? = none
   projects = if wanted.is_empty() { [] } else { migration.crossed_projects() }
-  for project in reverse projects {
-    walk.walk(migration.source, project, (found, path, metadata) => if found is :leaf(_) {
-      gathering.add_name(path, metadata) catch e { fail error.other("{e}") }
-    }) catch e {
-      match e {
-        io.Error(reason) => if migration.source.exists(project) { unread = "{reason}" }
-        walk.OtherFileSystem(reason) => unread = "{reason}"
-        error.Error(reason) => fail reason
-      }
-    }
-  }
-
+  for project in reverse projects { gathering.add_project(project) }
+  gathering.add_unlisted()
   gathering.add_records(remaining, repeated)
   Crossed {
     names: Index((take gathering.names).finish(), migration.memory),
     claimants: Index((take gathering.claimants).finish(), migration.memory),
+    doubts: Index((take gathering.doubts).finish(), migration.memory),
     repeated,
-    unread,
+    unread: gathering.unread,
   }
 }
 
@@ -89,10 +84,70 @@ fn Gathering.was_brought(self, path: Str) -> Bool {
   is_listed
 }
 
+fn Gathering.add_project(edit self, project: Str) {
+  source = @migration.source
+  walk.explore(source, project, (path, sight) => match sight {
+    :seen(found, original) => if found is :leaf(_) { @add_name(path, original) }
+    :failed(reason) => @add_unread(path, "{reason}")
+    :mount => @add_unread(path, "{OtherFileSystem { path: source.name_of(path) }}")
+  })
+}
+
+// The source can't say what names this part has, so the destination is asked which have crossed.
+fn Gathering.add_unread(edit self, part: Str, reason: LogLine) {
+  is_deleted = (node.look_up(@migration.source, part) is none) catch _ { false }
+  if is_deleted { return }
+
+  @unread = reason
+  walk.explore(@migration.destination, part, (path, sight) => match sight {
+    :seen(found, made) => if found is :leaf(_)
+        and @original_at(path, made.inode) is some(original) {
+      @add_name(path, original)
+    }
+    :failed(io.Error { reason: :missing, .. }) | :mount => {}
+    :failed(_) => @unlisted.add(project_of(part))
+  })
+}
+
+// Where the destination can't say either, a name is taken to have the copy that the ledger gave it.
+fn Gathering.add_unlisted(edit self) {
+  if @unlisted.is_empty() { return }
+  migration = @migration
+  migration.each_recorded_name((path, crossing) => if @unlisted.has(project_of(path)) {
+    found = (node.look_up_leaf(migration.destination, path)?.inode) catch _ {
+      crossing.destination.inode
+    }
+
+    made = found else return
+    original = @original_at(path, made) else return
+    if @unread is not none { @names.add(original.inode, path) }  // Both walks may have missed it.
+    @claimants.add(made, bytes.encode(Claimant { inode: original.inode, path, recorded: none }))
+  })
+}
+
+// Returns the file that has a crossed name at the source. If that can't be told, it returns none,
+// and the copy with the number `made` is in doubt.
+fn Gathering.original_at(edit self, path: Str, made: Int) -> Metadata? {
+  source = @migration.source
+  found = node.reach(source, path) catch e {
+    @doubts.add(made, "{e}")
+    return none
+  }
+
+  original = try found
+  if original.device != file_details.metadata_of(source).device {
+    @doubts.add(made, "{OtherFileSystem { path: source.name_of(path) }}")
+    return none
+  }
+
+  if walk.classify(original) is :leaf(_) { original } else { none }
+}
+
 fn Gathering.add_name(edit self, path: Str, original: Metadata) {
   // If the copy can't be looked at, a project that needs it will be held with the reason.
   found = node.look_up_leaf(@migration.destination, path) catch _ {
     @names.add(original.inode, path)
+    @unlisted.add(project_of(path))
     return
   }
 
@@ -167,9 +222,22 @@ pub fn Crossed.is_disputed(self, recorded: Crossing) -> Bool {
   is_disputed
 }
 
-// Returns a name of another file at the source, that `original` would be joined to by a link to
-// `made`. A name whose file has other contents now is only out of date.
-pub fn Crossed.find_rival(self, source: io.Folder, original: Node, made: Node) -> Text? {
+// Returns why another file at the source may have one of this copy's names, unseen.
+pub fn Crossed.find_doubt(self, made: Stamp) -> LogLine? {
+  var doubt: LogLine? = none
+  @doubts.each_with_key(made.inode, reason => if doubt is none {
+    doubt = system.unquoted_line(reason.utf8() else fail @doubts.damaged())
+  })
+
+  doubt
+}
+
+// A name of another file at the source, or why there may be one.
+pub type Rival = file(Text) | unread(LogLine)
+
+// Returns what `original` would or might be joined to by a link to `made`. A name whose file has
+// other contents now is only out of date.
+pub fn Crossed.find_rival(self, source: io.Folder, original: Node, made: Node) -> Rival? {
   var shares_a_name = false, has_others = false
   @each_claimant(made.stamp, claimant => {
     if claimant.inode != original.stamp.inode {
@@ -179,16 +247,22 @@ pub fn Crossed.find_rival(self, source: io.Folder, original: Node, made: Node) -
     }
   })
 
-  if not has_others { return none }
+  var rival: Rival? = @find_doubt(made.stamp).map(reason => Rival.unread(reason))
+  if not has_others { return rival }
 
-  var rival: Text? = none, compared = original.stamp.inode
+  var compared = original.stamp.inode
   @each_claimant(made.stamp, claimant => {
-    if rival is not none or [original.stamp.inode, compared].has(claimant.inode) { return }
+    if rival is some(:file(_)) or [original.stamp.inode, compared].has(claimant.inode) { return }
 
     // A name that they share counts for more than another file's record.
     if shares_a_name and claimant.recorded is not none { return }
-    if claimant.may_own(source, made) { rival = claimant.path }
     compared = claimant.inode
+    may_own = claimant.may_own(source, made) catch io.Error(reason) {
+      rival = :unread("{reason}")
+      return
+    }
+
+    if may_own { rival = :file(claimant.path) }
   })
 
   rival

@@ -145,7 +145,14 @@ test "locking a folder never lets a project do what it otherwise couldn't" with 
 
     expect split_row != "held - b" or ends.has("d")
     if split_row == "held - b" { return }
-    _ = run_command("run s d b {options} --split")
+
+    // A copy can be looked at in a folder that can't be listed, but not linked to.
+    result = run_command("run s d b {options} --split")
+    if result.stderr.contains("b wasn't copied: \"d/a/p/f\": access is denied") {
+      expect ends.has("d") and mode == 0o111 and not io.exists("d/b")
+      return
+    }
+
     expect (stat("d/b/f").links == 1) == (split_row == "4 4 b")
   })
 }

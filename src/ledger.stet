@@ -49,6 +49,19 @@ pub fn each_crossed_name<E>(ledger: io.File, visit: fn(Str) fails E) {
   }
 }
 
+// Calls `visit` with each name that an entry still has, and that entry's crossing.
+pub fn each_recorded_name<E>(ledger: io.File, visit: fn(Str, Crossing) fails E) {
+  var entries = records.Reader(ledger)
+  entries.next_run()
+  while entries.key is some(inode) {
+    crossing = read_crossing(entries)
+    entries.advance()
+    entries.each_with_key(inode, name => {
+      if not name.starts_with(former_mark) { visit(path_of(name), crossing) }
+    })
+  }
+}
+
 // Calls `visit` with each name that ferry made, and the version that it put there. An older ledger
 // has no notes, so it has lost the versions of its former names and of those that --split left.
 pub fn each_placed_name<E>(ledger: io.File, visit: fn(Str, Version) fails E) {

@@ -1,4 +1,5 @@
 // Looks for an earlier copy of a file. It gathers the evidence, and the identity module judges it.
+import io
 import ./copying { Fidelity }
 import ./crossed { Crossed, project_of }
 import ./identity { Crossing, Difference, Evidence }
@@ -47,6 +48,24 @@ pub data Contested { source: Text, destination: Text, rival: Text }
 pub Contested is Shown {
   fn text(self) -> LogLine {
     "linking {@source} to {@destination} would join it to {@rival}, which is another file"
+  }
+}
+
+// Only a part of the store that can't be read could tell whether it would be.
+pub data InDoubt { source: Text, destination: Text, reason: LogLine }
+
+pub InDoubt is Shown {
+  fn text(self) -> LogLine {
+    "linking {@source} to {@destination} may join it to a file that can't be read: {@reason}"
+  }
+}
+
+// A file has names that weren't found, and one of them may lead to its copy.
+pub data Unseen { source: Text, reason: LogLine }
+
+pub Unseen is Shown {
+  fn text(self) -> LogLine {
+    "{@source} may have a name in a crossed project that can't be read: {@reason}"
   }
 }
 
@@ -119,8 +138,13 @@ pub fn find_copy(
       and earlier.has_same_permissions == told.has_same_permissions
   }
 
-  Trail { found, has_old_name, route, missing } =
+  Trail { found, has_old_name, route, missing, unread } =
     follow_names(migration, crossed, edit revision, crossing, original)
+  if unread is some(reason) {
+    if policy.may_split { return :copy_again(route) }
+    fail Unseen { source: migration.source.name_of(original.path), reason: "{reason}" }
+  }
+
   rival = if found is some(made) {
     crossed.find_rival(migration.source, original, made)
   } else {
@@ -152,10 +176,13 @@ pub fn find_copy(
       destination: migration.destination.name_of(found?.path else panic("only a copy conflicts")),
       difference,
     }
-    :contested => fail Contested {
-      source: migration.source.name_of(original.path),
-      destination: migration.destination.name_of(found?.path else panic("only a copy has rivals")),
-      rival: migration.source.name_of(rival else panic("only a rival contests")),
+    :contested => {
+      source = migration.source.name_of(original.path)
+      destination = migration.destination.name_of(found?.path else panic("only a copy has rivals"))
+      match rival else panic("only a rival contests") {
+        :file(path) => fail Contested { source, destination, rival: migration.source.name_of(path) }
+        :unread(reason) => fail InDoubt { source, destination, reason }
+      }
     }
     :missing => fail Missing {
       source: migration.source.name_of(original.path),
@@ -179,7 +206,8 @@ pub data Trail {
   found: Node? = none,
   has_old_name: Bool = false,  // a name that's there leads to the file at the source
   route: Route = :by_record,
-  missing: Text? = none,  // a crossed name that the copy may have lost
+  missing: Text? = none,     // a crossed name that the copy may have lost
+  unread: io.Error? = none,  // why it can't be told whether the file has an old name
 }
 
 // Returns `crossing`, unless that's the record of another file with the original's number.
@@ -252,6 +280,7 @@ fn follow_old_names(
   from migration
 
   var found: Node? = none, has_old_name = false, missing: Text? = none
+  var unread: io.Error? = none
   revision.each_old_name(path => {
     is_found = found is some(so_far) and so_far.stamp.may_be(crossing.destination)
     if is_found and has_old_name { return }
@@ -261,8 +290,13 @@ fn follow_old_names(
       return
     }
 
+    named = node.reach(migration.source, path) catch e {
+      unread = e
+      return
+    }
+
     is_recorded = candidate.stamp.may_be(crossing.destination)
-    if node.look_up(migration.source, path) is some(at_source) {
+    if named is some(at_source) {
       if at_source.is_same_file(original.metadata) {
         has_old_name = true
       } else if not is_recorded {
@@ -274,7 +308,7 @@ fn follow_old_names(
     if is_recorded { missing = none }
   })
 
-  Trail { found, has_old_name, missing }
+  Trail { found, has_old_name, missing, unread: if has_old_name { none } else { unread } }
 }
 
 // Starts a new entry for a file whose copy was found by name, with all its crossed names.

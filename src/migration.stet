@@ -11,7 +11,7 @@ import file_details
 import io
 import system { FileTime }
 import ./handover { Handover }
-import ./identity { Version }
+import ./identity { Crossing, Version }
 import ./ledger { Header, Revision, StoreId }
 import ./node
 import ./records
@@ -167,6 +167,10 @@ pub fn Migration.crossed_projects(self) -> List<Text> {
 
 pub fn Migration.each_crossed_name<E>(self, visit: fn(Str) fails E) {
   ledger.each_crossed_name(@ledger, visit)
+}
+
+pub fn Migration.each_recorded_name<E>(self, visit: fn(Str, Crossing) fails E) {
+  ledger.each_recorded_name(@ledger, visit)
 }
 
 pub fn Migration.each_placed_name<E>(self, visit: fn(Str, Version) fails E) {

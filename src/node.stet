@@ -33,6 +33,16 @@ pub fn look_up_leaf(root: io.Folder, path: Str) -> Metadata? {
   if walk.classify(metadata) is :leaf(_) { metadata } else { none }
 }
 
+// Like `look_up`, but if access is denied, the failure names the folder that's in the way.
+pub fn reach(root: io.Folder, path: Str) -> Metadata? {
+  look_up(root, path) catch e {
+    (folder, name) = path.cut_last('/')
+    if e.reason is not :denied or name is none { fail e }
+    _ = reach(root, folder)
+    fail root.error(folder, :denied)
+  }
+}
+
 // Returns none if nothing that can be a Node is at `path`.
 pub fn open(root: io.Folder, path: Str) -> Node? {
   from root

@@ -10,7 +10,7 @@ import ./identity { Crossing, Evidence }
 import ./index { Index }
 import ./inventory { Groups }
 import ./ledger { Revision }
-import ./matching { EarlierCopy, Route, Trail, is_recorded_copy }
+import ./matching { EarlierCopy, InDoubt, Policy, Route, Trail, is_recorded_copy }
 import ./migration { Migration }
 import ./node { Node }
 import ./placed { Placed }
@@ -19,17 +19,17 @@ import ./sorter { Sorter }
 
 pub type Pairs { bids: Index, pub readonly placed: Placed }
 
-// `names` is an inventory. `blame` is called for each project with a file that can't be paired
-// because something can't be read.
+// `names` is an inventory, which may lack those of the `absent` projects. `blame` is called for
+// each project with a file that can't be paired because something can't be read.
 pub fn Pairs.of<E>(
   migration: Migration,
   crossed: Crossed,
   names: io.File,
-  skipped: Set<Text>,
-  fidelity: Fidelity,
+  absent: Set<Text>,
+  policy: Policy,
   blame: fn(Int, LogLine) fails E,
 ) -> Pairs {
-  keepers = find_keepers(migration, crossed, skipped, fidelity)
+  keepers = find_keepers(migration, crossed, absent, policy.fidelity)
   var groups = Groups(names), revision = migration.revise()
   var out = records.Writer(records.scratch_file(migration.state))
   device = file_details.metadata_of(migration.destination).device
@@ -38,10 +38,11 @@ pub fn Pairs.of<E>(
     if recorded is none and not crossed.has_name_for(inode) { continue }
     {
       original = groups.open_any(migration.source)
-      var search = Search { migration, keepers, device, fidelity, original, recorded }
-      search.bid(crossed, edit revision, edit out)
-    } catch io.Error(reason) {
-      for project in groups.holders() { blame(project, "{reason}") }
+      var search = Search { migration, crossed, keepers, device, policy, original, recorded }
+      search.bid(edit revision, edit out)
+    } catch e {
+      if e is records.Damaged(damage) { fail damage }
+      for project in groups.holders() { blame(project, "{e}") }
     }
   }
 
@@ -50,17 +51,17 @@ pub fn Pairs.of<E>(
   Pairs { bids: Index(settled, migration.memory), placed: Placed.of(migration) }
 }
 
-// A skipped project makes no bids, but a copy that it rightly has can't go to another file too.
-// Returns the numbers of the files that keep such copies, by the copies' numbers.
+// A file that isn't in the inventory makes no bids, but a copy that it rightly has can't go to
+// another file too. Returns the numbers of the files that keep such copies, by the copies' numbers.
 fn find_keepers(
   migration: Migration,
   crossed: Crossed,
-  skipped: Set<Text>,
+  absent: Set<Text>,
   fidelity: Fidelity,
 ) -> Index {
   var keepers = Sorter(migration.state, migration.memory), revision = migration.revise()
   var undecided: Crossing? = none
-  crossed.each_name_in(skipped, (inode, path) => {
+  crossed.each_name_in(absent, (inode, path) => {
     if revision.inode != inode {
       undecided = revision.find(inode)
 
@@ -232,12 +233,14 @@ fn as_match(
 // The search for one file's matching copies.
 type Search {
   migration: read Migration,
+  crossed: read Crossed,
   keepers: read Index,
   device: Int,  // the destination's
-  fidelity: Fidelity,
+  policy: Policy,
   original: Node,
   recorded: Crossing?,
   tried: Set<Int> = Set(),  // the latest copies, so that one with many names is read once
+  doubt: InDoubt? = none,   // a matching copy that another file may have
   has_bid: Bool = false,
   is_over: Bool = false,
 }
@@ -245,9 +248,10 @@ type Search {
 const most_tried = 1024
 
 // Bids first for the copy that a new project would share, and then for any others.
-fn Search.bid(edit self, crossed: Crossed, edit revision: Revision, edit out: records.Writer) {
+fn Search.bid(edit self, edit revision: Revision, edit out: records.Writer) {
   // A name that can't be followed only matters if no other leads to a match.
   var failure: io.Error? = none
+  crossed = @crossed
   trail = matching.follow_names(
     @migration,
     crossed,
@@ -273,13 +277,19 @@ fn Search.bid(edit self, crossed: Crossed, edit revision: Revision, edit out: re
     @try_name(edit out, path, :by_name) catch io.Error(reason) { failure = reason }
   })
 
-  if not @has_bid and failure is some(reason) { fail reason }
+  if @has_bid { return }
+  if failure is some(reason) { fail reason }
+  if @doubt is some(doubt) and not @policy.may_split { fail doubt }
 }
 
 fn Search.try_name(edit self, edit out: records.Writer, path: Str, route: Route) {
   if @is_over { return }
   made = node.open(@migration.destination, path) else return
-  at_source = node.look_up(@migration.source, path)
+  at_source = node.reach(@migration.source, path) catch e {
+    if @policy.may_split { return }
+    fail e
+  }
+
   has_name = at_source is some(found) and found.is_same_file(@original.metadata)
   if has_name or route is :by_record { @try_copy(edit out, made, route, has_name) }
 }
@@ -299,7 +309,15 @@ fn Search.try_copy(
   title = Title { is_original: is_recorded_copy(made, @recorded), has_name }
   if @loses_to_keeper(made, title) { return }
   bid = Bid { source: @original.stamp, made: made.stamp, path: made.path, route, title }
-  if as_match(@migration, @recorded, @original, made, has_name, @fidelity) is none { return }
+  if as_match(@migration, @recorded, @original, made, has_name, @policy.fidelity) is none { return }
+
+  // The copy's original would keep it, and may be in the part that can't be read.
+  if not title.is_original and @crossed.find_doubt(bid.made) is some(reason) {
+    source = @migration.source.name_of(@original.path)
+    @doubt = InDoubt { source, destination: @migration.destination.name_of(bid.path), reason }
+    return
+  }
+
   out.add(bid.source.inode, bytes.encode(bid))
   @has_bid = true
   @is_over = title.is_best()

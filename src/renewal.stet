@@ -20,6 +20,7 @@ pub fn Renewal.allow(self, edit revision: Revision, crossing: Crossing?, origina
   trail = matching.follow_names(@migration, @crossed, edit revision, crossing, original)
   recorded = trail.own_record(crossing, original)
   if not @policy.may_split {
+    if trail.unread is some(reason) { fail reason }
     @check_not_missing(trail, recorded, original)
     if trail.has_old_name and trail.found is some(made) {
       @check_not_edited(made, recorded, original)

@@ -10,7 +10,7 @@ import ./identity { Crossing }
 import ./index { Index }
 import ./inventory { Groups }
 import ./ledger { Revision }
-import ./matching { Policy, Route }
+import ./matching { Policy, Route, Unseen }
 import ./migration { Migration }
 import ./node { Node }
 import ./pairing { Pairs }
@@ -158,9 +158,15 @@ fn find_behind(
   skipped: Set<Text>,
   policy: Policy,
 ) -> Pairs {
-  pairs = Pairs.of(migration, crossed, names, skipped, policy.fidelity, (project, reason) => {
-    hold_unread(migration, edit projects[project], reason)
-  })
+  held = projects.filter(project => project.is_held).map(project => project.name)
+  pairs = Pairs.of(
+    migration,
+    crossed,
+    names,
+    skipped.union(Set.of(held)),
+    policy,
+    (project, reason) => { hold_unread(migration, edit projects[project], reason) },
+  )
 
   for edit project in projects {
     if project.is_held or project.progress is not :across { continue }
@@ -254,32 +260,21 @@ fn check_all_seen(
   }
 }
 
-// A file has names that weren't found, and one of them may lead to its copy.
-data Unseen { source: Text, reason: LogLine }
-
-Unseen is Shown {
-  fn text(self) -> LogLine {
-    "{@source} may have a name in a crossed project that can't be read: {@reason}"
-  }
-}
-
 // Returns the names in all the projects, sorted by inode number and then by project.
 fn list_names(migration: Migration, edit projects: [Project]) -> io.File {
   var names = Sorter(migration.state, migration.memory)
   for index, edit project in projects {
     if project.is_held { continue }
-    walk.walk(migration.source, project.name, (found, path, metadata) => {
-      if found is :leaf(_) {
-        // Trouble with the scratch file is no fault of this project's, so it ends the survey.
-        inventory.add(edit names, index, path, metadata) catch e { fail e.error() }
+    walk.explore(migration.source, copy project.name, (path, sight) => match sight {
+      :seen(found, metadata) => if found is :leaf(_) {
+        inventory.add(edit names, index, path, metadata)
       }
-    }) catch e {
-      match e {
-        io.Error(reason) => hold_unread(migration, edit project, "{reason}")
-        walk.OtherFileSystem(reason) => hold(edit project, "{reason}")
-        error.Error(reason) => fail reason
-      }
-    }
+      // The rest of a held project is still listed, since its files may have copies to keep.
+      _ if project.is_held => {}
+      :failed(reason) => hold_unread(migration, edit project, "{reason}")
+      :mount =>
+        hold(edit project, "{walk.OtherFileSystem { path: migration.source.name_of(path) }}")
+    })
   }
 
   names.finish()

@@ -194,8 +194,9 @@ fn Transfer.bring_file(edit self, inode: Int, edit groups: Groups, edit revision
     :link(_) => revision.replace(crossing, _ => true)
     // The file may change back, and match the copy under any of its old names.
     :copy_again(:by_record) if @policy.catches_up => revision.replace(crossing, _ => true)
-    // These names still belong to the group, though they have an older copy.
-    :copy_again(:by_record) => revision.replace(crossing, path => original.is_at(source, path))
+    // These names still belong to the group, or may, though they have an older copy.
+    :copy_again(:by_record) =>
+      revision.replace(crossing, path => original.is_at(source, path) catch _ { true })
     :new_file => revision.replace(crossing, _ => false)
   }
 

@@ -53,29 +53,67 @@ fn enter(parent: io.Folder, name: Str, path: Str, metadata: Metadata) -> Level {
 // Calls `visit` for the project and all that's below it, with paths that start at the store. It
 // follows no link, and leaves out a name that disappears before its turn.
 pub fn walk<E>(store: io.Folder, project: Str, visit: fn(Found, Str, Metadata) fails E) {
+  explore(store, project, (path, sight) => match sight {
+    :seen(found, metadata) => visit(found, path, metadata)
+    :failed(reason) => fail reason
+    :mount => fail OtherFileSystem { path: store.name_of(path) }
+  })
+}
+
+// What a walk makes of a path. The last two mean that it misses some or all of what's there.
+pub type Sight = seen(Found, Metadata) | failed(io.Error) | mount
+
+// Like `walk`, but it goes on past each part that can't be read.
+pub fn explore<E>(store: io.Folder, top: Str, visit: fn(Str, Sight) fails E) {
   device = file_details.metadata_of(store).device
-  top = file_details.metadata_in(store, project) else fail store.error(project, :missing)
-  if top.device != device { fail OtherFileSystem { path: store.name_of(project) } }
-  visit(classify(top), project, top)
+  found = file_details.metadata_in(store, top) catch e { return visit(top, :failed(e)) }
+  metadata = found else return visit(top, :failed(store.error(top, :missing)))
 
   var levels = List<Level>()
-  if top.kind is :folder { levels.push(enter(store, project, project, top)) }
+  if meet(store, top, top, metadata, device, visit) is some(entered) { levels.push(entered) }
   while levels.pop() is some(popped) {
     var level = popped
-    name = level.next_name() else {
-      visit(:folder_end, level.path, level.metadata)
+    next = level.next_name() catch e {
+      visit(level.path, :failed(e))
       continue
     }
 
-    var below: Level? = none
-    if file_details.metadata_in(level.folder, name) is some(metadata) {
-      path = "{level.path}/{name}"
-      if metadata.device != device { fail OtherFileSystem { path: store.name_of(path) } }
-      visit(classify(metadata), path, metadata)
-      if metadata.kind is :folder { below = enter(level.folder, name, path, metadata) }
+    name = next else {
+      visit(level.path, :seen(:folder_end, level.metadata))
+      continue
     }
 
+    path = "{level.path}/{name}"
+    entry = file_details.metadata_in(level.folder, name) catch e {
+      visit(path, :failed(e))
+      none
+    }
+
+    var below: Level? = none
+    if entry is some(met) { below = meet(level.folder, name, path, met, device, visit) }
     levels.push(level)
     if take below is some(entered) { levels.push(entered) }
+  }
+}
+
+// Visits one name, and enters it if it's a folder.
+fn meet<E>(
+  parent: io.Folder,
+  name: Str,
+  path: Str,
+  metadata: Metadata,
+  device: Int,
+  visit: fn(Str, Sight) fails E,
+) -> Level? {
+  if metadata.device != device {
+    visit(path, :mount)
+    return none
+  }
+
+  visit(path, :seen(classify(metadata), metadata))
+  if metadata.kind is not :folder { return none }
+  enter(parent, name, path, metadata) catch e {
+    visit(path, :failed(e))
+    none
   }
 }

@@ -51,3 +51,20 @@ test "a folder that's replaced as it's entered is noticed" {
     io.rename("store/q", "store/p")
   }) fails io.Error { reason: :changed, .. }
 }
+
+test "exploring goes on past a mount, and a folder that's locked or gone" {
+  for name in ["first", "gone", "locked", "mounted", "last"] { Fs.files["store/p/{name}/a"] = [] }
+  file_details.chmod("store/p/locked", 0)
+  Fs.mount("store/p/mounted")
+
+  var seen = List<Text>()
+  explore(io.Folder.open_to_read("store"), "p", (path, sight) => match sight {
+    :seen(:folder, _) => if path == "p/gone" { io.remove_tree("store/p/gone") }
+    :seen(found, _) => if found is :leaf(_) { seen.push(path) }
+    :failed(failure) => seen.push("{path} {failure.reason.name}")
+    :mount => seen.push("{path} mount")
+  })
+
+  expect seen.sorted()
+    == ["p/first/a", "p/gone missing", "p/last/a", "p/locked denied", "p/mounted mount"]
+}
