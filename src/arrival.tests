@@ -56,3 +56,91 @@ test "a project isn't copied if a file is edited after its turn" with scenarios 
     expect result.stderr.contains("changed")
   })
 }
+
+type Edit = overwritten | disguised | appended_to | made_private
+
+fn make(change: Edit, path: Path) {
+  before = stat(path)
+  match change {
+    :overwritten | :disguised => overwrite(path, "v2")
+    :appended_to => io.open_to_write(path).add("+")
+    :made_private => file_details.chmod(path, 0o600)
+  }
+
+  if change is :disguised {
+    file_details.set_times(path, before.modified, before.accessed)
+  }
+}
+
+fn state(top: Path) -> List<(Text, Int)> {
+  names.map(name => (io.read_text("{top}/{name}"), stat("{top}/{name}").mode))
+}
+
+// How the project's files get across.
+type Way = copied | linked | caught_up
+
+// Returns the night's options.
+fn prepare(way: Way) -> Text {
+  if way is :copied { return "" }
+  if way is :linked {
+    io.make_folders("s/first")
+    for name in names { link("s/a/{name}", "s/first/{name}") }
+    _ = succeed("run s d first")
+  } else {
+    _ = succeed("run s d a")
+    write_file("s/a/late", "")
+  }
+
+  wait(1m)
+  if way is :linked { "" } else { "--update" }
+}
+
+test "whatever is edited, and whenever, a project arrives as it was before or after"
+    with scenarios {
+  set_time_limit(300s)
+  with_store(() => {
+    way = each(Way.all)
+    options = prepare(way)
+    (before, change) = (state("s/a"), each(Edit.all))
+    result = interrupt(options, () => {
+      for name in ["1", "3"] { make(change, "s/a/{name}") }
+    }) else return
+
+    expect io.exists("d/b/own")
+    if io.exists(if way is :caught_up { "d/a/late" } else { "d/a" }) {
+      expect result.exit_code == 0 and [before, state("s/a")].has(state("d/a"))
+    } else {
+      expect result.exit_code == 1 and result.stderr.starts_with("ferry: a ")
+      if way is :caught_up { expect state("d/a") == before }
+    }
+  })
+}
+
+test "a project isn't copied if an earlier copy is edited after its link" with scenarios {
+  set_time_limit(300s)
+  with_store(() => {
+    options = prepare(:linked)
+    (before, change) = (state("d/first"), each(Edit.all))
+    result = interrupt(options, () => if is_second_file_crossing() { make(change, "d/first/1") })
+      else return
+
+    if state("d/first") == before { return }
+    expect result.exit_code == 1 and io.list_names("d") == [".ferry", "b", "first"]
+    expect result.stderr.starts_with("ferry: a wasn't copied: \"d/first/1\"")
+  })
+}
+
+test "another project may give the files names, or take them away, at any point" with scenarios {
+  set_time_limit(300s)
+  with_store(() => {
+    io.make_folders("s/busy")
+    link("s/a/1", "s/busy/1")
+    options = prepare(each(Way.copied, Way.linked))
+    result = interrupt("a {options}", () => {
+      io.remove("s/busy/1")
+      link("s/a/2", "s/busy/2")
+    }) else return
+
+    expect result.exit_code == 0 and state("d/a") == state("s/a")
+  })
+}
