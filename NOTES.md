@@ -102,8 +102,10 @@ With `--update` or `--skip`, README.md and the next sections say where these dif
   has gone to another file at the source too, or its project has been copied again.
 - After `--split`, later projects share the newest copy. If that's gone, they go back to the oldest
   one whose name had the file at the source on the night of the split.
+- A project arrives as it was when its last file had crossed. It isn't copied if, by then, a file has
+  been edited or given other permissions since its turn, or an earlier copy has since its link.
 - Other projects may stay in use during a run. If one gives a file a name or takes one away while
-  it's crossing, the file is read a second time.
+  its project is crossing, the file is read again.
 - An attribute whose name isn't UTF-8 can't be kept.
 
 ## Other rules with `--update`

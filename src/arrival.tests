@@ -19,7 +19,7 @@ fn with_store(scene: fn()) {
   })
 }
 
-const last_operation = 700
+const last_operation = 900
 
 // Runs a night, and calls `meanwhile` before each of its file operations in turn.
 fn interrupt(options: Str, meanwhile: concurrent fn()) -> CommandResult? {
@@ -52,8 +52,9 @@ test "a project isn't copied if a file is edited after its turn" with scenarios 
 
     if io.read_text("s/a/1") == "v1" { return }
     expect result.exit_code == 1 and io.list_names("d") == [".ferry", "b"]
-    expect result.stderr.starts_with("ferry: a wasn't copied: \"s/a/1\"")
-    expect result.stderr.contains("changed")
+    expect ["1", "3"].any(name => {
+      result.stderr == "ferry: a wasn't copied: \"s/a/{name}\": it has changed since it was read\n"
+    })
   })
 }
 

@@ -90,16 +90,26 @@ pub fn Node.is_at(self, root: io.Folder, path: Str) -> Bool {
   look_up(root, path) is some(metadata) and metadata.is_same_file(@metadata)
 }
 
-// Fails if anything about the file has changed since it was opened.
-pub fn Node.check_unchanged(self, root: io.Folder) {
-  now = look_up(root, @path) else fail root.error(@path, :changed)
-  if stamp_of(@stamp.kind, now, @stamp.born) != @stamp { fail root.error(@path, :changed) }
+// How a file looked when it was opened. Unlike a Node, this can be put aside for later.
+pub data Look { stamp: Stamp, mode: Int, user: Int, group: Int }
+
+pub fn Node.look(self) -> Look {
+  Look { stamp: @stamp, mode: @metadata.mode, user: @metadata.user, group: @metadata.group }
 }
 
-// Whether this is the file that was opened as `before`, and looks the same but for the change time.
-pub fn Node.has_only_other_names(self, before: Node) -> Bool {
-  Stamp { ..@stamp, changed: before.stamp.changed } == before.stamp
-    and have_same_owner_and_mode(@metadata, before.metadata)
+// Whether `path` leads to a file that has this very stamp.
+pub fn has_stamp(root: io.Folder, path: Str, stamp: Stamp) -> Bool {
+  look_up(root, path) is some(now) and stamp_of(stamp.kind, now, stamp.born) == stamp
+}
+
+// Fails if anything about the file has changed since it was opened.
+pub fn Node.check_unchanged(self, root: io.Folder) {
+  if not has_stamp(root, @path, @stamp) { fail root.error(@path, :changed) }
+}
+
+// Whether this is the file that looked like `before`, and still does but for the change time.
+pub fn Node.has_only_other_names(self, before: Look) -> Bool {
+  Look { ..@look(), stamp: Stamp { ..@stamp, changed: before.stamp.changed } } == before
 }
 
 // Returns an extended attribute, or none if the file doesn't have it.

@@ -11,7 +11,7 @@ import ./inventory { Groups }
 import ./ledger { Revision }
 import ./matching { EarlierCopy, Match, Policy }
 import ./migration { Migration, staging_name, sync_staged }
-import ./node { Node }
+import ./node { Look, Node }
 import ./pairing { Pairs }
 import ./records
 import ./renewal { Renewal }
@@ -37,6 +37,12 @@ pub type Staged { pub counts: Counts, pub ledger: io.File, pub handover: Handove
 data WalkedFolder { path: Text, inode: Int, changed: FileTime }
 
 WalkedFolder is Bytes
+
+// A file as it was when it was last known to match its copy. `earlier` has the name and the look of
+// a copy that it was linked to.
+data Brought { path: Text, original: Look, earlier: (Text, Look)? }
+
+Brought is Bytes
 
 type Transfer {
   migration: read Migration,
@@ -67,8 +73,12 @@ pub fn stage(
   (names, folders) = transfer.make_folders()
 
   var groups = Groups(names), revision = migration.revise_for(name, top)
-  while groups.next() is some(inode) { transfer.bring_file(inode, edit groups, edit revision) }
+  var files = records.Writer(records.scratch_file(migration.state))
+  while groups.next() is some(inode) {
+    files.add(inode, bytes.encode(transfer.bring_file(inode, edit groups, edit revision)))
+  }
 
+  transfer.check_files(files.finish())
   transfer.finish_folders(folders)
   Staged {
     counts: transfer.counts,
@@ -117,7 +127,12 @@ pub fn warn_left_out(path: Str) {
 }
 
 // Makes all the names that the project has for one file, and records them.
-fn Transfer.bring_file(edit self, inode: Int, edit groups: Groups, edit revision: Revision) {
+fn Transfer.bring_file(
+  edit self,
+  inode: Int,
+  edit groups: Groups,
+  edit revision: Revision,
+) -> Brought {
   // A file is copied once at most, and only after a search found no copy that it may share.
   claim copying.copy_node.calls.size <= 1
   claim before copying.copy_node(_, _, _, _) {
@@ -181,11 +196,11 @@ fn Transfer.bring_file(edit self, inode: Int, edit groups: Groups, edit revision
 
   // Each link changes the copy's stamp, so it's taken last.
   made = node.open(destination, first_path) else fail destination.error(first_path, :changed)
-  if matched is :link(earlier) and not made.has_only_other_names(earlier.node) {
+  if matched is :link(earlier) and not made.has_only_other_names(earlier.node.look()) {
     fail destination.error(earlier.node.path, :changed)
   }
 
-  check_original(source, original, made)
+  checked = check_original(source, original, made)
 
   crossing = Crossing(original.stamp, made.stamp, now)
   match matched {
@@ -201,17 +216,58 @@ fn Transfer.bring_file(edit self, inode: Int, edit groups: Groups, edit revision
   }
 
   groups.each_name(name => revision.add_name(name.path))
+  Brought {
+    path: original.path,
+    original: checked,
+    earlier: if matched is :link(earlier) { (earlier.node.path, made.look()) } else { none },
+  }
 }
 
 // Fails if `original` was edited while it crossed. Its change time also moves when another project
 // gives it a name or takes one away, and only reading it again tells that from a disguised edit.
-fn check_original(source: io.Folder, original: Node, made: Node) {
+// Returns how it looked when it was found to be as it crossed.
+fn check_original(source: io.Folder, original: Node, made: Node) -> Look {
   original.check_unchanged(source) catch io.Error { reason: :changed, .. } {
-    is_as_copied = node.open(source, original.path) is some(now)
-      and now.has_only_other_names(original)
-      and node.have_same_contents(now, made)
+    now = node.open(source, original.path) else fail source.error(original.path, :changed)
+    is_as_copied = now.has_only_other_names(original.look()) and node.have_same_contents(now, made)
     if not is_as_copied { fail source.error(original.path, :changed) }
+    return now.look()
   }
+
+  original.look()
+}
+
+// Fails if a file has been edited since it was brought. If none has, then the copy is of the
+// project as it was when the last one had crossed, however long this takes.
+fn Transfer.check_files(self, files: io.File) {
+  var reader = records.Reader(files)
+  while reader.key is not none {
+    @check_file(bytes.try_decode<Brought>(reader.value()) else fail reader.damaged())
+    reader.advance()
+  }
+}
+
+fn Transfer.check_file(self, brought: Brought) {
+  (source, destination) = (@migration.source, @migration.destination)
+  staged = @staged_path(brought.path)
+  var suspect = source.error(brought.path, :changed)
+  if node.has_stamp(source, brought.path, brought.original.stamp) {
+    (path, linked) = brought.earlier else return
+    if node.has_stamp(destination, staged, linked.stamp) { return }
+    suspect = destination.error(path, :changed)
+  }
+
+  original = node.open(source, brought.path) else fail suspect
+  made = node.open(destination, staged) else fail suspect
+  is_as_brought = original.has_only_other_names(brought.original)
+    and (if brought.earlier is some((_, linked)) {
+      made.has_only_other_names(linked)
+    } else {
+      true
+    })
+    and (@policy.fidelity is :loose or node.have_same_permissions(original, made))
+    and node.have_same_contents(original, made)
+  if not is_as_brought { fail suspect }
 }
 
 // An earlier copy is among other people's files, so it may have changed since it was opened, which
