@@ -1057,6 +1057,26 @@ test "any upset to a shared file matches the model, whichever projects are then 
   check_against_model(conditions, :file, steps)
 }
 
+test "any upset to a shared file matches the model, if its crossed names go after a skipped night"
+    with scenarios {
+  set_time_limit(120s)
+  var steps: List<Step> = [:link(first_place, second_place), :copy_project(:a, false)]
+  steps.push(upsets[each(0..upsets.size)])
+  for project in Project.all {
+    if each(true, false) { steps.push(:toggle_skip(project)) }
+  }
+
+  steps.extend([:plan, :remove(:source, first_place), :remove(:source, second_place)])
+  conditions = Conditions {
+    has_birth_times: each(true, false),
+    is_coarse: false,
+    is_loose: false,
+    is_slow: false,
+  }
+
+  check_against_model(conditions, :file, steps)
+}
+
 test "any upset to a shared file matches the model, if its project is then copied again"
     with scenarios {
   set_time_limit(120s)

@@ -358,6 +358,16 @@ fn Model.files_in(self, projects: [Project]) -> List<Int> {
   Set.of(places.filter_map(place => @names.get((:source, place)))).keys()
 }
 
+// The files that a skipped project may need, and that only a crossed name ties to their copies.
+fn Model.files_left_out(self, remaining: [Project], skipped: Set<Project>) -> List<Int> {
+  if skipped.all(project => @crossed.has(project) or @removed.has(project)) { return [] }
+  @files_in(Project.all).filter(file => {
+    not @files_in(remaining).has(file)
+      and 0 < @crossed_names(file).size < @names_of(:source, file).size
+      and (@is_found_by_name(file) or @remembered(file, []) is none)
+  })
+}
+
 fn Model.size_of(self, file: Int) -> Int {
   if @files[file].kind is :file { @files[file].contents.size } else { 0 }
 }
@@ -423,7 +433,7 @@ fn Model.run_night(edit self, command: Str, named: Project?, budget: Int?, may_s
   })
 
   // A file or a copy that stands in for a lost one is recorded, once its stamps have settled.
-  for file in @files_in(remaining) {
+  for file in @files_in(remaining) + @files_left_out(remaining, skipped) {
     :to_link(made) = @standing(file, may_split) else continue
     if not @is_found_by_name(file) {
       crossed = @ledger[@inodes[file]]
