@@ -152,6 +152,10 @@ With `--update` or `--skip`, README.md and the next sections say where these dif
   skipped project that's yet to cross aren't looked for.
 - With `--update`, a file in a skipped project keeps the copy under its name, if it's that copy's
   original and still matches it or can't be read. Any other copy is free for the other projects.
+- A night still records the copies that a skipped project may need, so that its groups outlast a
+  restore. The same goes for a held one. It compares each crossed file that has a name that hasn't
+  crossed, wherever that is, if the ledger alone doesn't know the file. With `--update`, it leaves
+  out a copy that another file has a name or a record for.
 - A destination with no ledger may have a skipped project's name. It's still refused if one of that
   project's hard-linked files has its name there too, or the project can't be read, since the ledger
   may have been lost.

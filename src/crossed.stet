@@ -20,6 +20,12 @@ data Claimant { inode: Int, path: Text, recorded: Stamp? }
 
 Claimant is Bytes
 
+// A name in a crossed project. `links` is how many its file has at the source, and `made` is the
+// number of the file that was found under it at the destination.
+data Name { path: Text, links: Int = 0, made: Int? = none }
+
+Name is Bytes
+
 pub type Crossed {
   names: Index,                   // by the source's inode numbers, with the latest project's first
   claimants: Index,               // by the destination's
@@ -39,10 +45,11 @@ type Gathering {
   unlisted: Set<Text> = Set(),  // the projects whose copies have a part that can't be read
 }
 
-// `remaining` is the inventory of `wanted`, which are the projects that may be copied tonight.
+// `remaining` is the inventory of the projects that may be copied tonight. The crossed ones are
+// only walked if some project `has_need` of their names.
 pub fn Crossed.of(
   migration: Migration,
-  wanted: [Text],
+  has_need: Bool,
   take repeated: Set<Text>,
   remaining: io.File,
 ) -> Crossed {
@@ -55,7 +62,7 @@ pub fn Crossed.of(
     doubts: Sorter(migration.state, migration.memory / 8),
   }
 
-  projects = if wanted.is_empty() { [] } else { migration.crossed_projects() }
+  projects = if has_need { migration.crossed_projects() } else { [] }
   for project in reverse projects { gathering.add_project(project) }
   gathering.add_unlisted()
   gathering.add_records(remaining, repeated)
@@ -120,7 +127,9 @@ fn Gathering.add_unlisted(edit self) {
 
     made = found else return
     original = @original_at(path, made) else return
-    if @unread is not none { @names.add(original.inode, path) }  // Both walks may have missed it.
+
+    // Both walks may have missed it.
+    if @unread is not none { @keep(original.inode, Name { path }) }
     @claimants.add(made, bytes.encode(Claimant { inode: original.inode, path, recorded: none }))
   })
 }
@@ -146,19 +155,21 @@ fn Gathering.original_at(edit self, path: Str, made: Int) -> Metadata? {
 fn Gathering.add_name(edit self, path: Str, original: Metadata) {
   // If the copy can't be looked at, a project that needs it will be held with the reason.
   found = node.look_up_leaf(@migration.destination, path) catch _ {
-    @names.add(original.inode, path)
+    @keep(original.inode, Name { path })
     @unlisted.add(project_of(path))
     return
   }
 
   made = found else {
-    if original.links > 1 and @was_brought(path) { @names.add(original.inode, path) }
+    if original.links > 1 and @was_brought(path) { @keep(original.inode, Name { path }) }
     return
   }
 
-  @names.add(original.inode, path)
+  @keep(original.inode, Name { path, links: original.links, made: made.inode })
   @add_claimant(made, Claimant { inode: original.inode, path, recorded: none })
 }
+
+fn Gathering.keep(edit self, inode: Int, name: Name) { @names.add(inode, bytes.encode(name)) }
 
 fn Gathering.add_claimant(edit self, made: Metadata, claimant: Claimant) {
   if made.device == @device { @claimants.add(made.inode, bytes.encode(claimant)) }
@@ -173,7 +184,7 @@ fn Gathering.add_records(edit self, remaining: io.File, repeated: Set<Text>) {
     var last: Int? = none
     revision.each_old_name(path => {
       // The ledger forgets these when their project arrives, but they count for the whole night.
-      if repeated.has(project_of(path)) { @names.add(inode, path) }
+      if repeated.has(project_of(path)) { @keep(inode, Name { path }) }
 
       made = (node.look_up_leaf(@migration.destination, path) catch _ { none }) else return
       if made.inode != last { @add_claimant(made, claimant) }
@@ -184,18 +195,41 @@ fn Gathering.add_records(edit self, remaining: io.File, repeated: Set<Text>) {
   @migration.discard_work()
 }
 
+fn Crossed.name_from(self, value: [u8]) -> Name {
+  bytes.try_decode<Name>(value) else fail @names.damaged()
+}
+
 // Calls `visit` with each crossed name that this number had at the source.
 pub fn Crossed.each_name<E>(self, inode: Int, visit: fn(Str) fails E) {
-  @names.each_with_key(inode, path => visit(path.utf8() else fail @names.damaged()))
+  @names.each_with_key(inode, value => visit(@name_from(value).path))
 }
 
 // Calls `visit` with each crossed name in these projects, in the order of its inode number.
 pub fn Crossed.each_name_in<E>(self, projects: Set<Text>, visit: fn(Int, Str) fails E) {
   if projects.is_empty() { return }
-  @names.each((inode, name) => {
-    path = name.utf8() else fail @names.damaged()
+  @names.each((inode, value) => {
+    path = @name_from(value).path
     if projects.has(project_of(path)) { visit(inode, path) }
   })
+}
+
+// Calls `visit` with a crossed name of each file that has other names too, in the order of its
+// number.
+pub fn Crossed.each_partly_crossed<E>(self, visit: fn(Int, Str) fails E) {
+  var file: (Int, Name)? = none, uncrossed = 0
+  @names.each((inode, value) => {
+    name = @name_from(value)
+    if name.made is none { return }
+    if file?.0 != inode {
+      if uncrossed > 0 and file is some((last, first)) { visit(last, first.path) }
+      uncrossed = name.links
+      file = (inode, name)
+    }
+
+    uncrossed -= 1
+  })
+
+  if uncrossed > 0 and file is some((last, first)) { visit(last, first.path) }
 }
 
 pub fn Crossed.is_repeated(self, path: Str) -> Bool { @repeated.has(project_of(path)) }

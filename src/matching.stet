@@ -311,6 +311,14 @@ fn follow_old_names(
   Trail { found, has_old_name, missing, unread: if has_old_name { none } else { unread } }
 }
 
+// Starts a new entry for a file that was found to match an earlier copy.
+pub fn record(crossed: Crossed, edit revision: Revision, crossing: Crossing, route: Route) {
+  match route {
+    :by_record => revision.replace(crossing, _ => true)
+    :by_name => record_by_name(crossed, edit revision, crossing)
+  }
+}
+
 // Starts a new entry for a file whose copy was found by name, with all its crossed names.
 pub fn record_by_name(crossed: Crossed, edit revision: Revision, crossing: Crossing) {
   revision.replace(crossing, _ => false)

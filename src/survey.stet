@@ -10,6 +10,7 @@ import ./identity { Crossing }
 import ./index { Index }
 import ./inventory { Groups }
 import ./ledger { Revision }
+import ./left_out
 import ./matching { Policy, Route, Unseen }
 import ./migration { Migration }
 import ./node { Node }
@@ -74,12 +75,13 @@ pub fn Survey.of(
   }
 
   names = list_names(migration, edit projects)
-  wanted = projects.filter(project => not project.is_held).map(project => project.name)
+  has_left_out = projects.any(project => project.is_held)
+    or skipped.any(name => policy.catches_up or not migration.has_crossed(name))
   repeated = projects
     .filter(project => not project.is_held and project.progress is :remaining)
     .map(project => project.name)
     .filter(name => migration.has_crossed(name))
-  crossed = Crossed.of(migration, wanted, Set.of(repeated), names)
+  crossed = Crossed.of(migration, has_left_out or not projects.is_empty(), Set.of(repeated), names)
 
   began = Clock.now()
   var pairs: Pairs? = none
@@ -133,11 +135,7 @@ pub fn Survey.of(
       :not_crossed => shares.add(proof_only(inode), holders, size)
       :crossed => {}
       :confirmed(fresh, route) => {
-        match route {
-          :by_record => revision.replace(fresh, _ => true)
-          :by_name => matching.record_by_name(crossed, edit revision, fresh)
-        }
-
+        matching.record(crossed, edit revision, fresh, route)
         has_learned = true
       }
     }
@@ -146,6 +144,10 @@ pub fn Survey.of(
   // This reads the ledger to its end, so any damage is found before a project is copied.
   draft = revision.finish()
   if has_learned { migration.replace_ledger(draft) } else { migration.discard_work() }
+  if has_left_out {
+    left_out.record_copies(edit migration, crossed, names, policy)
+  }
+
   indexed: Index? = if policy.catches_up { Index(names, migration.memory) } else { none }
   Survey { projects, crossed, pairs, names: indexed, shares: shares.finish() }
 }

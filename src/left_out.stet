@@ -1,0 +1,73 @@
+// Records the copies that a skipped or held project may need later. After a restore, only a crossed
+// name leads to those, and it may be deleted before that project's turn.
+//
+// Such a project may be huge or unreadable, so it isn't walked. Its shared files are among those
+// that have more names than have crossed.
+import io
+import ./crossed { Crossed }
+import ./identity { Crossing }
+import ./inventory { Groups }
+import ./ledger { Revision }
+import ./matching { Policy, Route }
+import ./migration { Migration }
+import ./node
+import ./records
+
+// `surveyed` is an inventory of the files that have been seen to already.
+pub fn record_copies(
+  edit migration: Migration,
+  crossed: Crossed,
+  surveyed: io.File,
+  policy: Policy,
+) {
+  var groups = Groups(surveyed), revision = migration.revise(), has_learned = false
+  var next = groups.next()
+  crossed.each_partly_crossed((inode, path) => {
+    while next is some(passed) and passed < inode { next = groups.next() }
+    if next == inode { return }
+
+    // The project is held for any trouble when its turn comes.
+    crossing = revision.find(inode)
+    found = find_unrecorded(migration, crossed, edit revision, crossing, path, policy) catch e {
+      if e is records.Damaged(damage) { fail damage }
+      none
+    }
+
+    (fresh, route) = found else return
+    matching.record(crossed, edit revision, fresh, route)
+    has_learned = true
+  })
+
+  if has_learned { migration.replace_ledger(revision.finish()) } else { migration.discard_work() }
+}
+
+// Returns the file's copy, unless the ledger would lead to it without the crossed names.
+// `crossing` is what `revision` has just found under its number.
+fn find_unrecorded(
+  migration: Migration,
+  crossed: Crossed,
+  edit revision: Revision,
+  crossing: Crossing?,
+  path: Str,
+  policy: Policy,
+) -> (Crossing, Route)? {
+  // Stamps are judged by the time before they were taken, and not by when a long comparison ends.
+  claim before Clock.now() { node.open never called }
+
+  now = Clock.now()
+  original = try node.open(migration.source, path)
+  if original.stamp.inode != revision.inode { return none }
+
+  trail = matching.follow_names(migration, crossed, edit revision, crossing, original)
+  is_recorded =
+    crossing is some(recorded) and identity.may_be_same_file(recorded.source, original.stamp, false)
+  if is_recorded and trail.route is :by_record { return none }
+
+  matched = matching.find_copy(migration, crossed, edit revision, crossing, original, policy)
+  :link(earlier) = matched else return none
+  fresh = Crossing(original.stamp, earlier.node.stamp, now)
+
+  // With --update, only the bids may choose among the files that could have one copy.
+  if policy.catches_up and crossed.is_disputed(fresh) { return none }
+  (fresh, earlier.route)
+}
