@@ -5,7 +5,9 @@ import sim
 import system
 import server/scenarios { CommandResult, run_command, wait, write_file }
 import ./disks { FileSystem }
-import ./scenes { clone, link, listed, on_file_system, share_with, stat, succeed }
+import ./scenes {
+  clone, is_shared, link, listed, on_file_system, overwrite, share_with, stat, succeed,
+}
 
 // Project a has crossed, and b shares its file. A walk meets one of a's empty folders before that.
 fn after_a(scene: fn()) {
@@ -154,5 +156,32 @@ test "locking a folder never lets a project do what it otherwise couldn't" with 
     }
 
     expect (stat("d/b/f").links == 1) == (split_row == "4 4 b")
+  })
+}
+
+// Project c has crossed with a second file, which took the name and the copy of the one that b has.
+fn after_takeover(scene: fn()) {
+  after_a(() => {
+    clone("s/a/p/f", "s/a/p/f")
+    disks.set_birth_time("s/a/p/f", 2)
+    share_with("c", "s/a/p/f")
+    expect run_command("run s d c").exit_code == 0
+    wait(1m)
+    scene()
+  })
+}
+
+test "a file that's edited after it took another's copy still keeps that one from it"
+    with scenarios {
+  after_takeover(() => {
+    overwrite("s/c/f", "edited")
+    if each(true, false) {
+      expect_b_held(run_command("run s d b"), "which is another file")
+      expect_split_gives_b_a_copy()
+    } else {
+      expect listed(succeed("run s d --update")) == "6 6 a (behind), 0 4 b, 6 6 c (behind)"
+    }
+
+    expect not is_shared("d/b/f", "d/c/f") and io.read_text("d/b/f") == "ref\n"
   })
 }
