@@ -185,3 +185,62 @@ test "a file that's edited after it took another's copy still keeps that one fro
     expect not is_shared("d/b/f", "d/c/f") and io.read_text("d/b/f") == "ref\n"
   })
 }
+
+type Fate = kept | renamed | moved_to_a | moved_over_another | moved_to_waiting | split
+
+test "while the source holds a file that has crossed, no other file gets its copy" with scenarios {
+  after_takeover(() => {
+    write_file("s/other/f", "other")
+    expect run_command("run s d other").exit_code == 0
+    if each(true, false) { io.remove("s/a/p/f") }
+    if each(true, false) { overwrite("s/c/f", "edited") }
+    match each(Fate.all) {
+      :kept => {}
+      :renamed => io.rename("s/c/f", "s/c/g")
+      :moved_to_a => io.rename("s/c/f", "s/a/g")
+      :moved_over_another => io.rename("s/c/f", "s/other/f")
+      :moved_to_waiting => {
+        share_with("waiting", "s/c/f")
+        io.remove_tree("s/c")
+      }
+      :split => {
+        share_with("later", "s/c/f")
+        expect run_command("run s d later --split").exit_code == 0
+      }
+    }
+
+    command = "run s d b {each("", "--loose", "--skip a")}"
+    expect_b_held(run_command(command), "which is another file")
+    expect run_command("{command} --split").exit_code == 0 and stat("d/b/f").links == 1
+  })
+}
+
+test "nor does it if the file crosses and is edited on the same night" with scenarios {
+  set_time_limit(120s)
+  after_a(() => {
+    clone("s/a/p/f", "s/a/p/f")
+    share_with("c", "s/a/p/f")
+    operation = each(1..=3 * last_operation)
+    (result, interruption) = sim.pause_at_file_operation(
+      operation,
+      1m,
+      () => run_command("run s d c b --split"),
+      _ => {
+        if io.exists("d/c") { overwrite("s/c/f", "edited") }
+      },
+    )
+
+    expect operation < 3 * last_operation or interruption is none  // So none was left out.
+    expect result.exit_code == 0 and not is_shared("d/b/f", "d/c/f")
+  })
+}
+
+test "a file that only a plan matched with a copy is out of date once it's edited" with scenarios {
+  after_a(() => {
+    clone("s/a/p/f", "s/a/p/f")
+    share_with("c", "s/a/p/f")
+    expect_b_held(run_command("plan s d"), "which is another file")
+    overwrite("s/c/f", "edited")
+    expect run_command("run s d b").exit_code == 0 and is_shared("d/a/p/f", "d/b/f")
+  })
+}

@@ -1111,7 +1111,7 @@ test "a file that moved into a project that's copied again still misses its own 
   ])
 }
 
-test "a copy goes back to the file that had it, once the one that took it has other contents"
+test "a copy doesn't go back to the file that had it, once the one that took it is edited"
     with scenarios {
   (taken, later) = (Place { project: :b, slot: :x }, Place { project: :c, slot: :x })
   conditions = Conditions {

@@ -509,11 +509,8 @@ fn Model.expect_no_harm(edit self, project: Project, may_split: Bool) {
       expect is_shared(:source, place, other) or on_disk(:source, other)?.contents != made?.contents
     }
 
-    // Another file's name is only out of date if that file has other contents now.
     at_source = @intact.filter(other => is_shared(:source, place, other))
-    at_destination = @intact
-      .filter(other => is_shared(:destination, place, other))
-      .filter(other => at_source.has(other) or on_disk(:source, other)?.contents == made?.contents)
+    at_destination = @intact.filter(other => is_shared(:destination, place, other))
     expect at_destination.all(other => at_source.has(other))
 
     // Only --split starts another copy, and a group that it never parted is whole.
