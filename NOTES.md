@@ -4,9 +4,6 @@
 - **Is it worth reading again what an older version copied?** Its ledger may vouch for a copy that
   missed a write through a memory map, and only reading can tell. So each such file is compared once,
   which on a large store makes the first night with `--update` a very long one.
-- **Does rule 8 cover a file that's edited after it took another's copy?** Say s/b/f is replaced by
-  an identical file after b crosses, and c shares the new file, links to d/b/f and is then edited. A
-  later project with the first file links to that copy too, as those names are only out of date.
 
 ## Rules that must always hold
 1. Names that share a file at the source share one at the destination, even when copied weeks apart,
@@ -19,7 +16,7 @@
 6. Memory doesn't grow with the number of files.
 7. Without `--split`, no project arrives with its own copy of a file that it shares, at the source,
    with a crossed name that's still at the destination, unless `--update` finds that name behind.
-8. Two files that the source holds never get the same copy.
+8. Two files that the source holds never get the same copy, even if one is edited after it crosses.
 9. Catching up loses and alters no file at the destination. However a run ends, each project there is
    wholly its old version or wholly its new one. The exception is a disk that can't swap two names,
    such as NFS, which takes two renames. A run that ends between them leaves the project without its
@@ -35,10 +32,10 @@ With `--update` or `--skip`, README.md and the next sections say where these dif
   this way alone. Any name that a crossed project has at both ends counts, even one made by hand.
 - Where a link would join separate files, the project is held, and `--split` gives it its own copy.
   A crossed name whose file at the source now has other contents is only out of date, and linking to
-  its old copy joins nothing.
+  its old copy joins nothing. But a file that ferry once gave that copy is a rival whatever it holds.
 - A file that has none of its copy's names any more is linked by the ledger. But its project is held
-  if another file at the source has the copy's contents, and either has one of the copy's names or is
-  yet to cross and had one.
+  if another file at the source has the copy's contents or was given the copy, and has or once had
+  one of its names. Such a file isn't looked for in a skipped project that's yet to cross.
 - If part of a crossed project can't be read, a file that has no known copy, and more names than
   were found, holds its project. So does a file whose copy has a name in that part, or under a file
   that can't be read, since that may be a separate file. `--split` goes past both.

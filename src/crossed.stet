@@ -9,8 +9,10 @@ import unix { Metadata }
 import ./identity { Crossing, Stamp }
 import ./index { Index }
 import ./inventory { Groups }
+import ./ledger { Revision }
 import ./migration { Migration }
 import ./node { Node }
+import ./records
 import ./sorter { Sorter }
 import ./walk { OtherFileSystem }
 
@@ -22,7 +24,7 @@ Claimant is Bytes
 
 // A name in a crossed project. `links` is how many its file has at the source, and `made` is the
 // number of the file that was found under it at the destination.
-data Name { path: Text, links: Int = 0, made: Int? = none }
+data Name { path: Text, links: Int = 0, made: Int? = none, has_crossed: Bool = true }
 
 Name is Bytes
 
@@ -66,8 +68,10 @@ pub fn Crossed.of(
   for project in reverse projects { gathering.add_project(project) }
   gathering.add_unlisted()
   gathering.add_records(remaining, repeated)
+  names = gathering.finish_names()
+  gathering.add_moved(names)
   Crossed {
-    names: Index((take gathering.names).finish(), migration.memory),
+    names: Index(names, migration.memory),
     claimants: Index((take gathering.claimants).finish(), migration.memory),
     doubts: Index((take gathering.doubts).finish(), migration.memory),
     repeated,
@@ -161,7 +165,7 @@ fn Gathering.add_name(edit self, path: Str, original: Metadata) {
   }
 
   made = found else {
-    if original.links > 1 and @was_brought(path) { @keep(original.inode, Name { path }) }
+    @keep(original.inode, Name { path, has_crossed: original.links > 1 and @was_brought(path) })
     return
   }
 
@@ -180,19 +184,49 @@ fn Gathering.add_records(edit self, remaining: io.File, repeated: Set<Text>) {
   var groups = Groups(remaining), revision = @migration.revise()
   while groups.next() is some(inode) {
     crossing = revision.find(inode) else continue
-    claimant = Claimant { inode, path: groups.first_name().path, recorded: crossing.source }
-    var last: Int? = none
-    revision.each_old_name(path => {
-      // The ledger forgets these when their project arrives, but they count for the whole night.
-      if repeated.has(project_of(path)) { @keep(inode, Name { path }) }
+    @add_record(edit revision, crossing, groups.first_name().path)
 
-      made = (node.look_up_leaf(@migration.destination, path) catch _ { none }) else return
-      if made.inode != last { @add_claimant(made, claimant) }
-      last = made.inode
+    // The ledger forgets these when their project arrives, but they count for the whole night.
+    if repeated.is_empty() { continue }
+    revision.each_old_name(path => if repeated.has(project_of(path)) {
+      @keep(inode, Name { path })
     })
   }
 
   @migration.discard_work()
+}
+
+fn Gathering.finish_names(edit self) -> io.File {
+  replace(edit @names, Sorter(@migration.state, 0)).finish()
+}
+
+// So may a file in a crossed project, if it has been moved away from its copy's names.
+fn Gathering.add_moved(edit self, names: io.File) {
+  var reader = records.Reader(names), revision = @migration.revise()
+  while reader.key is some(inode) {
+    recorded = revision.find(inode)
+    var path = "", has_stayed = false
+    reader.each_with_key(inode, value => {
+      name = bytes.try_decode<Name>(value) else fail records.Damaged { file: names.name }
+      if name.made == recorded?.destination.inode { has_stayed = true }
+      path = name.path
+    })
+
+    if not has_stayed and recorded is some(crossing) { @add_record(edit revision, crossing, path) }
+  }
+
+  @migration.discard_work()
+}
+
+// `crossing` is what `revision` has just found for the file that has the name `path`.
+fn Gathering.add_record(edit self, edit revision: Revision, crossing: Crossing, path: Str) {
+  claimant = Claimant { inode: crossing.source.inode, path, recorded: crossing.source }
+  var last: Int? = none
+  revision.each_old_name(name => {
+    made = (node.look_up_leaf(@migration.destination, name) catch _ { none }) else return
+    if made.inode != last { @add_claimant(made, claimant) }
+    last = made.inode
+  })
 }
 
 fn Crossed.name_from(self, value: [u8]) -> Name {
@@ -201,15 +235,18 @@ fn Crossed.name_from(self, value: [u8]) -> Name {
 
 // Calls `visit` with each crossed name that this number had at the source.
 pub fn Crossed.each_name<E>(self, inode: Int, visit: fn(Str) fails E) {
-  @names.each_with_key(inode, value => visit(@name_from(value).path))
+  @names.each_with_key(inode, value => {
+    name = @name_from(value)
+    if name.has_crossed { visit(name.path) }
+  })
 }
 
 // Calls `visit` with each crossed name in these projects, in the order of its inode number.
 pub fn Crossed.each_name_in<E>(self, projects: Set<Text>, visit: fn(Int, Str) fails E) {
   if projects.is_empty() { return }
   @names.each((inode, value) => {
-    path = @name_from(value).path
-    if projects.has(project_of(path)) { visit(inode, path) }
+    name = @name_from(value)
+    if name.has_crossed and projects.has(project_of(name.path)) { visit(inode, name.path) }
   })
 }
 
@@ -236,7 +273,7 @@ pub fn Crossed.is_repeated(self, path: Str) -> Bool { @repeated.has(project_of(p
 
 pub fn Crossed.has_name_for(self, inode: Int) -> Bool {
   var has_name = false
-  @names.each_with_key(inode, _ => { has_name = true })
+  @each_name(inode, _ => { has_name = true })
   has_name
 }
 
@@ -270,8 +307,14 @@ pub fn Crossed.find_doubt(self, made: Stamp) -> LogLine? {
 pub type Rival = file(Text) | unread(LogLine)
 
 // Returns what `original` would or might be joined to by a link to `made`. A name whose file has
-// other contents now is only out of date.
-pub fn Crossed.find_rival(self, source: io.Folder, original: Node, made: Node) -> Rival? {
+// other contents now is only out of date, unless that very file crossed as `made`.
+pub fn Crossed.find_rival(
+  self,
+  migration: Migration,
+  edit revision: Revision,
+  original: Node,
+  made: Node,
+) -> Rival? {
   var shares_a_name = false, has_others = false
   @each_claimant(made.stamp, claimant => {
     if claimant.inode != original.stamp.inode {
@@ -291,7 +334,7 @@ pub fn Crossed.find_rival(self, source: io.Folder, original: Node, made: Node) -
     // A name that they share counts for more than another file's record.
     if shares_a_name and claimant.recorded is not none { return }
     compared = claimant.inode
-    may_own = claimant.may_own(source, made) catch io.Error(reason) {
+    may_own = claimant.may_own(migration, edit revision, made) catch io.Error(reason) {
       rival = :unread("{reason}")
       return
     }
@@ -302,13 +345,34 @@ pub fn Crossed.find_rival(self, source: io.Folder, original: Node, made: Node) -
   rival
 }
 
-fn Claimant.may_own(self, source: io.Folder, made: Node) -> Bool {
+fn Claimant.may_own(self, migration: Migration, edit revision: Revision, made: Node) -> Bool {
   // If it has lost this name since the night began, it may still have another.
-  file = node.open(source, @path) else return true
+  file = node.open(migration.source, @path) else return true
   if file.stamp.inode != @inode { return true }
   if @recorded is some(stamp) and not identity.may_be_same_file(stamp, file.stamp, false) {
     return false
   }
 
-  node.have_same_contents(file, made)
+  has_crossed_as(migration, edit revision, file, made) or node.have_same_contents(file, made)
+}
+
+// Whether `made` has a name that ferry made for `file`, on any night up to this one.
+fn has_crossed_as(migration: Migration, edit revision: Revision, file: Node, made: Node) -> Bool {
+  var has_name = false, has_copy = false, is_hidden = false
+  recorded = revision.look_up(file.stamp.inode, migration.memory, (path, was_made) => {
+    if not has_name {
+      has_name = file.is_at(migration.source, path) catch _ { false }
+    }
+
+    if was_made and not has_copy {
+      has_copy = made.is_at(migration.destination, path) catch _ {
+        is_hidden = true
+        false
+      }
+    }
+  })
+
+  crossing = recorded else return false
+  identity.may_be_same_file(crossing.source, file.stamp, has_name)
+    and (has_copy or (is_hidden and made.stamp.may_be(crossing.destination)))
 }

@@ -5,7 +5,9 @@ import ./records
 
 type Mark { key: Int, position: Size }
 
-pub type Index { file: io.File, marks: List<Mark> }
+pub type Marks { marks: List<Mark> }
+
+pub type Index { file: io.File, marks: Marks }
 
 // A quarter of a megabyte of marks. More memory buys more of them, and so shorter searches.
 const fewest_marks = 16 << 10
@@ -15,13 +17,14 @@ const memory_per_mark = 256
 const closest_spacing = 512
 
 pub fn Index.new(take sorted: io.File, memory: Size) -> Index {
-  spacing = sorted.size() / max(memory / memory_per_mark, fewest_marks)
-  marks = place_marks(sorted, max(spacing, closest_spacing))
+  marks = Marks.of(sorted, 0, memory)
   Index { file: sorted, marks }
 }
 
-fn place_marks(sorted: io.File, spacing: Int) -> List<Mark> {
-  var marks = List<Mark>(), reader = records.Reader(sorted), next = 0
+// Marks the run that begins at `start`.
+pub fn Marks.of(file: io.File, start: Size, memory: Size) -> Marks {
+  spacing = max(file.size() / max(memory / memory_per_mark, fewest_marks), closest_spacing)
+  var marks = List<Mark>(), reader = records.Reader(file, start), next = 0
   while reader.key is some(key) {
     if reader.position >= next {
       marks.push(Mark { key, position: reader.position })
@@ -31,15 +34,23 @@ fn place_marks(sorted: io.File, spacing: Int) -> List<Mark> {
     reader.advance()
   }
 
-  marks
+  Marks { marks }
+}
+
+// Returns a reader that stands at the first record with this key, if the marked run has one.
+pub fn Marks.find(self, file: io.File, key: Int) -> records.Reader? {
+  from file
+
+  marks_before = @marks.partition_point(mark => mark.key < key)
+  start = try (@marks[..marks_before].last() else @marks.first())
+  var reader = records.Reader(file, start.position)
+  while reader.key is some(passed) and passed < key { reader.advance() }
+  if reader.key == key { reader } else { none }
 }
 
 // Calls `visit` with each value that has this key, in order.
 pub fn Index.each_with_key<E>(self, key: Int, visit: fn([u8]) fails E) {
-  marks_before = @marks.partition_point(mark => mark.key < key)
-  start = @marks[..marks_before].last() else @marks.first() else return
-  var reader = records.Reader(@file, start.position)
-  while reader.key is some(passed) and passed < key { reader.advance() }
+  var reader = @marks.find(@file, key) else return
   reader.each_with_key(key, visit)
 }
 

@@ -10,6 +10,7 @@ import bytes { Bytes }
 import io
 import system
 import ./identity { Crossing, Version }
+import ./index { Marks }
 import ./records
 import ./tops { Top }
 
@@ -103,6 +104,9 @@ pub fn write_empty(take file: io.File, header: Header) -> io.File { start(file, 
 
 // Copies a ledger's entries to a new file, and stops at those that the caller asks for.
 pub type Revision {
+  ledger: read io.File,
+  first_entry: Size,
+  marks: Marks? = none,  // Few revisions need these, so they're placed when one does.
   old_entries: records.Reader,
   out: records.Writer,
   forgotten: Text?,  // a project whose old names are left out
@@ -122,7 +126,14 @@ pub fn Revision.new(
   var old_entries = records.Reader(ledger)
   old_entries.next_run()
   unwritten = old_entries.position
-  Revision { old_entries, out: start(draft, header), forgotten, unwritten }
+  Revision {
+    ledger,
+    first_entry: unwritten,
+    old_entries,
+    out: start(draft, header),
+    forgotten,
+    unwritten,
+  }
 }
 
 // Moves to this number's entry, and returns what it says, if there is one.
@@ -135,6 +146,26 @@ pub fn Revision.find(edit self, inode: Int) -> Crossing? {
   if @old_entries.key != inode { return none }
   crossing = read_crossing(@old_entries)
   @found = crossing.destination.version()
+  crossing
+}
+
+// Returns what any old entry says, without moving to it. Calls `visit` with each of its names, and
+// whether ferry made that name for the entry's file.
+pub fn Revision.look_up<E>(
+  edit self,
+  inode: Int,
+  memory: Size,
+  visit: fn(Str, Bool) fails E,
+) -> Crossing? {
+  if @marks is none { @marks = Marks.of(@ledger, @first_entry, memory) }
+  marks = @marks else panic("they have been placed")
+  var entry = try marks.find(@ledger, inode)
+  crossing = read_crossing(entry)
+  entry.advance()
+  each_name(edit entry, inode, @forgotten, name => if not name.starts_with(former_mark) {
+    visit(path_of(name), note_of(name)?.size != 0)
+  })
+
   crossing
 }
 

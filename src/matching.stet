@@ -101,7 +101,7 @@ pub fn find_copy(
 
   // No option links a file to a copy that another file at the source was found to have.
   claim if succeeds and result is :link(earlier) {
-    any Crossed.find_rival(_, _, file, made) returned none {
+    any Crossed.find_rival(_, _, _, file, made) returned none {
       file.stamp == original.stamp and made.stamp == earlier.node.stamp
     }
   }
@@ -146,7 +146,7 @@ pub fn find_copy(
   }
 
   rival = if found is some(made) {
-    crossed.find_rival(migration.source, original, made)
+    crossed.find_rival(migration, edit revision, original, made)
   } else {
     none
   }

@@ -32,8 +32,14 @@ pub type Step =
 
 data File { kind: Kind, contents: Text, mode: Int }
 
-// What's remembered under an inode number.
-data Crossed { original: Int, size_and_time: (Int, FileTime), made: Int, names: List<Place> }
+// What's remembered under an inode number. `arrived_as` are the names that were made for the file.
+data Crossed {
+  original: Int,
+  size_and_time: (Int, FileTime),
+  made: Int,
+  names: List<Place>,
+  arrived_as: List<Place>,
+}
 
 // A file at the source has a name that leads to a copy, or else it's remembered to have had one.
 data Claim { file: Int, made: Int, has_name: Bool }
@@ -286,7 +292,22 @@ fn Model.is_contested(self, file: Int, made: Int) -> Bool {
   shares_a_name = @claims.has(Claim { file, made, has_name: true })
   @claims
     .filter(claim => claim.made == made and claim.file != file)
-    .any(rival => (rival.has_name or not shares_a_name) and @have_same_contents(rival.file, made))
+    .filter(rival => rival.has_name or not shares_a_name)
+    .any(rival => @have_same_contents(rival.file, made) or @has_crossed_as(rival.file, made))
+}
+
+fn Model.has_crossed_as(self, file: Int, made: Int) -> Bool {
+  places = @remembered(file, @names_of(:source, file))?.arrived_as else []
+  places.any(place => @copy_at(place) == made)
+}
+
+// The files in crossed projects that have none of their copy's names.
+fn Model.moved_files(self) -> List<Int> {
+  @files_in(@crossed + @removed).filter(file => {
+    copies = @crossed_names(file).filter_map(place => @copy_at(place))
+    @remembered(file, []) is some(crossed)
+      and not copies.any(made => @inodes[made] == @inodes[crossed.made])
+  })
 }
 
 fn Model.have_same_contents(self, first: Int, second: Int) -> Bool {
@@ -332,7 +353,7 @@ fn Model.find_claims(self, remaining: [Project]) -> List<Claim> {
     }
   }
 
-  for file in @files_in(remaining) {
+  for file in @files_in(remaining) + @moved_files() {
     for made in (@remembered(file, [])?.names else []).filter_map(place => @copy_at(place)) {
       claims.push(Claim { file, made, has_name: false })
     }
@@ -342,15 +363,14 @@ fn Model.find_claims(self, remaining: [Project]) -> List<Claim> {
 }
 
 fn Model.remember(edit self, file: Int, made: Int, is_linked: Bool) {
-  var names = @crossed_names(file)
-  if not @is_found_by_name(file) {
-    names = (@remembered(file, names)?.names else []).filter(
-      place => is_linked or @names.get((:source, place)) == file
-    )
+  var names = @crossed_names(file), arrived_as = List<Place>()
+  if not @is_found_by_name(file) and @remembered(file, names) is some(crossed) {
+    names = crossed.names.filter(place => is_linked or @names.get((:source, place)) == file)
+    arrived_as = crossed.arrived_as.filter(place => names.has(place))
   }
 
   size_and_time = @size_and_time(file)
-  @ledger[@inodes[file]] = Crossed { original: file, size_and_time, made, names }
+  @ledger[@inodes[file]] = Crossed { original: file, size_and_time, made, names, arrived_as }
 }
 
 fn Model.files_in(self, projects: [Project]) -> List<Int> {
@@ -380,7 +400,11 @@ fn Model.added_by(self, projects: [Project], may_split: Bool) -> Int {
 
 // Returns the start of the line that reports it.
 fn Model.copy_project(edit self, project: Project, may_split: Bool) -> Text {
-  for _, edit crossed in @ledger { crossed.names.retain(place => place.project != project) }
+  for _, edit crossed in @ledger {
+    crossed.names.retain(place => place.project != project)
+    crossed.arrived_as.retain(place => place.project != project)
+  }
+
   @brought.retain(place => place.project != project)
 
   var added = 0, copied = 0, linked = 0
@@ -401,6 +425,7 @@ fn Model.copy_project(edit self, project: Project, may_split: Bool) -> Text {
       @names[(:destination, place)] = @ledger[@inodes[file]].made
       @brought.add(place)
       @ledger[@inodes[file]].names.push(place)
+      @ledger[@inodes[file]].arrived_as.push(place)
     }
   }
 
