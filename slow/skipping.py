@@ -1,7 +1,7 @@
 #!/usr/bin/env python3
 """Checks that memory stays small when each of a skipped project's many files has to keep its copy
-from a separate file that's just like it. Run it in an empty folder, with the built tool as $PROGRAM.
-It needs GNU time."""
+from a separate file that's just like it, or has to be found again after a restore. Run it in an
+empty folder, with the built tool as $PROGRAM. It needs GNU time."""
 import os
 import subprocess
 
@@ -29,3 +29,8 @@ subprocess.run("mv old/beta parted; cp -a parted old/beta", shell=True, check=Tr
 output = run("beta", "--update", "--skip", "alpha")
 assert f"Updated beta: added 0 bytes in {FILES:,} files, and linked 0 " in output
 assert "Ready: 0 projects" in run("--update")
+
+subprocess.run("cp -al old/alpha old/gamma; cp -a old bak; rm -r old/*; mv bak/* old", shell=True, check=True)
+run("--skip", "gamma")
+subprocess.run("rm -r old/alpha", shell=True, check=True)
+assert f"Copied gamma: added 0 bytes in 0 files, and linked {FILES:,} " in run()

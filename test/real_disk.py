@@ -283,6 +283,41 @@ def a_skipped_project_is_only_read_where_its_copy_is_wanted():
     assert describe("d") == describe("s")
 
 
+def skipping_after_a_restore_reads_only_what_is_shared_and_only_once():
+    if not os.path.exists("/proc/self/io"):
+        print("this system doesn't count reads")
+        return
+
+    size = 10 << 20
+    write("s/a/f", bytes(size))
+    for project in "ab":
+        write(f"s/{project}/own", bytes(size))
+    shell("mkdir d; ln s/a/f s/b/f; ln s/a/own s/a/again")
+    ferry("run", "s", "d", "--skip", "b")
+    time.sleep(0.05)
+    shell("cp -a s t; rm -r s/*; mv t/* s")
+
+    start = bytes_read()
+    for command in ["plan", "run", "plan"]:
+        assert "skipped" in ferry(command, "s", "d", "--skip", "b")
+    assert 2 * size < bytes_read() - start < 3 * size
+
+    shell("rm -r s/a")
+    assert "linked 1 to earlier copies" in ferry("run", "s", "d")
+    assert os.path.samefile("d/a/f", "d/b/f")
+
+
+def an_edit_does_not_free_a_copy_that_its_file_took():
+    cross_one_of_two()
+    shell("mkdir s/c; cp -p s/a/f t; mv t s/a/f; ln s/a/f s/c/f")
+    ferry("run", "s", "d", "c")
+    shell("echo edit >> s/c/f")
+    assert "which is another file" in ferry("run", "s", "d", "b", code=1)
+    shell("rm -r s/a; mv s/c/f s/c/g")
+    assert "would join it to s/c/g" in ferry("run", "s", "d", "b", code=1)
+    assert "Copied b: added 4 bytes" in ferry("run", "s", "d", "b", "--split")
+
+
 def another_access_list_leaves_a_project_behind():
     write("s/a/sub/f", b"private")
     lists = [("s/a/sub/f", "access"), ("s/a/sub", "access"), ("s/a", "default")]
@@ -354,6 +389,8 @@ for check in [
     another_access_list_holds_the_project,
     catching_up_reads_no_untouched_file,
     a_skipped_project_is_only_read_where_its_copy_is_wanted,
+    skipping_after_a_restore_reads_only_what_is_shared_and_only_once,
+    an_edit_does_not_free_a_copy_that_its_file_took,
     another_access_list_leaves_a_project_behind,
     a_socket_at_the_top_is_left_out,
     an_attribute_that_cannot_be_named_needs_loose,
