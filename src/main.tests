@@ -1130,6 +1130,27 @@ test "a copy doesn't go back to the file that had it, once the one that took it 
   ])
 }
 
+test "a file that's split from its copy doesn't free it for another in the same project"
+    with scenarios {
+  (taken, other) = (Place { project: :c, slot: :x }, Place { project: :c, slot: :y })
+  conditions = Conditions {
+    has_birth_times: each(true, false),
+    is_coarse: false,
+    is_loose: false,
+    is_slow: false,
+  }
+
+  check_against_model(conditions, :file, [
+    :copy_project(:c, false),
+    :unshare(taken),
+    :link(taken, second_place),
+    :night(0),
+    :overwrite(:source, first_place, false),
+    :create(other, :file, 0),
+    :link(other, taken),
+  ])
+}
+
 test "any upset to a shared file matches the model, if its copy then goes missing" with scenarios {
   set_time_limit(120s)
   conditions = Conditions {

@@ -408,8 +408,8 @@ fn Model.copy_project(edit self, project: Project, may_split: Bool) -> Text {
   @brought.retain(place => place.project != project)
 
   var added = 0, copied = 0, linked = 0
-  for file in @files_in([project]) {
-    if @standing(file, may_split) is :to_link(made) {
+  for (file, standing) in @files_in([project]).map(file => (file, @standing(file, may_split))) {
+    if standing is :to_link(made) {
       @remember(file, made, is_linked: true)
       linked += 1
     } else {
