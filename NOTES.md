@@ -32,16 +32,17 @@ With `--update` or `--skip`, README.md and the next sections say where these dif
   this way alone. Any name that a crossed project has at both ends counts, even one made by hand.
 - Where a link would join separate files, the project is held, and `--split` gives it its own copy.
   A crossed name whose file at the source now has other contents is only out of date, and linking to
-  its old copy joins nothing. But a file that ferry once gave that copy is a rival whatever it holds.
+  its old copy joins nothing. That isn't so if the file itself crossed as that copy, under any name.
 - A file that has none of its copy's names any more is linked by the ledger. But its project is held
-  if another file at the source has the copy's contents or was given the copy, and has or once had
-  one of its names. Such a file isn't looked for in a skipped project that's yet to cross.
+  if another file at the source has or had one of those names, and either has the copy's contents or
+  crossed as it. A file that has lost those names doesn't count once it has crossed a second time, or
+  while it's only in a skipped project that's yet to cross.
 - If part of a crossed project can't be read, a file that has no known copy, and more names than
-  were found, holds its project. So does a file whose copy has a name in that part, or under a file
-  that can't be read, since that may be a separate file. `--split` goes past both.
+  were found, holds its project. So does a file whose copy has a name in that part, since that name
+  may have gone to a separate file. `--split` goes past both.
 - The rest of such a project counts as usual. A folder that's deleted from a crossed project during
   the night isn't unreadable, and holds no other project.
-- Where a part can't be listed at either end, the ledger says which names it has.
+- Where the destination can't list such a part either, the ledger says which names it has.
 - A shared file that's edited between two nights, at either end, holds the project that needs it,
   while it has a crossed name at the source.
 - A project crosses once, as it is that night. Later changes only follow it with `--update`.

@@ -1,5 +1,8 @@
 # Reviews
 
+Since fixed: bugs 1, 2 and 5 of the first review and its gap about the third open question, and bugs 1
+and 3 of the second.
+
 ## 2027-01-08, of ab2b1c4
 
 ### What I tried
