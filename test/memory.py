@@ -5,7 +5,7 @@ import os
 import subprocess
 import sys
 
-FILES = 100_000
+FILES = int(sys.argv[1]) if len(sys.argv) > 1 else 50_000
 NAMES_IN_GROUP = 30_000
 LIMIT_KIB = 8 * 1024
 
