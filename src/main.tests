@@ -11,7 +11,9 @@ import ./disks { FileSystem }
 import ./ledger { Header, Revision, read_header }
 import ./model { Kind, Model, Place, Project, Step }
 import ./node
-import ./scenes { expect_refusal, is_shared, link, on_file_system, overwrite, stat, succeed }
+import ./scenes {
+  expect_night, expect_refusal, is_shared, link, on_file_system, overwrite, stat, succeed,
+}
 
 // Three projects. The first two share 1,000 bytes, and the last two share 200.
 fn with_store(scene: fn()) {
@@ -148,6 +150,75 @@ test "a ledger that's lost, damaged or for another source stops the migration" w
     expect_refusal("run old new", "is damaged")
     io.remove_tree("new/.ferry")
     expect_refusal("run old new", "already has alpha, and no ledger")
+  })
+}
+
+test "a file at the top crosses and catches up as a project, and a refused run copies nothing"
+    with scenarios {
+  on_file_system(FileSystem {}, () => {
+    write_file("s/a/f", "A".repeat(1500))
+    write_file("s/b/g", "T".repeat(600))
+    write_file("s/README", "hello")
+    write_file("s/lost+found/x", "GG")
+    write_file("d/keep", "")
+    expect_night(
+      "plan s d --budget 4",
+      "no project fits the budget",
+      """
+                    ADDS        FULL SIZE  PROJECT
+                       5                5  README
+                    1500             1500  a
+                     600              600  b
+        Ready: 3 projects, adding 2,105 bytes (2.1 KiB)
+        Tonight: 0 projects, adding 0 bytes
+        """,
+    )
+
+    expect_night("run s d b/ a README --budget 2K", none, """
+                  ADDS        FULL SIZE  PROJECT
+                     5                5  README
+                  1500             1500  a
+                   600              600  b
+      Ready: 3 projects, adding 2,105 bytes (2.1 KiB)
+      Tonight: 2 projects, adding 605 bytes
+                   600                   b
+                     5                   README
+      Copied b: added 600 bytes in 1 file, and linked 0 to earlier copies
+      Copied README: added 5 bytes in 1 file, and linked 0 to earlier copies
+      """)
+
+    write_file("s/README", "hello again")
+    expect_night("run s d README --update", none, """
+                  ADDS        FULL SIZE  PROJECT
+                    11               11  README (behind)
+                  1500             1500  a
+      Ready: 2 projects, adding 1,511 bytes (1.5 KiB)
+      Tonight: 1 project, adding 11 bytes
+                    11                   README (behind)
+      Updated README: added 11 bytes in 1 file, and linked 0 to earlier copies
+      Kept the old README as d/.ferry/old/README/1
+      """)
+
+    expect io.read_text("d/.ferry/old/README/1") == "hello"
+
+    expect_refusal("run s d a omega", "the source has no project called omega")
+    write_file("t/c/f", "CC")
+    expect_refusal("run t d", "another source")
+    write_file("d/.ferry/ledger", "nonsense")
+    expect_refusal("run s d", "damaged")
+    expect io.list_names("d") == [".ferry", "README", "b", "keep"]
+  })
+}
+
+test "a first run copies nothing if the destination has a project already, or is in the source"
+    with scenarios {
+  on_file_system(FileSystem {}, () => {
+    write_file("s/a/f", "ACGT")
+    write_file("s/b/g", "TT")
+    write_file("d/a/f", "ACGT")
+    expect_refusal("run s d", "no ledger")
+    expect_refusal("run s s/b", "overlap")
+    expect io.list_names("d") == [".ferry", "a"] and io.list_names("s/b") == ["g"]
   })
 }
 
