@@ -9,7 +9,7 @@ import unix { Metadata }
 import ./identity { Crossing, Stamp }
 import ./index { Index }
 import ./inventory { Groups }
-import ./ledger { Revision }
+import ./ledger { Cursor }
 import ./migration { Migration }
 import ./node { Node }
 import ./records
@@ -181,19 +181,16 @@ fn Gathering.add_claimant(edit self, made: Metadata, claimant: Claimant) {
 
 // A remaining file may have a copy by the ledger alone, if its crossed names have been deleted.
 fn Gathering.add_records(edit self, remaining: io.File, repeated: Set<Text>) {
-  var groups = Groups(remaining), revision = @migration.revise()
+  var groups = Groups(remaining), cursor = @migration.read_ledger()
   while groups.next() is some(inode) {
-    crossing = revision.find(inode) else continue
-    @add_record(edit revision, crossing, groups.first_name().path)
+    cursor.move_to(inode)
+    if cursor.crossing is none { continue }
+    @add_record(edit cursor, groups.first_name().path)
 
     // The ledger forgets these when their project arrives, but they count for the whole night.
     if repeated.is_empty() { continue }
-    revision.each_old_name(path => if repeated.has(project_of(path)) {
-      @keep(inode, Name { path })
-    })
+    cursor.each_name(path => if repeated.has(project_of(path)) { @keep(inode, Name { path }) })
   }
-
-  @migration.discard_work()
 }
 
 fn Gathering.finish_names(edit self) -> io.File {
@@ -202,27 +199,26 @@ fn Gathering.finish_names(edit self) -> io.File {
 
 // So may a file in a crossed project, if it has been moved away from its copy's names.
 fn Gathering.add_moved(edit self, names: io.File) {
-  var reader = records.Reader(names), revision = @migration.revise()
+  var reader = records.Reader(names), cursor = @migration.read_ledger()
   while reader.key is some(inode) {
-    recorded = revision.find(inode)
+    cursor.move_to(inode)
     var path = "", has_stayed = false
     reader.each_with_key(inode, value => {
       name = bytes.try_decode<Name>(value) else fail records.Damaged { file: names.name }
-      if name.made == recorded?.destination.inode { has_stayed = true }
+      if name.made == cursor.crossing?.destination.inode { has_stayed = true }
       path = name.path
     })
 
-    if not has_stayed and recorded is some(crossing) { @add_record(edit revision, crossing, path) }
+    if not has_stayed { @add_record(edit cursor, path) }
   }
-
-  @migration.discard_work()
 }
 
-// `crossing` is what `revision` has just found for the file that has the name `path`.
-fn Gathering.add_record(edit self, edit revision: Revision, crossing: Crossing, path: Str) {
+// The cursor is at the number of the file that has the name `path`.
+fn Gathering.add_record(edit self, edit cursor: Cursor, path: Str) {
+  crossing = cursor.crossing else return
   claimant = Claimant { inode: crossing.source.inode, path, recorded: crossing.source }
   var last: Int? = none
-  revision.each_old_name(name => {
+  cursor.each_name(name => {
     made = (node.look_up_leaf(@migration.destination, name) catch _ { none }) else return
     if made.inode != last { @add_claimant(made, claimant) }
     last = made.inode
@@ -311,7 +307,7 @@ pub type Rival = file(Text) | unread(LogLine)
 pub fn Crossed.find_rival(
   self,
   migration: Migration,
-  edit revision: Revision,
+  edit cursor: Cursor,
   original: Node,
   made: Node,
 ) -> Rival? {
@@ -334,7 +330,7 @@ pub fn Crossed.find_rival(
     // A name that they share counts for more than another file's record.
     if shares_a_name and claimant.recorded is not none { return }
     compared = claimant.inode
-    may_own = claimant.may_own(migration, edit revision, made) catch io.Error(reason) {
+    may_own = claimant.may_own(migration, edit cursor, made) catch io.Error(reason) {
       rival = :unread("{reason}")
       return
     }
@@ -345,7 +341,7 @@ pub fn Crossed.find_rival(
   rival
 }
 
-fn Claimant.may_own(self, migration: Migration, edit revision: Revision, made: Node) -> Bool {
+fn Claimant.may_own(self, migration: Migration, edit cursor: Cursor, made: Node) -> Bool {
   // If it has lost this name since the night began, it may still have another.
   file = node.open(migration.source, @path) else return true
   if file.stamp.inode != @inode { return true }
@@ -353,13 +349,13 @@ fn Claimant.may_own(self, migration: Migration, edit revision: Revision, made: N
     return false
   }
 
-  has_crossed_as(migration, edit revision, file, made) or node.have_same_contents(file, made)
+  has_crossed_as(migration, edit cursor, file, made) or node.have_same_contents(file, made)
 }
 
 // Whether `made` has a name that ferry made for `file`, on any night up to this one.
-fn has_crossed_as(migration: Migration, edit revision: Revision, file: Node, made: Node) -> Bool {
+fn has_crossed_as(migration: Migration, edit cursor: Cursor, file: Node, made: Node) -> Bool {
   var has_name = false, has_copy = false, is_hidden = false
-  recorded = revision.look_up(file.stamp.inode, migration.memory, (path, was_made) => {
+  recorded = cursor.look_up(file.stamp.inode, migration.memory, (path, was_made) => {
     if not has_name {
       has_name = file.is_at(migration.source, path) catch _ { false }
     }

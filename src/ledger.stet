@@ -5,7 +5,8 @@
 // A name that an entry gives up is marked as former, and stays there to show that it has crossed.
 // If what ferry put under a name isn't the version of its entry's copy, a note follows the name. It
 // has the version that was put there, or is empty if the name was only found.
-// A ledger is never changed in place. A Revision reads it once, in order, and writes the next one.
+// A ledger is never changed in place. A Cursor reads it in order, and a Revision does that while it
+// writes the next one.
 import bytes { Bytes }
 import io
 import system
@@ -102,56 +103,53 @@ fn start(take file: io.File, header: Header) -> records.Writer {
 // Writes a ledger with no entries to `file`, and gives the file back.
 pub fn write_empty(take file: io.File, header: Header) -> io.File { start(file, header).finish() }
 
-// Copies a ledger's entries to a new file, and stops at those that the caller asks for.
-pub type Revision {
+// Reads a ledger's entries in order, and stands at the one that was last asked for.
+pub type Cursor {
   ledger: read io.File,
   first_entry: Size,
-  marks: Marks? = none,  // Few revisions need these, so they're placed when one does.
-  old_entries: records.Reader,
-  out: records.Writer,
-  forgotten: Text?,  // a project whose old names are left out
-  unwritten: Size,  // where the first old entry that's neither copied nor replaced begins
-  pub readonly inode: Int? = none,  // the number that was last asked for
-  found: Version? = none,  // the version of the copy in that number's entry
+  marks: Marks? = none,  // Few cursors need these, so they're placed when one does.
+  entries: records.Reader,
+  forgotten: Text?,                         // a project whose names are left out
+  pub readonly inode: Int? = none,          // the number that was last asked for
+  pub readonly crossing: Crossing? = none,  // what that number's entry says, if it has one
+  position: Size,                           // where that entry begins, or would
 }
 
-pub fn Revision.new(
-  ledger: io.File,
-  take draft: io.File,
-  header: Header,
-  take forgotten: Text? = none,
-) -> Revision {
+pub fn Cursor.new(ledger: io.File, take forgotten: Text? = none) -> Cursor {
   from ledger
 
-  var old_entries = records.Reader(ledger)
-  old_entries.next_run()
-  unwritten = old_entries.position
-  Revision {
-    ledger,
-    first_entry: unwritten,
-    old_entries,
-    out: start(draft, header),
-    forgotten,
-    unwritten,
-  }
+  var entries = records.Reader(ledger)
+  entries.next_run()
+  position = entries.position
+  Cursor { ledger, first_entry: position, entries, forgotten, position }
 }
 
-// Moves to this number's entry, and returns what it says, if there is one.
-pub fn Revision.find(edit self, inode: Int) -> Crossing? {
+pub fn Cursor.move_to(edit self, inode: Int) {
   require @inode is none or (@inode is some(last) and last < inode)
 
-  @copy_entries_before(inode)
+  @entries.seek(@position)
+  while @entries.key is some(key) and key < inode { @entries.advance() }
+  @position = @entries.position
   @inode = inode
-  @found = none
-  if @old_entries.key != inode { return none }
-  crossing = read_crossing(@old_entries)
-  @found = crossing.destination.version()
-  crossing
+  @crossing = if @entries.key == inode { read_crossing(@entries) } else { none }
 }
 
-// Returns what any old entry says, without moving to it. Calls `visit` with each of its names, and
+// Calls `visit` with each name that the entry still has.
+pub fn Cursor.each_name<E>(edit self, visit: fn(Str) fails E) {
+  @each_stored_name(name => if not name.starts_with(former_mark) { visit(path_of(name)) })
+}
+
+// Calls `visit` with each of the entry's names, with its mark and its note.
+fn Cursor.each_stored_name<E>(edit self, visit: fn([u8]) fails E) {
+  inode = @inode else panic("a cursor has to be moved to an entry first")
+  @entries.seek(@position)
+  if @entries.key == inode { @entries.advance() }
+  each_remembered_name(edit @entries, inode, @forgotten, visit)
+}
+
+// Returns what any entry says, without moving to it. Calls `visit` with each of its names, and
 // whether ferry made that name for the entry's file.
-pub fn Revision.look_up<E>(
+pub fn Cursor.look_up<E>(
   edit self,
   inode: Int,
   memory: Size,
@@ -162,26 +160,15 @@ pub fn Revision.look_up<E>(
   var entry = try marks.find(@ledger, inode)
   crossing = read_crossing(entry)
   entry.advance()
-  each_name(edit entry, inode, @forgotten, name => if not name.starts_with(former_mark) {
+  each_remembered_name(edit entry, inode, @forgotten, name => if not name.starts_with(former_mark) {
     visit(path_of(name), note_of(name)?.size != 0)
   })
 
   crossing
 }
 
-fn Revision.copy_entries_before(edit self, end: Int?) {
-  @old_entries.seek(@unwritten)
-  while @old_entries.key is some(key) and (end is none or (end is some(inode) and key < inode)) {
-    @out.add(key, @old_entries.value())
-    @old_entries.advance()
-    each_name(edit @old_entries, key, @forgotten, name => @out.add(key, name))
-  }
-
-  @unwritten = @old_entries.position
-}
-
 // Calls `visit` with the rest of an entry's names, apart from those in the forgotten project.
-fn each_name<E>(
+fn each_remembered_name<E>(
   edit entries: records.Reader,
   inode: Int,
   forgotten: Text?,
@@ -192,32 +179,59 @@ fn each_name<E>(
   })
 }
 
-// Moves to the first name in the entry that was asked for, and returns its inode number.
-fn Revision.rewind_to_names(edit self) -> Int {
-  inode = @inode else panic("an entry has to be found first")
-  @old_entries.seek(@unwritten)
-  if @old_entries.key == inode { @old_entries.advance() }
-  inode
+// Copies a ledger's entries to a new file, apart from those that the caller replaces.
+pub type Revision {
+  pub cursor: Cursor,  // in the old ledger
+  out: records.Writer,
+  unwritten: Size,  // where the first old entry that's neither copied nor replaced begins
 }
 
-// Calls `visit` with each name in the entry that was found, until that's replaced.
-pub fn Revision.each_old_name<E>(edit self, visit: fn(Str) fails E) {
-  inode = @rewind_to_names()
-  each_name(edit @old_entries, inode, @forgotten, name => {
-    if not name.starts_with(former_mark) { visit(path_of(name)) }
-  })
+pub fn Revision.new(
+  ledger: io.File,
+  take draft: io.File,
+  header: Header,
+  take forgotten: Text? = none,
+) -> Revision {
+  from ledger
+
+  cursor = Cursor(ledger, forgotten)
+  unwritten = cursor.position
+  Revision { cursor, out: start(draft, header), unwritten }
 }
 
-// Starts a new entry for the number that was asked for, with those of its old names that `keeps`
-// accepts. The others become former names.
+// Moves the cursor, and copies the entries that it passes, so that they're only read once.
+pub fn Revision.move_to(edit self, inode: Int) {
+  @copy_entries_before(inode)
+  @cursor.position = @unwritten
+  @cursor.move_to(inode)
+}
+
+fn Revision.copy_entries_before(edit self, end: Int?) {
+  edit entries = @cursor.entries
+  entries.seek(@unwritten)
+  while entries.key is some(key) and (end is none or (end is some(inode) and key < inode)) {
+    @out.add(key, entries.value())
+    entries.advance()
+    each_remembered_name(edit entries, key, @cursor.forgotten, name => @out.add(key, name))
+  }
+
+  @unwritten = entries.position
+}
+
+// Starts a new entry in place of the cursor's, with those of its names that `keeps` accepts. The
+// others become former names.
 pub fn Revision.replace<E>(edit self, crossing: Crossing, keeps: fn(Str) -> Bool fails E) {
-  inode = @rewind_to_names()
+  // Only `Revision.move_to` has moved the cursor, so no entry has been passed without being copied.
+  require @cursor.position == @unwritten
+
+  inode = @cursor.inode else panic("a revision has to be moved to an entry first")
+  replaced = @cursor.crossing?.destination.version()
   @out.add(inode, bytes.encode(SavedCrossing { crossing, shows_mapped_writes: true }))
-  each_name(edit @old_entries, inode, @forgotten, name => {
+  @cursor.each_stored_name(name => {
     if name.starts_with(former_mark) { return @out.add(inode, name) }
     is_kept = keeps(path_of(name))
     var revised = concat([if is_kept { "" } else { former_mark }, name])
-    version = @found else panic("a name belongs to an entry")
+    version = replaced else panic("a name belongs to an entry")
     if note_of(name) is none and (not is_kept or version != crossing.destination.version()) {
       revised.push(note_mark)
       revised.extend(bytes.encode(SavedVersion { version }))
@@ -226,7 +240,7 @@ pub fn Revision.replace<E>(edit self, crossing: Crossing, keeps: fn(Str) -> Bool
     @out.add(inode, revised)
   })
 
-  @unwritten = @old_entries.position
+  @unwritten = @cursor.entries.position
 }
 
 // Adds a name that ferry has made to the entry that `replace` started.
@@ -238,7 +252,7 @@ pub fn Revision.add_found_name(edit self, path: Str) {
 }
 
 fn Revision.add(edit self, name: [u8]) {
-  @out.add(@inode else panic("an entry has to be started first"), name)
+  @out.add(@cursor.inode else panic("an entry has to be started first"), name)
 }
 
 // Copies the remaining entries, and returns the new ledger, which isn't synced.

@@ -15,6 +15,12 @@ fn crossing(inode: Int, night: Int) -> Crossing {
   Crossing { source: stamp, destination: stamp, is_settled: true }
 }
 
+fn entry_at(edit cursor: Cursor) -> (Crossing?, List<Text>) {
+  var names = List<Text>()
+  cursor.each_name(name => names.push(name))
+  (cursor.crossing, names)
+}
+
 // What one night does with one inode number.
 type Step = pass_over | look | add_name | find_name | start_again
 
@@ -28,14 +34,16 @@ test "a ledger matches a map, night after night" (nights: List<[Step; 4]>) {
   for night, steps in all_nights {
     expect read_header(file) == header(night - 1)
     var revision = Revision(file, io.create_new("night {night}", none), header(night))
+    var reader = Cursor(file)
     for index, step in steps {
       inode = index - 1
       if step is :pass_over { continue }
-      expect revision.find(inode) == model.get(inode)?.0
+      reader.move_to(inode)
+      revision.move_to(inode)
 
-      var names = List<Text>()
-      revision.each_old_name(name => names.push(name))
-      expect names == (model.get(inode)?.1 else [])
+      var names: List<Text> = model.get(inode)?.1 else []
+      expect entry_at(edit reader) == (model.get(inode)?.0, names)
+      expect entry_at(edit revision.cursor) == (model.get(inode)?.0, names)
       if step is :look { continue }
 
       revision.replace(crossing(inode, night), _ => step is not :start_again)
@@ -70,10 +78,12 @@ test "an older version's stamps aren't trusted until they're recorded again" {
   passed_over = Revision(older, io.create_new("passed over", none), header(1)).finish()
 
   var revision = Revision(passed_over, io.create_new("newer", none), header(2))
-  expect revision.find(1) == Crossing { ..crossing(1, 0), is_settled: false }
+  revision.move_to(1)
+  expect revision.cursor.crossing == Crossing { ..crossing(1, 0), is_settled: false }
   revision.replace(crossing(1, 0), _ => true)
   newer = revision.finish()
 
-  var latest = Revision(newer, io.create_new("latest", none), header(3))
-  expect latest.find(1) == crossing(1, 0)
+  var latest = Cursor(newer)
+  latest.move_to(1)
+  expect latest.crossing == crossing(1, 0)
 }

@@ -7,7 +7,7 @@ import io
 import ./crossed { Crossed }
 import ./identity { Crossing }
 import ./inventory { Groups }
-import ./ledger { Revision }
+import ./ledger { Cursor, Revision }
 import ./matching { Policy, Route }
 import ./migration { Migration }
 import ./node
@@ -27,8 +27,8 @@ pub fn record_copies(
     if next == inode { return }
 
     // The project is held for any trouble when its turn comes.
-    crossing = revision.find(inode)
-    found = find_unrecorded(migration, crossed, edit revision, crossing, path, policy) catch e {
+    revision.move_to(inode)
+    found = find_unrecorded(migration, crossed, edit revision.cursor, path, policy) catch e {
       if e is records.Damaged(damage) { fail damage }
       none
     }
@@ -38,16 +38,14 @@ pub fn record_copies(
     has_learned = true
   })
 
-  if has_learned { migration.replace_ledger(revision.finish()) } else { migration.discard_work() }
+  if has_learned { migration.replace_ledger(revision.finish()) } else { migration.discard_draft() }
 }
 
 // Returns the file's copy, unless the ledger would lead to it without the crossed names.
-// `crossing` is what `revision` has just found under its number.
 fn find_unrecorded(
   migration: Migration,
   crossed: Crossed,
-  edit revision: Revision,
-  crossing: Crossing?,
+  edit cursor: Cursor,
   path: Str,
   policy: Policy,
 ) -> (Crossing, Route)? {
@@ -56,14 +54,14 @@ fn find_unrecorded(
 
   now = Clock.now()
   original = try node.open(migration.source, path)
-  if original.stamp.inode != revision.inode { return none }
+  if original.stamp.inode != cursor.inode { return none }
 
-  trail = matching.follow_names(migration, crossed, edit revision, crossing, original)
-  is_recorded =
-    crossing is some(recorded) and identity.may_be_same_file(recorded.source, original.stamp, false)
+  trail = matching.follow_names(migration, crossed, edit cursor, original)
+  is_recorded = cursor.crossing is some(recorded)
+    and identity.may_be_same_file(recorded.source, original.stamp, false)
   if is_recorded and trail.route is :by_record { return none }
 
-  matched = matching.find_copy(migration, crossed, edit revision, crossing, original, policy)
+  matched = matching.find_copy(migration, crossed, edit cursor, original, policy)
   :link(earlier) = matched else return none
   fresh = Crossing(original.stamp, earlier.node.stamp, now)
 

@@ -3,7 +3,7 @@ import io
 import ./copying { Fidelity }
 import ./crossed { Crossed, project_of }
 import ./identity { Crossing, Difference, Evidence }
-import ./ledger { Revision }
+import ./ledger { Cursor, Revision }
 import ./migration { Migration }
 import ./node { Node }
 
@@ -77,12 +77,10 @@ pub Missing is Shown {
   }
 }
 
-// `crossing` is what `revision` has just found under the inode number of `original`.
 pub fn find_copy(
   migration: Migration,
   crossed: Crossed,
-  edit revision: Revision,
-  crossing: Crossing?,
+  edit cursor: Cursor,
   original: Node,
   policy: Policy,
 ) -> Match {
@@ -122,7 +120,7 @@ pub fn find_copy(
   // The judge is told of this file, its record and a real comparison, and the copy that's returned
   // is the one that was judged.
   claim before identity.judge(told) {
-    told.crossing == crossing
+    told.crossing == (old cursor).crossing
       and told.source == original.stamp
       and (told.has_same_contents is none
         or (last node.have_same_contents(first, second) returned answer
@@ -138,15 +136,16 @@ pub fn find_copy(
       and earlier.has_same_permissions == told.has_same_permissions
   }
 
+  crossing = cursor.crossing
   Trail { found, has_old_name, route, missing, unread } =
-    follow_names(migration, crossed, edit revision, crossing, original)
+    follow_names(migration, crossed, edit cursor, original)
   if unread is some(reason) {
     if policy.may_split { return :copy_again(route) }
     fail Unseen { source: migration.source.name_of(original.path), reason: "{reason}" }
   }
 
   rival = if found is some(made) {
-    crossed.find_rival(migration, edit revision, original, made)
+    crossed.find_rival(migration, edit cursor, original, made)
   } else {
     none
   }
@@ -226,15 +225,14 @@ pub fn is_recorded_copy(made: Node, recorded: Crossing?) -> Bool {
 pub fn follow_names(
   migration: Migration,
   crossed: Crossed,
-  edit revision: Revision,
-  crossing: Crossing?,
+  edit cursor: Cursor,
   original: Node,
 ) -> Trail {
   from migration
 
   var trail = Trail {}, is_recorded = false
-  if crossing is some(recorded) {
-    by_record = follow_old_names(migration, edit revision, recorded, original)
+  if cursor.crossing is some(recorded) {
+    by_record = follow_old_names(migration, edit cursor, original)
     is_recorded = identity.may_be_same_file(recorded.source, original.stamp, by_record.has_old_name)
     if is_recorded { trail = by_record }
   }
@@ -271,18 +269,14 @@ pub fn follow_names(
 
 // Opens what the file's recorded names lead to at the destination, which is the copy that was made
 // if any name still has that.
-fn follow_old_names(
-  migration: Migration,
-  edit revision: Revision,
-  crossing: Crossing,
-  original: Node,
-) -> Trail {
+fn follow_old_names(migration: Migration, edit cursor: Cursor, original: Node) -> Trail {
   from migration
 
+  crossing = cursor.crossing
   var found: Node? = none, has_old_name = false, missing: Text? = none
   var unread: io.Error? = none
-  revision.each_old_name(path => {
-    is_found = found is some(so_far) and so_far.stamp.may_be(crossing.destination)
+  cursor.each_name(path => {
+    is_found = found is some(so_far) and is_recorded_copy(so_far, crossing)
     if is_found and has_old_name { return }
 
     candidate = node.open(migration.destination, path) else {
@@ -295,7 +289,7 @@ fn follow_old_names(
       return
     }
 
-    is_recorded = candidate.stamp.may_be(crossing.destination)
+    is_recorded = is_recorded_copy(candidate, crossing)
     if named is some(at_source) {
       if at_source.is_same_file(original.metadata) {
         has_old_name = true

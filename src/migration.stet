@@ -12,7 +12,7 @@ import io
 import system { FileTime }
 import ./handover { Handover }
 import ./identity { Crossing, Version }
-import ./ledger { Header, Revision, StoreId }
+import ./ledger { Cursor, Header, Revision, StoreId }
 import ./node
 import ./records
 import ./tops { Top }
@@ -165,6 +165,8 @@ pub fn Migration.crossed_projects(self) -> List<Text> {
   @header.projects.filter(name => at_source.has(name))
 }
 
+pub fn Migration.read_ledger(self) -> Cursor { Cursor(@ledger) }
+
 pub fn Migration.each_crossed_name<E>(self, visit: fn(Str) fails E) {
   ledger.each_crossed_name(@ledger, visit)
 }
@@ -190,7 +192,13 @@ pub fn Migration.is_replaced(self, project: Str) -> Bool {
 
 // Returns what becomes of a modification time at the destination, whose disk may round it.
 pub fn Migration.time_as_kept(self, modified: FileTime) -> FileTime {
-  trial = records.scratch_file(@state)
+  trial = records.scratch_file(@state) catch e {
+    // The night goes on after this, and a name that was left behind would stop its next scratch
+    // file.
+    @state.remove(records.scratch_name, durable: false)
+    fail e
+  }
+
   file_details.set_metadata(trial, modified: modified)
   file_details.metadata_of(trial).modified
 }
@@ -210,6 +218,9 @@ pub fn Migration.replace_ledger(edit self, take draft: io.File) {
   install(@state, draft, ledger_name)
   @ledger = @state.open(ledger_name)
 }
+
+// Drops the ledger from `revise`.
+pub fn Migration.discard_draft(self) { @state.remove(draft_name, durable: false) }
 
 // Starts the ledger that will apply once `project` has arrived. If it has crossed before, its old
 // names are forgotten, since they may now be given to other files.

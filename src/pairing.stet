@@ -9,7 +9,7 @@ import ./crossed { Crossed, project_of }
 import ./identity { Crossing, Evidence }
 import ./index { Index }
 import ./inventory { Groups }
-import ./ledger { Revision }
+import ./ledger { Cursor }
 import ./matching { EarlierCopy, InDoubt, Policy, Route, Trail, is_recorded_copy }
 import ./migration { Migration }
 import ./node { Node }
@@ -30,23 +30,23 @@ pub fn Pairs.of<E>(
   blame: fn(Int, LogLine) fails E,
 ) -> Pairs {
   keepers = find_keepers(migration, crossed, absent, policy.fidelity)
-  var groups = Groups(names), revision = migration.revise()
+  var groups = Groups(names), cursor = migration.read_ledger()
   var out = records.Writer(records.scratch_file(migration.state))
   device = file_details.metadata_of(migration.destination).device
   while groups.next() is some(inode) {
-    recorded = revision.find(inode)
+    cursor.move_to(inode)
+    recorded = cursor.crossing
     if recorded is none and not crossed.has_name_for(inode) { continue }
     {
       original = groups.open_any(migration.source)
       var search = Search { migration, crossed, keepers, device, policy, original, recorded }
-      search.bid(edit revision, edit out)
+      search.bid(edit cursor, edit out)
     } catch e {
       if e is records.Damaged(damage) { fail damage }
       for project in groups.holders() { blame(project, "{e}") }
     }
   }
 
-  migration.discard_work()
   settled = bids.settle(out.finish(), migration.state, migration.memory)
   Pairs { bids: Index(settled, migration.memory), placed: Placed.of(migration) }
 }
@@ -59,11 +59,12 @@ fn find_keepers(
   absent: Set<Text>,
   fidelity: Fidelity,
 ) -> Index {
-  var keepers = Sorter(migration.state, migration.memory), revision = migration.revise()
+  var keepers = Sorter(migration.state, migration.memory), cursor = migration.read_ledger()
   var undecided: Crossing? = none
   crossed.each_name_in(absent, (inode, path) => {
-    if revision.inode != inode {
-      undecided = revision.find(inode)
+    if cursor.inode != inode {
+      cursor.move_to(inode)
+      undecided = cursor.crossing
 
       // The project is only read where another file could take its copy.
       if undecided is some(found) and not crossed.is_disputed(found) { undecided = none }
@@ -84,7 +85,6 @@ fn find_keepers(
     undecided = none
   })
 
-  migration.discard_work()
   Index(keepers.finish(), migration.memory)
 }
 
@@ -102,13 +102,12 @@ spec fn are_untouched(crossing: Crossing?, original: Node, made: Node) -> Bool {
   crossing == Crossing { source: original.stamp, destination: made.stamp, is_settled: true }
 }
 
-// Returns the copy that a file was paired with, or that it has been given tonight. `crossing` is
-// what `revision` has just found under its number, which is the record of that copy.
+// Returns the copy that a file was paired with, or that it has been given tonight. By now, the
+// file's entry in the ledger is the record of that copy.
 pub fn Pairs.find_copy(
   self,
   migration: Migration,
-  edit revision: Revision,
-  crossing: Crossing?,
+  edit cursor: Cursor,
   original: Node,
   fidelity: Fidelity,
 ) -> EarlierCopy? {
@@ -117,14 +116,14 @@ pub fn Pairs.find_copy(
   claim if succeeds and result is some(earlier) {
     last identity.judge(told) returned verdict
       and (verdict is :link or (fidelity is :loose and verdict is :conflict(:permissions)))
-      and told.crossing == crossing
+      and told.crossing == (old cursor).crossing
       and told.source == original.stamp
       and told.destination == earlier.node.stamp
   }
 
   // No name gets other contents than its file has, or without --loose other permissions.
   claim if succeeds and result is some(earlier) {
-    are_untouched(crossing, original, earlier.node)
+    are_untouched((old cursor).crossing, original, earlier.node)
       or any node.have_same_contents(first, second) returned true {
         first.stamp == original.stamp and second.stamp == earlier.node.stamp
       }
@@ -144,8 +143,8 @@ pub fn Pairs.find_copy(
       }
   }
 
-  recorded = try crossing
-  (name, path) = try @locate(migration, edit revision, recorded)
+  recorded = try cursor.crossing
+  (name, path) = try @locate(migration, edit cursor)
   made =
     node.open(migration.destination, path) else fail migration.destination.error(path, :changed)
   if made.stamp.version() != recorded.destination.version()
@@ -165,14 +164,10 @@ pub fn Pairs.find_copy(
 }
 
 // Returns a name that the recorded copy has had tonight, and where that name is now.
-fn Pairs.locate(
-  self,
-  migration: Migration,
-  edit revision: Revision,
-  recorded: Crossing,
-) -> (Text, Text)? {
+fn Pairs.locate(self, migration: Migration, edit cursor: Cursor) -> (Text, Text)? {
+  recorded = try cursor.crossing
   var arrived: Text? = none
-  revision.each_old_name(name => {
+  cursor.each_name(name => {
     if arrived is not none or not migration.arrived.has(project_of(name)) { return }
     if node.look_up(migration.destination, name)?.inode == recorded.destination.inode {
       arrived = name
@@ -248,15 +243,14 @@ type Search {
 const most_tried = 1024
 
 // Bids first for the copy that a new project would share, and then for any others.
-fn Search.bid(edit self, edit revision: Revision, edit out: records.Writer) {
+fn Search.bid(edit self, edit cursor: Cursor, edit out: records.Writer) {
   // A name that can't be followed only matters if no other leads to a match.
   var failure: io.Error? = none
   crossed = @crossed
   trail = matching.follow_names(
     @migration,
     crossed,
-    edit revision,
-    @recorded,
+    edit cursor,
     @original,
   ) catch io.Error(reason) {
     failure = reason
@@ -268,7 +262,7 @@ fn Search.bid(edit self, edit revision: Revision, edit out: records.Writer) {
   if @is_over { return }
 
   if @recorded is not none {
-    revision.each_old_name(path => {
+    cursor.each_name(path => {
       @try_name(edit out, path, :by_record) catch io.Error(reason) { failure = reason }
     })
   }

@@ -2,7 +2,7 @@
 // file has changed at the source. If its copy was edited or is missing, the usual holds apply.
 import ./crossed { Crossed }
 import ./identity { Crossing }
-import ./ledger { Revision }
+import ./ledger { Cursor }
 import ./matching { Conflict, Match, Missing, Policy, Trail }
 import ./migration { Migration }
 import ./node { Node }
@@ -15,10 +15,9 @@ pub data Renewal {
   policy: Policy,
 }
 
-// `crossing` is what `revision` has just found under the inode number of `original`.
-pub fn Renewal.allow(self, edit revision: Revision, crossing: Crossing?, original: Node) -> Match {
-  trail = matching.follow_names(@migration, @crossed, edit revision, crossing, original)
-  recorded = trail.own_record(crossing, original)
+pub fn Renewal.allow(self, edit cursor: Cursor, original: Node) -> Match {
+  trail = matching.follow_names(@migration, @crossed, edit cursor, original)
+  recorded = trail.own_record(cursor.crossing, original)
   if not @policy.may_split {
     if trail.unread is some(reason) { fail reason }
     @check_not_missing(trail, recorded, original)

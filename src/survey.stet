@@ -9,7 +9,7 @@ import ./crossed { Crossed }
 import ./identity { Crossing }
 import ./index { Index }
 import ./inventory { Groups }
-import ./ledger { Revision }
+import ./ledger { Cursor, Revision }
 import ./left_out
 import ./matching { Policy, Route, Unseen }
 import ./migration { Migration }
@@ -93,7 +93,7 @@ pub fn Survey.of(
   var shares = ShareWriter(migration.state, migration.memory / 2)
   var store_size = 0, has_learned = false
   while groups.next() is some(inode) {
-    invariant every added in shares.inodes { revision.inode is some(last) and added <= last }
+    invariant every added in shares.inodes { revision.cursor.inode is some(last) and added <= last }
 
     size = groups.first_name().size
     holders = groups.holders()
@@ -103,8 +103,10 @@ pub fn Survey.of(
       store_size.checked_add(size) else fail error.other("the store's size is over 8 EiB")
     for project in holders { projects[project].full_size += size }
 
-    crossing = revision.find(inode)
-    is_new = crossing is none and crossed.unread is none and not crossed.has_name_for(inode)
+    revision.move_to(inode)
+    is_new = revision.cursor.crossing is none
+      and crossed.unread is none
+      and not crossed.has_name_for(inode)
     if is_new and holders.all(project => projects[project].progress is :remaining) {
       shares.add(proof_only(inode), holders, size)
       continue
@@ -113,9 +115,9 @@ pub fn Survey.of(
     standing = {
       if pairs is some(paired) {
         renewal = Renewal { migration, crossed, placed: paired.placed, policy }
-        examine_pair(renewal, paired.get(inode), edit groups, edit revision, crossing, began)
+        examine_pair(renewal, paired.get(inode), edit groups, edit revision.cursor, began)
       } else {
-        examine(migration, crossed, edit groups, edit revision, crossing, policy)
+        examine(migration, crossed, edit groups, edit revision.cursor, policy)
       }
     } catch e {
       for index in holders {
@@ -143,7 +145,7 @@ pub fn Survey.of(
 
   // This reads the ledger to its end, so any damage is found before a project is copied.
   draft = revision.finish()
-  if has_learned { migration.replace_ledger(draft) } else { migration.discard_work() }
+  if has_learned { migration.replace_ledger(draft) } else { migration.discard_draft() }
   if has_left_out {
     left_out.record_copies(edit migration, crossed, names, policy)
   }
@@ -204,8 +206,7 @@ fn examine(
   migration: Migration,
   crossed: Crossed,
   edit groups: Groups,
-  edit revision: Revision,
-  crossing: Crossing?,
+  edit cursor: Cursor,
   policy: Policy,
 ) -> Standing {
   // Stamps are judged by the time before they were taken, and not by when a long comparison ends.
@@ -213,7 +214,7 @@ fn examine(
 
   now = Clock.now()
   original = groups.open_any(migration.source)
-  matched = matching.find_copy(migration, crossed, edit revision, crossing, original, policy)
+  matched = matching.find_copy(migration, crossed, edit cursor, original, policy)
   :link(earlier) = matched else {
     check_all_seen(migration, crossed, edit groups, original, policy)
     return :not_crossed
@@ -229,13 +230,12 @@ fn examine_pair(
   renewal: Renewal,
   won: Bid?,
   edit groups: Groups,
-  edit revision: Revision,
-  crossing: Crossing?,
+  edit cursor: Cursor,
   began: Moment,
 ) -> Standing {
   bid = won else {
     original = groups.open_any(renewal.migration.source)
-    if renewal.allow(edit revision, crossing, original) is :new_file {
+    if renewal.allow(edit cursor, original) is :new_file {
       check_all_seen(renewal.migration, renewal.crossed, edit groups, original, renewal.policy)
     }
 
@@ -243,7 +243,11 @@ fn examine_pair(
   }
 
   fresh = Crossing(bid.source, bid.made, began)
-  if bid.route is :by_name or crossing != fresh { :confirmed(fresh, bid.route) } else { :crossed }
+  if bid.route is :by_name or cursor.crossing != fresh {
+    :confirmed(fresh, bid.route)
+  } else {
+    :crossed
+  }
 }
 
 fn check_all_seen(

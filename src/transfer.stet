@@ -8,7 +8,7 @@ import ./copying
 import ./handover { Handover }
 import ./identity { Crossing }
 import ./inventory { Groups }
-import ./ledger { Revision }
+import ./ledger { Cursor, Revision }
 import ./matching { EarlierCopy, Match, Policy }
 import ./migration { Migration, staging_name, sync_staged }
 import ./node { Look, Node }
@@ -136,7 +136,7 @@ fn Transfer.bring_file(
   // A file is copied once at most, and only after a search found no copy that it may share.
   claim copying.copy_node.calls.size <= 1
   claim before copying.copy_node(_, _, _, _) {
-    last Revision.find(_, sought) returned _
+    last Revision.move_to(_, sought) returned _
       and sought == inode
       and Transfer.search returned _
       and every Transfer.search returned found { found is not :link(_) }
@@ -181,7 +181,8 @@ fn Transfer.bring_file(
   original = groups.open_first(source)
   first_path = @staged_path(original.path)
 
-  matched = @find_earlier_copy(inode, original, edit revision)
+  revision.move_to(inode)
+  matched = @find_earlier_copy(edit revision.cursor, original)
   if matched is :link(earlier) {
     link_earlier_copy(destination, earlier.node, first_path)
   } else {
@@ -277,20 +278,14 @@ fn link_earlier_copy(destination: io.Folder, earlier: Node, path: Str) {
   file_details.make_hard_link_in(destination, earlier.path, path)
 }
 
-fn Transfer.find_earlier_copy(
-  edit self,
-  inode: Int,
-  original: Node,
-  edit revision: Revision,
-) -> Match {
-  crossing = revision.find(inode)
-  matched = @search(edit revision, crossing, original)
+fn Transfer.find_earlier_copy(edit self, edit cursor: Cursor, original: Node) -> Match {
+  matched = @search(edit cursor, original)
   match matched {
     :link(earlier) => {
       @counts.linked += 1
       if not earlier.has_same_permissions { @counts.inexact += 1 }
     }
-    :new_file => if crossing is not none { @counts.reused += 1 }
+    :new_file => if cursor.crossing is not none { @counts.reused += 1 }
     :copy_again(_) => @counts.copied_again += 1
   }
 
@@ -301,7 +296,7 @@ spec fn is_same_name(first: Node, second: Node) -> Bool {
   first.path == second.path and first.stamp == second.stamp
 }
 
-fn Transfer.search(self, edit revision: Revision, crossing: Crossing?, original: Node) -> Match {
+fn Transfer.search(self, edit cursor: Cursor, original: Node) -> Match {
   // A link is to the copy that was matched with the file, and there's always one if there's a
   // match.
   claim if succeeds and result is :link(earlier) {
@@ -318,9 +313,9 @@ fn Transfer.search(self, edit revision: Revision, crossing: Crossing?, original:
 
   crossed = @survey.crossed
   pairs = @survey.pairs
-    else return matching.find_copy(@migration, crossed, edit revision, crossing, original, @policy)
+    else return matching.find_copy(@migration, crossed, edit cursor, original, @policy)
 
-  paired = pairs.find_copy(@migration, edit revision, crossing, original, @policy.fidelity)
+  paired = pairs.find_copy(@migration, edit cursor, original, @policy.fidelity)
   if take paired is some(earlier) { return :link(earlier) }
 
   // The plan's verdict stands. Asking again could give another, as the project's names are
@@ -333,7 +328,7 @@ fn Transfer.search(self, edit revision: Revision, crossing: Crossing?, original:
     policy: Policy { ..@policy, may_split: @policy.may_split or was_allowed },
   }
 
-  renewal.allow(edit revision, crossing, original)
+  renewal.allow(edit cursor, original)
 }
 
 fn Transfer.copy_across(edit self, original: Node, path: Str) {
