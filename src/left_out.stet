@@ -19,6 +19,7 @@ pub fn record_copies(
   crossed: Crossed,
   surveyed: io.File,
   policy: Policy,
+  catches_up: Bool,
 ) {
   var groups = Groups(surveyed), revision = migration.revise(), has_learned = false
   var next = groups.next()
@@ -28,7 +29,14 @@ pub fn record_copies(
 
     // The project is held for any trouble when its turn comes.
     revision.move_to(inode)
-    found = find_unrecorded(migration, crossed, edit revision.cursor, path, policy) catch e {
+    found = find_unrecorded(
+      migration,
+      crossed,
+      edit revision.cursor,
+      path,
+      policy,
+      catches_up,
+    ) catch e {
       if e is records.Damaged(damage) { fail damage }
       none
     }
@@ -48,6 +56,7 @@ fn find_unrecorded(
   edit cursor: Cursor,
   path: Str,
   policy: Policy,
+  catches_up: Bool,
 ) -> (Crossing, Route)? {
   // Stamps are judged by the time before they were taken, and not by when a long comparison ends.
   claim before Clock.now() { node.open never called }
@@ -66,6 +75,6 @@ fn find_unrecorded(
   fresh = Crossing(original.stamp, earlier.node.stamp, now)
 
   // With --update, only the bids may choose among the files that could have one copy.
-  if policy.catches_up and crossed.is_disputed(fresh) { return none }
+  if catches_up and crossed.is_disputed(fresh) { return none }
   (fresh, earlier.route)
 }

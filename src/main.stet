@@ -69,8 +69,8 @@ fn carry_out(command: Command) -> night.Outcome {
     policy: Policy {
       fidelity: if options.loose { :loose } else { :exact },
       may_split: options.split,
-      catches_up: options.update,
     },
+    catches_up: options.update,
   }
 
   var migration =

@@ -10,8 +10,7 @@ import ./node { Node }
 // What the operator allows.
 pub data Policy {
   fidelity: Fidelity,
-  may_split: Bool,   // a file that can't share its earlier copy gets a second one
-  catches_up: Bool,  // crossed projects follow the source, and a changed file gets a new copy
+  may_split: Bool,  // a file that can't share its earlier copy gets a second one
 }
 
 // What led to a copy: the ledger's entry for the file, or a crossed name that the entry lacks.

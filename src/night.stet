@@ -16,6 +16,7 @@ pub data Request {
   skipped: Set<Text>,
   budget: Size?,
   policy: Policy,
+  catches_up: Bool,  // crossed projects follow the source, and a changed file gets a new copy
 }
 
 pub type Outcome = as_asked | needs_attention
@@ -43,7 +44,7 @@ pub fn work(edit migration: Migration, request: Request, is_dry_run: Bool) -> Ou
 
   projects = remaining_projects(migration, request)
   remaining = projects.map(project => project.name)
-  survey = Survey.of(edit migration, projects, request.skipped, request.policy)
+  survey = Survey.of(edit migration, projects, request.skipped, request.policy, request.catches_up)
   var ready = Set<Int>()
   for index, project in survey.projects {
     if project.is_listed() and not project.is_held { ready.add(index) }
@@ -133,7 +134,7 @@ fn remaining_projects(migration: Migration, request: Request) -> List<Project> {
       transfer.warn_left_out(name)
     } else if is_wanted {
       remaining.push(project)
-    } else if not request.policy.catches_up {
+    } else if not request.catches_up {
       migration.check_not_replaced(name) catch e {
         hold(edit project, "{e}")
         remaining.push(project)
@@ -238,8 +239,9 @@ fn copy_project(
 
 // Someone may have written to a project's copy between the last look at it and the swap.
 fn check_old_version(migration: Migration, survey: Survey, project: Str) {
+  catch_up = survey.catch_up else return
   kept = migration.kept.get(project) else return
-  survey.placed().check_none_dropped(migration.destination, project, kept, project)
+  catch_up.pairs.placed.check_none_dropped(migration.destination, project, kept, project)
 }
 
 fn give_up(migration: Migration, project: Str, reason: LogLine) {

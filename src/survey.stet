@@ -36,11 +36,16 @@ pub data Project {
 
 pub fn Project.is_listed(self) -> Bool { @is_held or @progress is not :across }
 
+// What a night that catches up has to remember from its plan.
+pub type CatchUp {
+  pub readonly pairs: Pairs,
+  surveyed: Index,  // the inventory
+}
+
 pub type Survey {
   pub readonly projects: List<Project>,
   pub readonly crossed: Crossed,
-  pub readonly pairs: Pairs?,  // only with --update
-  names: Index?,               // the inventory, only with --update
+  pub readonly catch_up: CatchUp?,  // This is how the rest of the night knows that it catches up.
   shares: Shares,
 }
 
@@ -64,6 +69,7 @@ pub fn Survey.of(
   take projects: List<Project>,
   skipped: Set<Text>,
   policy: Policy,
+  catches_up: Bool,
 ) -> Survey {
   claim if succeeds { have_same_names(result.projects, old projects) }
 
@@ -76,7 +82,7 @@ pub fn Survey.of(
 
   names = list_names(migration, edit projects)
   has_left_out = projects.any(project => project.is_held)
-    or skipped.any(name => policy.catches_up or not migration.has_crossed(name))
+    or skipped.any(name => catches_up or not migration.has_crossed(name))
   repeated = projects
     .filter(project => not project.is_held and project.progress is :remaining)
     .map(project => project.name)
@@ -85,7 +91,7 @@ pub fn Survey.of(
 
   began = Clock.now()
   var pairs: Pairs? = none
-  if policy.catches_up {
+  if catches_up {
     pairs = find_behind(migration, crossed, names, edit projects, skipped, policy)
   }
 
@@ -124,7 +130,7 @@ pub fn Survey.of(
         edit project = projects[index]
         match e {
           records.Damaged(damage) => fail damage
-          io.Error(_) if project.is_held and policy.catches_up => {}  // The pairing has said so.
+          io.Error(_) if project.is_held and pairs is not none => {}  // The pairing has said so.
           io.Error(reason) => hold_unread(migration, edit project, "{reason}")
           else => hold(edit project, "{e}")
         }
@@ -147,11 +153,16 @@ pub fn Survey.of(
   draft = revision.finish()
   if has_learned { migration.replace_ledger(draft) } else { migration.discard_draft() }
   if has_left_out {
-    left_out.record_copies(edit migration, crossed, names, policy)
+    left_out.record_copies(edit migration, crossed, names, policy, catches_up)
   }
 
-  indexed: Index? = if policy.catches_up { Index(names, migration.memory) } else { none }
-  Survey { projects, crossed, pairs, names: indexed, shares: shares.finish() }
+  catch_up: CatchUp? = if take pairs is some(paired) {
+    CatchUp { pairs: paired, surveyed: Index(names, migration.memory) }
+  } else {
+    none
+  }
+
+  Survey { projects, crossed, catch_up, shares: shares.finish() }
 }
 
 fn find_behind(
@@ -286,18 +297,12 @@ fn list_names(migration: Migration, edit projects: [Project]) -> io.File {
   names.finish()
 }
 
-pub fn Survey.placed(self) -> read Placed {
-  pairs = @pairs else panic("only --update finds a project behind")
-  pairs.placed
-}
-
-// Whether the project had a name with this inode number when it was surveyed.
-pub fn Survey.has_seen(self, project: Str, inode: Int) -> Bool {
-  names = @names else panic("only --update asks")
+// Whether the project had a name with this inode number when `projects` were surveyed.
+pub fn CatchUp.has_seen(self, projects: [Project], project: Str, inode: Int) -> Bool {
   var has_seen = false
-  names.each_with_key(inode, value => {
-    name = bytes.try_decode<inventory.Name>(value) else fail names.damaged()
-    if @projects[name.project].name == project { has_seen = true }
+  @surveyed.each_with_key(inode, value => {
+    name = bytes.try_decode<inventory.Name>(value) else fail @surveyed.damaged()
+    if projects[name.project].name == project { has_seen = true }
   })
 
   has_seen

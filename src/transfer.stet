@@ -13,6 +13,7 @@ import ./matching { EarlierCopy, Match, Policy }
 import ./migration { Migration, staging_name, sync_staged }
 import ./node { Look, Node }
 import ./pairing { Pairs }
+import ./placed { Placed }
 import ./records
 import ./renewal { Renewal }
 import ./sorter { Sorter }
@@ -83,20 +84,24 @@ pub fn stage(
   Staged {
     counts: transfer.counts,
     ledger: revision.finish(),
-    handover: if project.progress is :behind { transfer.prepare_handover() } else { none },
+    handover: if project.progress is :behind and survey.catch_up is some(catch_up) {
+      transfer.prepare_handover(catch_up.pairs.placed)
+    } else {
+      none
+    },
   }
 }
 
 // The plan may be hours old, so this looks again for what would have held the project. The long
 // sync comes first, to leave little time between the look and the swap.
-fn Transfer.prepare_handover(self) -> Handover {
+fn Transfer.prepare_handover(self, placed: Placed) -> Handover {
   (name, destination) = (@project.name, @migration.destination)
   sync_staged(destination)
   if not @project.is_named and @migration.is_replaced(name) {
     fail @migration.source.error(name, :changed)
   }
 
-  @survey.placed().check_none_dropped(destination, name, name, staging_name)
+  placed.check_none_dropped(destination, name, name, staging_name)
   handover.prepare(destination, name)
 }
 
@@ -209,7 +214,7 @@ fn Transfer.bring_file(
       matching.record_by_name(@survey.crossed, edit revision, crossing)
     :link(_) => revision.replace(crossing, _ => true)
     // The file may change back, and match the copy under any of its old names.
-    :copy_again(:by_record) if @policy.catches_up => revision.replace(crossing, _ => true)
+    :copy_again(:by_record) if @survey.catch_up is not none => revision.replace(crossing, _ => true)
     // These names still belong to the group, or may, though they have an older copy.
     :copy_again(:by_record) =>
       revision.replace(crossing, path => original.is_at(source, path) catch _ { true })
@@ -309,22 +314,22 @@ fn Transfer.search(self, edit cursor: Cursor, original: Node) -> Match {
       or (Pairs.find_copy returned none and Renewal.allow returned _)
   }
 
-  claim if @survey.pairs is none { Pairs.find_copy never called }
+  claim if @survey.catch_up is none { Pairs.find_copy never called }
 
   crossed = @survey.crossed
-  pairs = @survey.pairs
+  catch_up = @survey.catch_up
     else return matching.find_copy(@migration, crossed, edit cursor, original, @policy)
 
-  paired = pairs.find_copy(@migration, edit cursor, original, @policy.fidelity)
+  paired = catch_up.pairs.find_copy(@migration, edit cursor, original, @policy.fidelity)
   if take paired is some(earlier) { return :link(earlier) }
 
   // The plan's verdict stands. Asking again could give another, as the project's names are
   // forgotten.
-  was_allowed = @survey.has_seen(@project.name, original.stamp.inode)
+  was_allowed = catch_up.has_seen(@survey.projects, @project.name, original.stamp.inode)
   renewal = Renewal {
     migration: @migration,
     crossed,
-    placed: pairs.placed,
+    placed: catch_up.pairs.placed,
     policy: Policy { ..@policy, may_split: @policy.may_split or was_allowed },
   }
 
