@@ -184,6 +184,7 @@ pub type Revision {
   pub cursor: Cursor,  // in the old ledger
   out: records.Writer,
   unwritten: Size,  // where the first old entry that's neither copied nor replaced begins
+  pub readonly has_replaced: Bool = false,  // any entry
 }
 
 pub fn Revision.new(
@@ -241,6 +242,7 @@ pub fn Revision.replace<E>(edit self, crossing: Crossing, keeps: fn(Str) -> Bool
   })
 
   @unwritten = @cursor.entries.position
+  @has_replaced = true
 }
 
 // Adds a name that ferry has made to the entry that `replace` started.

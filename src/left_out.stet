@@ -21,7 +21,7 @@ pub fn record_copies(
   policy: Policy,
   catches_up: Bool,
 ) {
-  var groups = Groups(surveyed), revision = migration.revise(), has_learned = false
+  var groups = Groups(surveyed), revision = migration.revise()
   var next = groups.next()
   crossed.each_partly_crossed((inode, path) => {
     while next is some(passed) and passed < inode { next = groups.next() }
@@ -43,10 +43,13 @@ pub fn record_copies(
 
     (fresh, route) = found else return
     matching.record(crossed, edit revision, fresh, route)
-    has_learned = true
   })
 
-  if has_learned { migration.replace_ledger(revision.finish()) } else { migration.discard_draft() }
+  if revision.has_replaced {
+    migration.replace_ledger(revision.finish())
+  } else {
+    migration.discard_draft()
+  }
 }
 
 // Returns the file's copy, unless the ledger would lead to it without the crossed names.

@@ -306,6 +306,8 @@ fn follow_old_names(migration: Migration, edit cursor: Cursor, original: Node) -
 
 // Starts a new entry for a file that was found to match an earlier copy.
 pub fn record(crossed: Crossed, edit revision: Revision, crossing: Crossing, route: Route) {
+  claim before Revision.replace(_, recorded, _) { recorded == crossing }
+
   match route {
     :by_record => revision.replace(crossing, _ => true)
     :by_name => record_by_name(crossed, edit revision, crossing)

@@ -17,7 +17,11 @@ import ./placed { Placed }
 import ./records
 import ./sorter { Sorter }
 
-pub type Pairs { bids: Index, pub readonly placed: Placed }
+pub type Pairs {
+  bids: Index,
+  pub readonly began: Moment,  // before any of the stamps in the bids were taken
+  pub readonly placed: Placed,
+}
 
 // `names` is an inventory, which may lack those of the `absent` projects. `blame` is called for
 // each project with a file that can't be paired because something can't be read.
@@ -29,6 +33,11 @@ pub fn Pairs.of<E>(
   policy: Policy,
   blame: fn(Int, LogLine) fails E,
 ) -> Pairs {
+  claim if succeeds {
+    any Clock.now() returned now { now == result.began }
+  }
+
+  began = Clock.now()
   keepers = find_keepers(migration, crossed, absent, policy.fidelity)
   var groups = Groups(names), cursor = migration.read_ledger()
   var out = records.Writer(records.scratch_file(migration.state))
@@ -48,7 +57,7 @@ pub fn Pairs.of<E>(
   }
 
   settled = bids.settle(out.finish(), migration.state, migration.memory)
-  Pairs { bids: Index(settled, migration.memory), placed: Placed.of(migration) }
+  Pairs { bids: Index(settled, migration.memory), began, placed: Placed.of(migration) }
 }
 
 // A file that isn't in the inventory makes no bids, but a copy that it rightly has can't go to

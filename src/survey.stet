@@ -4,20 +4,16 @@ import bytes
 import error
 import io
 import ./behind
-import ./bids { Bid }
 import ./crossed { Crossed }
-import ./identity { Crossing }
+import ./examiner { Examiner, was_timed }
 import ./index { Index }
 import ./inventory { Groups }
-import ./ledger { Cursor, Revision }
+import ./ledger { Revision }
 import ./left_out
-import ./matching { Policy, Route, Unseen }
+import ./matching { Policy }
 import ./migration { Migration }
-import ./node { Node }
 import ./pairing { Pairs }
-import ./placed { Placed }
 import ./records
-import ./renewal { Renewal }
 import ./shares { ShareWriter, Shares }
 import ./sizing { Tally, size_of, size_with }
 import ./sorter { Sorter }
@@ -73,85 +69,19 @@ pub fn Survey.of(
 ) -> Survey {
   claim if succeeds { have_same_names(result.projects, old projects) }
 
-  for edit project in projects {
-    if project.is_held or project.progress is :across { continue }
-    if migration.destination.exists(project.name) {
-      hold(edit project, "something else has its name at the destination")
-    }
-  }
-
+  hold_taken_names(migration, edit projects)
   names = list_names(migration, edit projects)
   has_left_out = projects.any(project => project.is_held)
     or skipped.any(name => catches_up or not migration.has_crossed(name))
-  repeated = projects
-    .filter(project => not project.is_held and project.progress is :remaining)
-    .map(project => project.name)
-    .filter(name => migration.has_crossed(name))
-  crossed = Crossed.of(migration, has_left_out or not projects.is_empty(), Set.of(repeated), names)
+  repeated = repeated_projects(migration, projects)
+  crossed = Crossed.of(migration, has_left_out or not projects.is_empty(), repeated, names)
 
-  began = Clock.now()
   var pairs: Pairs? = none
   if catches_up {
     pairs = find_behind(migration, crossed, names, edit projects, skipped, policy)
   }
 
-  var groups = Groups(names), revision = migration.revise()
-  var shares = ShareWriter(migration.state, migration.memory / 2)
-  var store_size = 0, has_learned = false
-  while groups.next() is some(inode) {
-    invariant every added in shares.inodes { revision.cursor.inode is some(last) and added <= last }
-
-    size = groups.first_name().size
-    holders = groups.holders()
-
-    // No other sum of sizes is larger than this one.
-    store_size =
-      store_size.checked_add(size) else fail error.other("the store's size is over 8 EiB")
-    for project in holders { projects[project].full_size += size }
-
-    revision.move_to(inode)
-    is_new = revision.cursor.crossing is none
-      and crossed.unread is none
-      and not crossed.has_name_for(inode)
-    if is_new and holders.all(project => projects[project].progress is :remaining) {
-      shares.add(proof_only(inode), holders, size)
-      continue
-    }
-
-    standing = {
-      if pairs is some(paired) {
-        renewal = Renewal { migration, crossed, placed: paired.placed, policy }
-        examine_pair(renewal, paired.get(inode), edit groups, edit revision.cursor, began)
-      } else {
-        examine(migration, crossed, edit groups, edit revision.cursor, policy)
-      }
-    } catch e {
-      for index in holders {
-        edit project = projects[index]
-        match e {
-          records.Damaged(damage) => fail damage
-          io.Error(_) if project.is_held and pairs is not none => {}  // The pairing has said so.
-          io.Error(reason) => hold_unread(migration, edit project, "{reason}")
-          else => hold(edit project, "{e}")
-        }
-      }
-
-      continue
-    }
-
-    match standing {
-      :not_crossed => shares.add(proof_only(inode), holders, size)
-      :crossed => {}
-      :confirmed(fresh, route) => {
-        matching.record(crossed, edit revision, fresh, route)
-        has_learned = true
-      }
-    }
-  }
-
-  // This reads the ledger to its end, so any damage is found before a project is copied.
-  draft = revision.finish()
-  if has_learned { migration.replace_ledger(draft) } else { migration.discard_draft() }
+  shares = size_and_record(edit migration, crossed, pairs, names, edit projects, policy)
   if has_left_out {
     left_out.record_copies(edit migration, crossed, names, policy, catches_up)
   }
@@ -162,7 +92,42 @@ pub fn Survey.of(
     none
   }
 
-  Survey { projects, crossed, catch_up, shares: shares.finish() }
+  Survey { projects, crossed, catch_up, shares }
+}
+
+fn hold_taken_names(migration: Migration, edit projects: [Project]) {
+  for edit project in projects {
+    if project.is_held or project.progress is :across { continue }
+    if migration.destination.exists(project.name) {
+      hold(edit project, "something else has its name at the destination")
+    }
+  }
+}
+
+// Returns the names in all the projects, sorted by inode number and then by project.
+fn list_names(migration: Migration, edit projects: [Project]) -> io.File {
+  var names = Sorter(migration.state, migration.memory)
+  for index, edit project in projects {
+    if project.is_held { continue }
+    walk.explore(migration.source, copy project.name, (path, sight) => match sight {
+      :seen(found, metadata) => if found is :leaf(_) {
+        inventory.add(edit names, index, path, metadata)
+      }
+      // The rest of a held project is still listed, since its files may have copies to keep.
+      _ if project.is_held => {}
+      :failed(reason) => hold_unread(migration, edit project, "{reason}")
+      :mount =>
+        hold(edit project, "{walk.OtherFileSystem { path: migration.source.name_of(path) }}")
+    })
+  }
+
+  names.finish()
+}
+
+// Returns the projects that have crossed before, and are to be copied again.
+fn repeated_projects(migration: Migration, projects: [Project]) -> Set<Text> {
+  remaining = projects.filter(project => not project.is_held and project.progress is :remaining)
+  Set.of(remaining.map(project => project.name).filter(name => migration.has_crossed(name)))
 }
 
 fn find_behind(
@@ -209,92 +174,83 @@ fn compare(migration: Migration, pairs: Pairs, edit project: Project, policy: Po
   }
 }
 
-// A file is `confirmed` if it had to be read, or found by name, to show that it has crossed. That
-// goes in the ledger, so that a huge file isn't read every night, and its old names may be deleted.
-type Standing = not_crossed | crossed | confirmed(Crossing, Route)
-
-fn examine(
-  migration: Migration,
+// Sizes the files, and keeps in the ledger what that shows of their copies.
+fn size_and_record(
+  edit migration: Migration,
   crossed: Crossed,
-  edit groups: Groups,
-  edit cursor: Cursor,
+  pairs: Pairs?,
+  names: io.File,
+  edit projects: [Project],
   policy: Policy,
-) -> Standing {
-  // Stamps are judged by the time before they were taken, and not by when a long comparison ends.
-  claim before Clock.now() { Groups.open_any never called }
+) -> Shares {
+  claim before Revision.replace(_, fresh, _) { was_timed(fresh, pairs?.began) }
 
-  now = Clock.now()
-  original = groups.open_any(migration.source)
-  matched = matching.find_copy(migration, crossed, edit cursor, original, policy)
-  :link(earlier) = matched else {
-    check_all_seen(migration, crossed, edit groups, original, policy)
-    return :not_crossed
-  }
+  var revision = migration.revise()
+  shares =
+    size_files(Examiner { migration, crossed, pairs, policy }, names, edit projects, edit revision)
+  has_learned = revision.has_replaced
 
-  fresh = Crossing(original.stamp, earlier.node.stamp, now)
-  is_news = earlier.route is :by_name or (earlier.was_read and fresh.is_settled)
-  if is_news { :confirmed(fresh, earlier.route) } else { :crossed }
+  // This reads the ledger to its end, so any damage is found before a project is copied.
+  draft = revision.finish()
+  if has_learned { migration.replace_ledger(draft) } else { migration.discard_draft() }
+  shares
 }
 
-// The same for --update. `began` is from before the stamps in the file's winning bid were taken.
-fn examine_pair(
-  renewal: Renewal,
-  won: Bid?,
-  edit groups: Groups,
-  edit cursor: Cursor,
-  began: Moment,
-) -> Standing {
-  bid = won else {
-    original = groups.open_any(renewal.migration.source)
-    if renewal.allow(edit cursor, original) is :new_file {
-      check_all_seen(renewal.migration, renewal.crossed, edit groups, original, renewal.policy)
+// Gives each project its full size, and returns the shares of the files that have yet to cross.
+fn size_files(
+  examiner: Examiner,
+  names: io.File,
+  edit projects: [Project],
+  edit revision: Revision,
+) -> Shares {
+  claim before Revision.replace(_, fresh, _) { was_timed(fresh, examiner.pairs?.began) }
+
+  (migration, crossed) = (examiner.migration, examiner.crossed)
+  var groups = Groups(names), shares = ShareWriter(migration.state, migration.memory / 2)
+  var store_size = 0
+  while groups.next() is some(inode) {
+    invariant every added in shares.inodes { revision.cursor.inode is some(last) and added <= last }
+
+    size = groups.first_name().size
+    holders = groups.holders()
+
+    // No other sum of sizes is larger than this one.
+    store_size =
+      store_size.checked_add(size) else fail error.other("the store's size is over 8 EiB")
+    for project in holders { projects[project].full_size += size }
+
+    revision.move_to(inode)
+    is_new = revision.cursor.crossing is none
+      and crossed.unread is none
+      and not crossed.has_name_for(inode)
+    if is_new and holders.all(project => projects[project].progress is :remaining) {
+      shares.add(proof_only(inode), holders, size)
+      continue
     }
 
-    return :not_crossed
-  }
-
-  fresh = Crossing(bid.source, bid.made, began)
-  if bid.route is :by_name or cursor.crossing != fresh {
-    :confirmed(fresh, bid.route)
-  } else {
-    :crossed
-  }
-}
-
-fn check_all_seen(
-  migration: Migration,
-  crossed: Crossed,
-  edit groups: Groups,
-  original: Node,
-  policy: Policy,
-) {
-  if crossed.unread is some(reason) and not policy.may_split {
-    var unseen = original.metadata.links
-    groups.each_name(_ => { unseen -= 1 })
-    if unseen > 0 {
-      fail Unseen { source: migration.source.name_of(original.path), reason }
-    }
-  }
-}
-
-// Returns the names in all the projects, sorted by inode number and then by project.
-fn list_names(migration: Migration, edit projects: [Project]) -> io.File {
-  var names = Sorter(migration.state, migration.memory)
-  for index, edit project in projects {
-    if project.is_held { continue }
-    walk.explore(migration.source, copy project.name, (path, sight) => match sight {
-      :seen(found, metadata) => if found is :leaf(_) {
-        inventory.add(edit names, index, path, metadata)
+    standing = examiner.examine(inode, edit groups, edit revision.cursor) catch e {
+      for index in holders {
+        edit project = projects[index]
+        match e {
+          records.Damaged(damage) => fail damage
+          // The pairing has said so.
+          io.Error(_) if project.is_held and examiner.pairs is not none => {}
+          io.Error(reason) => hold_unread(migration, edit project, "{reason}")
+          else => hold(edit project, "{e}")
+        }
       }
-      // The rest of a held project is still listed, since its files may have copies to keep.
-      _ if project.is_held => {}
-      :failed(reason) => hold_unread(migration, edit project, "{reason}")
-      :mount =>
-        hold(edit project, "{walk.OtherFileSystem { path: migration.source.name_of(path) }}")
-    })
+
+      continue
+    }
+
+    match standing {
+      :not_crossed => shares.add(proof_only(inode), holders, size)
+      :crossed => {}
+      :confirmed(fresh, route) => matching.record(crossed, edit revision, fresh, route)
+    }
   }
 
-  names.finish()
+  shares.finish()
 }
 
 // Whether the project had a name with this inode number when `projects` were surveyed.
