@@ -1,5 +1,6 @@
 // Finds the records with any key in a sorted run, from a bounded number of marks that are spread
 // evenly through it.
+import crc
 import io
 import ./records
 
@@ -15,6 +16,9 @@ const memory_per_mark = 256
 
 // Marks that were closer than this many bytes would save next to nothing.
 const closest_spacing = 512
+
+// A key for records that are looked up by a path. Other paths may have the same one.
+pub fn path_key(path: Str) -> Int { crc.crc32c(0, path) }
 
 pub fn Index.new(take sorted: io.File, memory: Size) -> Index {
   marks = Marks.of(sorted, 0, memory)

@@ -78,6 +78,6 @@ fn find_unrecorded(
   fresh = Crossing(original.stamp, earlier.node.stamp, now)
 
   // With --update, only the bids may choose among the files that could have one copy.
-  if catches_up and crossed.is_disputed(fresh) { return none }
+  if catches_up and crossed.rivals.is_disputed(fresh) { return none }
   (fresh, earlier.route)
 }

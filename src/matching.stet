@@ -1,11 +1,13 @@
 // Looks for an earlier copy of a file. It gathers the evidence, and the identity module judges it.
 import io
 import ./copying { Fidelity }
-import ./crossed { Crossed, project_of }
+import ./crossed { Crossed }
 import ./identity { Crossing, Difference, Evidence }
 import ./ledger { Cursor, Revision }
 import ./migration { Migration }
 import ./node { Node }
+import ./rivals { Rivals }
+import ./walk { project_of }
 
 // What the operator allows.
 pub data Policy {
@@ -98,7 +100,7 @@ pub fn find_copy(
 
   // No option links a file to a copy that another file at the source was found to have.
   claim if succeeds and result is :link(earlier) {
-    any Crossed.find_rival(_, _, _, file, made) returned none {
+    any Rivals.find(_, _, _, file, made) returned none {
       file.stamp == original.stamp and made.stamp == earlier.node.stamp
     }
   }
@@ -144,7 +146,7 @@ pub fn find_copy(
   }
 
   rival = if found is some(made) {
-    crossed.find_rival(migration, edit cursor, original, made)
+    crossed.rivals.find(migration, edit cursor, original, made)
   } else {
     none
   }

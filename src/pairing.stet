@@ -5,7 +5,7 @@ import file_details
 import io
 import ./bids { Bid, Title }
 import ./copying { Fidelity }
-import ./crossed { Crossed, project_of }
+import ./crossed { Crossed }
 import ./identity { Crossing, Evidence }
 import ./index { Index }
 import ./inventory { Groups }
@@ -16,6 +16,7 @@ import ./node { Node }
 import ./placed { Placed }
 import ./records
 import ./sorter { Sorter }
+import ./walk { project_of }
 
 pub type Pairs {
   bids: Index,
@@ -76,7 +77,7 @@ fn find_keepers(
       undecided = cursor.crossing
 
       // The project is only read where another file could take its copy.
-      if undecided is some(found) and not crossed.is_disputed(found) { undecided = none }
+      if undecided is some(found) and not crossed.rivals.is_disputed(found) { undecided = none }
     }
 
     recorded = undecided else return
@@ -315,7 +316,7 @@ fn Search.try_copy(
   if as_match(@migration, @recorded, @original, made, has_name, @policy.fidelity) is none { return }
 
   // The copy's original would keep it, and may be in the part that can't be read.
-  if not title.is_original and @crossed.find_doubt(bid.made) is some(reason) {
+  if not title.is_original and @crossed.rivals.find_doubt(bid.made) is some(reason) {
     source = @migration.source.name_of(@original.path)
     @doubt = InDoubt { source, destination: @migration.destination.name_of(bid.path), reason }
     return

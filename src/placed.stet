@@ -3,9 +3,8 @@
 import bytes { Bytes }
 import io
 import unix { Metadata }
-import ./crossed { checksum }
 import ./identity { Version }
-import ./index { Index }
+import ./index { Index, path_key }
 import ./migration { Migration }
 import ./node
 import ./sorter { Sorter }
@@ -15,15 +14,15 @@ data Placement { path: Text, version: Version }
 
 Placement is Bytes
 
-pub type Placed { by_checksum: Index }
+pub type Placed { by_path: Index }
 
 pub fn Placed.of(migration: Migration) -> Placed {
   var names = Sorter(migration.state, migration.memory)
   migration.each_placed_name((path, version) => {
-    names.add(checksum(path), bytes.encode(Placement { path, version }))
+    names.add(path_key(path), bytes.encode(Placement { path, version }))
   })
 
-  Placed { by_checksum: Index(names.finish(), migration.memory) }
+  Placed { by_path: Index(names.finish(), migration.memory) }
 }
 
 // It's `unknown` if ferry put nothing there, or an older ledger has lost what it was.
@@ -31,8 +30,8 @@ pub type Likeness = same | other | unknown
 
 pub fn Placed.compare(self, path: Str, version: Version) -> Likeness {
   var likeness: Likeness = :unknown
-  @by_checksum.each_with_key(checksum(path), value => {
-    placement = bytes.try_decode<Placement>(value) else fail @by_checksum.damaged()
+  @by_path.each_with_key(path_key(path), value => {
+    placement = bytes.try_decode<Placement>(value) else fail @by_path.damaged()
     if placement.path == path and likeness is not :same {
       likeness = if placement.version == version { :same } else { :other }
     }

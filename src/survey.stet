@@ -6,6 +6,7 @@ import io
 import ./behind
 import ./crossed { Crossed }
 import ./examiner { Examiner, was_timed }
+import ./gathering
 import ./index { Index }
 import ./inventory { Groups }
 import ./ledger { Revision }
@@ -74,7 +75,7 @@ pub fn Survey.of(
   has_left_out = projects.any(project => project.is_held)
     or skipped.any(name => catches_up or not migration.has_crossed(name))
   repeated = repeated_projects(migration, projects)
-  crossed = Crossed.of(migration, has_left_out or not projects.is_empty(), repeated, names)
+  crossed = gathering.gather(migration, has_left_out or not projects.is_empty(), repeated, names)
 
   var pairs: Pairs? = none
   if catches_up {

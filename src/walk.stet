@@ -18,6 +18,9 @@ pub OtherFileSystem is Shown {
   fn text(self) -> LogLine { "{@path} is on another file system than the store" }
 }
 
+// `path` starts at the store, as a walk's paths do.
+pub fn project_of(path: Str) -> Str { path.cut('/').0 }
+
 pub fn classify(metadata: Metadata) -> Found {
   match metadata.kind {
     :folder => :folder
