@@ -1,6 +1,6 @@
 // Finds out, for a night's plan, whether one file has a copy that it can share.
 import ./crossed { Crossed }
-import ./identity { Crossing }
+import ./identity { Crossing, was_timed }
 import ./inventory { Groups }
 import ./ledger { Cursor }
 import ./matching { Policy, Route, Unseen }
@@ -18,14 +18,6 @@ pub data Examiner {
   crossed: read Crossed,
   pairs: read Pairs?,  // only on a night that catches up
   policy: Policy,
-}
-
-// Whether the stamps are only trusted by a time that was just read, or by the one that the pairing
-// `began` at.
-pub spec fn was_timed(crossing: Crossing, began: Moment?) -> Bool {
-  not crossing.is_settled
-    or (any Clock.now() returned now { identity.shows_later_writes(crossing, now) })
-    or (began is some(then) and identity.shows_later_writes(crossing, then))
 }
 
 // `groups` and `cursor` are at the file with this number. Fails if the file holds its projects.

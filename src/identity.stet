@@ -69,6 +69,13 @@ pub spec fn shows_later_writes(crossing: Crossing, now: Moment) -> Bool {
     and (crossing.destination.changed < long_ago or crossing.destination.modified < long_ago)
 }
 
+// Whether the stamps are only trusted by a time that this call has read, or was `given`.
+pub spec fn was_timed(crossing: Crossing, given: Moment?) -> Bool {
+  not crossing.is_settled
+    or (any Clock.now() returned now { shows_later_writes(crossing, now) })
+    or (given is some(then) and shows_later_writes(crossing, then))
+}
+
 // `now` is from before either file was opened.
 pub fn Crossing.new(source: Stamp, destination: Stamp, now: Moment) -> Crossing {
   claim result.source == source and result.destination == destination

@@ -5,7 +5,7 @@
 // that have more names than have crossed.
 import io
 import ./crossed { Crossed }
-import ./identity { Crossing }
+import ./identity { Crossing, was_timed }
 import ./inventory { Groups }
 import ./ledger { Cursor, Revision }
 import ./matching { Policy, Route }
@@ -21,6 +21,8 @@ pub fn record_copies(
   policy: Policy,
   catches_up: Bool,
 ) {
+  claim before Revision.replace(_, fresh, _) { was_timed(fresh, none) }
+
   var groups = Groups(surveyed), revision = migration.revise()
   var next = groups.next()
   crossed.each_partly_crossed((inode, path) => {
@@ -63,6 +65,7 @@ fn find_unrecorded(
 ) -> (Crossing, Route)? {
   // Stamps are judged by the time before they were taken, and not by when a long comparison ends.
   claim before Clock.now() { node.open never called }
+  claim if succeeds and result is some((fresh, _)) { was_timed(fresh, none) }
 
   now = Clock.now()
   original = try node.open(migration.source, path)

@@ -306,20 +306,17 @@ fn follow_old_names(migration: Migration, edit cursor: Cursor, original: Node) -
   Trail { found, has_old_name, missing, unread: if has_old_name { none } else { unread } }
 }
 
-// Starts a new entry for a file that was found to match an earlier copy.
+// Starts a new entry for a file, with the names that led to its earlier copy.
 pub fn record(crossed: Crossed, edit revision: Revision, crossing: Crossing, route: Route) {
   claim before Revision.replace(_, recorded, _) { recorded == crossing }
 
   match route {
     :by_record => revision.replace(crossing, _ => true)
-    :by_name => record_by_name(crossed, edit revision, crossing)
+    :by_name => {
+      revision.replace(crossing, _ => false)
+      crossed.each_name(crossing.source.inode, path => {
+        if not crossed.is_repeated(path) { revision.add_found_name(path) }
+      })
+    }
   }
-}
-
-// Starts a new entry for a file whose copy was found by name, with all its crossed names.
-pub fn record_by_name(crossed: Crossed, edit revision: Revision, crossing: Crossing) {
-  revision.replace(crossing, _ => false)
-  crossed.each_name(crossing.source.inode, path => {
-    if not crossed.is_repeated(path) { revision.add_found_name(path) }
-  })
 }

@@ -15,6 +15,7 @@ pub data Renewal {
   policy: Policy,
 }
 
+// Fails if the file is held, and otherwise returns what its new copy counts as.
 pub fn Renewal.allow(self, edit cursor: Cursor, original: Node) -> Match {
   trail = matching.follow_names(@migration, @crossed, edit cursor, original)
   recorded = trail.own_record(cursor.crossing, original)
@@ -25,6 +26,18 @@ pub fn Renewal.allow(self, edit cursor: Cursor, original: Node) -> Match {
       @check_not_edited(made, recorded, original)
     }
   }
+
+  new_copy(trail, recorded)
+}
+
+// Returns what the new copy counts as, for a file that has been allowed one already.
+pub fn Renewal.classify(self, edit cursor: Cursor, original: Node) -> Match {
+  trail = matching.follow_names(@migration, @crossed, edit cursor, original)
+  new_copy(trail, trail.own_record(cursor.crossing, original))
+}
+
+fn new_copy(trail: Trail, recorded: Crossing?) -> Match {
+  from constants
 
   if recorded is not none { return :copy_again(:by_record) }
   if trail.found is none and trail.missing is none { :new_file } else { :copy_again(:by_name) }

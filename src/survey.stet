@@ -5,8 +5,9 @@ import error
 import io
 import ./behind
 import ./crossed { Crossed }
-import ./examiner { Examiner, was_timed }
+import ./examiner { Examiner }
 import ./gathering
+import ./identity { was_timed }
 import ./index { Index }
 import ./inventory { Groups }
 import ./ledger { Revision }

@@ -4,6 +4,7 @@ import error
 import file_details
 import io
 import system { FileTime }
+import ./brought { Brought }
 import ./copying
 import ./handover { Handover }
 import ./identity { Crossing }
@@ -11,13 +12,13 @@ import ./inventory { Groups }
 import ./ledger { Cursor, Revision }
 import ./matching { EarlierCopy, Match, Policy }
 import ./migration { Migration, staging_name, sync_staged }
-import ./node { Look, Node }
+import ./node { Node }
 import ./pairing { Pairs }
 import ./placed { Placed }
 import ./records
 import ./renewal { Renewal }
 import ./sorter { Sorter }
-import ./survey { Project, Survey }
+import ./survey { CatchUp, Project, Survey }
 import ./tops
 import ./walk
 
@@ -38,12 +39,6 @@ pub type Staged { pub counts: Counts, pub ledger: io.File, pub handover: Handove
 data WalkedFolder { path: Text, inode: Int, changed: FileTime }
 
 WalkedFolder is Bytes
-
-// A file as it was when it was last known to match its copy. `earlier` has the name and the look of
-// a copy that it was linked to.
-data Brought { path: Text, original: Look, earlier: (Text, Look)? }
-
-Brought is Bytes
 
 type Transfer {
   migration: read Migration,
@@ -161,7 +156,7 @@ fn Transfer.bring_file(
 
   // The ledger only learns of a file after both ends have been checked for changes.
   claim before Revision.replace(_, crossing, _) {
-    any Node.check_unchanged(checked, _) returned _ { checked.stamp == crossing.source }
+    any node.has_stamp(_, _, stamp) returned true { stamp == crossing.source }
       or any node.have_same_contents(reread, made) returned true {
         reread.stamp.inode == crossing.source.inode and made.stamp == crossing.destination
       }
@@ -180,14 +175,22 @@ fn Transfer.bring_file(
   // Stamps are judged by the time before they were taken, and not by when a long copy ends.
   claim before Clock.now() { Groups.open_first never called }
 
-  source = @migration.source
-  destination = @migration.destination
   now = Clock.now()
-  original = groups.open_first(source)
-  first_path = @staged_path(original.path)
-
+  original = groups.open_first(@migration.source)
   revision.move_to(inode)
   matched = @find_earlier_copy(edit revision.cursor, original)
+  made = @make_names(edit groups, original, matched)
+  checked = Brought.check(@migration, original, made, matched)
+
+  @start_entry(edit revision, Crossing(original.stamp, made.stamp, now), original, matched)
+  groups.each_name(name => revision.add_name(name.path))
+  checked
+}
+
+// Copies the file or links to its earlier copy, under each of the group's names. Returns the copy.
+fn Transfer.make_names(edit self, edit groups: Groups, original: Node, matched: Match) -> Node {
+  (source, destination) = (@migration.source, @migration.destination)
+  first_path = @staged_path(original.path)
   if matched is :link(earlier) {
     link_earlier_copy(destination, earlier.node, first_path)
   } else {
@@ -201,46 +204,26 @@ fn Transfer.bring_file(
   })
 
   // Each link changes the copy's stamp, so it's taken last.
-  made = node.open(destination, first_path) else fail destination.error(first_path, :changed)
-  if matched is :link(earlier) and not made.has_only_other_names(earlier.node.look()) {
-    fail destination.error(earlier.node.path, :changed)
-  }
-
-  checked = check_original(source, original, made)
-
-  crossing = Crossing(original.stamp, made.stamp, now)
-  match matched {
-    :link(EarlierCopy { route: :by_name, .. }) | :copy_again(:by_name) =>
-      matching.record_by_name(@survey.crossed, edit revision, crossing)
-    :link(_) => revision.replace(crossing, _ => true)
-    // The file may change back, and match the copy under any of its old names.
-    :copy_again(:by_record) if @survey.catch_up is not none => revision.replace(crossing, _ => true)
-    // These names still belong to the group, or may, though they have an older copy.
-    :copy_again(:by_record) =>
-      revision.replace(crossing, path => original.is_at(source, path) catch _ { true })
-    :new_file => revision.replace(crossing, _ => false)
-  }
-
-  groups.each_name(name => revision.add_name(name.path))
-  Brought {
-    path: original.path,
-    original: checked,
-    earlier: if matched is :link(earlier) { (earlier.node.path, made.look()) } else { none },
-  }
+  node.open(destination, first_path) else fail destination.error(first_path, :changed)
 }
 
-// Fails if `original` was edited while it crossed. Its change time also moves when another project
-// gives it a name or takes one away, and only reading it again tells that from a disguised edit.
-// Returns how it looked when it was found to be as it crossed.
-fn check_original(source: io.Folder, original: Node, made: Node) -> Look {
-  original.check_unchanged(source) catch io.Error { reason: :changed, .. } {
-    now = node.open(source, original.path) else fail source.error(original.path, :changed)
-    is_as_copied = now.has_only_other_names(original.look()) and node.have_same_contents(now, made)
-    if not is_as_copied { fail source.error(original.path, :changed) }
-    return now.look()
+// Starts the file's new entry in the ledger, with the names that it keeps from earlier projects.
+fn Transfer.start_entry(
+  self,
+  edit revision: Revision,
+  crossing: Crossing,
+  original: Node,
+  matched: Match,
+) {
+  match matched {
+    :new_file => revision.replace(crossing, _ => false)
+    // These names still belong to the group, or may, though they have an older copy.
+    :copy_again(:by_record) if @survey.catch_up is none =>
+      revision.replace(crossing, path => original.is_at(@migration.source, path) catch _ { true })
+    // With --update, a file may change back, and match the copy under any of its old names.
+    :link(EarlierCopy { route, .. }) | :copy_again(route) =>
+      matching.record(@survey.crossed, edit revision, crossing, route)
   }
-
-  original.look()
 }
 
 // Fails if a file has been edited since it was brought. If none has, then the copy is of the
@@ -248,32 +231,10 @@ fn check_original(source: io.Folder, original: Node, made: Node) -> Look {
 fn Transfer.check_files(self, files: io.File) {
   var reader = records.Reader(files)
   while reader.key is not none {
-    @check_file(bytes.try_decode<Brought>(reader.value()) else fail reader.damaged())
+    file = bytes.try_decode<Brought>(reader.value()) else fail reader.damaged()
+    file.check_again(@migration, @staged_path(file.path), @policy.fidelity)
     reader.advance()
   }
-}
-
-fn Transfer.check_file(self, brought: Brought) {
-  (source, destination) = (@migration.source, @migration.destination)
-  staged = @staged_path(brought.path)
-  var suspect = source.error(brought.path, :changed)
-  if node.has_stamp(source, brought.path, brought.original.stamp) {
-    (path, linked) = brought.earlier else return
-    if node.has_stamp(destination, staged, linked.stamp) { return }
-    suspect = destination.error(path, :changed)
-  }
-
-  original = node.open(source, brought.path) else fail suspect
-  made = node.open(destination, staged) else fail suspect
-  is_as_brought = original.has_only_other_names(brought.original)
-    and (if brought.earlier is some((_, linked)) {
-      made.has_only_other_names(linked)
-    } else {
-      true
-    })
-    and (@policy.fidelity is :loose or node.have_same_permissions(original, made))
-    and node.have_same_contents(original, made)
-  if not is_as_brought { fail suspect }
 }
 
 // An earlier copy is among other people's files, so it may have changed since it was opened, which
@@ -311,7 +272,8 @@ fn Transfer.search(self, edit cursor: Cursor, original: Node) -> Match {
 
   claim if succeeds and result is not :link(_) {
     (any matching.find_copy returned found { found is not :link(_) })
-      or (Pairs.find_copy returned none and Renewal.allow returned _)
+      or (Pairs.find_copy returned none
+        and (Renewal.allow returned _ or CatchUp.has_seen returned true))
   }
 
   claim if @survey.catch_up is none { Pairs.find_copy never called }
@@ -323,17 +285,20 @@ fn Transfer.search(self, edit cursor: Cursor, original: Node) -> Match {
   paired = catch_up.pairs.find_copy(@migration, edit cursor, original, @policy.fidelity)
   if take paired is some(earlier) { return :link(earlier) }
 
-  // The plan's verdict stands. Asking again could give another, as the project's names are
-  // forgotten.
-  was_allowed = catch_up.has_seen(@survey.projects, @project.name, original.stamp.inode)
   renewal = Renewal {
     migration: @migration,
     crossed,
     placed: catch_up.pairs.placed,
-    policy: Policy { ..@policy, may_split: @policy.may_split or was_allowed },
+    policy: @policy,
   }
 
-  renewal.allow(edit cursor, original)
+  // The plan's verdict stands. Asking again could give another, as the project's names are
+  // forgotten.
+  if catch_up.has_seen(@survey.projects, @project.name, original.stamp.inode) {
+    renewal.classify(edit cursor, original)
+  } else {
+    renewal.allow(edit cursor, original)
+  }
 }
 
 fn Transfer.copy_across(edit self, original: Node, path: Str) {
