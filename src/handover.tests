@@ -40,13 +40,13 @@ fn cross(shape: Shape) {
   io.make_folders("d")
   var migration = stage(shape, "first")
   draft = draft_ledger(migration)
-  expect migration.publish("a", draft)
+  expect migration.publish(:new("a"), draft)
 }
 
 fn hand_over(take migration: Migration) -> Bool {
   draft = draft_ledger(migration)
   swap = prepare(migration.destination, "a")
-  migration.publish_over(swap, draft)
+  migration.publish(:over_old_version(swap), draft)
 }
 
 test "an old version's number is one more than the highest there" {

@@ -231,63 +231,81 @@ pub fn Migration.revise_for(self, project: Str, top: Top) -> Revision {
   Revision(@ledger, new_draft(@state), header, forgotten: project)
 }
 
-// Puts the staged project in place, with the ledger from `revise_for`. Returns false if something
-// else has taken its name. If this fails, only the next run can tell whether the project arrived.
-pub fn Migration.publish(edit self, project: Str, take draft: io.File) -> Bool {
-  claim if succeeds { result == (io.Folder.rename_new returned _) }
+// How a staged project gets its name.
+pub type Arrival = new(project: Text) | over_old_version(Handover)
 
-  // A project only gets its name once it has been synced, and so has the ledger that lists it.
-  claim before io.Folder.rename_new(_, _, _, _) {
-    (FileControl.sync_filesystem returned :done or walk.walk returned _)
-      and io.File.sync returned _
-      and any io.Folder.rename(_, _, to, durable) returned _ { to == next_ledger_name and durable }
+pub fn Arrival.project(self) -> Str {
+  match self {
+    :new(project) => project
+    :over_old_version(swap) => swap.project
+  }
+}
+
+spec fn was_installed(name: Str) -> Bool {
+  any io.Folder.rename(_, _, to, durable) returned _ { to == name and durable }
+}
+
+// The staged project has been synced, and so has the ledger that lists it.
+spec fn is_ready_to_arrive() -> Bool {
+  (FileControl.sync_filesystem returned :done or walk.walk returned _)
+    and io.File.sync returned _
+    and was_installed(next_ledger_name)
+}
+
+// Puts the staged project in place, with the ledger from `revise_for`. Returns false if something
+// else has taken a new project's name, or an old version can't be moved. If this fails, only the
+// next run can tell whether the project arrived.
+pub fn Migration.publish(edit self, arrival: Arrival, take draft: io.File) -> Bool {
+  claim if succeeds and arrival is :new(_) { result == (io.Folder.rename_new returned _) }
+  claim before io.Folder.rename_new(_, _, _, _) { is_ready_to_arrive() }
+
+  // An old version only moves if that was asked for, and once the next run could finish the job.
+  claim before Handover.exchange(swap, _) {
+    arrival == :over_old_version(swap) and is_ready_to_arrive() and was_installed(handover_name)
   }
 
-  // The only renames that may replace a name are the ledger's, and it takes effect last.
+  // The only renames that may replace a name are of ferry's own files, and the ledger's comes last.
   claim before io.Folder.rename(_, _, to, _) {
-    to == next_ledger_name
-      or (to == ledger_name and any io.Folder.rename_new(_, _, name, durable) returned _ {
-        name == project and durable
-      })
+    to == next_ledger_name or match arrival {
+      :new(project) => to == ledger_name
+        and any io.Folder.rename_new(_, _, name, durable) returned _ { name == project and durable }
+      :over_old_version(_) =>
+        to == handover_name or (to == ledger_name and Handover.finish returned _)
+    }
   }
 
   sync_staged(@destination)
   install(@state, draft, next_ledger_name)
-  @destination.rename_new(staging_name, project) catch e {
-    // On NFS, a request that's sent again may find the name that it made itself.
-    is_taken = e.reason is :exists | :not_empty | :not_folder
-    if not is_taken or has_arrived(@destination, project) { fail e }
+  has_name = match arrival {
+    :new(project) => @rename_staged(project)
+    :over_old_version(swap) => @swap_staged(swap)
+  }
+
+  if not has_name {
     @state.remove(next_ledger_name)
     return false
   }
 
   @adopt_next_ledger()
-  @arrived.add(project)
+  @arrived.add(arrival.project())
+  if arrival is :over_old_version(swap) { @kept[swap.project] = swap.kept_path() }
   true
 }
 
-// Like `publish`, for a project that's catching up. Returns false if the old version can't be
-// moved.
-pub fn Migration.publish_over(edit self, swap: Handover, take draft: io.File) -> Bool {
-  // Neither version moves until the new one is synced, and the next run could finish the job.
-  claim before Handover.exchange(_, _) {
-    (FileControl.sync_filesystem returned :done or walk.walk returned _)
-      and io.File.sync returned _
-      and (any io.Folder.rename(_, _, to, durable) returned _ {
-        to == next_ledger_name and durable
-      })
-      and any io.Folder.rename(_, _, to, durable) returned _ { to == handover_name and durable }
+// Returns false if something else has taken the project's name.
+fn Migration.rename_staged(self, project: Str) -> Bool {
+  @destination.rename_new(staging_name, project) catch e {
+    // On NFS, a request that's sent again may find the name that it made itself.
+    is_taken = e.reason is :exists | :not_empty | :not_folder
+    if not is_taken or has_arrived(@destination, project) { fail e }
+    return false
   }
 
-  // The only renames that may replace a name are of ferry's own files, and the ledger's comes last.
-  claim before io.Folder.rename(_, _, to, _) {
-    to == next_ledger_name
-      or to == handover_name
-      or (to == ledger_name and Handover.finish returned _)
-  }
+  true
+}
 
-  sync_staged(@destination)
-  install(@state, draft, next_ledger_name)
+// Returns false if the old version can't be moved.
+fn Migration.swap_staged(self, swap: Handover) -> Bool {
   install(@state, swap.write(new_draft(@state)), handover_name)
   swap.exchange(@destination) catch e {
     is_refused = e.reason is :busy | :denied | :exists | :not_empty | :not_folder
@@ -295,15 +313,7 @@ pub fn Migration.publish_over(edit self, swap: Handover, take draft: io.File) ->
   }
 
   finish_handover(@destination, @state, swap)
-  if not has_arrived(@destination, swap.project) {
-    @state.remove(next_ledger_name)
-    return false
-  }
-
-  @adopt_next_ledger()
-  @arrived.add(swap.project)
-  @kept[swap.project] = swap.kept_path()
-  true
+  has_arrived(@destination, swap.project)
 }
 
 fn finish_handover(destination: io.Folder, state: io.Folder, swap: Handover) {

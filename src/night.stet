@@ -8,7 +8,7 @@ import ./migration { Migration, staging_name }
 import ./placed { Placed }
 import ./report
 import ./survey { Project, Survey, hold }
-import ./transfer
+import ./transfer { Staged }
 import ./walk
 
 pub data Request {
@@ -27,20 +27,16 @@ spec fn added_tonight() -> Int {
 
 pub fn work(edit migration: Migration, request: Request, is_dry_run: Bool) -> Outcome {
   claim if is_dry_run {
-    transfer.stage never called
-      and Migration.publish never called
-      and Migration.publish_over never called
+    transfer.stage never called and Migration.publish never called
   }
 
   // The night stays within its budget, however much its projects have grown since they were sized.
   claim if request.budget is some(budget) { added_tonight() <= budget }
   claim never uses Migration.publish except [copy_project]
-  claim never uses Migration.publish_over except [copy_project]
 
   // A skipped project is neither built nor put in place, as a new project or over its old version.
   claim before transfer.stage(_, _, project, _, _) { not request.skipped.has(project.name) }
-  claim before Migration.publish(_, name, _) { not request.skipped.has(name) }
-  claim before Migration.publish_over(_, swap, _) { not request.skipped.has(swap.project) }
+  claim before Migration.publish(_, arrival, _) { not request.skipped.has(arrival.project()) }
 
   projects = remaining_projects(migration, request)
   remaining = projects.map(project => project.name)
@@ -172,7 +168,7 @@ fn copy_project(
   policy: Policy,
   allowance: Size?,
 ) -> Int? {
-  claim before Migration.publish(_, published, _) { published == project.name }
+  claim before Migration.publish(_, arrival, _) { arrival.project() == project.name }
   claim before Migration.publish(_, _, _) {
     any transfer.stage returned staged {
       if allowance is some(limit) { staged.counts.added_bytes <= limit }
@@ -184,25 +180,15 @@ fn copy_project(
       or (Migration.publish.calls.size == 1 and Migration.publish returned false)
   }
 
-  claim before Migration.publish_over(_, _, _) {
-    any transfer.stage returned staged {
-      if allowance is some(limit) { staged.counts.added_bytes <= limit }
-    }
-  }
-
-  claim if succeeds and result is none {
-    Migration.publish_over never called
-      or (Migration.publish_over.calls.size == 1 and Migration.publish_over returned false)
-  }
-
   // Only a project that's behind is replaced, after a last look found no edit that would be
   // dropped.
-  claim before Migration.publish_over(_, swap, _) {
-    project.progress is :behind
-      and swap.project == project.name
-      and any Placed.check_none_dropped(_, _, checked, old_top, new_top) returned _ {
-        checked == project.name and old_top == project.name and new_top == staging_name
-      }
+  claim before Migration.publish(_, arrival, _) {
+    if arrival is :over_old_version(_) {
+      project.progress is :behind
+        and any Placed.check_none_dropped(_, _, checked, old_top, new_top) returned _ {
+          checked == project.name and old_top == project.name and new_top == staging_name
+        }
+    }
   }
 
   claim if succeeds and result is some(added) {
@@ -215,24 +201,22 @@ fn copy_project(
     return none
   }
 
-  counts = staged.counts
-  if staged.handover is some(handover) {
-    if not migration.publish_over(handover, take staged.ledger) {
-      path = migration.destination.name_of(name)
-      give_up(migration, name, "its copy {path} is in use, or can't be moved")
-      return none
-    }
+  Staged { counts, ledger, arrival } = take staged
+  if not migration.publish(arrival, ledger) {
+    give_up(migration, name, match arrival {
+      :new(_) => "something else has taken its name at the destination"
+      :over_old_version(_) =>
+        "its copy {migration.destination.name_of(name)} is in use, or can't be moved"
+    })
 
-    kept = migration.destination.name_of(handover.kept_path())
-    io.write_stdout(report.updated(name, counts, kept))
-  } else {
-    if not migration.publish(name, take staged.ledger) {
-      give_up(migration, name, "something else has taken its name at the destination")
-      return none
-    }
-
-    io.write_stdout(report.copied(name, counts))
+    return none
   }
+
+  io.write_stdout(match arrival {
+    :new(_) => report.copied(name, counts)
+    :over_old_version(swap) =>
+      report.updated(name, counts, migration.destination.name_of(swap.kept_path()))
+  })
 
   counts.added_bytes
 }

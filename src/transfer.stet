@@ -11,7 +11,7 @@ import ./identity { Crossing }
 import ./inventory { Groups }
 import ./ledger { Cursor, Revision }
 import ./matching { EarlierCopy, Match, Policy }
-import ./migration { Migration, staging_name, sync_staged }
+import ./migration { Arrival, Migration, staging_name, sync_staged }
 import ./node { Node }
 import ./pairing { Pairs }
 import ./placed { Placed }
@@ -32,8 +32,7 @@ pub data Counts {
   inexact: Int = 0,       // files and folders that lack some of their metadata
 }
 
-// Only a project that's catching up has a `handover`.
-pub type Staged { pub counts: Counts, pub ledger: io.File, pub handover: Handover? }
+pub type Staged { pub counts: Counts, pub ledger: io.File, pub arrival: Arrival }
 
 // A folder as it was before its names were read.
 data WalkedFolder { path: Text, inode: Int, changed: FileTime }
@@ -76,15 +75,14 @@ pub fn stage(
 
   transfer.check_files(files.finish())
   transfer.finish_folders(folders)
-  Staged {
-    counts: transfer.counts,
-    ledger: revision.finish(),
-    handover: if project.progress is :behind and survey.catch_up is some(catch_up) {
-      transfer.prepare_handover(catch_up.pairs.placed)
-    } else {
-      none
-    },
+  draft = revision.finish()
+  arrival: Arrival = if project.progress is :behind and survey.catch_up is some(catch_up) {
+    :over_old_version(transfer.prepare_handover(catch_up.pairs.placed))
+  } else {
+    :new(name)
   }
+
+  Staged { counts: transfer.counts, ledger: draft, arrival }
 }
 
 // The plan may be hours old, so this looks again for what would have held the project. The long
