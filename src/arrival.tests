@@ -1,15 +1,14 @@
 // A project arrives in a state that it had, whatever is edited while it crosses.
 import file_details
 import io
-import sim
-import server/scenarios { CommandResult, run_command, wait, write_file }
+import server/scenarios { wait, write_file }
 import ./disks { FileSystem }
-import ./scenes { link, on_file_system, overwrite, stat, succeed }
+import ./scenes { interrupt, link, on_file_system, overwrite, stat, succeed }
 
 // In rising order of inode number, which is the order that they cross in.
 const names: List<Text> = ["1", "2", "3"]
 
-fn with_store(scene: fn()) {
+fn with_three_files(scene: fn()) {
   on_file_system(FileSystem {}, () => {
     io.make_folders("d")
     for name in names { write_file("s/a/{name}", "v1") }
@@ -19,25 +18,7 @@ fn with_store(scene: fn()) {
   })
 }
 
-const last_operation = 900
-
-// Runs a night, and calls `meanwhile` before each of its file operations in turn.
-fn interrupt(options: Str, meanwhile: concurrent fn()) -> CommandResult? {
-  operation = each(1..=last_operation)
-  (result, interruption) = sim.pause_at_file_operation(
-    operation,
-    1m,
-    () => run_command("run s d {options}"),
-    _ => {
-      wait(1s)
-      meanwhile()
-    },
-  )
-
-  if interruption is none { return none }
-  expect operation < last_operation  // So none was left out.
-  result
-}
+const operation_limit = 900
 
 fn is_second_file_crossing() -> Bool {
   io.exists("d/.ferry-partial/2") and not io.exists("d/.ferry-partial/3")
@@ -45,10 +26,11 @@ fn is_second_file_crossing() -> Bool {
 
 test "a project isn't copied if a file is edited after its turn" with scenarios {
   set_time_limit(120s)
-  with_store(() => {
-    result = interrupt("", () => if is_second_file_crossing() {
+  with_three_files(() => {
+    (result, _) = interrupt("run s d", operation_limit, () => if is_second_file_crossing() {
+      wait(1s)
       for name in ["1", "3"] { overwrite("s/a/{name}", "v2") }
-    }) else return
+    })
 
     if io.read_text("s/a/1") == "v1" { return }
     expect result.exit_code == 1 and io.list_names("d") == [".ferry", "b"]
@@ -99,14 +81,16 @@ fn prepare(way: Way) -> Text {
 test "whatever is edited, and whenever, a project arrives as it was before or after"
     with scenarios {
   set_time_limit(300s)
-  with_store(() => {
+  with_three_files(() => {
     way = each(Way.all)
     options = prepare(way)
     (before, change) = (state("s/a"), each(Edit.all))
-    result = interrupt(options, () => {
+    (result, was_interrupted) = interrupt("run s d {options}", operation_limit, () => {
+      wait(1s)
       for name in ["1", "3"] { make(change, "s/a/{name}") }
-    }) else return
+    })
 
+    if not was_interrupted { return }
     expect io.exists("d/b/own")
     if io.exists(if way is :caught_up { "d/a/late" } else { "d/a" }) {
       expect result.exit_code == 0 and [before, state("s/a")].has(state("d/a"))
@@ -119,11 +103,17 @@ test "whatever is edited, and whenever, a project arrives as it was before or af
 
 test "a project isn't copied if an earlier copy is edited after its link" with scenarios {
   set_time_limit(300s)
-  with_store(() => {
+  with_three_files(() => {
     options = prepare(:linked)
     (before, change) = (state("d/first"), each(Edit.all))
-    result = interrupt(options, () => if is_second_file_crossing() { make(change, "d/first/1") })
-      else return
+    (result, _) = interrupt(
+      "run s d {options}",
+      operation_limit,
+      () => if is_second_file_crossing() {
+        wait(1s)
+        make(change, "d/first/1")
+      },
+    )
 
     if state("d/first") == before { return }
     expect result.exit_code == 1 and io.list_names("d") == [".ferry", "b", "first"]
@@ -133,15 +123,17 @@ test "a project isn't copied if an earlier copy is edited after its link" with s
 
 test "another project may give the files names, or take them away, at any point" with scenarios {
   set_time_limit(300s)
-  with_store(() => {
+  with_three_files(() => {
     io.make_folders("s/busy")
     link("s/a/1", "s/busy/1")
     options = prepare(each(Way.copied, Way.linked))
-    result = interrupt("a {options}", () => {
+    (result, was_interrupted) = interrupt("run s d a {options}", operation_limit, () => {
+      wait(1s)
       io.remove("s/busy/1")
       link("s/a/2", "s/busy/2")
-    }) else return
+    })
 
+    if not was_interrupted { return }
     expect result.exit_code == 0 and state("d/a") == state("s/a")
   })
 }

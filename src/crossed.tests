@@ -1,16 +1,16 @@
 // What the projects that have crossed mean for one that shares their files.
 import file_details
 import io
-import sim
 import system
-import server/scenarios { CommandResult, run_command, wait, write_file }
+import server/scenarios { run_command, wait, write_file }
 import ./disks { FileSystem }
 import ./scenes {
-  clone, is_shared, link, listed, on_file_system, overwrite, share_with, stat, succeed,
+  clone, expect_held, interrupt, is_shared, link, listed, on_file_system, overwrite, share_with,
+  stat, succeed,
 }
 
 // Project a has crossed, and b shares its file. A walk meets one of a's empty folders before that.
-fn after_a(scene: fn()) {
+fn after_nested_a(scene: fn()) {
   on_file_system(FileSystem {}, () => {
     io.make_folders("d")
     io.make_folders("s/a/early")
@@ -24,57 +24,46 @@ fn after_a(scene: fn()) {
   })
 }
 
-fn expect_b_held(result: CommandResult, reason: Str) {
-  expect result.exit_code == 1 and not io.exists("d/b")
-  expect result.stderr.lines().any(line => line.contains("b is held: ") and line.contains(reason))
-}
-
 fn expect_split_gives_b_a_copy() {
   expect succeed("run s d b --split").contains("Copied b: added 4 bytes")
 }
 
 test "an unreadable folder doesn't hide a separate file that's beside it" with scenarios {
-  after_a(() => {
+  after_nested_a(() => {
     clone("s/a/p/f", "s/a/p/f")
     for folder in ["early", "tardy"] { file_details.chmod("s/a/{folder}", 0) }
-    expect_b_held(run_command("run s d"), "would join it to s/a/p/f")
+    expect_held("run s d", "b", "would join it to s/a/p/f")
     expect_split_gives_b_a_copy()
   })
 }
 
 test "where only an unreadable part could tell, the hold names it, and --split passes it"
     with scenarios {
-  after_a(() => {
+  after_nested_a(() => {
     clone("s/a/p/f", "s/a/p/f")
     file_details.chmod(if each(true, false) { "s/a/p" } else { "s/a/p/f" }, 0)
-    expect_b_held(run_command("run s d"), "s/a/p")
+    expect_held("run s d", "b", "s/a/p")
     expect_split_gives_b_a_copy()
   })
 }
 
-const last_operation = 300
+const operation_limit = 300
 
 test "a folder that's deleted during the night hides no separate file, and holds nothing"
     with scenarios {
   set_time_limit(120s)
-  after_a(() => {
+  after_nested_a(() => {
     clone("s/a/p/f", "s/a/p/f")
     write_file("s/c/f", "own")
     link("s/c/f", "name outside the store")
 
-    operation = each(1..=last_operation)
-    (result, interruption) = sim.pause_at_file_operation(
-      operation,
-      1m,
-      () => run_command("plan s d"),
-      _ => {
-        for folder in ["early", "tardy"] { io.remove("s/a/{folder}") }
-      },
-    )
+    (result, _) = interrupt("plan s d", operation_limit, () => {
+      for folder in ["early", "tardy"] { io.remove("s/a/{folder}") }
+    })
 
-    expect operation < last_operation or interruption is none  // So none was left out.
-    expect_b_held(result, "would join it to s/a/p/f")
-    expect listed(result.stdout) == "held - b, 3 3 c"
+    reason = "linking s/b/f to d/a/p/f would join it to s/a/p/f, which is another file"
+    expect (result.exit_code, result.stderr) == (1, "ferry: b is held: {reason}\n")
+    expect listed(result.stdout) == "held - b, 3 3 c" and not io.exists("d/b")
   })
 }
 
@@ -114,7 +103,7 @@ fn plan_for_b(options: Str) -> (Text, Text) {
 
 test "locking a folder never lets a project do what it otherwise couldn't" with scenarios {
   set_time_limit(300s)
-  after_a(() => {
+  after_nested_a(() => {
     share_with("c", "s/b/f")
     if each(true, false) { _ = succeed("run s d c") }
     part(each(Parting.all))
@@ -161,7 +150,7 @@ test "locking a folder never lets a project do what it otherwise couldn't" with 
 
 // Project c has crossed with a second file, which took the name and the copy of the one that b has.
 fn after_takeover(scene: fn()) {
-  after_a(() => {
+  after_nested_a(() => {
     clone("s/a/p/f", "s/a/p/f")
     disks.set_birth_time("s/a/p/f", 2)
     share_with("c", "s/a/p/f")
@@ -176,7 +165,7 @@ test "a file that's edited after it took another's copy still keeps that one fro
   after_takeover(() => {
     overwrite("s/c/f", "edited")
     if each(true, false) {
-      expect_b_held(run_command("run s d b"), "which is another file")
+      expect_held("run s d b", "b", "which is another file")
       expect_split_gives_b_a_copy()
     } else {
       expect listed(succeed("run s d --update")) == "6 6 a (behind), 0 4 b, 6 6 c (behind)"
@@ -210,36 +199,29 @@ test "while the source holds a file that has crossed, no other file gets its cop
     }
 
     command = "run s d b {each("", "--loose", "--skip a")}"
-    expect_b_held(run_command(command), "which is another file")
+    expect_held(command, "b", "which is another file")
     expect run_command("{command} --split").exit_code == 0 and stat("d/b/f").links == 1
   })
 }
 
 test "nor does it if the file crosses and is edited on the same night" with scenarios {
   set_time_limit(120s)
-  after_a(() => {
+  after_nested_a(() => {
     clone("s/a/p/f", "s/a/p/f")
     share_with("c", "s/a/p/f")
-    operation = each(1..=3 * last_operation)
-    (result, interruption) = sim.pause_at_file_operation(
-      operation,
-      1m,
-      () => run_command("run s d c b --split"),
-      _ => {
-        if io.exists("d/c") { overwrite("s/c/f", "edited") }
-      },
-    )
+    (result, _) = interrupt("run s d c b --split", 3 * operation_limit, () => {
+      if io.exists("d/c") { overwrite("s/c/f", "edited") }
+    })
 
-    expect operation < 3 * last_operation or interruption is none  // So none was left out.
     expect result.exit_code == 0 and not is_shared("d/b/f", "d/c/f")
   })
 }
 
 test "a file that only a plan matched with a copy is out of date once it's edited" with scenarios {
-  after_a(() => {
+  after_nested_a(() => {
     clone("s/a/p/f", "s/a/p/f")
     share_with("c", "s/a/p/f")
-    expect_b_held(run_command("plan s d"), "which is another file")
+    expect_held("plan s d", "b", "which is another file")
     overwrite("s/c/f", "edited")
     expect run_command("run s d b").exit_code == 0 and is_shared("d/a/p/f", "d/b/f")
   })

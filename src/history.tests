@@ -1,6 +1,6 @@
-// Checks each night of --update against the ticket, by what's on the disk before and after it. It
-// knows nothing of the ledger. Until two files are alike, a file's contents say which copy is its
-// own, and so the plan can be checked exactly too.
+// Checks each night of --update by what's on the disk before and after it. It knows nothing of the
+// ledger. Until two files are alike, a file's contents say which copy is its own, and so the plan
+// can be checked exactly too.
 import file_details
 import io
 import system { FileKind, FileTime }
@@ -309,7 +309,7 @@ fn check_history(has_birth_times: Bool, is_slow: Bool, shared: Kind, steps: [Ste
 
 type Steps = List<Step> where it.size <= 30
 
-test "any history catches up as the ticket says" (
+test "after any history, catching up leaves both ends alike and loses nothing" (
   has_birth_times: Bool,
   is_slow: Bool,
   shared: Kind,

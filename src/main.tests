@@ -12,7 +12,8 @@ import ./ledger { Header, Revision, read_header }
 import ./model { Kind, Model, Place, Project, Step }
 import ./node
 import ./scenes {
-  expect_night, expect_refusal, is_shared, link, on_file_system, overwrite, stat, succeed,
+  expect_held, expect_night, expect_refusal, interrupt, is_shared, link, on_file_system, overwrite,
+  stat, succeed,
 }
 
 // Three projects. The first two share 1,000 bytes, and the last two share 200.
@@ -307,7 +308,7 @@ test "a copy that was restored from a backup is still shared" with scenarios {
 test "a file whose copy is gone only crosses again with --split" with scenarios {
   with_newcomer(() => {
     for project in ["alpha", "beta"] { io.remove_tree("new/{project}") }
-    expect_held("delta", missing_reference)
+    expect_held("run old new delta", "delta", missing_reference)
     expect succeed("run old new --split").ends_with("; 1 crossed a second time\n")
     expect io.read_text("new/delta/ref") == "r".repeat(1000)
   })
@@ -483,7 +484,7 @@ test "--loose only accepts a difference for the night that it's passed" with sce
     file_details.chmod("old/alpha/ref", 0o600)
     wait(1m)
     _ = succeed("run old new beta --loose")
-    expect_held("gamma", "different owners or permissions")
+    expect_held("run old new gamma", "gamma", "different owners or permissions")
     expect succeed("run old new --loose").ends_with("; 1 without all their metadata\n")
   })
 }
@@ -492,7 +493,7 @@ test "a copy whose permissions change within a tick of its arrival isn't linked"
   with_coarse_store(() => {
     _ = succeed("run old new alpha")
     file_details.chmod("new/alpha/ref", 0o666)
-    expect_held("beta", "different owners or permissions")
+    expect_held("run old new beta", "beta", "different owners or permissions")
   })
 }
 
@@ -506,16 +507,10 @@ fn edit_around(arguments: Str, path: Path, first_text: Str) {
   wait(1m)
 }
 
-fn expect_held(project: Str, reason: Str) {
-  result = run_command("run old new {project}")
-  expect result.exit_code == 1 and not io.exists("new/{project}")
-  expect result.stderr.contains("ferry: {project} is held: ") and result.stderr.contains(reason)
-}
-
 test "a file that's edited just before and just after it crosses isn't linked" with scenarios {
   with_coarse_store(() => {
     edit_around("run old new alpha", "old/alpha/ref", "2")
-    expect_held("gamma", "different contents")
+    expect_held("run old new gamma", "gamma", "different contents")
   })
 }
 
@@ -532,7 +527,7 @@ test "a file or a copy that's edited just before and just after they're compared
     overwrite(early, "2")
     wait(1m)
     edit_around(each("plan old new", "run old new beta"), late, "2")
-    expect_held("gamma", "different contents")
+    expect_held("run old new gamma", "gamma", "different contents")
   })
 }
 
@@ -559,7 +554,7 @@ test "one split doesn't allow another" with scenarios {
   after_split(() => {
     io.remove_tree("old/beta")
     overwrite("old/alpha/ref", "3")
-    expect_held("gamma", "different contents")
+    expect_held("run old new gamma", "gamma", "different contents")
   })
 }
 
@@ -862,7 +857,11 @@ test "a restored file that differs from the copy under its name holds its projec
     has_other_contents = each(true, false)
     restore_reference(["alpha", "beta", "gamma"], if has_other_contents { "2" } else { "1" })
     file_details.chmod("old/alpha/ref", 0o600)
-    expect_held("beta", if has_other_contents { "different contents" } else { "permissions" })
+    expect_held(
+      "run old new beta",
+      "beta",
+      if has_other_contents { "different contents" } else { "permissions" },
+    )
 
     // Later projects share the newest copy, even after another restore.
     _ = succeed("run old new beta --split")
@@ -877,7 +876,7 @@ test "a link that would join separate files holds the project, until --split" wi
   after_alpha(() => {
     _ = succeed("run old new beta")
     restore_reference(["beta", "gamma"])
-    expect_held("gamma", "old/alpha/ref, which is another file")
+    expect_held("run old new gamma", "gamma", "old/alpha/ref, which is another file")
     expect succeed("run old new --split").contains("Copied gamma: added 1 byte")
     expect stat("new/gamma/ref").links == 1
   })
@@ -903,7 +902,7 @@ test "a copy goes to the file that has its name, and then never to the one that 
     link("old/beta/ref", "old/delta/ref")
     for project in ["alpha", "beta"] {
       io.remove_tree("old/{project}")
-      expect_held("gamma", "which is another file")
+      expect_held("run old new gamma", "gamma", "which is another file")
     }
 
     _ = succeed("run old new gamma --split")
@@ -923,7 +922,7 @@ test "two files don't arrive as one because their copies were deduplicated" with
       for project in ["alpha", "beta"] { io.remove_tree("old/{project}") }
     }
 
-    expect_held("gamma", "which is another file")
+    expect_held("run old new gamma", "gamma", "which is another file")
   })
 }
 
@@ -933,7 +932,11 @@ test "a crossed project that can't be read only holds those whose files it may h
     write_file("old/delta/reads", "own")
     restore_reference(["alpha", "beta", "gamma"])
     file_details.chmod("old/alpha", 0)
-    expect_held("beta", "may have a name in a crossed project that can't be read")
+    expect_held(
+      "run old new beta",
+      "beta",
+      "may have a name in a crossed project that can't be read",
+    )
     expect run_command("run old new delta").exit_code == 0
     _ = succeed("run old new beta --split")
   })
@@ -958,7 +961,7 @@ test "a copy that was renamed holds the project, until it's put back" with scena
 
     plan = run_command("plan old new")
     expect plan.exit_code == 1 and plan.stderr.contains(missing_reference)
-    expect_held("beta", missing_reference)
+    expect_held("run old new beta", "beta", missing_reference)
     io.rename(to, from)
     expect succeed("run old new beta").ends_with(linked_one)
   })
@@ -975,7 +978,7 @@ test "a copy is still missed once another file is recorded under its original's 
 
     io.remove("new/alpha/ref")
     expect run_command("run old new delta").exit_code == 0
-    expect_held("beta", missing_reference)
+    expect_held("run old new beta", "beta", missing_reference)
   })
 }
 
@@ -1015,7 +1018,7 @@ test "the files of a project that's copied again hold no project in that run" wi
       else => {}
     }
 
-    expect_held("gamma", "is missing")
+    expect_held("run old new gamma", "gamma", "is missing")
     _ = succeed(each("run old new alpha gamma", "run old new gamma alpha"))
     expect stat("new/gamma/ref").links == if io.exists("old/alpha/ref") { 2 } else { 1 }
   })
@@ -1286,27 +1289,17 @@ test "a project is durable on a disk that has to be synced a file at a time" wit
   })
 }
 
-// Runs a command with a pause before one of its file operations, and calls `meanwhile` then.
-// Also returns whether the command got that far.
-fn interrupt(arguments: Str, operation: Int, meanwhile: concurrent fn()) -> (CommandResult, Bool) {
-  (result, interruption) =
-    sim.pause_at_file_operation(operation, 1m, () => run_command(arguments), _ => meanwhile())
+const operation_limit = 500
 
-  if operation == last_operation { expect interruption is none }  // So none was left out.
-  (result, interruption is not none)
+fn interrupt_beta(meanwhile: concurrent fn()) -> CommandResult {
+  interrupt("run old new beta --budget 200", operation_limit, meanwhile).0
 }
-
-fn interrupt_beta(operation: Int, meanwhile: concurrent fn()) -> CommandResult {
-  interrupt("run old new beta --budget 200", operation, meanwhile).0
-}
-
-const last_operation = 500
 
 test "a run that's killed at any point is finished by the next" with scenarios {
   set_time_limit(300s)
   with_store(() => {
     _ = succeed("run old new alpha")
-    _ = interrupt_beta(each(1..=last_operation), () => kill())
+    _ = interrupt_beta(() => kill())
     _ = succeed("run old new gamma")
     _ = succeed("run old new")
     expect_migrated()
@@ -1318,7 +1311,7 @@ test "what a plan recovers after a kill survives a power cut" with scenarios {
   with_store(() => {
     io.sync_tree(".")
     _ = succeed("run old new alpha")
-    _ = interrupt_beta(each(1..=last_operation), () => kill())
+    _ = interrupt_beta(() => kill())
     _ = succeed("plan old new")
     had_arrived = io.exists("new/beta")
     power_loss()
@@ -1333,7 +1326,7 @@ test "a kill while a project is copied a second time loses no links" with scenar
   with_store(() => {
     _ = succeed("run old new beta alpha")
     io.remove_tree("new/beta")
-    _ = interrupt_beta(each(1..=last_operation), () => kill())
+    _ = interrupt_beta(() => kill())
     _ = succeed("run old new beta gamma")
     expect_migrated()
   })
@@ -1345,7 +1338,7 @@ test "a project that's one file survives a kill where renaming takes a link, as 
   with_store(() => {
     link("old/alpha/ref", "old/ref")
     main_host().edit_disk(disk => { disk.supports_new_renames = false })
-    _ = interrupt("run old new ref", each(1..=last_operation), () => kill())
+    _ = interrupt("run old new ref", operation_limit, () => kill())
 
     // The simulated disk never stops between the link and the unlink, so this does.
     if io.exists("new/.ferry/ledger.next") and io.exists("new/.ferry-partial") {
@@ -1364,7 +1357,7 @@ test "a name that's taken during a run is neither overwritten nor counted as a p
   with_store(() => {
     _ = succeed("run old new alpha")
     write_file("old/readme", "theirs")
-    (result, _) = interrupt("run old new readme gamma", each(1..=last_operation), () => {
+    (result, _) = interrupt("run old new readme gamma", operation_limit, () => {
       io.save_new("new/readme", "ours") catch io.Error { reason: :exists, .. } { return }
       write_file("was taken", "")
     })
@@ -1383,7 +1376,7 @@ test "whatever takes a project's name, on any disk, the night goes on and leaves
     _ = succeed("run old new alpha")
     (is_like_nfs, is_folder) = (each(true, false), each(true, false))
     main_host().edit_disk(disk => { disk.supports_new_renames = not is_like_nfs })
-    (result, _) = interrupt("run old new", each(1..=last_operation), () => {
+    (result, _) = interrupt("run old new", operation_limit, () => {
       if io.exists("new/beta") { return }
       write_file(if is_folder { "new/beta/ours" } else { "new/beta" }, "ours")
     })
@@ -1398,7 +1391,7 @@ test "of two runs at once, one gives way" with scenarios {
   set_time_limit(300s)
   with_store(() => {
     _ = succeed("run old new alpha")
-    first = interrupt_beta(each(1..=last_operation), () => {
+    first = interrupt_beta(() => {
       second = run_command("run old new gamma")
       expect second.exit_code == 0 or second.stderr.contains("another run is using")
     })
@@ -1414,7 +1407,7 @@ test "a name that goes to another file during a run never gets a mix of the two"
   with_store(() => {
     _ = succeed("run old new alpha")
     replaced: Path = if each(true, false) { "old/beta/data/ref" } else { "old/beta/ref again" }
-    _ = interrupt_beta(each(1..=last_operation), () => io.save(replaced, "other"))
+    _ = interrupt_beta(() => io.save(replaced, "other"))
     _ = succeed("run old new")
 
     texts = [io.read_text("new/beta/data/ref"), io.read_text("new/beta/ref again")]
@@ -1437,7 +1430,7 @@ test "a file that's moved during a run arrives under one of its names" with scen
       ("old/beta/more/notes", "old/beta/data/notes")
     }
 
-    _ = interrupt_beta(each(1..=last_operation), () => {
+    _ = interrupt_beta(() => {
       wait(1s)
       io.rename(from, to)
     })
@@ -1452,7 +1445,7 @@ test "a file that's edited during a run arrives as it was before or after" with 
   set_time_limit(300s)
   with_store(() => {
     _ = succeed("run old new alpha")
-    _ = interrupt_beta(each(1..=last_operation), () => {
+    _ = interrupt_beta(() => {
       wait(1s)
       file_details.chmod("old/beta/data/index", 0o600)
       overwrite("old/beta/data/index", "secret")
@@ -1467,7 +1460,7 @@ test "a file that's edited during a run arrives as it was before or after" with 
 test "a project is copied while a busy one links to its reference" with scenarios {
   set_time_limit(300s)
   with_store(() => {
-    (result, _) = interrupt("run old new alpha", each(1..=last_operation), () => {
+    (result, _) = interrupt("run old new alpha", operation_limit, () => {
       wait(1s)
       link("old/alpha/ref", "old/gamma/ref")
     })
@@ -1480,8 +1473,7 @@ test "a project isn't held because a busy one drops its name for a shared file" 
   set_time_limit(300s)
   with_coarse_store(() => {
     _ = succeed("run old new alpha")
-    (result, _) =
-      interrupt("plan old new gamma", each(1..=last_operation), () => io.remove("old/beta/ref"))
+    (result, _) = interrupt("plan old new gamma", operation_limit, () => io.remove("old/beta/ref"))
     expect (result.exit_code, result.stderr) == (0, "")
   })
 }
@@ -1497,7 +1489,7 @@ test "nothing that a busy project does with its own names holds up a quiet one" 
     link(shared, "old/active/shared")
 
     change = each(NameChange.all)
-    result = interrupt_beta(each(1..=last_operation), () => {
+    result = interrupt_beta(() => {
       wait(1s)
       match change {
         :added => link("old/active/shared", "old/active/other")
@@ -1517,7 +1509,7 @@ test "a crossed project may be deleted from the source at any point in a run" wi
   set_time_limit(300s)
   with_store(() => {
     _ = succeed("run old new alpha")
-    result = interrupt_beta(each(1..=last_operation), () => io.remove_tree("old/alpha"))
+    result = interrupt_beta(() => io.remove_tree("old/alpha"))
     expect (result.exit_code, result.stderr) == (0, "")
     expect is_shared("new/alpha/ref", "new/beta/data/ref")
   })
@@ -1529,7 +1521,7 @@ test "an edit that keeps the size and time never leaves half of each version" wi
     versions = ["1", "2"].map(digit => digit.repeat(node.chunk_size + 1))
     write_file("old/large", versions[0])
     before = stat("old/large")
-    _ = interrupt("run old new large", each(1..=last_operation), () => {
+    _ = interrupt("run old new large", operation_limit, () => {
       wait(1s)
       overwrite("old/large", versions[1])
       file_details.set_times("old/large", before.modified, before.accessed)
@@ -1543,10 +1535,7 @@ test "a file that grows during a run doesn't take the night over its budget" wit
   set_time_limit(300s)
   with_store(() => {
     _ = succeed("run old new alpha")
-    _ = interrupt_beta(
-      each(1..=last_operation),
-      () => io.open_to_write("old/beta/data/index").add("+"),
-    )
+    _ = interrupt_beta(() => io.open_to_write("old/beta/data/index").add("+"))
     expect not io.exists("new/beta") or stat("new/beta/data/index").size == 200
   })
 }
@@ -1561,7 +1550,7 @@ test "an earlier copy that changes during a run is never passed off as the sourc
 
     copies: List<Path> = ["new/alpha/ref", "new/beta/data/ref", "new/beta/ref again"]
     change = each(0..3)
-    (_, was_changed) = interrupt("run old new delta", each(1..=last_operation), () => {
+    (_, was_changed) = interrupt("run old new delta", operation_limit, () => {
       wait(1s)
       match change {
         0 => overwrite("new/alpha/ref", "X")
@@ -1573,7 +1562,7 @@ test "an earlier copy that changes during a run is never passed off as the sourc
     if not was_changed { return }
     if change < 2 {
       // If delta was linked before the change, it shares that. But no later project may.
-      expect_held("epsilon", "now have different")
+      expect_held("run old new epsilon", "epsilon", "now have different")
     } else if io.exists("new/delta") {
       expect io.read("new/delta/ref") == io.read("old/delta/ref")
     }
@@ -1587,7 +1576,7 @@ test "a later project that grows only gets what the earlier ones left of the bud
     _ = succeed("run old new alpha")
     (result, _) = interrupt(
       "run old new --budget 205",
-      each(1..=last_operation),
+      operation_limit,
       () => io.open_to_write("old/gamma/notes").add("+"),
     )
 

@@ -8,7 +8,7 @@ import ./scenes {
   overwrite, plan, share_with, stat, succeed,
 }
 
-test "projects are skipped as the ticket shows" with scenarios {
+test "skipped projects are listed and passed over, night after night" with scenarios {
   on_file_system(FileSystem {}, () => {
     write_file("s/a/f", "ACGT")
     write_file("s/b/g", "TTTTT")

@@ -6,11 +6,12 @@ import server/scenarios { run_command, wait, write_file }
 import ./disks { CoarseCopies, FileSystem }
 import ./main as ferry
 import ./scenes {
-  after_crossing, clone, expect_holds, expect_night, is_shared, link, listed, on_file_system,
+  after_crossing, clone, expect_held, expect_night, is_shared, link, listed, on_file_system,
   overwrite, plan, share_with, stat, succeed,
 }
 
-test "late results are planned, caught up and held as the ticket shows" with scenarios {
+test "late results are planned and caught up, and work at the destination holds its project"
+    with scenarios {
   on_file_system(FileSystem {}, () => {
     write_file("s/a/f", "ACGT")
     write_file("s/a/g", "TT")
@@ -123,7 +124,7 @@ test "late results are planned, caught up and held as the ticket shows" with sce
   })
 }
 
-test "a rewritten file is caught up between skipped nights, as its ticket shows" with scenarios {
+test "a rewritten file is caught up between skipped nights" with scenarios {
   on_file_system(FileSystem {}, () => {
     write_file("s/a/f", "AAAA")
     write_file("s/a/index", "v1")
@@ -282,7 +283,7 @@ test "the original keeps its copy, even if it has none of the copy's names" with
 test "a project that's gone from the destination is held until it's named" with scenarios {
   after_crossing(() => {
     io.remove_tree("d/a")
-    expect_holds("", "held - a", "d/a is gone")
+    expect_held("plan s d --update", "a", "d/a is gone", rows: "held - a")
     expect update("a").contains("Copied a: added 2 bytes") and is_shared("d/a/f", "d/b/f")
     expect not io.exists("d/.ferry/old") and plan() == ""
   })
@@ -292,7 +293,7 @@ test "naming a replaced project catches it up, whatever its kind" with scenarios
   after_crossing(() => {
     io.remove_tree("s/a")
     link("s/b/h", "s/a")
-    expect_holds("", "held - a", "s/a was replaced")
+    expect_held("plan s d --update", "a", "s/a was replaced", rows: "held - a")
     expect update("a").ends_with("Kept the old a as d/.ferry/old/a/1\n")
       and is_shared("d/a", "d/b/h")
 

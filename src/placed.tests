@@ -1,11 +1,8 @@
 // What a run with --update does when it's stopped, or when others work while it does.
 import file_details
 import io
-import sim
-import server/scenarios {
-  CommandResult, kill, main_host, power_loss, run_command, wait, write_file,
-}
-import ./scenes { after_crossing, is_shared, link, overwrite, plan, stat, succeed }
+import server/scenarios { kill, main_host, power_loss, run_command, wait }
+import ./scenes { after_crossing, interrupt, is_shared, link, overwrite, plan, stat, succeed }
 
 // The shared file has changed, and a file has moved from a, which is read-only, to b.
 fn when_behind(scene: fn()) {
@@ -55,22 +52,7 @@ test "whatever fails, each project is one whole version, and the old one is kept
   })
 }
 
-const last_operation = 1000
-
-// Runs a night, and calls `meanwhile` before each of its file operations in turn.
-fn interrupt(options: Str, meanwhile: concurrent fn()) -> CommandResult? {
-  operation = each(1..=last_operation)
-  (result, interruption) = sim.pause_at_file_operation(
-    operation,
-    1m,
-    () => run_command("run s d --update {options}"),
-    _ => meanwhile(),
-  )
-
-  if interruption is none { return none }
-  expect operation < last_operation  // So none was left out.
-  result
-}
+const operation_limit = 1000
 
 test "a run that's killed at any point leaves whole versions, and the next finishes"
     with scenarios {
@@ -82,7 +64,8 @@ test "a run that's killed at any point leaves whole versions, and the next finis
       disk.supports_new_renames = not is_like_nfs
     })
 
-    _ = interrupt("", () => kill()) else return
+    (_, was_interrupted) = interrupt("run s d --update", operation_limit, () => kill())
+    if not was_interrupted { return }
 
     // NOTES.md allows a project to be without its name until the next night, on such a disk.
     if is_like_nfs { _ = succeed("plan s d") }
@@ -94,11 +77,12 @@ test "a run that's killed at any point leaves whole versions, and the next finis
 test "of two runs that catch up at once, one gives way" with scenarios {
   set_time_limit(300s)
   when_behind(() => {
-    first = interrupt("a", () => {
+    (first, was_interrupted) = interrupt("run s d --update a", operation_limit, () => {
       second = run_command("run s d --update b")
       expect second.exit_code == 0 or second.stderr.contains("another run is using")
-    }) else return
+    })
 
+    if not was_interrupted { return }
     expect first.exit_code == 0
     expect_next_run_finishes()
   })
@@ -109,7 +93,9 @@ test "what's written at the destination during a run stays there, or is kept and
   set_time_limit(300s)
   when_behind(() => {
     name = each("notes", "f", "h")
-    result = interrupt("b", () => overwrite("d/b/{name}", "mine")) else return
+    (result, was_interrupted) =
+      interrupt("run s d --update b", operation_limit, () => overwrite("d/b/{name}", "mine"))
+    if not was_interrupted { return }
     if io.exists("d/b/{name}") and io.read_text("d/b/{name}") == "mine" { return }
     expect io.read_text("d/.ferry/old/b/1/{name}") == "mine"
     expect result.exit_code == 1 and result.stderr.contains("d/.ferry/old/b/1/{name}")
@@ -121,15 +107,16 @@ test "a change at the source during a run keeps the budget, and is caught up nex
   set_time_limit(300s)
   when_behind(() => {
     change = each(0..3)
-    result = interrupt("--budget 4", () => {
+    (result, was_interrupted) = interrupt("run s d --update --budget 4", operation_limit, () => {
       wait(1s)
       match change {
         0 => overwrite("s/b/f", "T")
         1 => overwrite("s/b/h", "T")
         else => link("s/b/h", "s/a/sub/h")
       }
-    }) else return
+    })
 
+    if not was_interrupted { return }
     updates = result.stdout.lines().filter(line => line.starts_with("Updated"))
     expect updates.sum(line => line.words().list()[3].to_int() else panic("it's a size")) <= 4
     _ = succeed("run s d --update")
@@ -143,11 +130,12 @@ test "a project that's deleted or replaced during a run keeps its files, and hol
   set_time_limit(300s)
   when_behind(() => {
     is_replaced = each(true, false)
-    _ = interrupt("", () => {
+    (_, was_interrupted) = interrupt("run s d --update", operation_limit, () => {
       io.rename("s/b", "backup")
       if is_replaced { io.make_folders("s/b") }
-    }) else return
+    })
 
+    if not was_interrupted { return }
     expect_whole_versions()
     expect contents("d/a") == "CCGT"
   })
@@ -157,7 +145,7 @@ test "a file whose copy is missing isn't doubled by joining a project during a r
   set_time_limit(300s)
   when_behind(() => {
     io.rename("d/b/h", "elsewhere")
-    _ = interrupt("a", () => link("s/b/h", "s/a/sub/h"))
+    _ = interrupt("run s d --update a", operation_limit, () => link("s/b/h", "s/a/sub/h"))
     expect not io.exists("d/a/sub/h")
   })
 }

@@ -5,7 +5,7 @@ import system { FileTime }
 import server/scenarios { run_command, wait, write_file }
 import ./records
 import ./scenes {
-  after_crossing, clone, expect_holds, link, listed, overwrite, plan, share_with, stat, succeed,
+  after_crossing, clone, expect_held, link, listed, overwrite, plan, share_with, stat, succeed,
 }
 
 const long_ago = FileTime.from_seconds(1)
@@ -25,7 +25,12 @@ test "nothing that was made or edited at the destination is dropped, with any op
 
     if each(true, false) { io.remove_tree("s/a/sub") }
     for options in ["", "a --split --loose"] {
-      expect_holds(options, "held - a", "d/a/{name} was made or edited")
+      expect_held(
+        "plan s d --update {options}",
+        "a",
+        "d/a/{name} was made or edited",
+        rows: "held - a",
+      )
     }
   })
 }
@@ -36,8 +41,13 @@ test "an edit is still noticed after a plain plan has compared the copy" with sc
     file_details.set_times("d/b/h", long_ago, long_ago)
     wait(1m)
     _ = succeed("plan s d")
-    expect_holds("", "held - b, held - c", "d/b/h was made or edited")
-    expect_holds("--split", "held - b, 3 3 c", "d/b/h was made or edited")
+    expect_held("plan s d --update", "b", "d/b/h was made or edited", rows: "held - b, held - c")
+    expect_held(
+      "plan s d --update --split",
+      "b",
+      "d/b/h was made or edited",
+      rows: "held - b, 3 3 c",
+    )
   })
 }
 
@@ -49,7 +59,9 @@ test "a file that was copied by hand holds nothing until it would be replaced" w
 
     link("s/a/late", "s/a/later")
     clone("s/a/late", "d/a/later")
-    for _ in 0..2 { expect_holds("", "held - a", "d/a/later was made or edited") }
+    for _ in 0..2 {
+      expect_held("plan s d --update", "a", "d/a/later was made or edited", rows: "held - a")
+    }
   })
 }
 
@@ -58,12 +70,17 @@ test "an edited copy holds a new project, unless the file has changed at the sou
   after_crossing(() => {
     share_with("c", "s/b/h")
     overwrite("d/b/h", "X")
-    expect_holds("", "held - b, held - c", "d/b/h now have different contents")
+    expect_held(
+      "plan s d --update",
+      "c",
+      "d/b/h now have different contents",
+      rows: "held - b, held - c",
+    )
 
     io.remove("s/c/f")
     if each(true, false) { overwrite("s/b/h", "CCCC") } else { io.save("s/b/h", "CCCC") }
     share_with("c", "s/b/h")
-    expect_holds("", "held - b, 4 4 c", "d/b/h was made or edited")
+    expect_held("plan s d --update", "b", "d/b/h was made or edited", rows: "held - b, 4 4 c")
   })
 }
 
@@ -72,7 +89,7 @@ test "a disguised edit holds the project if the source is untouched" with scenar
     before = stat("d/b/h")
     overwrite("d/b/h", "X")
     file_details.set_times("d/b/h", before.modified, before.accessed)
-    expect_holds("", "held - b", "d/b/h now have different contents")
+    expect_held("plan s d --update", "b", "d/b/h now have different contents", rows: "held - b")
   })
 }
 
@@ -90,7 +107,7 @@ test "a missing copy holds its project, unless it has another name or is out of 
     io.remove("d/a/f")
     expect plan() == "0 6 a (behind)"
     io.remove("d/b/f")
-    expect_holds("", "held - a, held - b", "d/a/f is missing")
+    expect_held("plan s d --update", "a", "d/a/f is missing", rows: "held - a, held - b")
     expect plan("--split") == "4 6 a (behind), 4 7 b (behind)"
     overwrite("s/a/f", "C")
     expect plan() == "4 6 a (behind), 4 7 b (behind)"
@@ -131,7 +148,7 @@ test "a copy that --split left behind is only held if an older ledger can't vouc
     _ = succeed("run s d --split")
     expect plan() == "0 7 b (behind)"
     forget_notes()
-    expect_holds("--split", "held - b", "d/b/h was made or edited")
+    expect_held("plan s d --update --split", "b", "d/b/h was made or edited", rows: "held - b")
   })
 }
 

@@ -1,8 +1,9 @@
 // Helpers for the tests that run the real main on a simulated machine.
 import file_details
 import io
+import sim
 import unix
-import server/scenarios { run_command, wait, write_file }
+import server/scenarios { CommandResult, run_command, wait, write_file }
 import ./disks { FileSystem }
 import ./main as ferry
 
@@ -72,9 +73,27 @@ pub fn listed(stdout: Str) -> Text {
 
 pub fn plan(options: Str = "") -> Text { listed(succeed("plan s d --update {options}")) }
 
-pub fn expect_holds(options: Str, rows: Str, reason: Str) {
-  result = run_command("plan s d --update {options}")
-  expect result.exit_code == 1 and listed(result.stdout) == rows and result.stderr.contains(reason)
+// Runs a command that has to hold `project` for `reason`. `rows` is all that it has to have
+// `listed`.
+pub fn expect_held(arguments: Str, project: Str, reason: Str, rows: Str? = none) {
+  result = run_command(arguments)
+  holds = result.stderr.lines().filter(line => line.starts_with("ferry: {project} is held: "))
+  expect result.exit_code == 1 and holds.any(line => line.contains(reason))
+  if rows is some(expected) { expect listed(result.stdout) == expected }
+
+  destination = arguments.words().get(2) else panic("a command names both ends")
+  expect arguments.contains("--update") or not io.exists("./{destination}/{project}")
+}
+
+// Runs a command, and calls `meanwhile` before each of its file operations in turn. It has to take
+// fewer than `limit`. Also returns whether it was interrupted, since the last cases let it finish.
+pub fn interrupt(arguments: Str, limit: Int, meanwhile: concurrent fn()) -> (CommandResult, Bool) {
+  operation = each(1..=limit)
+  (result, interruption) =
+    sim.pause_at_file_operation(operation, 1m, () => run_command(arguments), _ => meanwhile())
+
+  expect operation < limit or interruption is none  // So none was left out.
+  (result, interruption is not none)
 }
 
 // Gives `to` a new file with the contents and the time of `from`.
