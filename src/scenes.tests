@@ -1,4 +1,5 @@
-// Helpers for the tests that run the real main on a simulated machine.
+// Helpers for the tests that run the real main on a simulated machine, whose disk has no birth
+// times unless a test gives them.
 import file_details
 import io
 import sim
