@@ -3,19 +3,12 @@
 from a separate file that's just like it, or has to be found again after a restore. Run it in an
 empty folder, with the built tool as $PROGRAM. It needs GNU time."""
 import os
-import subprocess
+import sys
+
+sys.path.insert(0, os.path.join(os.path.dirname(__file__), "..", "test"))
+from helpers import run_in_little_memory, shell
 
 FILES = 100_000
-LIMIT_KIB = 8 * 1024
-
-
-def run(*options):
-    command = [os.environ["PROGRAM"], "run", "old", "new", "--memory", "1M", *options]
-    output = subprocess.check_output(["/usr/bin/time", "-f", "%M", "-o", "peak", *command], text=True)
-    with open("peak") as peak:
-        assert (used := int(peak.read())) < LIMIT_KIB, f"{options} took {used} KiB"
-    return output
-
 
 for folder in ["old/alpha", "old/beta", "new"]:
     os.makedirs(folder)
@@ -23,14 +16,14 @@ for index in range(FILES):
     name = f"sample-{index:060}"
     open(f"old/alpha/{name}", "w").close()
     os.link(f"old/alpha/{name}", f"old/beta/{name}")
-run()
+run_in_little_memory()
 
-subprocess.run("mv old/beta parted; cp -a parted old/beta", shell=True, check=True)
-output = run("beta", "--update", "--skip", "alpha")
+shell("mv old/beta parted; cp -a parted old/beta")
+output = run_in_little_memory("beta", "--update", "--skip", "alpha")
 assert f"Updated beta: added 0 bytes in {FILES:,} files, and linked 0 " in output
-assert "Ready: 0 projects" in run("--update")
+assert "Ready: 0 projects" in run_in_little_memory("--update")
 
-subprocess.run("cp -al old/alpha old/gamma; cp -a old bak; rm -r old/*; mv bak/* old", shell=True, check=True)
-run("--skip", "gamma")
-subprocess.run("rm -r old/alpha", shell=True, check=True)
-assert f"Copied gamma: added 0 bytes in 0 files, and linked {FILES:,} " in run()
+shell("cp -al old/alpha old/gamma; cp -a old bak; rm -r old/*; mv bak/* old")
+run_in_little_memory("--skip", "gamma")
+shell("rm -r old/alpha")
+assert f"Copied gamma: added 0 bytes in 0 files, and linked {FILES:,} " in run_in_little_memory()

@@ -4,26 +4,10 @@ file's times if it's the first to its page since that page was saved."""
 import mmap
 import os
 import subprocess
-import sys
 import tempfile
 import time
 
-
-def ferry(*arguments, code=0):
-    done = subprocess.run([os.environ["PROGRAM"], *arguments], capture_output=True, text=True)
-    assert done.returncode == code, (arguments, done.returncode, done.stdout, done.stderr)
-    return done.stdout + done.stderr
-
-
-def read(path):
-    with open(path, "rb") as file:
-        return file.read()
-
-
-def bytes_read():
-    """Counts what this process and its finished children have read."""
-    with open("/proc/self/io") as counts:
-        return int(counts.readline().split()[1])
+from helpers import bytes_read, ferry, read, skip_script
 
 
 def map_file(path):
@@ -126,9 +110,7 @@ OTHER_DISK = "/dev/shm"
 
 has_other_disk = os.access(OTHER_DISK, os.W_OK) and os.stat(OTHER_DISK).st_dev != os.stat(".").st_dev
 if not has_other_disk or not disk_shows_mapped_writes():
-    with open(os.environ["SKIP_FILE"], "w") as reason:
-        reason.write("it needs a disk that shows a write through a map, and a second file system")
-    sys.exit(0)
+    skip_script("it needs a disk that shows a write through a map, and a second file system")
 
 for check in [
     no_night_comes_to_trust_a_file_that_it_cannot_watch,

@@ -8,22 +8,13 @@ import struct
 import subprocess
 import time
 
-
-def ferry(*arguments, code=0):
-    done = subprocess.run([os.environ["PROGRAM"], *arguments], capture_output=True, text=True)
-    assert done.returncode == code, (arguments, done.returncode, done.stdout, done.stderr)
-    return done.stdout + done.stderr
+from helpers import bytes_read, ferry, read, shell
 
 
 def write(path, contents):
     os.makedirs(os.path.dirname(path), exist_ok=True)
     with open(path, "wb") as file:
         file.write(contents)
-
-
-def read(path):
-    with open(path, "rb") as file:
-        return file.read()
 
 
 def describe(top):
@@ -161,10 +152,6 @@ def a_reused_number_is_a_new_file():
         assert read(f"new/alpha/{name}") == b"before"
 
 
-def shell(commands):
-    subprocess.run(commands, shell=True, check=True)
-
-
 def cross_one_of_two():
     write("s/a/f", b"ACGT")
     shell("mkdir s/b d; ln s/a/f s/b/f")
@@ -231,12 +218,6 @@ def another_access_list_holds_the_project():
     os.setxattr("new/alpha/ref", "system.posix_acl_access", access_list(1001))
     ferry("run", "old", "new")
     assert os.path.samefile("new/alpha/ref", "new/beta/ref")
-
-
-def bytes_read():
-    """Counts what this process and its finished children have read."""
-    with open("/proc/self/io") as counts:
-        return int(counts.readline().split()[1])
 
 
 def catching_up_reads_no_untouched_file():
