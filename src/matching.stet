@@ -1,4 +1,5 @@
 // Looks for an earlier copy of a file. It gathers the evidence, and the identity module judges it.
+// Callers move the ledger's cursor to the file's inode number first.
 import io
 import ./copying { Fidelity }
 import ./crossed { Crossed }
